@@ -1,0 +1,53 @@
+// The sieves are at -1, 0, 1, 2, 3 and 4 phi.
+fn measure(weights: [sieve.Micrograms]) -> Statistics? {
+  Stack.new([2000.0, 1000.0, 500.0, 250.0, 125.0, 62.5]).statistics(Sample.of(weights))
+}
+
+// By hand, the five percentiles are -0.5, 0.3, 1.5, 2.7 and 3.5.
+expect measure([0, 10, 20, 40, 20, 10, 0])
+  == Statistics { mean: 1.5, sorting: 1.206, is_extrapolated: false }
+
+// Here they're 0.1, 0.32, 1, 2.45 and 3, and the pan has just 5%.
+expect measure([0, 0, 50, 25, 20, 0, 5])
+  == Statistics { mean: 1.257, sorting: 0.972, is_extrapolated: false }
+
+expect measure([0, 0, 50, 24, 20, 0, 6])?.is_extrapolated == true
+expect measure([0, 0, 0, 0, 0, 0, 0]) is none
+
+test "a sample in an open class is spread over the width that's assumed" {
+  expect measure([9]) == Statistics { mean: -1.5, sorting: 0.306, is_extrapolated: true }
+  expect measure([0, 0, 0, 0, 0, 0, 9])
+    == Statistics { mean: 6.983, sorting: 1.828, is_extrapolated: true }
+}
+
+test "a percentile that falls on empty classes takes their coarse end" {
+  expect measure([0, 50, 0, 0, 0, 50, 0])?.mean == 1.0
+}
+
+test "a value on a boundary is in the finer or the less sorted class" {
+  on = Statistics { mean: 2.0, sorting: 0.5, is_extrapolated: false }
+  expect (on.size_class(), on.sorting_class()) == (:fine_sand, :moderately_well)
+  expect on.mean_micrometers() == 250.0
+
+  under = Statistics { mean: -1.001, sorting: 0.349, is_extrapolated: false }
+  expect (under.size_class(), under.sorting_class()) == (:gravel, :very_well)
+}
+
+test "the heaviest sample in the largest stack is measured" {
+  stack = Stack.new(List.filled_by(63, i => Opening(F64(63 - i))))
+  heaviest: sieve.Micrograms = sieve.max_micrograms
+  expect stack.statistics(Sample.of(List.filled(64, heaviest))) is not none
+}
+
+test "the mean lies among the classes that hold sediment" (weights: [sieve.Micrograms; 7]) {
+  measured = measure(weights) else {
+    expect weights.all(weight => weight == 0)
+    return
+  }
+
+  edges = [-2.0, -1.0, 0.0, 1.0, 2.0, 3.0, 4.0, 9.966]
+  first = weights.find_where(weight => weight > 0) else panic("it weighs something")
+  last = weights.find_last_where(weight => weight > 0) else panic("it weighs something")
+  expect edges[first] < measured.mean < edges[last + 1]
+  expect 0.0 < measured.sorting < edges[last + 1] - edges[first]
+}
