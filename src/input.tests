@@ -1,0 +1,43 @@
+import ./sheet { Mistake }
+
+const motion_header = "time,heading,pitch,roll\n"
+const arms_header = "boom,leg,forward_m,starboard_m,down_m\n"
+
+test "a motion log takes both kinds of time, in any order" {
+  log = read_motion("{motion_header}1970-01-01T01:00:02.250+01:00,359.5,1,-2\n1000,10,0,0\n")
+  expect log.records.map(record => record.time.ms()) == [1000, 2250]
+  expect log.records[1].attitude == motion.Attitude { heading: 359.5, pitch: 1.0, roll: -2.0 }
+}
+
+test "a spreadsheet's export is read" {
+  log = read_motion("\u{feff}Roll, Heave ,PITCH,Heading,Time\r\n 3 ,x,2,1,5\r\n,,,,\r\n")
+  expect log.records.map(record => record.attitude)
+    == [motion.Attitude { heading: 1.0, pitch: 2.0, roll: 3.0 }]
+}
+
+test "a bad motion log is refused at its line" {
+  expect read_motion("") fails Mistake { line: 1, message: "there's no column time" }
+  expect read_motion("{motion_header}1,0,0,0\n2,0,91,0\n") fails Mistake {
+    line: 3,
+    message: `column pitch: expected a number from -90 to 90, but found "91"`,
+  }
+
+  row = each("1,NaN,0,0", "1,361,0,0", "1,0,0,", "1.5,0,0,0", "9000000000000000000,0,0,0", "1,0,0")
+  expect read_motion("{motion_header}{row}\n") fails Mistake { line: 2, .. }
+}
+
+test "a boom's legs add up, apart from other booms'" {
+  arms = read_arms("{arms_header}crane,base,-8,2,10\naft,all,-20,0,6\ncrane,jib,1,7,-4\n")
+  expect arms.keys() == ["crane", "aft"]
+  expect arms.get("crane") == Arm { forward: -7.0, starboard: 9.0, down: 6.0 }
+  expect arms.get("aft") == Arm { forward: -20.0, starboard: 0.0, down: 6.0 }
+}
+
+test "a repeated leg or one in millimeters is refused" {
+  expect read_arms("{arms_header}crane,jib,1,1,1\ncrane,jib,1,1,1\n") fails Mistake {
+    line: 3,
+    message: "leg jib of boom crane is listed twice",
+  }
+
+  expect read_arms("{arms_header}crane,jib,8200,0,0\n") fails Mistake { line: 2, .. }
+}
