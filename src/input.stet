@@ -1,10 +1,15 @@
 // The formats of the files that the analyst supplies.
 import ./boom { Arm }
+import ./earth { Position }
 import ./motion
+import ./release { Release }
 import ./sheet { Sheet }
 
 // No ship is this long, so a longer leg was given in the wrong unit.
 const max_leg_meters = 1000.0
+
+// No sea is this deep, so a greater depth is a sounder's code for no reading.
+const max_depth_meters = 12_000.0
 
 pub fn read_motion(text: Str) -> motion.Log {
   var rows = Sheet.new(text, ["time", "heading", "pitch", "roll"])
@@ -46,4 +51,32 @@ pub fn read_arms(text: Str) -> Map<Text, Arm> {
   }
 
   arms
+}
+
+// Returns the releases by grab, in the file's order.
+pub fn read_releases(text: Str, arms: Map<Text, Arm>) -> Map<Text, Release> {
+  var rows =
+    Sheet.new(text, ["grab", "station", "time", "latitude", "longitude", "depth_m", "boom"])
+  var releases = Map<Text, Release>()
+  while rows.next() {
+    grab = rows.name("grab")
+    if releases.has(grab) { fail rows.mistake("grab {grab} is listed twice") }
+
+    releases[grab] = Release {
+      station: rows.name("station"),
+      time: rows.moment("time"),
+      antenna: read_fix(rows),
+      depth: rows.number_or_blank("depth_m", 0.0, max_depth_meters),
+      arm: arms.get(rows.cell("boom"))
+        else fail rows.unexpected("boom", "a boom in the lever arms"),
+    }
+  }
+
+  releases
+}
+
+fn read_fix(row: Sheet) -> Position? {
+  latitude = row.number_or_blank("latitude", -90.0, 90.0)
+  longitude = row.number_or_blank("longitude", -180.0, 180.0)
+  Position { latitude: try latitude, longitude: try longitude }
 }

@@ -41,3 +41,36 @@ test "a repeated leg or one in millimeters is refused" {
 
   expect read_arms("{arms_header}crane,jib,8200,0,0\n") fails Mistake { line: 2, .. }
 }
+
+fn releases_in(rows: Str) -> Map<Text, Release> {
+  arms = read_arms("{arms_header}crane,all,1,2,3\n")
+  read_releases("grab,station,time,latitude,longitude,depth_m,boom\n{rows}", arms)
+}
+
+test "a release has its boom's arm, and may lack a fix or a depth" {
+  releases = releases_in("A1,A,7,56.5,-5.25,31.5,crane\nA2,A,8,56.5,,,crane\n")
+  expect releases.get("A1") == Release {
+    station: "A",
+    time: Moment.from_ms(7),
+    antenna: Position { latitude: 56.5, longitude: -5.25 },
+    depth: 31.5,
+    arm: Arm { forward: 1.0, starboard: 2.0, down: 3.0 },
+  }
+
+  expect releases.get("A2") is some(Release { antenna: none, depth: none, .. })
+}
+
+test "a bad release is refused at its line" {
+  row = each(
+    "A1,A,8,0,0,1,crane",
+    "A2,,8,0,0,1,crane",
+    "A2,A,,0,0,1,crane",
+    "A2,A,8,91,0,1,crane",
+    "A2,A,8,,181,1,crane",
+    "A2,A,8,0,0,-1,crane",
+    "A2,A,8,0,0,99999,crane",
+    "A2,A,8,0,0,1,davit",
+  )
+
+  expect releases_in("A1,A,7,0,0,1,crane\n{row}\n") fails Mistake { line: 3, .. }
+}

@@ -25,7 +25,7 @@ pub fn Log.new(take records: List<Record>) -> Log {
   Log { records }
 }
 
-spec fn apart(a: Moment, b: Moment) -> Int { (a.micros() - b.micros()).abs() }
+pub spec fn apart(a: Moment, b: Moment) -> Int { (a.micros() - b.micros()).abs() }
 
 // Returns the position of the record that's nearest to `time`, or none if it's over `max_gap` away.
 pub fn Log.find_nearest(self, time: Moment, max_gap: Duration) -> Int? {
