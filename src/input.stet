@@ -1,9 +1,11 @@
 // The formats of the files that the analyst supplies.
 import ./boom { Arm }
 import ./earth { Position }
+import ./grain
 import ./motion
 import ./release { Release }
 import ./sheet { Sheet }
+import ./sieve { Sample }
 
 // No ship is this long, so a longer leg was given in the wrong unit.
 const max_leg_meters = 1000.0
@@ -79,4 +81,59 @@ fn read_fix(row: Sheet) -> Position? {
   latitude = row.number_or_blank("latitude", -90.0, 90.0)
   longitude = row.number_or_blank("longitude", -180.0, 180.0)
   Position { latitude: try latitude, longitude: try longitude }
+}
+
+pub data Sieving { stack: grain.Stack, samples: Map<Text, Sample> }
+
+data SieveColumn { heading: Text, opening: grain.Opening }
+
+// Returns the samples by grab, in the file's order.
+pub fn read_sieves(text: Str) -> Sieving {
+  var rows = Sheet.new(text, ["grab", "pan"])
+  sieves = sieve_columns(rows)
+  var samples = Map<Text, Sample>()
+  while rows.next() {
+    grab = rows.name("grab")
+    if samples.has(grab) { fail rows.mistake("grab {grab} is listed twice") }
+
+    var weights = sieves.map(column => read_weight(rows, column.heading))
+    weights.push(read_weight(rows, "pan"))
+    samples[grab] = Sample.of(weights)
+  }
+
+  Sieving { stack: grain.Stack.new(sieves.map(column => column.opening)), samples }
+}
+
+// Returns them coarsest first. An unknown column is refused, since it may be a mistyped sieve whose
+// weights would otherwise be lost.
+fn sieve_columns(header: Sheet) -> List<SieveColumn> {
+  var sieves = List<SieveColumn>()
+  for heading in header.columns() {
+    if heading == "grab" or heading == "pan" { continue }
+    if sieves.size == sieve.max_classes - 1 {
+      fail header.mistake("there are more than {sieves.size} sieves")
+    }
+
+    opening = parse_opening(heading)
+      else fail header.mistake("heading \"{heading}\" isn't a sieve's opening in micrometers")
+    if sieves.any(other => other.opening == opening) {
+      fail header.mistake("sieve {heading} is listed twice")
+    }
+
+    sieves.push(SieveColumn { heading, opening })
+  }
+
+  if sieves.is_empty() { fail header.mistake("there's no column for a sieve") }
+  sieves.sorted_by(column => -column.opening)
+}
+
+fn parse_opening(heading: Str) -> grain.Opening? { grain.Opening.of(try heading.to_float()) }
+
+fn read_weight(row: Sheet, column: Str) -> sieve.Micrograms {
+  if sieve.Grams.read(row.cell(column)) is some(grams)
+      and sieve.Micrograms.of(grams.units) is some(weight) {
+    return weight
+  }
+
+  fail row.unexpected(column, "grams from 0 to a billion, with at most six decimals")
 }

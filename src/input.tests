@@ -74,3 +74,28 @@ test "a bad release is refused at its line" {
 
   expect releases_in("A1,A,7,0,0,1,crane\n{row}\n") fails Mistake { line: 3, .. }
 }
+
+test "sieves may come in any order, and their weights are exact" {
+  sieving = read_sieves("pan,63,grab,500\n0.000001,0.2,A1,100.1\n")
+  expect sieving.samples.get("A1") == Sample.of([100_100_000, 200_000, 1])
+  expect sieving.stack == grain.Stack.new([500.0, 63.0])
+}
+
+test "a bad stack of sieves is refused" {
+  header = each("grab,pan", "grab,63", "grab,25O,pan", "grab,0,pan", "grab,63,63.0,pan")
+  expect read_sieves(header) fails Mistake { line: 1, .. }
+}
+
+test "a stack may have 63 sieves" {
+  header = "grab,pan," + List.filled_by(63, i => "{i + 1}").join(",")
+  expect read_sieves("{header}\nA1{",1".repeat(64)}").samples.get("A1")?.total() == 64_000_000
+  expect read_sieves("{header},64") fails Mistake {
+    line: 1,
+    message: "there are more than 63 sieves",
+  }
+}
+
+test "a bad sample is refused at its line" {
+  row = each("A1,1,1", "A2,-1,1", "A2,,1", "A2,1,0.0000001", "A2,1000000000.1,1")
+  expect read_sieves("grab,63,pan\nA1,1,1\n{row}\n") fails Mistake { line: 3, .. }
+}

@@ -8,6 +8,9 @@ pub const max_micrograms = 1_000_000_000_000_000
 
 pub type Micrograms = Int where 0 <= it <= max_micrograms
 
+// A weight as it's read and printed, whose units are micrograms.
+pub type Grams = Decimal(6)
+
 // Whole micrograms for each class, coarsest first. Classes that the stack doesn't have are 0.
 data Weights { micrograms: [F64; max_classes] }
 
