@@ -1,0 +1,113 @@
+// The table of positions: a row for each grab, and then one for each station.
+import csv
+import ./earth { Position }
+import ./grain
+import ./release { Landing }
+import ./sieve { Sample }
+import ./survey { Grab, Station }
+
+// Any cell that doesn't apply to a row is left blank.
+data Row {
+  kind: Text,
+  grab: Text = "",
+  station: Text = "",
+  status: Text = "unplaced",
+  latitude: Text = "",
+  longitude: Text = "",
+  depth_m: Text = "",
+  tip_north_m: Text = "",
+  tip_east_m: Text = "",
+  tip_down_m: Text = "",
+  motion_offset_ms: Text = "",
+  total_g: Text = "",
+  mean_phi: Text = "",
+  mean_um: Text = "",
+  sorting_phi: Text = "",
+  size_class: Text = "",
+  sorting_class: Text = "",
+  notes: Text = "",
+}
+
+Row is csv.Csv
+
+pub fn render(grabs: Map<Text, Grab>, stations: [Station], stack: grain.Stack) -> Text {
+  rows = grabs.map((name, grab) => grab_row(name, grab, stack))
+    + stations.map(station => station_row(station, stack))
+
+  // The names are the analyst's own, and have to stay exact to join with their other files.
+  var writer = csv.Writer.for_programs(',', line_ending: :lf)
+  writer.write_header<Row>()
+  for row in rows {
+    writer.write_record(row) catch _ { panic("every cell is text") }
+  }
+
+  writer.take_text()
+}
+
+fn grab_row(name: Str, grab: Grab, stack: grain.Stack) -> Row {
+  var row = Row { kind: "grab", grab: name, station: grab.station else "" }
+  match grab.placement {
+    :placed(landing) => row.set_landing(landing)
+    :unplaced(reason) => row.add_note(reason.text)
+  }
+
+  if grab.sample is some(sample) {
+    row.set_sediment(sample, stack)
+  } else {
+    row.add_note("not sieved")
+  }
+
+  row
+}
+
+fn station_row(station: Station, stack: grain.Stack) -> Row {
+  var row = Row { kind: "station", station: station.name }
+  site = station.site else {
+    row.add_note("no grab was placed")
+    return row
+  }
+
+  row.set_position(site.position, site.depth)
+  row.add_note("{station.combined} of {station.released.with_noun("grab", "grabs")} combined")
+  if station.combined > 0 { row.set_sediment(station.sample, stack) }
+  row
+}
+
+fn Row.set_position(edit self, position: Position, depth: F64) {
+  @status = "placed"
+  @latitude = fixed(position.latitude, 7)
+  @longitude = fixed(position.longitude, 7)
+  @depth_m = fixed(depth, 2)
+}
+
+fn Row.set_landing(edit self, landing: Landing) {
+  @set_position(landing.position, landing.depth)
+  @tip_north_m = fixed(landing.tip.north, 2)
+  @tip_east_m = fixed(landing.tip.east, 2)
+  @tip_down_m = fixed(landing.tip.down, 2)
+  @motion_offset_ms =
+    Milliseconds.units(landing.motion_offset.micros()).text().without_trailing_zeros()
+}
+
+type Milliseconds = Decimal(3)
+
+fn Row.set_sediment(edit self, sample: Sample, stack: grain.Stack) {
+  @total_g = sieve.Grams.units(sample.total()).text().without_trailing_zeros()
+  measured = stack.statistics(sample) else return @add_note("no sediment")
+  @mean_phi = fixed(measured.mean, 3)
+  @mean_um = fixed(measured.mean_micrometers(), 1)
+  @sorting_phi = fixed(measured.sorting, 3)
+  @size_class = measured.size_class().title
+  @sorting_class = measured.sorting_class().title
+  if measured.is_extrapolated { @add_note("over 5% on the top sieve or in the pan") }
+}
+
+fn Row.add_note(edit self, note: Str) {
+  if not @notes.is_empty() { @notes.add("; ") }
+  @notes.add(note)
+}
+
+// Adding 0 turns -0 into 0, so that nothing prints as -0.00.
+fn fixed(number: F64, places: Int) -> Text { (number.round_to(places) + 0.0).to_fixed(places) }
+
+expect fixed(-0.001, 2) == "0.00"
