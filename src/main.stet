@@ -1,20 +1,22 @@
-// grabmap: reads a survey's four files, and prints where each grab landed.
+// grabmap: reads a survey's four files, saves a map and prints where each grab landed.
 import cli
 import io
 import system
 import ./input
+import ./map
 import ./report
 import ./sheet
 import ./survey
 
 type Gap = Duration where it >= 0s, "can't be negative"
 
-// Works out where each grab landed, and prints a CSV table of positions, mean size and sorting.
+// Works out where each grab landed, maps mean size and sorting, and prints a table as CSV.
 data Options {
   releases: cli.File,    // CSV of grab, station, time, latitude, longitude, depth_m, boom
   motion: cli.File,      // CSV of time, heading, pitch, roll
   arms: cli.File,        // CSV of boom, leg, forward_m, starboard_m, down_m
   sieves: cli.File,      // CSV of grab, the grams on each sieve (headed by its micrometers), pan
+  map: cli.File,         // where to save the SVG map
   max_gap: Gap = 500ms,  // how far a motion record may be from a release
 }
 
@@ -23,12 +25,12 @@ Options is cli.Cli
 data Failure { exit_code: u8, message: Text }
 
 const bad_data: u8 = 1
-const cannot_read: u8 = 2
+const cannot_start: u8 = 2
 const cannot_write: u8 = 3
 
 fn load<T: Owned>(file: cli.File, parse: fn(Str) -> T fails sheet.Mistake) -> T {
   text = io.read_text(file.path()) catch e {
-    fail Failure { exit_code: cannot_read, message: "{e}" }
+    fail Failure { exit_code: cannot_start, message: "{e}" }
   }
 
   parse(text) catch e {
@@ -36,7 +38,20 @@ fn load<T: Owned>(file: cli.File, parse: fn(Str) -> T fails sheet.Mistake) -> T 
   }
 }
 
+fn check_map_is_no_input(options: Options) {
+  for file in [options.releases, options.motion, options.arms, options.sieves] {
+    is_input = io.is_same_file(options.map.path(), file.path()) catch e {
+      fail Failure { exit_code: cannot_start, message: "{e}" }
+    }
+
+    if is_input {
+      fail Failure { exit_code: cannot_start, message: "--map is one of the inputs" }
+    }
+  }
+}
+
 fn run(options: Options) {
+  check_map_is_no_input(options)
   arms = load(options.arms, text => input.read_arms(text))
   releases = load(options.releases, text => input.read_releases(text, arms))
   sieving = load(options.sieves, text => input.read_sieves(text))
@@ -46,6 +61,11 @@ fn run(options: Options) {
   stations = survey.stations(grabs) catch e {
     message = "station {e.name} has over a billion grams in one size class"
     fail Failure { exit_code: bad_data, message }
+  }
+
+  svg = map.render(grabs, stations, sieving.stack)
+  io.save_or_print(options.map.path(), add => add(svg)) catch e {
+    fail Failure { exit_code: cannot_write, message: "the map wasn't saved: {e}" }
   }
 
   io.with_stdout(add => add(report.render(grabs, stations, sieving.stack))) catch e {

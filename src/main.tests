@@ -1,4 +1,4 @@
-import server/scenarios { CommandResult, run_command, write_file }
+import server/scenarios { CommandResult, check_all_or_nothing, read_file, run_command, write_file }
 
 const releases = """
   grab,station,time,latitude,longitude,depth_m,boom
@@ -16,7 +16,7 @@ const sieves = """
   "X,1",0,0,0,0,0,0,0
   """
 
-const command = "--releases r.csv --motion m.csv --arms a.csv --sieves s.csv"
+const command = "--releases r.csv --motion m.csv --arms a.csv --sieves s.csv --map map.svg"
 
 fn with_survey(scene: fn()) {
   files: [(Str, [u8]); 4] = [
@@ -58,7 +58,7 @@ test "--max-gap sets the allowed gap" with scenarios {
   })
 }
 
-test "a mistake in a file is reported, and nothing is printed" with scenarios {
+test "a mistake in a file is reported, and nothing is printed or saved" with scenarios {
   with_survey(() => {
     write_file("s.csv", "grab,63,pan\nA1,1,1\nA1,2,2\n")
     expect run_command(command)
@@ -69,6 +69,8 @@ test "a mistake in a file is reported, and nothing is printed" with scenarios {
       exit_code: 1,
       stderr: "grabmap: station A has over a billion grams in one size class\n",
     }
+
+    expect read_file("map.svg") is none
   })
 }
 
@@ -76,5 +78,65 @@ test "a missing file is reported" with scenarios {
   with_survey(() => {
     expect run_command(command.replace("m.csv", "x"))
       == CommandResult { exit_code: 2, stderr: "grabmap: \"x\": no such file or folder\n" }
+  })
+}
+
+fn saved_map() -> Text { read_file("map.svg") else panic("no map was saved") }
+
+test "the map has just the grabs and stations that were placed" with scenarios {
+  with_survey(() => {
+    expect run_command(command).exit_code == 0
+    svg = saved_map()
+    expect svg.contains("3 of 5 grabs placed. The table lists the 2 left off.")
+    expect ["A1", "A2", "C1", "C: no sediment"].all(title => svg.contains("<title>{title}</title>"))
+    expect not [">B1<", ">B<", ">B:", "X,1"].any(name => svg.contains(name))
+  })
+}
+
+test "a station is colored by both its size and its sorting" with scenarios {
+  with_survey(() => {
+    expect run_command(command).exit_code == 0
+    svg = saved_map()
+    (_, some(rest)) = svg.cut_text("<title>A: medium sand, poorly sorted</title>")
+      else panic("station A is missing")
+    symbol = rest.cut_text("</g>").0
+    expect symbol.contains(`r="17.0" fill="#93329a"`) and symbol.contains(`r="11.6" fill="#fadd6e"`)
+  })
+}
+
+test "a name can't add markup to the map" with scenarios {
+  with_survey(() => {
+    write_file("r.csv", releases.replace("A1,A,", "<b>&,<script>,"))
+    expect run_command(command).exit_code == 0
+    svg = saved_map()
+    expect svg.contains("&lt;b&gt;&amp;") and not svg.contains("<script")
+  })
+}
+
+test "with an empty motion log, every grab is listed and the map says so" with scenarios {
+  with_survey(() => {
+    write_file("m.csv", "time,heading,pitch,roll\n")
+    expect run_command(command).stdout.count("no motion record") == 4
+    expect saved_map().contains("No grab could be placed.")
+  })
+}
+
+test "the map never replaces an input" with scenarios {
+  with_survey(() => {
+    expect run_command(command.replace("map.svg", "./" + each("r", "m", "a", "s") + ".csv"))
+      == CommandResult { exit_code: 2, stderr: "grabmap: --map is one of the inputs\n" }
+  })
+}
+
+test "a map that can't be saved is reported" with scenarios {
+  with_survey(() => {
+    expect run_command(command.replace("map.svg", "no/map.svg")).exit_code == 3
+  })
+}
+
+test "whatever fails, the map is the old one or the new one" with scenarios {
+  with_survey(() => {
+    write_file("map.svg", "old")
+    check_all_or_nothing(command)
   })
 }

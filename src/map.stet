@@ -1,0 +1,212 @@
+// Draws the map. A station is a disc colored by its mean size, in a ring colored by its sorting.
+import markup
+import ./earth { Position }
+import ./frame { Frame, Point }
+import ./grain { SizeClass, SortingClass }
+import ./release { Landing }
+import ./survey { Grab, Station }
+
+// From dark red through sand to blue.
+table size_color(class: SizeClass) -> Literal {
+  :gravel           => "#8c2d1c"
+  :very_coarse_sand => "#d1602b"
+  :coarse_sand      => "#f2a13c"
+  :medium_sand      => "#fadd6e"
+  :fine_sand        => "#b5dba0"
+  :very_fine_sand   => "#55b0b0"
+  :mud              => "#2f6ca8"
+}
+
+// Purples, which no size has. They darken as the sorting gets poorer.
+table sorting_color(class: SortingClass) -> Literal {
+  :very_well        => "#fde9f1"
+  :well             => "#f7bfdc"
+  :moderately_well  => "#e88fc8"
+  :moderately       => "#c75cb5"
+  :poorly           => "#93329a"
+  :very_poorly      => "#591a72"
+  :extremely_poorly => "#200a35"
+}
+
+const ink: Literal = "#22303a"
+const blank: Literal = "#ffffff"
+
+pub fn render(grabs: Map<Text, Grab>, stations: [Station], stack: grain.Stack) -> Text {
+  placed = grabs.filter_map((name, grab) => {
+    if grab.placement is :placed(landing) { Placed { name, landing } } else { none }
+  })
+
+  chart: Html = if placed.is_empty() {
+    `<text x="380" y="310" text-anchor="middle" font-size="16">No grab could be placed.</text>`
+  } else {
+    draw_survey(placed, stations, stack)
+  }
+
+  unplaced = grabs.size - placed.size
+  left_off = if unplaced == 0 { "" } else { " The table lists the {unplaced} left off." }
+  svg: Html = """
+    <svg xmlns="http://www.w3.org/2000/svg" width="1140" height="740" viewBox="0 0 1140 740" font-family="sans-serif" font-size="12" fill="{ink}">
+    <title>Mean grain size and sorting</title>
+    <rect width="1140" height="740" fill="{blank}"/>
+    <text x="90" y="38" font-size="21" font-weight="bold">Mean grain size and sorting</text>
+    <text x="90" y="60" font-size="13">{placed.size} of {grabs.size.with_noun("grab", "grabs")} placed.{left_off} Positions on WGS 84; statistics after Folk and Ward.</text>
+    <g transform="translate(90 76)">
+    <rect width="{pixels(frame.width)}" height="{pixels(frame.height)}" fill="#f1f6f9" stroke="{ink}"/>
+    {chart}
+    </g>
+    <g transform="translate(876 76)">
+    {draw_key()}
+    </g>
+    </svg>
+
+    """
+
+  svg.xml()
+}
+
+data Placed { name: Text, landing: Landing }
+
+fn pixels(length: F64) -> Text { length.to_fixed(1) }
+
+// The grabs go over the stations' symbols, which would otherwise hide them on a wide survey.
+fn draw_survey(placed: [Placed], stations: [Station], stack: grain.Stack) -> Html {
+  var positions = List<Position>()
+  for grab in placed {
+    positions.extend([grab.landing.antenna, grab.landing.position])
+  }
+
+  view = Frame.around(positions)
+
+  var symbols = List<Html>(), labels = List<Html>()
+  for station in stations {
+    site = station.site else continue
+    at = view.point(site.position)
+    symbols.push(draw_station(station, at, stack))
+    labels.push("""
+      <text x="{pixels(at.x)}" y="{pixels(at.y + 31.0)}">{station.name}</text>
+
+      """)
+  }
+
+  """
+    {draw_graticule(view)}
+    {placed.map(grab => draw_antenna(view.point(grab.landing.antenna), view.point(grab.landing.position)))}
+    {symbols}
+    {placed.map(grab => draw_landing(grab.name, view.point(grab.landing.position)))}
+    <g text-anchor="middle" font-weight="bold" stroke="#f1f6f9" stroke-width="3" paint-order="stroke">
+    {labels}</g>
+    {draw_scale(view.scale_bar())}
+    """
+}
+
+fn draw_graticule(view: Frame) -> Html {
+  var lines = List<Html>()
+  for meridian in view.meridians() {
+    x = pixels(meridian.at)
+    lines.push("""
+      <line x1="{x}" x2="{x}" y2="{pixels(frame.height)}" stroke="#cfdce4"/>
+      <text x="{x}" y="{pixels(frame.height + 18.0)}" text-anchor="middle">{meridian.label}</text>
+
+      """)
+  }
+
+  for parallel in view.parallels() {
+    y = pixels(parallel.at)
+    lines.push("""
+      <line y1="{y}" y2="{y}" x2="{pixels(frame.width)}" stroke="#cfdce4"/>
+      <text x="-7" y="{y}" dy="4" text-anchor="end">{parallel.label}</text>
+
+      """)
+  }
+
+  "{lines}"
+}
+
+fn draw_scale(bar: frame.ScaleBar) -> Html {
+  """
+    <rect x="14" y="{pixels(frame.height - 14.0)}" width="{pixels(bar.pixels)}" height="4"/>
+    <text x="{pixels(bar.pixels + 20.0)}" y="{pixels(frame.height - 8.0)}">{bar.label}</text>
+    <path d="M18 10 l6 18 l-6 -4 l-6 4 z"/><text x="18" y="42" text-anchor="middle">N</text>
+    """
+}
+
+fn draw_station(station: Station, at: Point, stack: grain.Stack) -> Html {
+  measured = stack.statistics(station.sample)
+    else return "<g><title>{station.name}: no sediment</title>{draw_symbol(at, blank, blank)}</g>\n"
+
+  size = measured.size_class()
+  sorting = measured.sorting_class()
+  symbol = draw_symbol(at, size_color(size), sorting_color(sorting))
+  "<g><title>{station.name}: {size.title}, {sorting.title}</title>{symbol}</g>\n"
+}
+
+fn draw_symbol(at: Point, disc: Literal, ring: Literal, radius: F64 = 17.0) -> Html {
+  (x, y) = (pixels(at.x), pixels(at.y))
+  """
+    <circle cx="{x}" cy="{y}" r="{pixels(radius)}" fill="{ring}" stroke="{ink}" stroke-width="0.7"/>
+    <circle cx="{x}" cy="{y}" r="{pixels(radius * 0.68)}" fill="{disc}" stroke="{blank}"/>
+    """
+}
+
+fn draw_antenna(antenna: Point, landing: Point) -> Html {
+  (x, y) = (pixels(antenna.x), pixels(antenna.y))
+  """
+    <line x1="{x}" y1="{y}" x2="{pixels(landing.x)}" y2="{pixels(landing.y)}" stroke="#8c9ba5"/>
+    <rect x="{pixels(antenna.x - 2.0)}" y="{pixels(antenna.y - 2.0)}" width="4" height="4" fill="{blank}" stroke="#5d6d78"/>
+
+    """
+}
+
+fn draw_landing(name: Str, at: Point) -> Html {
+  """
+    <circle cx="{pixels(at.x)}" cy="{pixels(at.y)}" r="2" stroke="{blank}" stroke-width="0.6"><title>{name}</title></circle>
+
+    """
+}
+
+fn draw_key() -> Html {
+  var sizes = List<Html>(), sortings = List<Html>()
+  for row, class in SizeClass.all {
+    limits = range(class.from, SizeClass.all.get(row + 1)?.from)
+    sizes.push(draw_key_row(row, size_color(class), blank, class.title, limits))
+  }
+
+  for row, class in SortingClass.all {
+    limits = range(class.from, SortingClass.all.get(row + 1)?.from)
+    title = class.title.trim_suffix(" sorted")
+    sortings.push(draw_key_row(row, blank, sorting_color(class), title, limits))
+  }
+
+  """
+    <text y="12" font-size="14" font-weight="bold">Disc: mean size (φ)</text>
+    {sizes}
+    <g transform="translate(0 250)">
+    <text y="12" font-size="14" font-weight="bold">Ring: sorting (φ)</text>
+    {sortings}
+    </g>
+    <g transform="translate(0 490)">
+    {draw_key_row(0, blank, blank, "station with no sediment", "")}
+    {draw_landing("a grab", Point { x: 13.0, y: 70.0 })}<text x="36" y="74">where a grab landed</text>
+    {draw_antenna(Point { x: 4.0, y: 98.0 }, Point { x: 26.0, y: 98.0 })}<text x="36" y="102">antenna at its release</text>
+    </g>
+    """
+}
+
+fn draw_key_row(row: Int, disc: Literal, ring: Literal, title: Str, limits: Str) -> Html {
+  y = 38.0 + 29.0 * F64(row)
+  """
+    {draw_symbol(Point { x: 13.0, y }, disc, ring, 13.0)}
+    <text x="36" y="{pixels(y + 4.0)}">{title}</text>
+    <text x="236" y="{pixels(y + 4.0)}" text-anchor="end" fill="#5d6d78">{limits}</text>
+
+    """
+}
+
+fn range(from: F64?, to: F64?) -> Text {
+  match (from, to) {
+    (some(low), some(high)) => "{low} to {high}"
+    (some(low), none) => "{low} or more"
+    (none, some(high)) => "under {high}"
+    (none, none) => "any"
+  }
+}
