@@ -73,7 +73,9 @@ fn run(options: Options) {
   }
 
   placed = grabs.count((_, grab) => grab.placement is :placed(_))
-  io.print_error("grabmap: placed {placed} of {grabs.size.with_noun("grab", "grabs")}")
+  io.print_error(
+    "grabmap: placed {placed.with_commas()} of {grabs.size.with_noun("grab", "grabs")}"
+  )
 }
 
 fn main() -> u8 {

@@ -1,5 +1,6 @@
 // Draws the map. A station is a disc colored by its mean size, in a ring colored by its sorting.
 import markup
+import ./crowding
 import ./earth { Position }
 import ./frame { Frame, Point }
 import ./grain { SizeClass, SortingClass }
@@ -43,13 +44,18 @@ pub fn render(grabs: Map<Text, Grab>, stations: [Station], stack: grain.Stack) -
   }
 
   unplaced = grabs.size - placed.size
-  left_off = if unplaced == 0 { "" } else { " The table lists the {unplaced} left off." }
+  left_off = if unplaced == 0 {
+    ""
+  } else {
+    " The table lists the {unplaced.with_commas()} left off."
+  }
+
   svg: Html = """
     <svg xmlns="http://www.w3.org/2000/svg" width="1140" height="740" viewBox="0 0 1140 740" font-family="sans-serif" font-size="12" fill="{ink}">
     <title>Mean grain size and sorting</title>
     <rect width="1140" height="740" fill="{blank}"/>
     <text x="90" y="38" font-size="21" font-weight="bold">Mean grain size and sorting</text>
-    <text x="90" y="60" font-size="13">{placed.size} of {grabs.size.with_noun("grab", "grabs")} placed.{left_off} Positions on WGS 84; statistics after Folk and Ward.</text>
+    <text x="90" y="60" font-size="13">{placed.size.with_commas()} of {grabs.size.with_noun("grab", "grabs")} placed.{left_off} Positions on WGS 84; statistics after Folk and Ward.</text>
     <g transform="translate(90 76)">
     <rect width="{pixels(frame.width)}" height="{pixels(frame.height)}" fill="#f1f6f9" stroke="{ink}"/>
     {chart}
@@ -68,7 +74,6 @@ data Placed { name: Text, landing: Landing }
 
 fn pixels(length: F64) -> Text { length.to_fixed(1) }
 
-// The grabs go over the stations' symbols, which would otherwise hide them on a wide survey.
 fn draw_survey(placed: [Placed], stations: [Station], stack: grain.Stack) -> Html {
   var positions = List<Position>()
   for grab in placed {
@@ -77,25 +82,39 @@ fn draw_survey(placed: [Placed], stations: [Station], stack: grain.Stack) -> Htm
 
   view = Frame.around(positions)
 
-  var symbols = List<Html>(), labels = List<Html>()
+  centers = stations.filter_map(station => station.site.map(site => view.point(site.position)))
+  radius = crowding.symbol_radius(centers)
+  var space = crowding.Space.new(centers, radius), symbols = List<Html>(), labels = List<Html>()
   for station in stations {
     site = station.site else continue
-    at = view.point(site.position)
-    symbols.push(draw_station(station, at, stack))
-    labels.push("""
-      <text x="{pixels(at.x)}" y="{pixels(at.y + 31.0)}">{station.name}</text>
-
-      """)
+    center = view.point(site.position)
+    symbols.push(draw_station(station, center, radius, stack))
+    if space.reserve_label(center, station.name) is some(at) {
+      labels.push(draw_label(station.name, at))
+    }
   }
 
+  antennas = placed.map(grab => {
+    draw_antenna(view.point(grab.landing.antenna), view.point(grab.landing.position))
+  })
+
+  // Landings go over the symbols, unless those are so small that their colors would be hidden.
+  landings = placed.map(grab => draw_landing(grab.name, view.point(grab.landing.position)))
+  marks = if radius == crowding.full_radius { symbols + landings } else { landings + symbols }
   """
     {draw_graticule(view)}
-    {placed.map(grab => draw_antenna(view.point(grab.landing.antenna), view.point(grab.landing.position)))}
-    {symbols}
-    {placed.map(grab => draw_landing(grab.name, view.point(grab.landing.position)))}
+    {antennas}
+    {marks}
     <g text-anchor="middle" font-weight="bold" stroke="#f1f6f9" stroke-width="3" paint-order="stroke">
     {labels}</g>
     {draw_scale(view.scale_bar())}
+    """
+}
+
+fn draw_label(name: Str, at: Point) -> Html {
+  """
+    <text x="{pixels(at.x)}" y="{pixels(at.y + 4.0)}">{name}</text>
+
     """
 }
 
@@ -130,17 +149,17 @@ fn draw_scale(bar: frame.ScaleBar) -> Html {
     """
 }
 
-fn draw_station(station: Station, at: Point, stack: grain.Stack) -> Html {
+fn draw_station(station: Station, at: Point, radius: F64, stack: grain.Stack) -> Html {
   measured = stack.statistics(station.sample)
-    else return "<g><title>{station.name}: no sediment</title>{draw_symbol(at, blank, blank)}</g>\n"
+    else return "<g><title>{station.name}: no sediment</title>{draw_symbol(at, blank, blank, radius)}</g>\n"
 
   size = measured.size_class()
   sorting = measured.sorting_class()
-  symbol = draw_symbol(at, size_color(size), sorting_color(sorting))
+  symbol = draw_symbol(at, size_color(size), sorting_color(sorting), radius)
   "<g><title>{station.name}: {size.title}, {sorting.title}</title>{symbol}</g>\n"
 }
 
-fn draw_symbol(at: Point, disc: Literal, ring: Literal, radius: F64 = 17.0) -> Html {
+fn draw_symbol(at: Point, disc: Literal, ring: Literal, radius: F64) -> Html {
   (x, y) = (pixels(at.x), pixels(at.y))
   """
     <circle cx="{x}" cy="{y}" r="{pixels(radius)}" fill="{ring}" stroke="{ink}" stroke-width="0.7"/>
