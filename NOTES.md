@@ -20,3 +20,31 @@
    replicates' totals.
 5. A grab's cumulative weights never decrease, and the last one is its total.
 6. No grab goes missing: each one in the input is in the table once, placed or with the reason why not.
+
+## Other rules
+- A record exactly the allowed gap away is used. Of records with the same time, the first in the file
+  is used.
+- A release with a blank latitude, longitude or depth is listed as unplaced, and so is a grab that was
+  sieved but never released. Any other blank or bad cell stops the run, and names its file and line.
+- A repeated grab, sieve or leg of a boom is refused, and so is a boom that the arms file lacks.
+- Extra columns are ignored, except in the sieves file, where one may be a mistyped sieve. Headings may
+  be in any case, but the names of grabs, stations and booms must match exactly.
+- Heading is from -180 to 360, pitch within 90 and roll within 180 degrees. A leg is at most 1,000 m
+  along each axis, a depth from 0 to 12,000 m, and a sieve's opening from 0.001 µm to 10 m.
+- A stack has at most 63 sieves. A weight has at most six decimals, and a class holds at most a billion
+  grams, even with its replicates added. Within those limits, every sum is exact.
+- The ship's attitude is applied as heading, then pitch, then roll.
+- A station's position and depth are the means over its placed grabs that held sediment. If none did,
+  they're the means over all its placed grabs, and its symbol is white.
+- Replicates are added by weight, so a heavier one counts for more.
+- Percentiles are interpolated in phi within a class. One that falls on empty classes takes their
+  coarse end.
+- The top sieve's class is taken to end at twice its opening, and the pan's at 1 µm (or half the finest
+  opening, if that's less). The table notes when either holds over 5%, since the statistics then
+  depend on that.
+- Mean and sorting are rounded to three decimals before they're classed. A value on a boundary goes to
+  the finer or the less sorted class.
+- The map's scale is true at its middle latitude, so a survey that spans many degrees or lies at a pole
+  looks stretched. The table isn't affected.
+- On a crowded map, the symbols shrink and cover the landing dots, and a label with no room is left out.
+- `--map` replaces an existing file, all or nothing, but never one of the inputs.

@@ -1,4 +1,55 @@
 # grabmap
 
-Works out where each seabed grab landed, and maps the mean grain size and sorting. SPEC.md has the
-brief, and NOTES.md the rules.
+A grab that's dropped from a crane doesn't land where the ship's antenna was. grabmap carries each
+antenna fix through heading, pitch, roll and the boom to the seabed. It adds up the replicates at each
+station, and works out their mean grain size and sorting. It saves an SVG map colored by both, and
+prints a table of positions that also lists any grabs that it couldn't place.
+
+## Running it
+Build it with `stet build`, and try the made-up survey in example/:
+
+    tmp/main --releases example/releases.csv --motion example/motion.csv \
+      --arms example/arms.csv --sieves example/sieves.csv --map tmp/map.svg > tmp/table.csv
+
+`--max-gap 200ms` sets how far in time a motion record may be from a release. The default is 500 ms.
+
+It exits with 0 even if some grabs weren't placed, with 1 for a mistake in the data, with 2 for a wrong
+option or a file that can't be read, and with 3 if it can't write its output.
+
+## What it reads
+Each file is CSV with a header, and its rows and columns may come in any order. A time is either like
+`2026-06-01T09:30:00.250Z` or whole milliseconds since 1970.
+
+| File | Columns | |
+|-|-|-|
+| releases | `grab`, `station`, `time`, `latitude`, `longitude`, `depth_m`, `boom` | The antenna's fix in degrees on WGS 84, and the water depth. Grabs with the same station are replicates. |
+| motion | `time`, `heading`, `pitch`, `roll` | Degrees. Heading is clockwise from true north, pitch is positive bow up, and roll is positive starboard down. |
+| arms | `boom`, `leg`, `forward_m`, `starboard_m`, `down_m` | A boom's legs, such as antenna to pedestal and pedestal to tip, are added up. One leg is enough. |
+| sieves | `grab`, one column for each sieve, `pan` | The grams left on each sieve, under its opening in micrometers. |
+
+## What it makes
+**The map** shows each station as a disc colored by mean size, in a ring colored by sorting. Dots mark
+where its grabs landed, with a line back to the antenna. Point at a symbol to see its name and classes.
+
+**The table** is CSV, with a row for each grab and then one for each station. `status` is `placed` or
+`unplaced`, and `notes` gives the reason. The `tip_` columns are the boom tip's offset from the antenna,
+and `motion_offset_ms` is how long after the release its motion record was taken. Mean size and sorting
+are Folk and Ward's, in phi.
+
+## What's proved, and what's only tested
+Proved, for any run that gets as far as an answer:
+- A release's lever arm is turned by the motion record nearest in time, and a tie goes to the earlier.
+- A release is placed if, and only if, it has a fix, a depth and a record within the allowed gap.
+- Every grab that was released or sieved gets a result, whether it's placed or not.
+- Adding replicates keeps each size class separate, and their total is exactly the sum of their totals.
+- Cumulative weights never decrease, and the last one is the total.
+
+Only tested:
+- Reading the files, and that the table and the map show those results.
+- Which grabs count toward a station, and which record wins among several with the same time.
+- The rotation and the latitude and longitude, which agree with a separate calculation to about a
+  centimeter.
+- Mean size and sorting, against cases worked by hand.
+
+Each number's range is checked as it's read. The files are held in memory: 11 million motion records
+and 60,000 grabs took 5 seconds and 1 GB.
