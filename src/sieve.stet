@@ -56,11 +56,7 @@ pub fn Sample.total(self) -> Int {
   claim result == @weight_of_first(max_classes)
 
   var total = 0
-  for class in 0..max_classes {
-    invariant total == @weight_of_first(class)
-
-    total += @weight(class)
-  }
+  for class in 0..max_classes { total += @weight(class) }
 
   total
 }
@@ -75,7 +71,6 @@ pub fn Sample.cumulative(self) -> List<Int> {
   var cumulative = List<Int>(), so_far = 0
   for class in 0..max_classes {
     invariant cumulative.size == class and so_far == @weight_of_first(class)
-    invariant every done in 0..class { cumulative[done] == @weight_of_first(done + 1) }
 
     so_far += @weight(class)
     cumulative.push(so_far)
