@@ -140,3 +140,37 @@ test "whatever fails, the map is the old one or the new one" with scenarios {
     check_all_or_nothing(command)
   })
 }
+
+table InputFile | path: Str {
+  release_log   | "r.csv"
+  motion_log    | "m.csv"
+  lever_arms    | "a.csv"
+  sieving       | "s.csv"
+}
+
+// Changes one byte of a file to another that CSV numbers use, or cuts the file off there.
+test "a damaged file is mapped or refused, and never crashes" (
+  file: InputFile,
+  position: u16,
+  choice: u8?,
+) with scenarios {
+  with_survey(() => {
+    var bytes = (read_file("{file.path}") else panic("the survey has that file")).into_bytes()
+    at = Int(position) % bytes.size
+    replacements = "09-.e,\" \n"
+    if choice is some(n) {
+      bytes[at] = replacements[Int(n) % replacements.size]
+    } else {
+      bytes.truncate(at)
+    }
+
+    write_file("{file.path}", bytes)
+
+    result = run_command(command)
+    if result.exit_code == 0 {
+      expect not result.stdout.contains("NaN") and not saved_map().contains("NaN")
+    } else {
+      expect result.exit_code == 1 and result.stdout == "" and result.stderr.contains(".csv: line ")
+    }
+  })
+}
