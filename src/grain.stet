@@ -1,6 +1,5 @@
 // Mean grain size and sorting, by the graphic measures of Folk and Ward (1957). Sizes are in phi,
 // which is 0 for a millimeter and goes up by 1 each time that the size is halved.
-import arrays
 import ./sieve { Sample }
 
 // A sieve's opening in micrometers, from a nanometer to ten meters.
@@ -38,8 +37,11 @@ pub fn Stack.statistics(self, sample: Sample) -> Statistics? {
   if total == 0 { return none }
 
   cumulative = sample.cumulative()
-  [p5, p16, p50, p84, p95] =
-    arrays.map([5, 16, 50, 84, 95], percent => { @percentile(cumulative, total * percent) })
+  p5 = @percentile(cumulative, total * 5)
+  p16 = @percentile(cumulative, total * 16)
+  p50 = @percentile(cumulative, total * 50)
+  p84 = @percentile(cumulative, total * 84)
+  p95 = @percentile(cumulative, total * 95)
 
   pan = @edges.size - 2
   Statistics {
