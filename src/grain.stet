@@ -86,10 +86,31 @@ pub table SortingClass | from: F64? | title: Str {
 }
 
 pub fn Statistics.size_class(self) -> SizeClass {
+  // The published scale is written out again, so that a slip in the table can't go unnoticed.
+  claim match result {
+    :gravel => not (@mean >= -1.0)
+    :very_coarse_sand => -1.0 <= @mean < 0.0
+    :coarse_sand => 0.0 <= @mean < 1.0
+    :medium_sand => 1.0 <= @mean < 2.0
+    :fine_sand => 2.0 <= @mean < 3.0
+    :very_fine_sand => 3.0 <= @mean < 4.0
+    :mud => 4.0 <= @mean
+  }
+
   SizeClass.all.last_where(class => class.from is some(from) and @mean >= from) else :gravel
 }
 
 pub fn Statistics.sorting_class(self) -> SortingClass {
+  claim match result {
+    :very_well => not (@sorting >= 0.35)
+    :well => 0.35 <= @sorting < 0.5
+    :moderately_well => 0.5 <= @sorting < 0.7
+    :moderately => 0.7 <= @sorting < 1.0
+    :poorly => 1.0 <= @sorting < 2.0
+    :very_poorly => 2.0 <= @sorting < 4.0
+    :extremely_poorly => 4.0 <= @sorting
+  }
+
   SortingClass.all.last_where(class => class.from is some(from) and @sorting >= from)
     else :very_well
 }

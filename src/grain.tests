@@ -33,6 +33,51 @@ test "a value on a boundary is in the finer or the less sorted class" {
   expect (under.size_class(), under.sorting_class()) == (:gravel, :very_well)
 }
 
+fn size_title(mean: F64) -> Str {
+  Statistics { mean, sorting: 0.0, is_extrapolated: false }.size_class().title
+}
+
+test size_title {
+  -1.001 => "gravel"
+  -1.0   => "very coarse sand"
+  -0.001 => "very coarse sand"
+  -0.0   => "coarse sand"
+  0.0    => "coarse sand"
+  0.999  => "coarse sand"
+  1.0    => "medium sand"
+  1.999  => "medium sand"
+  2.0    => "fine sand"
+  2.999  => "fine sand"
+  3.0    => "very fine sand"
+  3.999  => "very fine sand"
+  4.0    => "mud"
+}
+
+fn sorting_title(sorting: F64) -> Str {
+  Statistics { mean: 0.0, sorting, is_extrapolated: false }.sorting_class().title
+}
+
+test sorting_title {
+  0.349 => "very well sorted"
+  0.35  => "well sorted"
+  0.499 => "well sorted"
+  0.5   => "moderately well sorted"
+  0.699 => "moderately well sorted"
+  0.7   => "moderately sorted"
+  0.999 => "moderately sorted"
+  1.0   => "poorly sorted"
+  1.999 => "poorly sorted"
+  2.0   => "very poorly sorted"
+  3.999 => "very poorly sorted"
+  4.0   => "extremely poorly sorted"
+}
+
+// The percentiles are 1.1, 1.32, 2, 2.68 and 2.9, but for a share of the extra microgram.
+test "a mean that's printed as a boundary is classed as one" {
+  measured = measure([0, 0, 0, 1_000_001, 1_000_000, 0, 0]) else panic("it weighs something")
+  expect (measured.mean, measured.size_class()) == (2.0, :fine_sand)
+}
+
 test "the heaviest sample in the largest stack is measured" {
   stack = Stack.new(List.filled_by(63, i => Opening(F64(63 - i))))
   heaviest: sieve.Micrograms = sieve.max_micrograms
