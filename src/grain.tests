@@ -12,7 +12,12 @@ expect measure([0, 0, 50, 25, 20, 0, 5])
   == Statistics { mean: 1.257, sorting: 0.972, is_extrapolated: false }
 
 expect measure([0, 0, 50, 24, 20, 0, 6])?.is_extrapolated == true
+expect measure([5, 0, 50, 25, 20, 0, 0])?.is_extrapolated == false
 expect measure([0, 0, 0, 0, 0, 0, 0]) is none
+
+// The 5% is for each open class, and not for the two together.
+expect measure([5, 0, 50, 20, 20, 0, 5])?.is_extrapolated == false
+expect measure([51, 0, 500, 249, 200, 0, 0])?.is_extrapolated == true
 
 test "a sample in an open class is spread over the width that's assumed" {
   expect measure([9]) == Statistics { mean: -1.5, sorting: 0.306, is_extrapolated: true }
@@ -95,4 +100,56 @@ test "the mean lies among the classes that hold sediment" (weights: [sieve.Micro
   last = weights.find_last_where(weight => weight > 0) else panic("it weighs something")
   expect edges[first] < measured.mean < edges[last + 1]
   expect 0.0 < measured.sorting < edges[last + 1] - edges[first]
+}
+
+// A slow model of the curve, in which each class's weight is spread evenly from `from` to `to` phi.
+data Band { from: F64, to: F64, weight: F64 }
+
+fn weight_coarser_than(size: F64, bands: [Band]) -> F64 {
+  bands.sum(band => band.weight * ((size - band.from) / (band.to - band.from)).clamp(0.0, 1.0))
+}
+
+fn percentile_by_bisection(percent: F64, bands: [Band]) -> F64 {
+  total = bands.sum(band => band.weight)
+  var coarse = -20.0, fine = 30.0
+  for _ in 0..40 {
+    middle = (coarse + fine) / 2.0
+    if weight_coarser_than(middle, bands) * 100.0 >= percent * total {
+      fine = middle
+    } else {
+      coarse = middle
+    }
+  }
+
+  fine
+}
+
+// Each of seven sieves is left out of the stack, or holds the given weight.
+test "an uneven stack matches a search along its curve" (top: u8, lower: [u8?; 7], pan: u8) {
+  var openings: List<Opening> = [8000.0], weights: List<sieve.Micrograms> = [Int(top)]
+  for at, opening in [2800.0, 2000.0, 710.0, 180.0, 63.0, 1.5, 0.2] {
+    weight = lower[at] else continue
+    openings.push(opening)
+    weights.push(Int(weight))
+  }
+
+  weights.push(Int(pan))
+  measured = Stack.new(openings).statistics(Sample.of(weights)) else return
+
+  limits =
+    [16_000.0] + openings.map(size => F64(size)) + [min(1.0, openings[openings.size - 1] / 2.0)]
+  edges = limits.map(micrometers => -(micrometers / 1000.0).log2())
+  bands = List.filled_by(weights.size, i => Band {
+    from: edges[i],
+    to: edges[i + 1],
+    weight: F64(weights[i]),
+  })
+
+  [p5, p16, p50, p84, p95] = [5.0, 16.0, 50.0, 84.0, 95.0].map(
+    percent => percentile_by_bisection(percent, bands)
+  ) else panic("there are five")
+
+  // The measures are rounded to three places.
+  expect (measured.mean - (p16 + p50 + p84) / 3.0).abs() < 0.000_501
+  expect (measured.sorting - ((p84 - p16) / 4.0 + (p95 - p5) / 6.6)).abs() < 0.000_501
 }
