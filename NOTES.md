@@ -26,6 +26,7 @@
   is used.
 - A release with a blank latitude, longitude or depth is listed as unplaced, and so is a grab that was
   sieved but never released. Any other blank or bad cell stops the run, and names its file and line.
+- A release that lacks several things is listed with the first of them: motion, then fix, then depth.
 - A repeated grab, sieve or leg of a boom is refused, and so is a boom that the arms file lacks.
 - Extra columns are ignored, except in the sieves file, where one may be a mistyped sieve. Headings may
   be in any case, but the names of grabs, stations and booms must match exactly.

@@ -50,6 +50,26 @@ test "the table lists every grab and station" with scenarios {
   })
 }
 
+test "an unplaced grab is listed with its own reason, and no position" with scenarios {
+  (release, reason) = each(
+    ("2501,0,0,30", "no motion record within the allowed gap"),
+    ("1000,,0,30", "no antenna fix"),
+    ("1000,0,,30", "no antenna fix"),
+    ("1000,0,0,", "no depth"),
+    ("1000,,,", "no antenna fix"),
+    ("2501,,,", "no motion record within the allowed gap"),
+  )
+
+  with_survey(() => {
+    write_file("r.csv", "{releases}\nD1,D,{release},crane")
+    rows = run_command(command).stdout.lines().filter(row => row.contains(",D,"))
+    expect rows == [
+      "grab,D1,D,unplaced,,,,,,,,,,,,,,{reason}; not sieved",
+      "station,,D,unplaced,,,,,,,,,,,,,,no grab was placed",
+    ]
+  })
+}
+
 test "--max-gap sets the allowed gap" with scenarios {
   with_survey(() => {
     expect run_command("{command} --max-gap 501ms").stderr == "grabmap: placed 4 of 5 grabs\n"

@@ -32,13 +32,43 @@ pub spec fn Release.has_motion(self, log: motion.Log, max_gap: Duration) -> Bool
   any record in log.records { motion.apart(record.time, @time) <= max_gap.micros() }
 }
 
+// Whether a record at `offset` from a release is farther than the one that's used, or ties with it
+// and isn't earlier.
+spec fn is_no_better(offset: Int, used: Int) -> Bool {
+  offset.abs() > used.abs() or (offset.abs() == used.abs() and offset >= used)
+}
+
 pub fn Release.place(self, log: motion.Log, max_gap: Duration) -> Placement {
   claim (result is :unplaced(:no_motion)) == not @has_motion(log, max_gap)
   claim (result is :placed(_))
     == (@has_motion(log, max_gap) and @antenna is not none and @depth is not none)
+
+  // Any other reason that's given is true of this release.
+  claim if result is :unplaced(:no_fix) { @antenna is none }
+  claim if result is :unplaced(:no_depth) { @depth is none }
+  claim result is not :unplaced(:no_release)
+
+  // The tip and the motion offset both come from the nearest record.
   claim if result is :placed(landing) {
     log.find_nearest(@time, max_gap) is some(nearest)
       and identical(landing.tip, boom.tip_offset(@arm, log.records[nearest].attitude))
+      and landing.motion_offset.micros() == log.records[nearest].time.micros() - @time.micros()
+  }
+
+  // It lands at this release's depth, and only the tip's offset moves it from this release's fix.
+  claim if result is :placed(landing) {
+    @antenna is some(fix)
+      and @depth is some(sounding)
+      and identical(landing.antenna, fix)
+      and identical(landing.depth, sounding)
+      and identical(landing.position, fix.moved(landing.tip.north, landing.tip.east))
+  }
+
+  // An analyst who checks the motion offset against the log never finds it stale or bettered.
+  claim if result is :placed(landing) {
+    landing.motion_offset.micros().abs() <= max_gap.micros() and every record in log.records {
+      is_no_better(record.time.micros() - @time.micros(), landing.motion_offset.micros())
+    }
   }
 
   nearest = log.find_nearest(@time, max_gap) else return :unplaced(:no_motion)
