@@ -28,6 +28,16 @@ pub fn place_grabs(
     result.get(name) is some(grab) and identical(grab.placement, release.place(log, max_gap))
   }
 
+  // A grab keeps its own station and sample, and never gets another's.
+  claim every name, grab in result { identical(grab.sample, samples.get(name)) }
+  claim every name, grab in result {
+    if releases.get(name) is some(release) {
+      grab.station == release.station
+    } else {
+      grab.station is none and grab.placement is :unplaced(:no_release)
+    }
+  }
+
   var grabs = Map<Text, Grab>()
   for name, release in releases {
     placement = release.place(log, max_gap)
