@@ -54,6 +54,7 @@ pub spec fn Sample.weight_of_first(self, count: Int) -> Int {
 
 pub fn Sample.total(self) -> Int {
   claim result == @weight_of_first(max_classes)
+  claim every class in 0..max_classes { @weight(class) <= result }
 
   var total = 0
   for class in 0..max_classes { total += @weight(class) }

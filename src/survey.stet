@@ -65,19 +65,133 @@ pub data Station {
 
 pub data StationTooHeavy { name: Text }
 
+// What a grab adds to its station in one size class.
+pub spec fn Grab.placed_weight(self, class: Int) -> Int {
+  if @placement is :placed(_) and @sample is some(sample) and 0 <= class < sieve.max_classes {
+    sample.weight(class)
+  } else {
+    0
+  }
+}
+
+// What a grab adds to its station in all.
+pub spec fn Grab.placed_total(self) -> Int {
+  if @placement is :placed(_) and @sample is some(sample) {
+    sample.weight_of_first(sieve.max_classes)
+  } else {
+    0
+  }
+}
+
+pub spec fn grabs_at(grabs: [Grab], station: Str) -> [Grab] {
+  grabs.filter(grab => grab.station == station)
+}
+
+// Whether the station has all the sediment of the replicates that were placed, and no other.
+pub spec fn Station.adds_up(self, replicates: [Grab]) -> Bool {
+  @sample.weight_of_first(sieve.max_classes) == replicates.sum(grab => grab.placed_total())
+    and every class in 0..sieve.max_classes {
+      @sample.weight(class) == replicates.sum(grab => grab.placed_weight(class))
+    }
+}
+
+// Whether the station counts these replicates rightly, and is on the map just if one was placed.
+pub spec fn Station.counts(self, replicates: [Grab]) -> Bool {
+  @released == replicates.size
+    and @combined == replicates.count(grab => grab.placed_total() > 0)
+    and (@site is not none) == any grab in replicates { grab.placement is :placed(_) }
+}
+
+pub spec fn is_too_heavy(replicates: [Grab]) -> Bool {
+  any class in 0..sieve.max_classes {
+    replicates.sum(grab => grab.placed_weight(class)) > sieve.max_micrograms
+  }
+}
+
 // Returns the stations in the order of their first grabs.
 pub fn stations(grabs: Map<Text, Grab>) -> List<Station> {
-  var by_station = Map<Text, List<Grab>>()
-  for _, grab in grabs {
-    if grab.station is some(name) { by_station.get_or_insert(name, []).push(grab) }
+  claim if succeeds {
+    every station in result { station.adds_up(grabs_at(grabs.values(), station.name)) }
   }
 
-  by_station.map((name, replicates) => combine_replicates(name, replicates))
+  claim if succeeds {
+    every station in result { station.counts(grabs_at(grabs.values(), station.name)) }
+  }
+
+  // Each station that a grab names is there once, and there's no other.
+  claim if succeeds {
+    every _, grab in grabs {
+      if grab.station is some(name) {
+        any station in result { station.name == name }
+      }
+    }
+  }
+
+  claim if succeeds {
+    every station in result { station.released > 0 }
+  }
+
+  claim if succeeds {
+    every j in 0..result.size {
+      every i in 0..j { result[i].name != result[j].name }
+    }
+  }
+
+  // Only a sum that can't be held exactly is refused.
+  claim if fails {
+    any name: Text { is_too_heavy(grabs_at(grabs.values(), name)) }
+  }
+
+  group_by_station(grabs).map((name, replicates) => combine_replicates(name, replicates))
+}
+
+fn group_by_station(grabs: Map<Text, Grab>) -> Map<Text, List<Grab>> {
+  claim every name, replicates in result {
+    replicates.size > 0 and identical(replicates, grabs_at(grabs.values(), name))
+  }
+
+  claim every _, grab in grabs {
+    if grab.station is some(name) { result.has(name) }
+  }
+
+  var groups = Map<Text, List<Grab>>()
+  spec var done = 0
+  for _, grab in grabs {
+    invariant 0 <= done <= grabs.size and identical(_rest.entry_list(), grabs.entry_list()[done..])
+    invariant every name, replicates in groups {
+      replicates.size > 0 and identical(replicates, grabs_at(grabs.values()[..done], name))
+    }
+
+    invariant every earlier in grabs.values()[..done] {
+      if earlier.station is some(name) { groups.has(name) }
+    }
+
+    spec done += 1
+    if grab.station is some(name) { groups.get_or_insert(name, []).push(grab) }
+  }
+
+  groups
 }
 
 fn combine_replicates(name: Str, replicates: [Grab]) -> Station {
+  claim if succeeds { result.name == name }
+  claim if succeeds { result.adds_up(replicates) }
+  claim if succeeds { result.counts(replicates) }
+  claim if fails { is_too_heavy(replicates) }
+
   var landings = List<Landing>(), sampled_landings = List<Landing>(), samples = List<Sample>()
-  for grab in replicates {
+  for done, grab in replicates {
+    invariant samples.sum(sample => sample.total())
+      == replicates[..done].sum(each => each.placed_total())
+    invariant every class in 0..sieve.max_classes {
+      samples.sum(sample => sample.weight(class))
+        == replicates[..done].sum(each => each.placed_weight(class))
+    }
+
+    invariant samples.size == replicates[..done].count(each => each.placed_total() > 0)
+    invariant sampled_landings.size == samples.size <= landings.size
+    invariant (landings.size > 0) == any each in replicates[..done] { each.placement is :placed(_) }
+
     :placed(landing) = grab.placement else continue
     landings.push(landing)
     if grab.sample is some(sample) and sample.total() > 0 {
