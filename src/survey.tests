@@ -59,3 +59,42 @@ test "each station has just its own placed grabs' sediment" (drops: List<Drop>) 
     expect station.sample.weight(1) == own.sum(drop => Int(drop.mud)) * 1_000_000
   }
 }
+
+type Place = bay | reef | shelf
+type Haul = sediment | empty | not_sieved
+
+// `east` is in thousandths of a degree along the equator.
+data Cast { station: Place, is_late: Bool, haul: Haul, east: i8, depth: u8 }
+
+test "a station lies at the mean of its grabs with sediment, or else of all that were placed" (
+  casts: List<Cast>,
+) {
+  var releases = "", sieves = "", names = List<Text>()
+  for at, cast in casts {
+    time = if cast.is_late { 501 } else { 500 }
+    releases.add("{at},{cast.station},{time},0,{F64(cast.east) / 1000.0},{cast.depth},b\n")
+    names.push_unique("{cast.station}")
+    match cast.haul {
+      :sediment => sieves.add("{at},0,0.000001\n")
+      :empty => sieves.add("{at},0,0\n")
+      :not_sieved => {}
+    }
+  }
+
+  found = stations(grabs_of(releases, sieves))
+  expect found.map(station => station.name) == names
+  for station in found {
+    placed = casts.filter(cast => "{cast.station}" == station.name and not cast.is_late)
+    with_sediment = placed.filter(cast => cast.haul == :sediment)
+    counted = if with_sediment.is_empty() { placed } else { with_sediment }
+    expect (station.site is none) == counted.is_empty()
+
+    site = station.site else continue
+    count = F64(counted.size)
+    expect site.depth == counted.sum(cast => F64(cast.depth)) / count
+    expect site.position.longitude.is_near(
+      counted.sum(cast => F64(cast.east)) / count / 1000.0,
+      1e-6,
+    )
+  }
+}
