@@ -31,20 +31,44 @@ data Row {
 Row is csv.Csv
 
 pub fn render(grabs: Map<Text, Grab>, stations: [Station], stack: grain.Stack) -> Text {
-  rows = grabs.map((name, grab) => grab_row(name, grab, stack))
-    + stations.map(station => station_row(station, stack))
-
   // The names are the analyst's own, and have to stay exact to join with their other files.
   var writer = csv.Writer.for_programs(',', line_ending: :lf)
   writer.write_header<Row>()
-  for row in rows {
+  for row in rows(grabs, stations, stack) {
     writer.write_record(row) catch _ { panic("every cell is text") }
   }
 
   writer.take_text()
 }
 
+// Whether the row names the grab, and either places it, or gives the reason and no position.
+spec fn Row.lists(self, name: Str, grab: Grab) -> Bool {
+  @kind == "grab"
+    and @grab == name
+    and @station == (grab.station else "")
+    and match grab.placement {
+      :placed(_) => @status == "placed"
+      :unplaced(reason) => @status == "unplaced"
+        and @latitude == ""
+        and @longitude == ""
+        and @notes.starts_with(reason.text)
+    }
+}
+
+fn rows(grabs: Map<Text, Grab>, stations: [Station], stack: grain.Stack) -> List<Row> {
+  claim result.size == grabs.size + stations.size
+  claim every at, entry in grabs.entry_list() { result[at].lists(entry.key, entry.value) }
+  claim every at, station in stations {
+    result[grabs.size + at].kind == "station" and result[grabs.size + at].station == station.name
+  }
+
+  grabs.map((name, grab) => grab_row(name, grab, stack))
+    + stations.map(station => station_row(station, stack))
+}
+
 fn grab_row(name: Str, grab: Grab, stack: grain.Stack) -> Row {
+  claim result.lists(name, grab)
+
   var row = Row { kind: "grab", grab: name, station: grab.station else "" }
   match grab.placement {
     :placed(landing) => row.set_landing(landing)
@@ -61,6 +85,8 @@ fn grab_row(name: Str, grab: Grab, stack: grain.Stack) -> Row {
 }
 
 fn station_row(station: Station, stack: grain.Stack) -> Row {
+  claim result.kind == "station" and result.station == station.name
+
   var row = Row { kind: "station", station: station.name }
   site = station.site else {
     row.add_note("no grab was placed")
