@@ -20,6 +20,7 @@ pub type Log { pub readonly records: List<Record> }
 // The records may come in any order. Those with the same time keep the order that they had.
 pub fn Log.new(take records: List<Record>) -> Log {
   claim is_permutation(result.records, old records)
+  claim keeps_ties(result.records, old records, (a, b) => a.time < b.time)
 
   records.sort_by(record => record.time)
   Log { records }
