@@ -1,0 +1,196 @@
+import ./input
+import ./svg { Element }
+
+// A line of the graticule: what its label says, and where it is on the page.
+data Tick { degrees: F64, at: F64 }
+
+// The map as it's read from the page alone, with no help from the Frame that it was drawn by.
+data Chart { border: Element, marks: List<Element>, meridians: List<Tick>, parallels: List<Tick> }
+
+fn degrees_in(label: Str) -> F64 {
+  (digits, side) = label.cut_text("°")
+  size = digits.to_float() else panic("a label starts with a number")
+  if side == "S" or side == "W" { -size } else { size }
+}
+
+fn Chart.read(page: Str) -> Chart {
+  all = svg.elements(page)
+  border = all.first_where(element => element.tag == "rect" and element.get("stroke") != "")
+    else panic("the map has a border")
+  marks = all.filter(element => element.origin == border.origin)
+
+  var meridians = List<Tick>(), parallels = List<Tick>()
+  for at, label in marks {
+    if not label.text.contains("°") { continue }
+
+    degrees = degrees_in(label.text)
+    (from, to) = (marks[at - 1].point("x1", "y1"), marks[at - 1].point("x2", "y2"))
+    if from.x == to.x {
+      expect label.center().x == from.x
+      meridians.push(Tick { degrees, at: from.x })
+    } else {
+      expect label.center().y == from.y and to.y == from.y
+      parallels.push(Tick { degrees, at: from.y })
+    }
+  }
+
+  Chart { border, marks, meridians, parallels }
+}
+
+// The short way around, so that a survey may straddle the 180th meridian.
+fn turn(from: F64, to: F64) -> F64 { to - from - 360.0 * ((to - from) / 360.0).round() }
+
+fn along(ticks: [Tick], degrees: F64) -> F64 {
+  (first, last) = (ticks[0], ticks[ticks.size - 1])
+  first.at + (last.at - first.at) * turn(first.degrees, degrees) / turn(first.degrees, last.degrees)
+}
+
+// Whether the graticule puts `position` at `point`, to half a pixel, and that's inside the border.
+fn Chart.shows(self, position: Position, point: Point) -> Bool {
+  middle = @border.center()
+  point.x.is_near(along(@meridians, position.longitude), 0.5)
+    and point.y.is_near(along(@parallels, position.latitude), 0.5)
+    and point.x.is_near(middle.x, @border.length("width") / 2.0)
+    and point.y.is_near(middle.y, @border.length("height") / 2.0)
+}
+
+fn Chart.dots(self) -> List<Element> {
+  @marks.filter(mark => mark.tag == "circle" and not mark.title.contains(":"))
+}
+
+// Returns the rings and discs of the stations, in that order for each.
+fn symbols(page: Str) -> List<Element> {
+  svg.elements(page).filter(element => element.tag == "circle" and element.title.contains(":"))
+}
+
+data Drawn { grabs: Map<Text, Grab>, stations: List<Station>, page: Text }
+
+// The boom reaches out 15 m. At each of the seconds 0 to 3, the ship has turned 100 degrees more.
+fn draw(release_rows: Str, sieves: Str = "grab,63,pan") -> Drawn {
+  arms = input.read_arms("boom,leg,forward_m,starboard_m,down_m\nb,all,-12,9,5")
+  header = "grab,station,time,latitude,longitude,depth_m,boom"
+  log = "time,heading,pitch,roll\n0,0,0,0\n1000,100,2,9\n2000,200,-2,0\n3000,300,0,-9"
+  sieving = input.read_sieves(sieves)
+  grabs = survey.place_grabs(
+    input.read_releases("{header}\n{release_rows}", arms),
+    sieving.samples,
+    input.read_motion(log),
+    500ms,
+  )
+
+  stations = survey.stations(grabs)
+  Drawn { grabs, stations, page: render(grabs, stations, sieving.stack) }
+}
+
+fn expect_grabs_in_place(drawn: Drawn) {
+  chart = Chart.read(drawn.page)
+  dots = chart.dots()
+  antennas = chart.marks.filter(mark => mark.tag == "rect" and mark.get("width") == "4")
+  lines = chart.marks.filter(mark => mark.tag == "line" and mark.get("stroke") == "#8c9ba5")
+
+  var seen = 0
+  for name, grab in drawn.grabs {
+    :placed(landing) = grab.placement else continue
+    expect dots[seen].title == name
+    expect chart.shows(landing.position, dots[seen].center())
+    expect chart.shows(landing.antenna, antennas[seen].center())
+    expect chart.shows(landing.antenna, lines[seen].point("x1", "y1"))
+    expect chart.shows(landing.position, lines[seen].point("x2", "y2"))
+    seen += 1
+  }
+
+  expect (dots.size, antennas.size, lines.size) == (seen, seen, seen)
+}
+
+fn expect_stations_in_place(drawn: Drawn) {
+  chart = Chart.read(drawn.page)
+  for station in drawn.stations {
+    circles = symbols(drawn.page).filter(circle => circle.title.starts_with("{station.name}:"))
+    labels = chart.marks.filter(mark => mark.tag == "text" and mark.text == station.name)
+    site = station.site else {
+      expect circles.is_empty() and labels.is_empty()
+      continue
+    }
+
+    expect circles.size == 2 and circles.all(circle => chart.shows(site.position, circle.center()))
+
+    // A label with no room is left out. Any other is just clear of its own symbol.
+    (center, radius) = (circles[0].center(), circles[0].length("r"))
+    for label in labels {
+      distance = (label.center().x - center.x).hypot(label.center().y - 4.0 - center.y)
+      expect radius + 6.0 < distance < radius + 4.0 * F64(station.name.size) + 6.0
+    }
+  }
+}
+
+const small_survey = """
+  A1,bay,0,56.0000,-5.0000,9,b
+  A2,bay,1000,56.0001,-5.0001,9,b
+  B1,reef,2000,56.0009,-5.0004,9,b
+  C1,shelf,3000,56.0003,-4.9970,9,b
+  D1,sound,4000,56.0500,-5.0500,9,b
+  """
+
+test "the graticule finds each mark where the survey put it" {
+  drawn = draw(small_survey, "grab,63,pan\nA1,1,1\nA2,1,1\nB1,0,0\nD1,1,1\nX,1,1")
+  expect_grabs_in_place(drawn)
+  expect_stations_in_place(drawn)
+
+  chart = Chart.read(drawn.page)
+  expect chart.dots().map(dot => dot.title) == ["A1", "A2", "B1", "C1"]
+  expect ["bay", "reef", "shelf"].all(name => chart.marks.any(mark => mark.text == name))
+}
+
+table Ground | latitude: F64 | longitude: F64 {
+  scotland   | 56.46         | -5.48
+  tasmania   | -43.1         | 147.4
+  equator    | 0.0           | 0.0
+  date_line  | -16.8         | 180.0
+  svalbard   | 79.0          | 11.5
+}
+
+type Place = bay | reef | shelf
+type Second = Int where 0 <= it <= 4  // The log ends at 3.
+
+// `north` and `east` are in hundred-thousandths of a degree.
+data Cast { station: Place, second: Second, north: i16, east: i16, is_sieved: Bool }
+
+test "the graticule finds each mark of a generated survey" (ground: Ground, casts: List<Cast>) {
+  var releases = "first,bay,0,{ground.latitude},{ground.longitude},9,b\n", sieves = "grab,63,pan\n"
+  for at, cast in casts {
+    latitude = ground.latitude + F64(cast.north) / 1e5
+    longitude = turn(0.0, ground.longitude + F64(cast.east) / 1e5)
+    releases.add("{at},{cast.station},{cast.second * 1000},{latitude},{longitude},9,b\n")
+    if cast.is_sieved { sieves.add("{at},1,1\n") }
+  }
+
+  drawn = draw(releases, sieves)
+  expect_grabs_in_place(drawn)
+  expect_stations_in_place(drawn)
+}
+
+// The ship heads north, so the grab is 12 m south of the antenna and 9 m east.
+test "north is up, and the scale bar measures the boom" {
+  chart = Chart.read(draw("A1,A,0,60,5,9,b").page)
+  at = chart.marks.find_where(mark => mark.text == "5 m") else panic("the scale bar is missing")
+  meter = chart.marks[at - 1].length("width") / 5.0
+  line = chart.marks.first_where(mark => mark.get("stroke") == "#8c9ba5")
+    else panic("the line to the antenna is missing")
+  expect (line.length("x2") - line.length("x1")).is_near(9.0 * meter, 0.3)
+  expect (line.length("y2") - line.length("y1")).is_near(12.0 * meter, 0.3)
+}
+
+test "landing dots go over the symbols, unless the map is crowded" {
+  is_crowded = each(false, true)
+  neighbor = if is_crowded { "\nE1,cove,2000,56.0009,-5.0005,9,b" } else { "" }
+  page = draw(small_survey + neighbor).page
+  expect page.find_bytes("<title>A1<") is some(dot)
+    and page.find_bytes("<title>bay:") is some(symbol)
+    and (dot < symbol) == is_crowded
+  expect (symbols(page)[0].length("r") < 17.0) == is_crowded
+}
+
+test "the heading counts the grabs, and speaks of those left off only if there are any" {
+  expect draw("A1,A,0,0,0,9,b").page.contains(">1 of 1 grab placed. Positions")
+  expect draw(small_survey).page.contains(">4 of 5 grabs placed. The table lists the 1 left off. ")
+}
