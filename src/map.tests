@@ -194,3 +194,86 @@ test "the heading counts the grabs, and speaks of those left off only if there a
   expect draw("A1,A,0,0,0,9,b").page.contains(">1 of 1 grab placed. Positions")
   expect draw(small_survey).page.contains(">4 of 5 grabs placed. The table lists the 1 left off. ")
 }
+
+data KeyRow { title: Text, limits: Text, ring: Text, disc: Text }
+
+// Returns the rows from top to bottom. Each is two circles, with two texts level with them.
+fn key_rows(page: Str) -> List<KeyRow> {
+  all = svg.elements(page)
+  border = Chart.read(page).border
+  right = border.origin.x + border.length("width")
+
+  var rows = List<KeyRow>(), previous_y = 0.0
+  for at in 0..all.size - 3 {
+    [ring, disc, title, limits] = all[at..at + 4] else panic("there are four")
+    if ring.tag != "circle" or disc.tag != "circle" or ring.origin.x < right { continue }
+
+    y = ring.center().y
+    expect disc.center() == ring.center() and disc.length("r") < ring.length("r")
+    expect title.center().y.is_near(y, 5.0) and limits.center().y.is_near(y, 5.0)
+    expect y > previous_y + 2.0 * ring.length("r")
+    previous_y = y
+    rows.push(KeyRow {
+      title: title.text,
+      limits: limits.text,
+      ring: ring.get("fill"),
+      disc: disc.get("fill"),
+    })
+  }
+
+  rows
+}
+
+test "the key gives each class its limits and a color of its own" {
+  rows = key_rows(draw(small_survey).page)
+  expect rows.map(row => "{row.title}: {row.limits}") == [
+    "gravel: under -1",
+    "very coarse sand: -1 to 0",
+    "coarse sand: 0 to 1",
+    "medium sand: 1 to 2",
+    "fine sand: 2 to 3",
+    "very fine sand: 3 to 4",
+    "mud: 4 or more",
+    "very well: under 0.35",
+    "well: 0.35 to 0.5",
+    "moderately well: 0.5 to 0.7",
+    "moderately: 0.7 to 1",
+    "poorly: 1 to 2",
+    "very poorly: 2 to 4",
+    "extremely poorly: 4 or more",
+    "station with no sediment: ",
+  ]
+
+  expect rows[..7].all(row => row.ring == "#ffffff") and rows[7..].all(row => row.disc == "#ffffff")
+  expect Set.of(rows[..7].map(row => row.disc) + rows[7..].map(row => row.ring)).size == 15
+}
+
+// Sediment that lies between two sieves has its mean midway, and a sorting of 0.3064 of their gap.
+test "a station has the colors that the key gives for its size and its sorting" {
+  (size_row, sorting_row) = (each(0..7), each(0..7))
+  mean = F64(size_row) - 1.5
+  half_gap = [0.2, 0.4, 0.6, 0.8, 1.5, 3.0, 4.5][sorting_row] / 0.3064 / 2.0
+  header = "grab,{1000.0 / (mean - half_gap).exp2()},{1000.0 / (mean + half_gap).exp2()},pan"
+  page = draw("A1,A,0,0,0,9,b", "{header}\nA1,0,1,0").page
+
+  rows = key_rows(page)
+  (size, sorting) = (rows[size_row], rows[7 + sorting_row])
+  [ring, disc] = symbols(page) else panic("there's one station")
+  expect (disc.get("fill"), ring.get("fill")) == (size.disc, sorting.ring)
+  expect disc.title == "A: {size.title}, {sorting.title} sorted"
+  expect disc.length("r") < ring.length("r")
+}
+
+test "a station with no sediment is white, as the key says" {
+  page = draw("A1,A,0,0,0,9,b", each("grab,63,pan", "grab,63,pan\nA1,0,0")).page
+  key = key_rows(page)[14]
+  expect symbols(page).map(circle => circle.get("fill")) == [key.ring, key.disc]
+  expect (key.ring, key.disc) == ("#ffffff", "#ffffff")
+}
+
+test "a replicate that wasn't placed leaves no trace on the chart" {
+  sieves = "grab,500,63,pan\nA1,9,1,0\nA2,0,0,900"
+  release = each("4000,1,1,9", "0,,1,9", "0,1,1,")
+  alone = Chart.read(draw("A1,A,0,0,0,9,b", sieves).page)
+  expect Chart.read(draw("A1,A,0,0,0,9,b\nA2,A,{release},b", sieves).page) == alone
+}
