@@ -33,10 +33,7 @@ const ink: Literal = "#22303a"
 const blank: Literal = "#ffffff"
 
 pub fn render(grabs: Map<Text, Grab>, stations: [Station], stack: grain.Stack) -> Text {
-  placed = grabs.filter_map((name, grab) => {
-    if grab.placement is :placed(landing) { Placed { name, landing } } else { none }
-  })
-
+  placed = grabs_to_draw(grabs)
   chart: Html = if placed.is_empty() {
     `<text x="380" y="310" text-anchor="middle" font-size="16">No grab could be placed.</text>`
   } else {
@@ -71,6 +68,25 @@ pub fn render(grabs: Map<Text, Grab>, stations: [Station], stack: grain.Stack) -
 }
 
 data Placed { name: Text, landing: Landing }
+
+fn grabs_to_draw(grabs: Map<Text, Grab>) -> List<Placed> {
+  // Nothing is drawn for a grab that wasn't placed, and none that was placed is left off.
+  claim every drawn in result {
+    grabs.get(drawn.name) is some(grab)
+      and grab.placement is :placed(landing)
+      and identical(drawn.landing, landing)
+  }
+
+  claim every name, grab in grabs {
+    if grab.placement is :placed(_) {
+      any drawn in result { drawn.name == name }
+    }
+  }
+
+  grabs.filter_map((name, grab) => {
+    if grab.placement is :placed(landing) { Placed { name, landing } } else { none }
+  })
+}
 
 fn pixels(length: F64) -> Text { length.to_fixed(1) }
 
