@@ -2,6 +2,7 @@ import ./sheet { Mistake }
 
 const motion_header = "time,heading,pitch,roll\n"
 const arms_header = "boom,leg,forward_m,starboard_m,down_m\n"
+const releases_header = "grab,station,time,latitude,longitude,depth_m,boom\n"
 
 test "a motion log takes both kinds of time, in any order" {
   log = read_motion("{motion_header}1970-01-01T01:00:02.250+01:00,359.5,1,-2\n1000,10,0,0\n")
@@ -13,6 +14,18 @@ test "a spreadsheet's export is read" {
   log = read_motion("\u{feff}Roll, Heave ,PITCH,Heading,Time\r\n 3 ,x,2,1,5\r\n,,,,\r\n")
   expect log.records.map(record => record.attitude)
     == [motion.Attitude { heading: 1.0, pitch: 2.0, roll: 3.0 }]
+}
+
+test "a row of empty cells hides none of the rows after it, and an empty first cell hides no row" {
+  log = read_motion("remark,{motion_header}swell,1,0,0,0\n,,,,\n\n , ,,,\n,2,0,0,0\n")
+  expect log.records.map(record => record.time.ms()) == [1, 2]
+}
+
+test "two columns with one heading are refused, since either might be meant" {
+  expect read_motion("time,heading,pitch,roll,{each("roll", " Roll")}\n1,0,0,0,9\n") fails Mistake {
+    line: 1,
+    message: "two columns have the same name",
+  }
 }
 
 test "a bad motion log is refused at its line" {
@@ -44,7 +57,7 @@ test "a repeated leg or one in millimeters is refused" {
 
 fn releases_in(rows: Str) -> Map<Text, Release> {
   arms = read_arms("{arms_header}crane,all,1,2,3\n")
-  read_releases("grab,station,time,latitude,longitude,depth_m,boom\n{rows}", arms)
+  read_releases("{releases_header}{rows}", arms)
 }
 
 test "a release has its boom's arm, and may lack a fix or a depth" {
@@ -58,6 +71,18 @@ test "a release has its boom's arm, and may lack a fix or a depth" {
   }
 
   expect releases.get("A2") is some(Release { antenna: none, depth: none, .. })
+}
+
+test "each release has the arm of the boom that it names" {
+  arms = read_arms("{arms_header}crane,jib,1,2,3\naft,jib,-20,0,6\n")
+  rows = "A1,A,7,0,0,9,aft\nA2,A,8,0,0,9,crane\nA3,A,9,0,0,9,aft\n"
+  releases = read_releases("{releases_header}{rows}", arms)
+  expect releases.map((_, release) => release.arm.forward) == [-20.0, 1.0, -20.0]
+}
+
+test "a mistyped fix or depth is refused, and isn't taken as missing" {
+  cells = each("56N,0,9", "0,5W,9", "0,0,9m", "NaN,0,9", "0,0,n/a")
+  expect releases_in("A1,A,7,{cells},crane\n") fails Mistake { line: 2, .. }
 }
 
 test "a bad release is refused at its line" {
@@ -98,4 +123,72 @@ test "a stack may have 63 sieves" {
 test "a bad sample is refused at its line" {
   row = each("A1,1,1", "A2,-1,1", "A2,,1", "A2,1,0.0000001", "A2,1000000000.1,1")
   expect read_sieves("grab,63,pan\nA1,1,1\n{row}\n") fails Mistake { line: 3, .. }
+}
+
+// The ranges that NOTES.md gives.
+table Cell  | low: F64 | high: F64 {
+  heading   | -180.0   | 360.0
+  pitch     | -90.0    | 90.0
+  roll      | -180.0   | 180.0
+  forward   | -1000.0  | 1000.0
+  starboard | -1000.0  | 1000.0
+  down      | -1000.0  | 1000.0
+  latitude  | -90.0    | 90.0
+  longitude | -180.0   | 180.0
+  depth     | 0.0      | 12_000.0
+  opening   | 0.001    | 1e7
+}
+
+fn read_with(cell: Cell, number: F64) {
+  match cell {
+    :heading => _ = read_motion("{motion_header}1,{number},0,0")
+    :pitch => _ = read_motion("{motion_header}1,0,{number},0")
+    :roll => _ = read_motion("{motion_header}1,0,0,{number}")
+    :forward => _ = read_arms("{arms_header}crane,all,{number},0,0")
+    :starboard => _ = read_arms("{arms_header}crane,all,0,{number},0")
+    :down => _ = read_arms("{arms_header}crane,all,0,0,{number}")
+    :latitude => _ = releases_in("A1,A,7,{number},0,9,crane")
+    :longitude => _ = releases_in("A1,A,7,0,{number},9,crane")
+    :depth => _ = releases_in("A1,A,7,0,0,{number},crane")
+    :opening => _ = read_sieves("grab,{number},pan")
+  }
+}
+
+test "each number may be at either end of its range, and no farther" {
+  cell = each(Cell.all)
+  expect read_with(cell, each(cell.low, cell.high)) succeeds
+  expect read_with(cell, each(cell.low - 0.000_1, cell.high + 0.000_1)) fails Mistake { .. }
+}
+
+table GrabName | text: Str {
+  plain        | "A1"
+  lower        | "a1"
+  spaced       | "A 1"
+  comma        | "A,1"
+  quoted       | "A\"1"
+  number       | "01"
+}
+
+fn csv_cell(text: Str) -> Text { "\"" + text.replace("\"", "\"\"") + "\"" }
+
+test "every grab in a file is read under its exact name, or a repeat is refused" (
+  grabs: List<GrabName>,
+) {
+  var releases = "", sieves = "grab,63,pan\n"
+  for at, grab in grabs {
+    releases.add("{csv_cell(grab.text)},A,{at},0,0,9,crane\n,,,,,,\n")
+    sieves.add("{csv_cell(grab.text)},{at},0\n,,\n")
+  }
+
+  if List.filled_by(grabs.size, at => at).first_where(at => grabs[..at].has(grabs[at]))
+      is some(repeat) {
+    expect releases_in(releases) fails Mistake { line: 2 + 2 * repeat, .. }
+    expect read_sieves(sieves) fails Mistake { line: 2 + 2 * repeat, .. }
+    return
+  }
+
+  expected = List.filled_by(grabs.size, at => (Text(grabs[at].text), at))
+  expect releases_in(releases).map((name, release) => (name, Int(release.time.ms()))) == expected
+  expect read_sieves(sieves).samples.map((name, sample) => (name, sample.weight(0) / 1_000_000))
+    == expected
 }
