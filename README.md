@@ -14,7 +14,8 @@ Build it with `stet build`, and try the made-up survey in example/:
 `--max-gap 200ms` sets how far in time a motion record may be from a release. The default is 500 ms.
 
 It exits with 0 even if some grabs weren't placed, with 1 for a mistake in the data, with 2 for a wrong
-option or a file that can't be read, and with 3 if it can't write its output.
+option or a file that can't be read, and with 3 if it can't write its output. If the table's reader
+stops early, as `head` does, it ends quietly with 141.
 
 ## What it reads
 Each file is CSV with a header, and its rows and columns may come in any order. A time is either like

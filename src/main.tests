@@ -50,6 +50,41 @@ test "the table lists every grab and station" with scenarios {
   })
 }
 
+// At 60 degrees, a degree is 111,412 m north and 55,800 m east. P1 is all coarse sand and P2, three
+// times as heavy, all fine sand, so P's percentiles are 0.2, 0.64, 2.333, 2.787 and 2.933.
+test "the table keeps signs and fractions, and a heavier replicate counts for more" with scenarios {
+  with_survey(() => {
+    write_file(
+      "a.csv",
+      "boom,leg,forward_m,starboard_m,down_m\naft,all,-11.14,0,0\nport,all,0,-5.58,-1.25",
+    )
+    write_file("m.csv", "time,heading,pitch,roll\n1970-01-01T00:00:01.000250Z,0,0,0")
+    write_file(
+      "s.csv",
+      "grab,1000,500,250,125,pan\nP1,0,0.25,0,0,0\nP2,0,0,0,0.75,0\nQ1,0,0,0.000001,0,0",
+    )
+    write_file(
+      "r.csv",
+      """
+        grab,station,time,latitude,longitude,depth_m,boom
+        P1,P,1000,-60,-45,10.25,aft
+        Q1,Q,1001,-60,-46,7.5,port
+        P2,P,1500,-60,-45,20.75,port
+        Q2,Q,1501,-60,-47,99,port
+        """,
+    )
+
+    expect run_command(command).stdout.lines()[1..] == [
+      "grab,P1,P,placed,-60.0001000,-45.0000000,10.25,-11.14,0.00,0.00,0.25,0.25,0.500,707.1,0.306,coarse sand,very well sorted,",
+      "grab,Q1,Q,placed,-60.0000000,-46.0001000,7.50,0.00,-5.58,-1.25,-0.75,0.000001,1.500,353.6,0.306,medium sand,very well sorted,",
+      "grab,P2,P,placed,-60.0000000,-45.0001000,20.75,0.00,-5.58,-1.25,-499.75,0.75,2.500,176.8,0.306,fine sand,very well sorted,",
+      "grab,Q2,Q,unplaced,,,,,,,,,,,,,,no motion record within the allowed gap; not sieved",
+      "station,,P,placed,-60.0000500,-45.0000500,15.50,,,,,1,1.920,264.3,0.951,medium sand,moderately sorted,2 of 2 grabs combined",
+      "station,,Q,placed,-60.0000000,-46.0001000,7.50,,,,,0.000001,1.500,353.6,0.306,medium sand,very well sorted,1 of 2 grabs combined",
+    ]
+  })
+}
+
 test "an unplaced grab is listed with its own reason, and no position" with scenarios {
   (release, reason) = each(
     ("2501,0,0,30", "no motion record within the allowed gap"),
@@ -151,6 +186,15 @@ test "the map never replaces an input" with scenarios {
 test "a map that can't be saved is reported" with scenarios {
   with_survey(() => {
     expect run_command(command.replace("map.svg", "no/map.svg")).exit_code == 3
+  })
+}
+
+test "if the table's reader has gone, the map is saved and the run ends quietly" with scenarios {
+  with_survey(() => {
+    process = scenarios.start_command(command, has_piped_output: true)
+    process.close_output()
+    expect process.wait_for_exit(10s) == 141
+    expect process.stderr() == "" and saved_map().ends_with("</svg>\n")
   })
 }
 

@@ -3,11 +3,22 @@
 set -eu
 
 example=$(dirname "$0")/../example
-"$PROGRAM" --releases "$example/releases.csv" --motion "$example/motion.csv" \
-  --arms "$example/arms.csv" --sieves "$example/sieves.csv" --map map.svg > table.csv 2> summary
+run() {
+  "$PROGRAM" --releases "$example/releases.csv" --motion "$example/motion.csv" \
+    --arms "$example/arms.csv" --sieves "$example/sieves.csv" --map map.svg
+}
 
+run > table.csv 2> summary
 echo 'grabmap: placed 34 of 36 grabs' | diff - summary
 grep -q '^grab,S06c,S06,unplaced,.*no motion record within the allowed gap$' table.csv
 grep -q '^grab,S10b,S10,unplaced,.*no antenna fix$' table.csv
 [ "$(grep -c '^station,,S[0-9]*,placed,' table.csv)" = 12 ]
 grep -q '<title>S08: fine sand, very well sorted</title>' map.svg
+
+# A table that's lost to a full disk mustn't look like a success. Not every system has this device.
+if [ -c /dev/full ]; then
+  code=0
+  run > /dev/full 2> summary || code=$?
+  [ "$code" = 3 ]
+  grep -q '^grabmap: the table is incomplete: ' summary
+fi
