@@ -13,6 +13,12 @@ test "symbols shrink until they're apart" {
   expect symbol_radius(grid(34.0) + [Point { x: 99.0, y: 99.0 }]) == 17.0
 }
 
+test "a tenth of the symbols may overlap, and no more" {
+  close = [Point { x: 75.0, y: 100.0 }]
+  expect symbol_radius(grid(34.0)[..19] + close) == 17.0
+  expect symbol_radius(grid(34.0)[..18] + close) == 10.0
+}
+
 test "a label takes the first free side, and is left out if there's none" {
   centers = grid(34.0)
   var space = Space.new(centers, 17.0)

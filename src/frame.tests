@@ -13,6 +13,15 @@ test "north is up, east is right, and the scale bar measures both" {
   expect (frame.point(east).x - frame.point(corner).x).is_near(2.0 * bar.pixels, 0.1)
 }
 
+// On the equator, a degree is 111.3195 km from east to west.
+test "a long scale bar is in kilometers" {
+  (west, east) = (at(0.0, 0.0), at(0.0, 1.0))
+  frame = Frame.around([west, east])
+  bar = frame.scale_bar()
+  expect bar.label == "20 km"
+  expect (frame.point(east).x - frame.point(west).x).is_near(111.3195 / 20.0 * bar.pixels, 0.1)
+}
+
 test "the graticule's lines are where their labels say" {
   frame = Frame.around([at(-0.01, 179.99), at(0.01, -179.99)])
   expect frame.parallels().map(line => line.label)

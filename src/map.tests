@@ -180,6 +180,27 @@ test "north is up, and the scale bar measures the boom" {
   expect (line.length("y2") - line.length("y1")).is_near(12.0 * meter, 0.3)
 }
 
+test "the north arrow points up" {
+  arrow = Chart.read(draw(small_survey).page).marks.first_where(mark => mark.tag == "path")
+  expect arrow?.get("d") == "M18 10 l6 18 l-6 -4 l-6 4 z"  // From its tip, it widens down the page.
+}
+
+test "the chart and the key are all on the page" {
+  all = svg.elements(draw(small_survey).page)
+  (width, height) = (all[0].length("width"), all[0].length("height"))
+  expect all[0].get("viewBox") == "0 0 {width} {height}"
+  for element in all.filter(element => ["circle", "rect", "text"].has(element.tag)) {
+    expect 0.0 < element.center().x < width and 0.0 < element.center().y < height
+  }
+}
+
+// The chart is about 4 pixels to a meter, so B is just where A's label would go.
+test "a label keeps off another station's symbol" {
+  page = draw("A1,A,0,0.001,0,9,b\nB1,B,0,0.0009,0,9,b\nC1,C,0,0,0,9,b").page
+  label = Chart.read(page).marks.first_where(mark => mark.text == "A") else panic("A has no label")
+  expect label.center().y < symbols(page)[0].center().y
+}
+
 test "landing dots go over the symbols, unless the map is crowded" {
   is_crowded = each(false, true)
   neighbor = if is_crowded { "\nE1,cove,2000,56.0009,-5.0005,9,b" } else { "" }
