@@ -155,6 +155,7 @@ pub fn combine(replicates: [Sample]) -> Sample {
 
   var combined = Sample.of([])
   for done, next in replicates {
+    // So far, each class holds just what the replicates that are done had in that class.
     invariant every class in 0..max_classes {
       combined.weight(class) == replicates[..done].sum(replicate => replicate.weight(class))
     }

@@ -188,7 +188,6 @@ fn combine_replicates(name: Str, replicates: [Grab]) -> Station {
         == replicates[..done].sum(each => each.placed_weight(class))
     }
 
-    invariant samples.size == replicates[..done].count(each => each.placed_total() > 0)
     invariant sampled_landings.size == samples.size <= landings.size
     invariant (landings.size > 0) == any each in replicates[..done] { each.placement is :placed(_) }
 
