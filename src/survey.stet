@@ -40,6 +40,13 @@ pub fn place_grabs(
 
   var grabs = Map<Text, Grab>()
   for name, release in releases {
+    // The prover can find this by itself, but only by a long search.
+    invariant every done, earlier in releases {
+      _rest.has(done)
+        or (grabs.get(done) is some(grab)
+          and identical(grab.placement, earlier.place(log, max_gap)))
+    }
+
     placement = release.place(log, max_gap)
     grabs[name] = Grab { station: release.station, placement, sample: samples.get(name) }
   }
