@@ -11,6 +11,8 @@
   which is just enough for a log with one record a second.
 - **Which mean and sorting?** Folk and Ward's graphic measures, since the spec speaks of cumulative
   weights.
+- **Where does "moderately sorted" start?** Taken as 0.7 phi, as the map's key shows. Some published
+  versions of the scale have 0.71.
 
 ## Rules that must always hold
 1. Each release uses the motion record nearest in time, and a tie goes to the earlier one.

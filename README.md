@@ -38,19 +38,23 @@ and `motion_offset_ms` is how long after the release its motion record was taken
 are Folk and Ward's, in phi.
 
 ## What's proved, and what's only tested
-Proved, for any run that gets as far as an answer:
-- A release's lever arm is turned by the motion record nearest in time, and a tie goes to the earlier.
-- A release is placed if, and only if, it has a fix, a depth and a record within the allowed gap.
-- Every grab that was released or sieved gets a result, whether it's placed or not.
-- Adding replicates keeps each size class separate, and their total is exactly the sum of their totals.
-- Cumulative weights never decrease, and the last one is the total.
+The proofs start from the values that were read, and cover any run that gets as far as an answer.
 
-Only tested:
-- Reading the files, and that the table and the map show those results.
-- Which grabs count toward a station, and which record wins among several with the same time.
-- The rotation and the latitude and longitude, which agree with a separate calculation to about a
-  centimeter.
-- Mean size and sorting, against cases worked by hand.
+| Proved | Where the proof stops, and tests take over |
+|-|-|
+| A release uses the motion record nearest in time, and a tie goes to the earlier. Of records with the same time, it uses the first. Its motion offset is that record's. | |
+| A release is placed if, and only if, it has a fix, a depth and a record within the allowed gap. Otherwise the reason that's given is true of it. | The words for each reason. |
+| A grab lands at its own release's depth, and at that release's fix moved by the boom tip's offset under that record's attitude. | The rotation and the move in latitude and longitude. They agree with a separate calculation to about a centimeter. |
+| Every grab that was released or sieved gets one result, with its own sample and station. | |
+| Each station is listed once. It weighs exactly what its own placed grabs do, in each size class and in total, and it has a position if, and only if, one of them was placed. Replicates are only refused if a class would hold over a billion grams. | What that position and depth are. |
+| Cumulative weights never decrease, and the last one is the total. | Working out mean size and sorting from them, which is tested by hand and against a slow model. |
+| A mean or a sorting goes in the class whose limits hold it, at every boundary. | The classes' names and colors, and that the key agrees with the symbols. |
+| The table has one row for each grab and each station. A grab's row has its name, station and status, and if it's unplaced, the reason and no position. | The rest of each row, and writing the rows as CSV. |
+| The grabs that are picked for drawing are just those that were placed. | The drawing. Tests read each dot, antenna and station symbol back off the graticule, to half a pixel. |
 
-Each number's range is checked as it's read. The files are held in memory: 11 million motion records
-and 60,000 grabs took 5 seconds and 1 GB.
+Also only tested: reading the files and options, that main hands each step's results to the next, the
+exit codes, and that the map is saved whole and never over an input.
+
+Each number's range is checked at run time, as it's read. Nothing proves that a run can't panic, though
+damaged files are tested. The files are held in memory: 11 million motion records and 60,000 grabs took
+5 seconds and 1 GB.
