@@ -292,6 +292,11 @@ test "a station with no sediment is white, as the key says" {
   expect (key.ring, key.disc) == ("#ffffff", "#ffffff")
 }
 
+test "a station whose grab wasn't sieved isn't said to have no sediment" {
+  page = draw("A1,A,0,0,0,9,b").page
+  expect symbols(page)[0].title == "A: no usable sample"
+}
+
 test "a replicate that wasn't placed leaves no trace on the chart" {
   sieves = "grab,500,63,pan\nA1,9,1,0\nA2,0,0,900"
   release = each("4000,1,1,9", "0,,1,9", "0,1,1,")
