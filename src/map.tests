@@ -297,6 +297,38 @@ test "a station whose grab wasn't sieved isn't said to have no sediment" {
   expect symbols(page)[0].title == "A: no usable sample"
 }
 
+type Haul = sediment | empty | not_sieved
+
+data Drop { station: Place, is_late: Bool, haul: Haul }
+
+test "the map calls the seabed bare only where every grab came up empty" (drops: List<Drop>) {
+  var releases = "first,first,0,0,0,9,b\n", sieves = "grab,63,pan\n"
+  for at, drop in drops {
+    releases.add("{at},{drop.station},{if drop.is_late { 4000 } else { 0 }},0,0,9,b\n")
+    match drop.haul {
+      :sediment => sieves.add("{at},0,0.000001\n")
+      :empty => sieves.add("{at},0,0\n")
+      :not_sieved => {}
+    }
+  }
+
+  page = draw(releases, sieves).page
+  for place in Place.all {
+    own = drops.filter(drop => drop.station == place)
+    symbol = symbols(page).first_where(circle => circle.title.starts_with("{place}: "))
+    expect (symbol is none) == own.all(drop => drop.is_late)
+
+    ring = symbol else continue
+    verdict = ring.title.trim_prefix("{place}: ")
+    expect (verdict == "no sediment") == own.all(drop => drop.haul == :empty)
+
+    // On paper there's only the key, so it has to allow for whatever a white symbol may mean.
+    is_white = ring.get("fill") == "#ffffff"
+    expect is_white == not own.any(drop => drop.haul == :sediment and not drop.is_late)
+    if is_white { expect key_rows(page)[14].title.contains(verdict) }
+  }
+}
+
 test "a replicate that wasn't placed leaves no trace on the chart" {
   sieves = "grab,500,63,pan\nA1,9,1,0\nA2,0,0,900"
   release = each("4000,1,1,9", "0,,1,9", "0,1,1,")
