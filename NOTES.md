@@ -40,6 +40,8 @@
 - The ship's attitude is applied as heading, then pitch, then roll.
 - A station's position and depth are the means over its placed grabs that held sediment. If none did,
   they're the means over all its placed grabs, and its symbol is white.
+- A white symbol says "no sediment" only if every grab at the station, placed or not, was sieved and
+  weighed nothing. Otherwise it says "no usable sample".
 - Replicates are added by weight, so a heavier one counts for more.
 - Percentiles are interpolated in phi within a class. One that falls on empty classes takes their
   coarse end.

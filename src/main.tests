@@ -143,7 +143,9 @@ test "the map has just the grabs and stations that were placed" with scenarios {
     expect run_command(command).exit_code == 0
     svg = saved_map()
     expect svg.contains("3 of 5 grabs placed. The table lists the 2 left off.")
-    expect ["A1", "A2", "C1", "C: no sediment"].all(title => svg.contains("<title>{title}</title>"))
+    expect ["A1", "A2", "C1", "C: no usable sample"].all(
+      title => svg.contains("<title>{title}</title>")
+    )
     expect not [">B1<", ">B<", ">B:", "X,1"].any(name => svg.contains(name))
   })
 }

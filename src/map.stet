@@ -166,8 +166,11 @@ fn draw_scale(bar: frame.ScaleBar) -> Html {
 }
 
 fn draw_station(station: Station, at: Point, radius: F64, stack: grain.Stack) -> Html {
-  measured = stack.statistics(station.sample)
-    else return "<g><title>{station.name}: no sediment</title>{draw_symbol(at, blank, blank, radius)}</g>\n"
+  measured = stack.statistics(station.sample) else {
+    verdict = if station.is_bare { "no sediment" } else { "no usable sample" }
+    symbol = draw_symbol(at, blank, blank, radius)
+    return "<g><title>{station.name}: {verdict}</title>{symbol}</g>\n"
+  }
 
   size = measured.size_class()
   sorting = measured.sorting_class()
@@ -220,7 +223,7 @@ fn draw_key() -> Html {
     {sortings}
     </g>
     <g transform="translate(0 490)">
-    {draw_key_row(0, blank, blank, "station with no sediment", "")}
+    {draw_key_row(0, blank, blank, "no sediment, or no usable sample", "")}
     {draw_landing("a grab", Point { x: 13.0, y: 70.0 })}<text x="36" y="74">where a grab landed</text>
     {draw_antenna(Point { x: 4.0, y: 98.0 }, Point { x: 26.0, y: 98.0 })}<text x="36" y="102">antenna at its release</text>
     </g>

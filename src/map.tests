@@ -262,7 +262,7 @@ test "the key gives each class its limits and a color of its own" {
     "poorly: 1 to 2",
     "very poorly: 2 to 4",
     "extremely poorly: 4 or more",
-    "station with no sediment: ",
+    "no sediment, or no usable sample: ",
   ]
 
   expect rows[..7].all(row => row.ring == "#ffffff") and rows[7..].all(row => row.disc == "#ffffff")

@@ -67,7 +67,8 @@ pub data Station {
   released: Int,  // How many grabs were released here.
   combined: Int,  // How many of them were placed and held sediment, and so make up the sample.
   sample: Sample,
-  site: Site?,  // This is none if no grab was placed.
+  site: Site?,    // This is none if no grab was placed.
+  is_bare: Bool,  // Every grab, placed or not, was sieved and came up empty.
 }
 
 pub data StationTooHeavy { name: Text }
@@ -213,6 +214,7 @@ fn combine_replicates(name: Str, replicates: [Grab]) -> Station {
     sample: sieve.combine(samples) catch sieve.TooHeavy(_) { fail StationTooHeavy { name } },
     // A grab that came up empty mustn't pull the station away from where its sediment was found.
     site: mean_site(if samples.is_empty() { landings } else { sampled_landings }),
+    is_bare: replicates.all(grab => grab.sample?.total() == 0),
   }
 }
 
