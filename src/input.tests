@@ -21,6 +21,11 @@ test "a row of empty cells hides none of the rows after it, and an empty first c
   expect log.records.map(record => record.time.ms()) == [1, 2]
 }
 
+test "a row of empty cells is passed over, even above the header or with too few cells" {
+  text = each(",,,\n{motion_header}1,0,0,0\n", "{motion_header}1,0,0,0\n \n")
+  expect read_motion(text).records.size == 1
+}
+
 test "two columns with one heading are refused, since either might be meant" {
   expect read_motion("time,heading,pitch,roll,{each("roll", " Roll")}\n1,0,0,0,9\n") fails Mistake {
     line: 1,
