@@ -1,0 +1,43 @@
+table EmptyRow | text: Str {
+  nothing      | ""
+  space        | " "
+  too_narrow   | ","
+  full_width   | " ,\t,"
+  too_wide     | ",,,,"
+  quoted       | "\"\""
+}
+
+// Returns the line of each row, and its cells under a and b.
+fn read_all(text: Str) -> List<(Int, Text, Text)> {
+  var rows = Sheet.new(text, ["a", "b"]), found = List<(Int, Text, Text)>()
+  while rows.next() {
+    found.push((rows.mistake("").line, rows.cell("a"), rows.cell("b")))
+  }
+
+  found
+}
+
+// Each list holds the empty rows that come before a line, or after the last.
+test "empty rows change nothing but the line numbers" (
+  above_header: List<EmptyRow>,
+  above_rows: List<List<EmptyRow>>,
+  at_end: List<EmptyRow>,
+) {
+  var lines = above_header.map(row => Text(row.text)), expected = List<(Int, Text, Text)>()
+  lines.push("a,other,b")
+  for at, empty_rows in above_rows {
+    lines.append(empty_rows.map(row => Text(row.text)))
+    lines.push("a{at},,b{at}")
+    expected.push((lines.size, "a{at}", "b{at}"))
+  }
+
+  lines.append(at_end.map(row => Text(row.text)))
+  expect read_all(lines.join(each("\n", "\r\n"))) == expected
+}
+
+test "any other row has to be as wide as the header, or its cells may have shifted" {
+  expect read_all("a,b,other\n{each("1", "1,2", "1,2,3,", "1,2,3,4", ",,,4")}\n") fails Mistake {
+    line: 2,
+    message: "a row has a different number of cells than the header",
+  }
+}
