@@ -4,39 +4,54 @@ import time
 
 pub data Mistake { line: Int, message: Text }
 
-pub type Sheet { reader: csv.Reader }
+pub type Sheet { reader: csv.Reader, headings: List<Text> }
 
 // Headings match whatever their case, and spaces around headings and cells are ignored.
 pub fn Sheet.new(text: Str, required_columns: [Str]) -> Sheet {
-  var reader = csv.named_reader(text, ',') catch e { fail from_csv(e) }
-  reader.rename_columns(name => name.trim().lower_ascii()) catch e { fail from_csv(e) }
-  sheet = Sheet { reader }
+  var sheet = Sheet { reader: csv.reader(text, ','), headings: [] }
+  if sheet.next_filled() {
+    sheet.headings = sheet.reader.row.map(cell => cell.trim().lower_ascii())
+  }
+
+  named = sheet.headings.filter(heading => not heading.is_empty())
+  if Set.of(named).size < named.size { fail sheet.mistake("two columns have the same name") }
+
   for column in required_columns {
-    if not sheet.columns().has(column) { fail sheet.mistake("there's no column {column}") }
+    if not sheet.headings.has(column) { fail sheet.mistake("there's no column {column}") }
   }
 
   sheet
 }
 
-fn from_csv(error: csv.ParseError) -> Mistake {
-  Mistake { line: error.line, message: "{error.kind.message()}" }
-}
-
-pub fn Sheet.columns(self) -> [Text] { @reader.names }
+pub fn Sheet.columns(self) -> [Text] { @headings }
 
 pub fn Sheet.mistake(self, message: Str) -> Mistake { Mistake { line: @reader.line, message } }
 
-// Moves to the next row, passing over the rows of empty cells that spreadsheets leave.
+// Moves to the next row, and returns false if there's none.
 pub fn Sheet.next(edit self) -> Bool {
+  if not @next_filled() { return false }
+  if @reader.row.size != @headings.size {
+    fail @mistake("a row has a different number of cells than the header")
+  }
+
+  true
+}
+
+// Passes over the rows of empty cells that spreadsheets and editors leave.
+fn Sheet.next_filled(edit self) -> Bool {
   loop {
-    has_row = @reader.next() catch e { fail from_csv(e) }
+    has_row = @reader.next() catch e {
+      fail Mistake { line: e.line, message: "{e.kind.message()}" }
+    }
+
     if not has_row { return false }
     if @reader.row.any(cell => not cell.is_blank()) { return true }
   }
 }
 
 pub fn Sheet.cell(self, column: Str) -> Str {
-  (@reader.get(column) else panic("only required or listed columns are read")).trim()
+  at = @headings.find(column) else panic("only required or listed columns are read")
+  @reader.row[at].trim()
 }
 
 pub fn Sheet.unexpected(self, column: Str, expected: Str) -> Mistake {
