@@ -33,6 +33,12 @@ test "two columns with one heading are refused, since either might be meant" {
   }
 }
 
+test "extra columns are ignored, even if they share a heading" {
+  log = read_motion("time,heading,flag,pitch,flag,roll\n1,10,ok,2,ok,3\n")
+  expect log.records.map(record => record.attitude)
+    == [motion.Attitude { heading: 10.0, pitch: 2.0, roll: 3.0 }]
+}
+
 test "a bad motion log is refused at its line" {
   expect read_motion("") fails Mistake { line: 1, message: "there's no column time" }
   expect read_motion("{motion_header}1,0,0,0\n2,0,91,0\n") fails Mistake {
