@@ -122,6 +122,10 @@ test "a bad stack of sieves is refused" {
   expect read_sieves(header) fails Mistake { line: 1, .. }
 }
 
+test "no column of the sieves file may be repeated, since its weights would be lost" {
+  expect read_sieves("grab,63,pan,{each("grab", "63", "Pan")}") fails Mistake { line: 1, .. }
+}
+
 test "a stack may have 63 sieves" {
   header = "grab,pan," + List.filled_by(63, i => "{i + 1}").join(",")
   expect read_sieves("{header}\nA1{",1".repeat(64)}").samples.get("A1")?.total() == 64_000_000

@@ -41,3 +41,31 @@ test "any other row has to be as wide as the header, or its cells may have shift
     message: "a row has a different number of cells than the header",
   }
 }
+
+table Heading | text: Str {
+  a           | "a"
+  upper_a     | " A"
+  b           | "b"
+  flag        | "flag"
+  upper_flag  | "Flag "
+  unnamed     | ""
+  space       | " "
+}
+
+// Each cell holds its column's position.
+test "a header is refused just if a column that's read is missing or ambiguous" (
+  before: List<Heading>,
+  after: List<Heading>,
+) {
+  headings = before + [Heading.a] + after
+  header = headings.map(heading => heading.text).join(",")
+  text = "{header}\n{List.filled_by(headings.size, at => "{at}").join(",")}"
+
+  if headings.count(heading => heading is :a | :upper_a) == 1
+      and headings.count(heading => heading is :b) == 1
+      and headings.find(:b) is some(b) {
+    expect read_all(text) == [(2, "{before.size}", "{b}")]
+  } else {
+    expect read_all(text) fails Mistake { line: 1, .. }
+  }
+}
