@@ -31,7 +31,8 @@
 - A release that lacks several things is listed with the first of them: motion, then fix, then depth.
 - A repeated grab, sieve or leg of a boom is refused, and so is a boom that the arms file lacks.
 - Extra columns are ignored, except in the sieves file, where one may be a mistyped sieve. Headings may
-  be in any case, but no two may be the same. The names of grabs, stations and booms must match exactly.
+  be in any case, and one that's read may not be repeated. The names of grabs, stations and booms must
+  match exactly.
 - A row of empty cells is passed over, even above the header. Any other must be as wide as the header.
 - Heading is from -180 to 360, pitch within 90 and roll within 180 degrees. A leg is at most 1,000 m
   along each axis, a depth from 0 to 12,000 m, and a sieve's opening from 0.001 µm to 10 m.

@@ -13,11 +13,10 @@ pub fn Sheet.new(text: Str, required_columns: [Str]) -> Sheet {
     sheet.headings = sheet.reader.row.map(cell => cell.trim().lower_ascii())
   }
 
-  named = sheet.headings.filter(heading => not heading.is_empty())
-  if Set.of(named).size < named.size { fail sheet.mistake("two columns have the same name") }
-
   for column in required_columns {
-    if not sheet.headings.has(column) { fail sheet.mistake("there's no column {column}") }
+    count = sheet.headings.count(heading => heading == column)
+    if count == 0 { fail sheet.mistake("there's no column {column}") }
+    if count > 1 { fail sheet.mistake("two columns have the same name") }
   }
 
   sheet
