@@ -47,10 +47,14 @@ fn along(ticks: [Tick], degrees: F64) -> F64 {
 
 // Whether the graticule puts `position` at `point`, to half a pixel, and that's inside the border.
 fn Chart.shows(self, position: Position, point: Point) -> Bool {
-  middle = @border.center()
   point.x.is_near(along(@meridians, position.longitude), 0.5)
     and point.y.is_near(along(@parallels, position.latitude), 0.5)
-    and point.x.is_near(middle.x, @border.length("width") / 2.0)
+    and @encloses(point)
+}
+
+fn Chart.encloses(self, point: Point) -> Bool {
+  middle = @border.center()
+  point.x.is_near(middle.x, @border.length("width") / 2.0)
     and point.y.is_near(middle.y, @border.length("height") / 2.0)
 }
 
@@ -167,6 +171,13 @@ test "the graticule finds each mark of a generated survey" (ground: Ground, cast
   drawn = draw(releases, sieves)
   expect_grabs_in_place(drawn)
   expect_stations_in_place(drawn)
+}
+
+// B's replicates are within 100 m of the pole, and far apart in longitude.
+test "a station near the pole is inside the border" {
+  page = draw("A1,A,0,89.99714,-165,9,b\nB1,B,0,89.99955,-45,9,b\nB2,B,0,89.99914,62,9,b").page
+  chart = Chart.read(page)
+  expect symbols(page).all(circle => chart.encloses(circle.center()))
 }
 
 // The ship heads north, so the grab is 12 m south of the antenna and 9 m east.
