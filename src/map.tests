@@ -180,6 +180,29 @@ test "a station near the pole is inside the border" {
   expect symbols(page).all(circle => chart.encloses(circle.center()))
 }
 
+// Each region runs north from `south` for `span` degrees.
+table Region | south: F64 | span: F64 {
+  world      | -90.0      | 180.0
+  north_pole | 89.99      | 0.01
+  south_pole | -90.0      | 0.01
+}
+
+// `north` and `east` are in 255ths of the region.
+data Fix { station: Place, north: u8, east: u8 }
+
+test "every mark is inside the border, wherever the grabs are" (region: Region, fixes: List<Fix>) {
+  var releases = "first,bay,0,{region.south},0,9,b\n"
+  for at, fix in fixes {
+    latitude = min(region.south + region.span * F64(fix.north) / 255.0, 90.0)
+    releases.add("{at},{fix.station},0,{latitude},{360.0 * F64(fix.east) / 255.0 - 180.0},9,b\n")
+  }
+
+  chart = Chart.read(draw(releases).page)
+  for mark in chart.marks.filter(mark => mark.tag == "circle" or mark.tag == "rect") {
+    expect chart.encloses(mark.center())
+  }
+}
+
 // The ship heads north, so the grab is 12 m south of the antenna and 9 m east.
 test "north is up, and the scale bar measures the boom" {
   chart = Chart.read(draw("A1,A,0,60,5,9,b").page)
