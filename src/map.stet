@@ -91,14 +91,16 @@ fn grabs_to_draw(grabs: Map<Text, Grab>) -> List<Placed> {
 fn pixels(length: F64) -> Text { length.to_fixed(1) }
 
 fn draw_survey(placed: [Placed], stations: [Station], stack: grain.Stack) -> Html {
-  var positions = List<Position>()
+  // A site is a mean on the globe, so it may lie outside the latitudes and longitudes of its grabs.
+  sites = stations.filter_map(station => station.site?.position)
+  var positions = copy sites
   for grab in placed {
     positions.extend([grab.landing.antenna, grab.landing.position])
   }
 
   view = Frame.around(positions)
 
-  centers = stations.filter_map(station => station.site.map(site => view.point(site.position)))
+  centers = sites.map(site => view.point(site))
   radius = crowding.symbol_radius(centers)
   var space = crowding.Space.new(centers, radius), symbols = List<Html>(), labels = List<Html>()
   for station in stations {
