@@ -1,0 +1,44 @@
+#!/usr/bin/env python3
+"""Checks that many stations take about as long to map as the same number of grabs at one station.
+
+It compares processor times, so that a slow or busy machine makes little difference.
+"""
+import os
+import resource
+import subprocess
+
+GRABS = 40_000
+SIDE = 200
+
+
+def write(name, header, rows):
+    with open(name, "w") as file:
+        file.write(header + "\n")
+        file.writelines(row + "\n" for row in rows)
+
+
+def seconds(station_of, fix_of):
+    """Runs a survey in which each grab's station and fix are worked out from its number."""
+    write(
+        "releases.csv",
+        "grab,station,latitude,longitude,time,depth_m,boom",
+        ("{},{},{},{},0,9,crane".format(n, station_of(n), *fix_of(n)) for n in range(GRABS)),
+    )
+
+    inputs = [f"--{name}={name}.csv" for name in ["releases", "motion", "arms", "sieves"]]
+    before = resource.getrusage(resource.RUSAGE_CHILDREN).ru_utime
+    subprocess.run([os.environ["PROGRAM"], *inputs, "--map=map.svg"], capture_output=True, check=True)
+    return resource.getrusage(resource.RUSAGE_CHILDREN).ru_utime - before
+
+
+def grid(n):
+    return 56 + n // SIDE / 500, n % SIDE / 250
+
+
+write("motion.csv", "time,heading,pitch,roll", ["0,0,0,0"])
+write("arms.csv", "boom,leg,forward_m,starboard_m,down_m", ["crane,all,0,9,5"])
+write("sieves.csv", "grab,63,pan", (f"{n},9,1" for n in range(GRABS)))
+
+baseline = seconds(lambda n: "A", grid)
+ratio = seconds(lambda n: f"S{n}", grid) / baseline
+assert ratio < 5, f"{ratio:.0f} times as long as one station"
