@@ -110,9 +110,10 @@ pub spec fn Station.counts(self, replicates: [Grab]) -> Bool {
     and (@site is not none) == any grab in replicates { grab.placement is :placed(_) }
 }
 
+// The billion grams are written out again, so that a slip in the code's limit can't go unnoticed.
 pub spec fn is_too_heavy(replicates: [Grab]) -> Bool {
   any class in 0..sieve.max_classes {
-    replicates.sum(grab => grab.placed_weight(class)) > sieve.max_micrograms
+    replicates.sum(grab => grab.placed_weight(class)) > 1_000_000_000 * 1_000_000
   }
 }
 
