@@ -49,7 +49,7 @@ The proofs start from the values that were read, and cover any run that gets as 
 | Each station is listed once. It weighs exactly what its own placed grabs do, in each size class and in total, and it has a position if, and only if, one of them was placed. Replicates are only refused if a class would hold over a billion grams. | What that position and depth are. |
 | Cumulative weights never decrease, and the last one is the total. | Working out mean size and sorting from them, which is tested by hand and against a slow model. |
 | A mean or a sorting goes in the class whose limits hold it, at every boundary. | The classes' names and colors, and that the key agrees with the symbols. |
-| The table has one row for each grab and each station. A grab's row has its name, station and status, and if it's unplaced, the reason and no position. | The rest of each row, and writing the rows as CSV. |
+| The table has one row for each grab and each station. A grab's row has its name, station and status, and if it's unplaced, the reason and no position. A station's row has its name and status, and no position if it's unplaced. | The rest of each row, and writing the rows as CSV. |
 | The grabs that are picked for drawing are just those that were placed. | The drawing. Tests read each dot, antenna and station symbol back off the graticule, to half a pixel. |
 
 Also only tested: reading the files and options, that main hands each step's results to the next, the

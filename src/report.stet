@@ -55,12 +55,21 @@ spec fn Row.lists(self, name: Str, grab: Grab) -> Bool {
     }
 }
 
+// Whether the row names the station, and either places it, or gives no position.
+spec fn Row.lists_station(self, station: Station) -> Bool {
+  @kind == "station"
+    and @station == station.name
+    and if station.site is none {
+      @status == "unplaced" and @latitude == "" and @longitude == ""
+    } else {
+      @status == "placed"
+    }
+}
+
 fn rows(grabs: Map<Text, Grab>, stations: [Station], stack: grain.Stack) -> List<Row> {
   claim result.size == grabs.size + stations.size
   claim every at, entry in grabs.entry_list() { result[at].lists(entry.key, entry.value) }
-  claim every at, station in stations {
-    result[grabs.size + at].kind == "station" and result[grabs.size + at].station == station.name
-  }
+  claim every at, station in stations { result[grabs.size + at].lists_station(station) }
 
   grabs.map((name, grab) => grab_row(name, grab, stack))
     + stations.map(station => station_row(station, stack))
@@ -85,7 +94,7 @@ fn grab_row(name: Str, grab: Grab, stack: grain.Stack) -> Row {
 }
 
 fn station_row(station: Station, stack: grain.Stack) -> Row {
-  claim result.kind == "station" and result.station == station.name
+  claim result.lists_station(station)
 
   var row = Row { kind: "station", station: station.name }
   site = station.site else {
