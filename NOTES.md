@@ -13,6 +13,18 @@
   weights.
 - **Where does "moderately sorted" start?** Taken as 0.7 phi, as the map's key shows. Some published
   versions of the scale have 0.71.
+- **What if stations are too close to draw apart?** Each is drawn where it lies, so a later one covers
+  an earlier one, whose label may then stand beside the wrong colors. One reference station 30 km away
+  does that to two that are 30 m apart. They could be spread out on leader lines, or shown in an inset.
+- **Should units that look wrong be refused?** They're taken as given. Sieves headed in millimeters make
+  sand into mud. Times in whole seconds, in both files, make the allowed gap 500 seconds. A floor on the
+  top sieve and on the date would catch both, but would refuse clay-only stacks and elapsed times.
+- **How far apart may replicates be?** There's no limit, so a mistyped station or fix moves the station
+  to where no grab landed. A limit could refuse that, or the table could note it.
+- **Should a blank time, attitude or weight stop the run?** Taken as yes. The grab could be listed as
+  unplaced or not sieved instead, and the motion record passed over.
+- **Should the map show which statistics rest on an open class?** Only the table notes it. With a coarse
+  finest sieve, the pan's assumed width can decide a station's color.
 
 ## Rules that must always hold
 1. Each release uses the motion record nearest in time, and a tie goes to the earlier one.
@@ -54,4 +66,6 @@
 - The map's scale is true at its middle latitude, so a survey that spans many degrees or lies at a pole
   looks stretched. The table isn't affected.
 - On a crowded map, the symbols shrink and cover the landing dots, and a label with no room is left out.
-- `--map` replaces an existing file, all or nothing, but never one of the inputs.
+- `--map` replaces an existing file, all or nothing, but never one of the inputs. If the table is
+  redirected to that same file, the map replaces it too.
+- A leap second is read as the second after it.

@@ -18,8 +18,8 @@ option or a file that can't be read, and with 3 if it can't write its output. If
 stops early, as `head` does, it ends quietly with 141.
 
 ## What it reads
-Each file is CSV with a header, and its rows and columns may come in any order. A time is either like
-`2026-06-01T09:30:00.250Z` or whole milliseconds since 1970.
+Each file is CSV in UTF-8 with a header, and its rows and columns may come in any order. A time is either
+like `2026-06-01T09:30:00.250Z` or whole milliseconds since 1970.
 
 | File | Columns | |
 |-|-|-|
@@ -46,7 +46,7 @@ The proofs start from the values that were read, and cover any run that gets as 
 | A release is placed if, and only if, it has a fix, a depth and a record within the allowed gap. Otherwise the reason that's given is true of it. | The words for each reason. |
 | A grab lands at its own release's depth, and at that release's fix moved by the boom tip's offset under that record's attitude. | The rotation and the move in latitude and longitude. They agree with a separate calculation to about a centimeter. |
 | Every grab that was released or sieved gets one result, with its own sample and station. | |
-| Each station is listed once. It weighs exactly what its own placed grabs do, in each size class and in total, and it has a position if, and only if, one of them was placed. Replicates are only refused if a class would hold over a billion grams. | What that position and depth are. |
+| Each station is listed once. It weighs exactly what its own placed grabs do, in each size class and in total, and it has a position if, and only if, one of them was placed. Replicates are only refused if a class would hold over a billion grams. | What that position and depth are, and whether it's said to have no sediment. |
 | Cumulative weights never decrease, and the last one is the total. | Working out mean size and sorting from them, which is tested by hand and against a slow model. |
 | A mean or a sorting goes in the class whose limits hold it, at every boundary. | The classes' names and colors, and that the key agrees with the symbols. |
 | The table has one row for each grab and each station. A grab's row has its name, station and status, and if it's unplaced, the reason and no position. A station's row has its name and status, and no position if it's unplaced. | The rest of each row, and writing the rows as CSV. |
@@ -57,4 +57,4 @@ exit codes, and that the map is saved whole and never over an input.
 
 Each number's range is checked at run time, as it's read. Nothing proves that a run can't panic, though
 damaged files are tested. The files are held in memory: 11 million motion records and 60,000 grabs took
-5 seconds and 1 GB.
+4 seconds and 1 GB.
