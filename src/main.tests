@@ -129,6 +129,36 @@ test "a mistake in a file is reported, and nothing is printed or saved" with sce
   })
 }
 
+// The ticket's surveys have one boom, whose tip is straight below the antenna.
+fn run_survey(release_rows: Str, motion_rows: Str, sieve_file: Str) -> CommandResult {
+  write_file("r.csv", "grab,station,time,latitude,longitude,depth_m,boom\n{release_rows}\n")
+  write_file("m.csv", "time,heading,pitch,roll\n{motion_rows}\n")
+  write_file("a.csv", "boom,leg,forward_m,starboard_m,down_m\ncrane,all,0,0,5\n")
+  write_file("s.csv", sieve_file)
+  run_command(command)
+}
+
+const one_release = "A1,A,1780304657000,56.46,-5.48,20,crane"
+const level_ship = "1780304657000,0,0,0"
+const medium_sand = "grab,1000,500,250,125,pan\nA1,0,10,80,10,0\n"
+
+test "a time in seconds is refused, in either file" with scenarios {
+  with_survey(() => {
+    expect run_survey("A1,A,1780304657,56.46,-5.48,20,crane", "1780305057,0,0,0", medium_sand)
+      == CommandResult {
+        exit_code: 1,
+        stderr: "grabmap: r.csv: line 2: column time: 1780304657 looks like seconds, not milliseconds\n",
+      }
+
+    expect run_survey(one_release, "{level_ship}\n1000000000,0,0,0", medium_sand) == CommandResult {
+      exit_code: 1,
+      stderr: "grabmap: m.csv: line 3: column time: 1000000000 looks like seconds, not milliseconds\n",
+    }
+
+    expect read_file("map.svg") is none
+  })
+}
+
 test "a missing file is reported" with scenarios {
   with_survey(() => {
     expect run_command(command.replace("m.csv", "x"))
