@@ -91,6 +91,32 @@ test "each release has the arm of the boom that it names" {
   expect releases.map((_, release) => release.arm.forward) == [-20.0, 1.0, -20.0]
 }
 
+// Returns the time that the releases or the motion log makes of a cell on its line 2.
+fn read_time(cell: Str, is_release: Bool) -> Moment {
+  if is_release {
+    return releases_in("A1,A,{cell},0,0,9,crane").values()[0].time
+  }
+
+  read_motion("{motion_header}{cell},0,0,0").records[0].time
+}
+
+// From September 2001 to 2286.
+type SurveySecond = Int where 1_000_000_000 <= it <= 9_999_999_999
+
+test "a survey's time is read as that time or refused, whatever its unit" (second: SurveySecond) {
+  (moment, is_release) = (Moment.from_seconds(second), each(false, true))
+  for cell in ["{second}000", "{moment}"] { expect read_time(cell, is_release) == moment }
+  for cell in ["{second}", " +0{second} ", "{second}.0", "{second}000000", "{second}000000000"] {
+    expect read_time(cell, is_release) fails Mistake { line: 2, .. }
+  }
+}
+
+test "a time that doesn't look like seconds is read as it's written" {
+  moment = Moment.from_ms(each(-1_780_304_657, 0, 999_999_999, 10_000_000_000))
+  expect read_time("{moment.ms()}", each(false, true)) == moment
+  expect read_time("1970-01-21T14:31:44.657Z", each(false, true)).ms() == 1_780_304_657
+}
+
 test "a mistyped fix or depth is refused, and isn't taken as missing" {
   cells = each("56N,0,9", "0,5W,9", "0,0,9m", "NaN,0,9", "0,0,n/a")
   expect releases_in("A1,A,7,{cells},crane\n") fails Mistake { line: 2, .. }
