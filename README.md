@@ -28,6 +28,12 @@ like `2026-06-01T09:30:00.250Z` or whole milliseconds since 1970.
 | arms | `boom`, `leg`, `forward_m`, `starboard_m`, `down_m` | A boom's legs, such as antenna to pedestal and pedestal to tip, are added up. One leg is enough. |
 | sieves | `grab`, one column for each sieve, `pan` | The grams left on each sieve, under its opening in micrometers. |
 
+Units that look wrong are refused, by rules that can err both ways:
+
+| Refused | What that wrongly refuses | What it misses |
+|-|-|-|
+| A whole-number time from 1,000,000,000 to 9,999,999,999, which looks like seconds. | True milliseconds from 12 January to 26 April 1970, as from a logger's own clock that has run for about 12 to 116 days. Add the same amount to the times in both files. | Seconds from before 9 September 2001, and seconds counted from the start of the day, the week or the survey. |
+
 ## What it makes
 **The map** shows each station as a disc colored by mean size, in a ring colored by sorting. Dots mark
 where its grabs landed, with a line back to the antenna. Point at a symbol to see its name and classes.

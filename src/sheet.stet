@@ -73,6 +73,13 @@ pub fn Sheet.number_or_blank(self, column: Str, low: F64, high: F64) -> F64? {
 
 pub fn Sheet.moment(self, column: Str) -> Moment {
   cell = @cell(column)
-  moment = if cell.to_int() is some(ms) { Moment.checked_from_ms(ms) } else { time.parse(cell) }
+  number = cell.to_int()
+
+  // Ten digits are 2001 to 2286 as seconds, and only the first months of 1970 as milliseconds.
+  if number is some(1_000_000_000..=9_999_999_999) {
+    fail @mistake("column {column}: {cell} looks like seconds, not milliseconds")
+  }
+
+  moment = if number is some(ms) { Moment.checked_from_ms(ms) } else { time.parse(cell) }
   moment else fail @unexpected(column, "whole milliseconds or a time like 2026-06-01T09:30:00.250Z")
 }
