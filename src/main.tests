@@ -159,6 +159,22 @@ test "a time in seconds is refused, in either file" with scenarios {
   })
 }
 
+test "sieves in millimeters are refused, in any order" with scenarios {
+  sieve_file = each(
+    "grab,2,1,0.5,0.25,0.125,0.063,pan\nA1,0,0,10,80,10,0,0\n",
+    "grab,0.5,63,16,2,pan\nA1,60,0,10,25,5\n",
+  )
+
+  with_survey(() => {
+    expect run_survey(one_release, level_ship, sieve_file) == CommandResult {
+      exit_code: 1,
+      stderr: "grabmap: s.csv: line 1: the stack of sieves looks like millimeters, not micrometers\n",
+    }
+
+    expect read_file("map.svg") is none
+  })
+}
+
 test "a missing file is reported" with scenarios {
   with_survey(() => {
     expect run_command(command.replace("m.csv", "x"))
