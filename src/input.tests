@@ -148,6 +148,26 @@ test "a bad stack of sieves is refused" {
   expect read_sieves(header) fails Mistake { line: 1, .. }
 }
 
+// A quarter-phi series, from just under 250 mm down to 0.02 mm.
+type QuarterPhi = Int where -31 <= it <= 22
+type SandOrFiner = QuarterPhi where it > 0
+
+test "a real stack that reaches below a millimeter is read in micrometers only" (
+  fine: SandOrFiner,
+  others: List<QuarterPhi>,
+) {
+  millimeters = Set.of(others + [fine]).map(step => (F64(-step) / 4.0).exp2())
+  in_millimeters = millimeters.map(opening => "{opening}").join(",")
+  in_micrometers = millimeters.map(opening => "{opening * 1000.0}").join(",")
+  expect read_sieves("\ngrab,{in_millimeters},pan") fails Mistake { line: 2, .. }
+  expect read_sieves("\ngrab,{in_micrometers},pan") succeeds
+}
+
+test "a stack looks like millimeters only if it's under both 250 and 1" {
+  expect read_sieves("grab,pan,{each("249.9,0.999", "0.999,249.9", "0.5")}") fails Mistake { .. }
+  expect read_sieves("grab,pan,{each("250,0.999", "0.5,250,125", "249.9,1", "1")}") succeeds
+}
+
 test "no column of the sieves file may be repeated, since its weights would be lost" {
   expect read_sieves("grab,63,pan,{each("grab", "63", "Pan")}") fails Mistake { line: 1, .. }
 }
