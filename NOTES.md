@@ -4,7 +4,6 @@
 - **What if stations are too close to draw apart?** Each is drawn where it lies, so a later one covers
   an earlier one, whose label may then stand beside the wrong colors. One reference station 30 km away
   does that to two that are 30 m apart. They could be spread out on leader lines, or shown in an inset.
-- **Should sieves in millimeters be refused?** They're taken as micrometers, which makes sand into mud.
 
 ## Rules that must always hold
 1. Each release uses the motion record nearest in time, and a tie goes to the earlier one.

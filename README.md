@@ -33,6 +33,7 @@ Units that look wrong are refused, by rules that can err both ways:
 | Refused | What that wrongly refuses | What it misses |
 |-|-|-|
 | A whole-number time from 1,000,000,000 to 9,999,999,999, which looks like seconds. | True milliseconds from 12 January to 26 April 1970, as from a logger's own clock that has run for about 12 to 116 days. Add the same amount to the times in both files. | Seconds from before 9 September 2001, and seconds counted from the start of the day, the week or the survey. |
+| A stack whose coarsest opening is under 250 and whose finest is under 1, which looks like millimeters. | A true stack for fines alone, such as a pipette's 63 down to 0.5 µm. Add a column of zeros headed 250. | A stack in millimeters with no sieve under 1 mm, or with one of 250 mm or more, and a stack that mixes the units and has a heading of 250 or more. |
 
 ## What it makes
 **The map** shows each station as a disc colored by mean size, in a ring colored by sorting. Dots mark

@@ -124,7 +124,13 @@ fn sieve_columns(header: Sheet) -> List<SieveColumn> {
   }
 
   if sieves.is_empty() { fail header.mistake("there's no column for a sieve") }
-  sieves.sorted_by(column => -column.opening)
+
+  sieves.sort_by(column => -column.opening)
+  if sieves[0].opening < 250.0 and sieves[sieves.size - 1].opening < 1.0 {
+    fail header.mistake("the stack of sieves looks like millimeters, not micrometers")
+  }
+
+  sieves
 }
 
 fn parse_opening(heading: Str) -> grain.Opening? { grain.Opening.of(try heading.to_float()) }

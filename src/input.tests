@@ -211,7 +211,7 @@ fn read_with(cell: Cell, number: F64) {
     :latitude => _ = releases_in("A1,A,7,{number},0,9,crane")
     :longitude => _ = releases_in("A1,A,7,0,{number},9,crane")
     :depth => _ = releases_in("A1,A,7,0,0,{number},crane")
-    :opening => _ = read_sieves("grab,{number},pan")
+    :opening => _ = read_sieves("grab,{number},250,pan")
   }
 }
 
