@@ -37,12 +37,14 @@ Units that look wrong are refused, by rules that can err both ways:
 
 ## What it makes
 **The map** shows each station as a disc colored by mean size, in a ring colored by sorting. Dots mark
-where its grabs landed, with a line back to the antenna. Point at a symbol to see its name and classes.
+where its grabs landed, with a line back to the antenna. Point at a symbol to see its name, classes
+and warnings.
 
 **The table** is CSV, with a row for each grab and then one for each station. `status` is `placed` or
 `unplaced`, and `notes` gives the reason. The `tip_` columns are the boom tip's offset from the antenna,
 and `motion_offset_ms` is how long after the release its motion record was taken. Mean size and sorting
-are Folk and Ward's, in phi.
+are Folk and Ward's, in phi. A station whose notes end with `a grab landed over 100 m away` may have a
+mistyped fix or station name among its replicates.
 
 ## What's proved, and what's only tested
 The proofs start from the values that were read, and cover any run that gets as far as an answer.

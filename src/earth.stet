@@ -47,6 +47,17 @@ pub fn Position.moved(self, north: F64, east: F64) -> Position {
   Position.below(@up() + northward + eastward)
 }
 
+// In meters from the Earth's center.
+fn Position.in_space(self) -> Vec3<F64> {
+  up = @up()
+  vec3(up.x, up.y, up.z * (1.0 - eccentricity_squared)) * east_radius(@latitude)
+}
+
+// The straight line's length, which up to 5 km is within a millimeter of the way over the surface.
+pub fn Position.meters_to(self, other: Position) -> F64 {
+  (other.in_space() - @in_space()).length()
+}
+
 pub fn center(positions: [Position]) -> Position {
   require not positions.is_empty()
 

@@ -9,6 +9,13 @@ test "moves by the published lengths of a degree" {
   expect meters_between(at(0.0, 0.0).moved(-110.574, 111.319), at(-0.001, 0.001)) < 0.001
 }
 
+test "measures by the published lengths of a degree, and the Earth's own size" {
+  expect at(60.0, 5.0).meters_to(at(60.001, 5.0)).is_near(111.412, 0.001)
+  expect at(-60.0, 179.9995).meters_to(at(-60.0, -179.9995)).is_near(55.8, 0.001)
+  expect at(0.0, 0.0).meters_to(at(-0.001, 0.0)).is_near(110.574, 0.001)
+  expect at(90.0, 0.0).meters_to(at(-90.0, 0.0)).is_near(12_713_504.6, 0.1)
+}
+
 test "crosses the 180th meridian and the pole" {
   expect at(0.0, 179.9995).moved(0.0, 111.319).longitude.is_near(-179.9995, 1e-8)
   expect meters_between(at(89.9995, 10.0).moved(111.694, 0.0), at(89.9995, -170.0)) < 0.001

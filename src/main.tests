@@ -175,6 +175,100 @@ test "sieves in millimeters are refused, in any order" with scenarios {
   })
 }
 
+test "times and sieves just outside those rules are read" with scenarios {
+  release_rows = """
+    A1,A,999999999,56.46,-5.48,20,crane
+    A2,A,10000000000,56.46,-5.48,20,crane
+    """
+
+  sieve_file = """
+    grab,250,125,0.5,pan
+    A1,0,100,0,0
+    A2,0,100,0,0
+    """
+
+  with_survey(() => {
+    result = run_survey(release_rows, "999999999,0,0,0\n10000000000,0,0,0", sieve_file)
+    expect result.exit_code == 0
+    expect result.stdout.lines()[1..] == [
+      "grab,A1,A,placed,56.4600000,-5.4800000,20.00,0.00,0.00,5.00,0,100,2.500,176.8,0.306,fine sand,very well sorted,",
+      "grab,A2,A,placed,56.4600000,-5.4800000,20.00,0.00,0.00,5.00,0,100,2.500,176.8,0.306,fine sand,very well sorted,",
+      "station,,A,placed,56.4600000,-5.4800000,20.00,,,,,200,2.500,176.8,0.306,fine sand,very well sorted,2 of 2 grabs combined",
+    ]
+  })
+}
+
+test "replicates that lie far apart are combined, and noted" with scenarios {
+  release_rows = """
+    A1,A,1780304657000,0,0,20,crane
+    A2,A,1780304657000,0,0.0017,20,crane
+    B1,B,1780304657000,0,0.01,20,crane
+    B2,B,1780304657000,0,0.0119,20,crane
+    C1,C,1780304657000,0,0.02,20,crane
+    C2,C,1780304657000,0,0.12,20,crane
+    """
+
+  sieve_file = """
+    grab,1000,500,250,125,pan
+    A1,0,10,80,10,0
+    A2,0,10,80,10,0
+    B1,0,10,80,10,0
+    B2,0,10,80,10,0
+    C1,0,0,50,0,50
+    C2,0,0,50,0,50
+    """
+
+  with_survey(() => {
+    result = run_survey(release_rows, level_ship, sieve_file)
+    expect result.exit_code == 0
+    expect result.stdout.lines()[1..] == [
+      "grab,A1,A,placed,0.0000000,0.0000000,20.00,0.00,0.00,5.00,0,100,1.500,353.6,0.516,medium sand,moderately well sorted,",
+      "grab,A2,A,placed,0.0000000,0.0017000,20.00,0.00,0.00,5.00,0,100,1.500,353.6,0.516,medium sand,moderately well sorted,",
+      "grab,B1,B,placed,0.0000000,0.0100000,20.00,0.00,0.00,5.00,0,100,1.500,353.6,0.516,medium sand,moderately well sorted,",
+      "grab,B2,B,placed,0.0000000,0.0119000,20.00,0.00,0.00,5.00,0,100,1.500,353.6,0.516,medium sand,moderately well sorted,",
+      "grab,C1,C,placed,0.0000000,0.0200000,20.00,0.00,0.00,5.00,0,100,3.686,77.7,2.842,very fine sand,very poorly sorted,over 5% on the top sieve or in the pan",
+      "grab,C2,C,placed,0.0000000,0.1200000,20.00,0.00,0.00,5.00,0,100,3.686,77.7,2.842,very fine sand,very poorly sorted,over 5% on the top sieve or in the pan",
+      "station,,A,placed,0.0000000,0.0008500,20.00,,,,,200,1.500,353.6,0.516,medium sand,moderately well sorted,2 of 2 grabs combined",
+      "station,,B,placed,0.0000000,0.0109500,20.00,,,,,200,1.500,353.6,0.516,medium sand,moderately well sorted,2 of 2 grabs combined; a grab landed over 100 m away",
+      "station,,C,placed,0.0000000,0.0700000,20.00,,,,,200,3.686,77.7,2.842,very fine sand,very poorly sorted,2 of 2 grabs combined; over 5% on the top sieve or in the pan; a grab landed over 100 m away",
+    ]
+
+    svg = saved_map()
+    expect svg.contains(">A: medium sand, moderately well sorted<")
+    expect svg.contains(">B: medium sand, moderately well sorted; a grab landed over 100 m away<")
+  })
+}
+
+test "only a grab that counts toward a station's position can be too far from it" with scenarios {
+  release_rows = """
+    A1,A,1780304657000,0,0,20,crane
+    A2,A,1780304657000,0,0.01,20,crane
+    B1,B,1780304657000,0,0.02,20,crane
+    B2,B,1780304657000,0,0.03,20,crane
+    """
+
+  sieve_file = """
+    grab,1000,500,250,125,pan
+    A1,0,10,80,10,0
+    A2,0,0,0,0,0
+    """
+
+  with_survey(() => {
+    result = run_survey(release_rows, level_ship, sieve_file)
+    expect result.exit_code == 0
+    expect result.stdout.lines()[1..] == [
+      "grab,A1,A,placed,0.0000000,0.0000000,20.00,0.00,0.00,5.00,0,100,1.500,353.6,0.516,medium sand,moderately well sorted,",
+      "grab,A2,A,placed,0.0000000,0.0100000,20.00,0.00,0.00,5.00,0,0,,,,,,no sediment",
+      "grab,B1,B,placed,0.0000000,0.0200000,20.00,0.00,0.00,5.00,0,,,,,,,not sieved",
+      "grab,B2,B,placed,0.0000000,0.0300000,20.00,0.00,0.00,5.00,0,,,,,,,not sieved",
+      "station,,A,placed,0.0000000,0.0000000,20.00,,,,,100,1.500,353.6,0.516,medium sand,moderately well sorted,1 of 2 grabs combined",
+      "station,,B,placed,0.0000000,0.0250000,20.00,,,,,,,,,,,0 of 2 grabs combined; a grab landed over 100 m away",
+    ]
+
+    expect saved_map().contains(">B: no usable sample; a grab landed over 100 m away<")
+  })
+}
+
 test "a missing file is reported" with scenarios {
   with_survey(() => {
     expect run_command(command.replace("m.csv", "x"))

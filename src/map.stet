@@ -168,16 +168,30 @@ fn draw_scale(bar: frame.ScaleBar) -> Html {
 }
 
 fn draw_station(station: Station, at: Point, radius: F64, stack: grain.Stack) -> Html {
-  measured = stack.statistics(station.sample) else {
-    verdict = if station.is_bare { "no sediment" } else { "no usable sample" }
-    symbol = draw_symbol(at, blank, blank, radius)
-    return "<g><title>{station.name}: {verdict}</title>{symbol}</g>\n"
+  statistics = stack.statistics(station.sample)
+  symbol = if statistics is some(measured) {
+    draw_symbol(
+      at,
+      size_color(measured.size_class()),
+      sorting_color(measured.sorting_class()),
+      radius,
+    )
+  } else {
+    draw_symbol(at, blank, blank, radius)
   }
 
-  size = measured.size_class()
-  sorting = measured.sorting_class()
-  symbol = draw_symbol(at, size_color(size), sorting_color(sorting), radius)
-  "<g><title>{station.name}: {size.title}, {sorting.title}</title>{symbol}</g>\n"
+  "<g><title>{station.name}: {describe(station, statistics)}</title>{symbol}</g>\n"
+}
+
+// What pointing at a station's symbol shows after its name.
+fn describe(station: Station, statistics: grain.Statistics?) -> Text {
+  var words: Text = match statistics {
+    some(measured) => "{measured.size_class().title}, {measured.sorting_class().title}"
+    none => if station.is_bare { "no sediment" } else { "no usable sample" }
+  }
+
+  if station.site?.is_scattered == true { words.add("; {survey.scattered_note}") }
+  words
 }
 
 fn draw_symbol(at: Point, disc: Literal, ring: Literal, radius: F64) -> Html {

@@ -105,6 +105,7 @@ fn station_row(station: Station, stack: grain.Stack) -> Row {
   row.set_position(site.position, site.depth)
   row.add_note("{station.combined} of {station.released.with_noun("grab", "grabs")} combined")
   if station.combined > 0 { row.set_sediment(station.sample, stack) }
+  if site.is_scattered { row.add_note(survey.scattered_note) }
   row
 }
 

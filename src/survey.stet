@@ -60,7 +60,14 @@ pub fn place_grabs(
   grabs
 }
 
-pub data Site { position: Position, depth: F64 }
+pub data Site {
+  position: Position,
+  depth: F64,
+  is_scattered: Bool,  // A grab that counts toward the position landed far from it.
+}
+
+const max_scatter_meters = 100.0
+pub const scattered_note = "a grab landed over 100 m away"
 
 pub data Station {
   name: Text,
@@ -222,8 +229,12 @@ fn combine_replicates(name: Str, replicates: [Grab]) -> Station {
 fn mean_site(landings: [Landing]) -> Site? {
   if landings.is_empty() { return none }
 
+  position = earth.center(landings.map(landing => landing.position))
   Site {
-    position: earth.center(landings.map(landing => landing.position)),
+    position,
     depth: landings.sum(landing => landing.depth) / F64(landings.size),
+    is_scattered: landings.any(
+      landing => landing.position.meters_to(position) > max_scatter_meters
+    ),
   }
 }

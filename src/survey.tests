@@ -60,6 +60,22 @@ test "each station has just its own placed grabs' sediment" (drops: List<Drop>) 
   }
 }
 
+// Three grabs land together and the fourth lands `meters` away, so it's 3/4 of that from the mean.
+test "a station is scattered from 100 m on, in any direction and anywhere" (
+  start: Position,
+  bearing: u8,
+) {
+  (meters, is_scattered) = each((133.32, false), (133.35, true))
+  far = start.moved(meters * F64(bearing).cos(), meters * F64(bearing).sin())
+  var fixes = List.filled(3, start), releases = ""
+  fixes.insert(Int(bearing) % 4, far)
+  for at, fix in fixes {
+    releases.add("{at},A,0,{fix.latitude},{fix.longitude},9,b\n")
+  }
+
+  expect stations(grabs_of(releases, ""))[0].site?.is_scattered == is_scattered
+}
+
 type Place = bay | reef | shelf
 type Haul = sediment | empty | not_sieved
 
@@ -92,9 +108,11 @@ test "a station lies at the mean of its grabs with sediment, or else of all that
     site = station.site else continue
     count = F64(counted.size)
     expect site.depth == counted.sum(cast => F64(cast.depth)) / count
-    expect site.position.longitude.is_near(
-      counted.sum(cast => F64(cast.east)) / count / 1000.0,
-      1e-6,
-    )
+    east = counted.sum(cast => F64(cast.east)) / count
+    expect site.position.longitude.is_near(east / 1000.0, 1e-6)
+
+    // A thousandth of a degree is 111.3195 m here.
+    expect site.is_scattered
+      == counted.any(cast => (F64(cast.east) - east).abs() * 111.3195 > 100.0)
   }
 }
