@@ -36,9 +36,10 @@ Units that look wrong are refused, by rules that can err both ways:
 | A stack whose coarsest opening is under 250 and whose finest is under 1, which looks like millimeters. | A true stack for fines alone, such as a pipette's 63 down to 0.5 µm. Add a column of zeros headed 250. | A stack in millimeters with no sieve under 1 mm, or with one of 250 mm or more, and a stack that mixes the units and has a heading of 250 or more. |
 
 ## What it makes
-**The map** shows each station as a disc colored by mean size, in a ring colored by sorting. Dots mark
-where its grabs landed, with a line back to the antenna. Point at a symbol to see its name, classes
-and warnings.
+**The map** shows each station as a disc colored by mean size, in a ring colored by sorting. Dashes
+around the ring mean that over 5% was on the top sieve or in the pan, so the statistics are partly
+assumed. Dots mark where its grabs landed, with a line back to the antenna. Point at a symbol to see its
+name, classes and warnings.
 
 **The table** is CSV, with a row for each grab and then one for each station. `status` is `placed` or
 `unplaced`, and `notes` gives the reason. The `tip_` columns are the boom tip's offset from the antenna,

@@ -31,6 +31,8 @@ pub data Statistics {
   is_extrapolated: Bool,  // Over 5% is on the top sieve or in the pan, whose widths are assumed.
 }
 
+pub const extrapolated_note = "over 5% on the top sieve or in the pan"
+
 // Returns none for a sample that weighs nothing.
 pub fn Stack.statistics(self, sample: Sample) -> Statistics? {
   total = sample.total()

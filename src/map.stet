@@ -1,5 +1,6 @@
 // Draws the map. A station is a disc colored by its mean size, in a ring colored by its sorting.
 import markup
+import math
 import ./crowding
 import ./earth { Position }
 import ./frame { Frame, Point }
@@ -180,7 +181,8 @@ fn draw_station(station: Station, at: Point, radius: F64, stack: grain.Stack) ->
     draw_symbol(at, blank, blank, radius)
   }
 
-  "<g><title>{station.name}: {describe(station, statistics)}</title>{symbol}</g>\n"
+  dashes: Html = if statistics?.is_extrapolated == true { draw_dashes(at, radius) } else { "" }
+  "<g><title>{station.name}: {describe(station, statistics)}</title>{symbol}{dashes}</g>\n"
 }
 
 // What pointing at a station's symbol shows after its name.
@@ -190,6 +192,7 @@ fn describe(station: Station, statistics: grain.Statistics?) -> Text {
     none => if station.is_bare { "no sediment" } else { "no usable sample" }
   }
 
+  if statistics?.is_extrapolated == true { words.add("; {grain.extrapolated_note}") }
   if station.site?.is_scattered == true { words.add("; {survey.scattered_note}") }
   words
 }
@@ -199,6 +202,14 @@ fn draw_symbol(at: Point, disc: Literal, ring: Literal, radius: F64) -> Html {
   """
     <circle cx="{x}" cy="{y}" r="{pixels(radius)}" fill="{ring}" stroke="{ink}" stroke-width="0.7"/>
     <circle cx="{x}" cy="{y}" r="{pixels(radius * 0.68)}" fill="{disc}" stroke="{blank}"/>
+    """
+}
+
+// Marks assumed statistics. The dashes go around the symbol, so that they hide neither color.
+fn draw_dashes(at: Point, radius: F64) -> Html {
+  middle = radius + 2.0
+  """
+    <circle cx="{pixels(at.x)}" cy="{pixels(at.y)}" r="{pixels(middle)}" fill="none" stroke="{ink}" stroke-width="2" stroke-dasharray="{(math.tau * middle / 24.0).to_fixed(3)}"/>
     """
 }
 
@@ -238,10 +249,12 @@ fn draw_key() -> Html {
     <text y="12" font-size="14" font-weight="bold">Ring: sorting (φ)</text>
     {sortings}
     </g>
-    <g transform="translate(0 490)">
+    <g transform="translate(0 462)">
     {draw_key_row(0, blank, blank, "no sediment, or no usable sample", "")}
-    {draw_landing("a grab", Point { x: 13.0, y: 70.0 })}<text x="36" y="74">where a grab landed</text>
-    {draw_antenna(Point { x: 4.0, y: 98.0 }, Point { x: 26.0, y: 98.0 })}<text x="36" y="102">antenna at its release</text>
+    {draw_symbol(Point { x: 13.0, y: 72.0 }, blank, blank, 10.0)}{draw_dashes(Point { x: 13.0, y: 72.0 }, 10.0)}
+    <text x="36" y="69">statistics partly assumed:</text><text x="36" y="83" font-size="11">{grain.extrapolated_note}</text>
+    {draw_landing("a grab", Point { x: 13.0, y: 104.0 })}<text x="36" y="108">where a grab landed</text>
+    {draw_antenna(Point { x: 4.0, y: 128.0 }, Point { x: 26.0, y: 128.0 })}<text x="36" y="132">antenna at its release</text>
     </g>
     """
 }

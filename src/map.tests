@@ -1,4 +1,5 @@
 import ./input
+import ./report
 import ./svg { Element }
 
 // A line of the graticule: what its label says, and where it is on the page.
@@ -64,8 +65,12 @@ fn Chart.dots(self) -> List<Element> {
 
 // Returns the rings and discs of the stations, in that order for each.
 fn symbols(page: Str) -> List<Element> {
-  svg.elements(page).filter(element => element.tag == "circle" and element.title.contains(":"))
+  svg.elements(page).filter(element => {
+    element.tag == "circle" and element.title.contains(":") and not element.is_dashed()
+  })
 }
+
+fn Element.is_dashed(self) -> Bool { @get("stroke-dasharray") != "" }
 
 data Drawn { grabs: Map<Text, Grab>, stations: List<Station>, page: Text }
 
@@ -262,6 +267,7 @@ fn key_rows(page: Str) -> List<KeyRow> {
   for at in 0..all.size - 3 {
     [ring, disc, title, limits] = all[at..at + 4] else panic("there are four")
     if ring.tag != "circle" or disc.tag != "circle" or ring.origin.x < right { continue }
+    if disc.is_dashed() or title.is_dashed() { continue }  // That row has a test of its own.
 
     y = ring.center().y
     expect disc.center() == ring.center() and disc.length("r") < ring.length("r")
@@ -329,6 +335,51 @@ test "a station with no sediment is white, as the key says" {
 test "a station whose grab wasn't sieved isn't said to have no sediment" {
   page = draw("A1,A,0,0,0,9,b").page
   expect symbols(page)[0].title == "A: no usable sample"
+}
+
+const assumed = "over 5% on the top sieve or in the pan"
+
+// The grams on the top sieve and in the pan, beside 19 between them. One gram is just 5%.
+data Tails { station: Place, top: Gram, pan: Gram, is_far: Bool }
+type Gram = Int where 0 <= it <= 2
+
+test "a symbol has dashes around it, and its notes, just where the table has them" (
+  grabs: List<Tails>,
+) {
+  var releases = "first,first,0,0,0,9,b\n", sieves = "grab,500,63,pan\n"
+  for at, grab in grabs {
+    releases.add(
+      "{at},{grab.station},0,{Int(grab.station)},{if grab.is_far { 1 } else { 0 }},9,b\n"
+    )
+    sieves.add("{at},{grab.top},19,{grab.pan}\n")
+  }
+
+  drawn = draw(releases, sieves)
+  rows = report.render(drawn.grabs, drawn.stations, input.read_sieves(sieves).stack)
+  marks = Chart.read(drawn.page).marks
+  for station in drawn.stations {
+    row = rows.lines().first_where(line => line.starts_with("station,,{station.name},"))
+      else panic("every station has a row")
+    circles =
+      marks.filter(mark => mark.tag == "circle" and mark.title.starts_with("{station.name}:"))
+    ring = circles[0]
+    expect ring.title.cut(';').1 == row.cut(';').1
+    expect circles.count(circle => circle.is_dashed()) == if row.contains(assumed) { 1 } else { 0 }
+
+    dashes = circles.first_where(circle => circle.is_dashed()) else continue
+    expect dashes.center() == ring.center() and dashes.get("fill") == "none"
+    expect dashes.length("r") - dashes.length("stroke-width") / 2.0 > ring.length("r")
+  }
+}
+
+test "the key explains the dashes" {
+  all = svg.elements(draw(small_survey).page)
+  dashes = all.first_where(element => element.is_dashed()) else panic("the key has no dashes")
+  expect all
+      .filter(text => text.tag == "text" and text.origin == dashes.origin)
+      .filter(text => text.center().y.is_near(dashes.center().y, 12.0))
+      .map(text => text.text)
+    == ["statistics partly assumed:", assumed]
 }
 
 type Haul = sediment | empty | not_sieved

@@ -135,7 +135,7 @@ fn Row.set_sediment(edit self, sample: Sample, stack: grain.Stack) {
   @sorting_phi = fixed(measured.sorting, 3)
   @size_class = measured.size_class().title
   @sorting_class = measured.sorting_class().title
-  if measured.is_extrapolated { @add_note("over 5% on the top sieve or in the pan") }
+  if measured.is_extrapolated { @add_note(grain.extrapolated_note) }
 }
 
 fn Row.add_note(edit self, note: Str) {

@@ -14,6 +14,8 @@ grep -q '^grab,S06c,S06,unplaced,.*no motion record within the allowed gap$' tab
 grep -q '^grab,S10b,S10,unplaced,.*no antenna fix$' table.csv
 [ "$(grep -c '^station,,S[0-9]*,placed,' table.csv)" = 12 ]
 grep -q '<title>S08: fine sand, very well sorted</title>' map.svg
+marked=$(sed -n 's/.*<title>\(S[0-9]*\): .*; over 5% on the top sieve or in the pan<.*/\1/p' map.svg)
+[ "$(echo $marked)" = 'S01 S05 S12' ]
 
 # A table that's lost to a full disk mustn't look like a success. Not every system has this device.
 if [ -c /dev/full ]; then

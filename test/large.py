@@ -140,11 +140,12 @@ for row in rows[len(releases) :]:
         assert math.dist(site, position(row)) < 1e-7, row
         assert abs(float(row["depth_m"]) - sum(depths) / len(depths)) < 0.00501, row
         check_sediment(row, [sum(in_class) for in_class in zip(*samples)])
-        sites[f"{row['station']}: {row['size_class']}, {row['sorting_class']}"] = site
+        classes = f"{row['station']}: {row['size_class']}, {row['sorting_class']}"
+        sites["; ".join([classes, *row["notes"].split("; ")[1:]])] = site
 
 assert {title.split(":")[0] for title in sites} == replicates.keys()
 
-# Each mark with a title is a landing dot, or the group of a station's two circles.
+# Each mark with a title is a landing dot, or the group of a station's circles.
 chart = xml.parse("map.svg").find("{*}g")
 x_of, y_of = axis(chart, "EW", "x"), axis(chart, "NS", "y")
 marks = [(mark.findtext("{*}title"), mark) for mark in chart.iterfind("*[{*}title]")]
