@@ -420,3 +420,58 @@ test "a replicate that wasn't placed leaves no trace on the chart" {
   alone = Chart.read(draw("A1,A,0,0,0,9,b", sieves).page)
   expect Chart.read(draw("A1,A,0,0,0,9,b\nA2,A,{release},b", sieves).page) == alone
 }
+
+// A station with one grab. `x` and `y` are about pixels, if the survey is 648 wide or 508 high.
+data Plot { name: Text, x: F64, y: F64, has_dashes: Bool = false }
+
+fn draw_plots(plots: [Plot]) -> Drawn {
+  var releases = "", sieves = "grab,500,63,pan\n"
+  for at, plot in plots {
+    releases.add("{at},{plot.name},0,{-plot.y / 1e4},{plot.x / 1e4},9,b\n")
+    sieves.add("{at},0,1,{if plot.has_dashes { 1 } else { 0 }}\n")
+  }
+
+  draw(releases, sieves)
+}
+
+// A station as it's seen on the page. `reach` takes in its dashes, and `label` is on the baseline.
+data Seen { name: Text, center: Point, radius: F64, reach: F64, label: Point? }
+
+fn Chart.stations(self) -> List<Seen> {
+  labels = Map.of(@marks.filter(mark => mark.tag == "text"), mark => (mark.text, mark.center()))
+  var seen = Map<Text, Seen>()
+  for mark in @marks {
+    if mark.tag != "circle" or not mark.title.contains(":") { continue }
+
+    (name, radius) = (mark.title.cut(':').0, mark.length("r"))
+    edit station = seen.get_or_insert(name, Seen {
+      name,
+      center: mark.center(),
+      radius,
+      reach: radius,
+      label: labels.get(name),
+    })
+
+    if mark.is_dashed() { station.reach = radius + mark.length("stroke-width") / 2.0 }
+  }
+
+  seen.values()
+}
+
+fn apart(a: Point, b: Point) -> F64 { (a.x - b.x).hypot(a.y - b.y) }
+
+// Twenty to a row.
+fn in_rows(count: Int) -> List<Plot> {
+  List.filled_by(count, at => Plot {
+    name: "S{at}",
+    x: 34.0 * F64(at % 20),
+    y: 36.0 * F64(at / 20),
+  })
+}
+
+test "above 300 stations, two that overlap get no label, and the heading counts them" {
+  page = draw_plots(in_rows(300) + [Plot { name: "twin", x: 1.0, y: 0.0 }]).page
+  seen = Chart.read(page).stations()
+  expect seen[0].label is none and seen[300].label is none and seen[1].label is not none
+  expect page.contains(">301 of 301 grabs placed. 2 symbols overlap. Positions")
+}
