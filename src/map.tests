@@ -1,3 +1,4 @@
+import random
 import ./input
 import ./report
 import ./svg { Element }
@@ -474,4 +475,56 @@ test "above 300 stations, two that overlap get no label, and the heading counts 
   seen = Chart.read(page).stations()
   expect seen[0].label is none and seen[300].label is none and seen[1].label is not none
   expect page.contains(">301 of 301 grabs placed. 2 symbols overlap. Positions")
+}
+
+table Spread | pixels: F64 {
+  one_spot   | 0.0
+  blot       | 12.0
+  patch      | 90.0
+  basin      | 250.0
+  everywhere | 500.0
+}
+
+// `x` and `y` are in 255ths of the room that its spread leaves.
+data Patch { x: u8, y: u8, spread: Spread }
+
+// A reference station in a corner, and the others dealt out among the patches.
+data Survey { first: Patch, others: List<Patch>, seed: u8 }
+
+fn Survey.draw(self, count: Int, prefix: Str = "S") -> Drawn {
+  patches = @others.first_items(3) + [@first]
+  var rng = random.new(@seed)
+  var plots: List<Plot> = [Plot { name: "REF", x: 648.0, y: 508.0 }]
+  for at in 1..count {
+    Patch { x, y, spread } = patches[at % patches.size]
+    plots.push(Plot {
+      name: "{prefix}{at}",
+      x: F64(x) / 255.0 * (648.0 - spread.pixels) + rng.float() * spread.pixels,
+      y: F64(y) / 255.0 * (508.0 - spread.pixels) + rng.float() * spread.pixels,
+      has_dashes: rng.below(3) == 0,
+    })
+  }
+
+  draw_plots(plots)
+}
+
+fn Seen.overlaps_any(self, all: [Seen], gap: F64) -> Bool {
+  all.any(other => {
+    apart(@center, other.center) < @reach + other.reach + gap and other.name != @name
+  })
+}
+
+test "above 300, no label stands for an overlapped symbol, and the heading counts those" (
+  survey: Survey,
+) {
+  set_time_limit(120s)
+  drawn = survey.draw(301)
+  chart = Chart.read(drawn.page)
+  seen = chart.stations()
+  overlapped = seen.filter(station => station.overlaps_any(seen, -1e-6))
+  expect overlapped.all(station => station.label is none)
+  expect drawn.page.contains("placed. {overlapped.size} symbols overlap. ")
+  for at, station in drawn.stations {
+    expect station.site is some(site) and chart.shows(site.position, seen[at].center)
+  }
 }
