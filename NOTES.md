@@ -13,6 +13,7 @@
    replicates' totals.
 5. A grab's cumulative weights never decrease, and the last one is its total.
 6. No grab goes missing: each one in the input is in the table once, placed or with the reason why not.
+7. No label stands for a symbol that another overlaps.
 
 ## Other rules
 - Each release has one antenna fix. A continuous navigation log isn't read.
@@ -54,6 +55,7 @@
 - The map's scale is true at its middle latitude, so a survey that spans many degrees or lies at a pole
   looks stretched. The table isn't affected.
 - On a crowded map, the symbols shrink and cover the landing dots, and a label with no room is left out.
+- A symbol's dashes are part of it, so a symbol that only they overlap is counted, and has no label.
 - `--map` replaces an existing file, all or nothing, but never one of the inputs. If the table is
   redirected to that same file, the map replaces it too.
 - A leap second is read as the second after it.

@@ -1,35 +1,44 @@
-// Keeps a map with many stations readable. All lengths are in pixels.
+// Finds what's in the way of a symbol or a label. All lengths are in pixels.
 import ./frame { Point }
 
-pub const full_radius = 17.0
-const smallest_radius = 4.0
+// A station's symbol as far out as it's drawn.
+pub data Circle { center: Point, reach: F64 }
 
-// Returns the largest radius at which no more than a tenth of the symbols overlap another. One
-// close pair in a large survey then doesn't shrink all the rest. The centers are all in the frame.
-pub fn symbol_radius(centers: [Point]) -> F64 {
-  for radius in [full_radius, 13.0, 10.0, 8.0, 6.0] {
-    // Comparing every pair takes too long in a huge survey, which can't fit anyway.
-    if F64(centers.size) * 0.9 > most_apart(2.0 * radius) { continue }
+// Returns, for each circle, whether it overlaps another. They're all of about one size.
+pub fn find_overlaps(circles: [Circle]) -> List<Bool> {
+  // Any two circles in one cell overlap. So only one that's alone in its cell has to look around,
+  // and the time grows no faster than the number of circles.
+  side = circles.map(circle => circle.reach).min() else return []
+  farthest = circles.map(circle => circle.reach).max() else return []
+  span = (2.0 * farthest / side).ceil().to_int() else panic("a circle has a size")
 
-    overlapping = centers.count(center => has_neighbor(center, centers, 2.0 * radius))
-    if overlapping * 10 <= centers.size { return radius }
-  }
+  var cells = Map<(Int, Int), List<Circle>>()
+  for circle in circles { cells.get_or_insert(circle.cell(side), []).push(circle) }
 
-  smallest_radius
+  circles.map(circle => {
+    (column, row) = circle.cell(side)
+    if cells.get((column, row)) is some([_, _, ..]) { return true }
+
+    for x in column - span..=column + span {
+      for y in row - span..=row + span {
+        if (x, y) == (column, row) { continue }
+        if cells.get((x, y)) is some(others) and others.any(other => circle.overlaps(other)) {
+          return true
+        }
+      }
+    }
+
+    false
+  })
 }
 
-// The most symbols of this width that the frame could hold with none overlapping.
-fn most_apart(width: F64) -> F64 { (frame.width / width + 1.0) * (frame.height / width + 1.0) }
+fn Circle.cell(self, side: F64) -> (Int, Int) {
+  ((@center.x / side).to_int_clamped(), (@center.y / side).to_int_clamped())
+}
 
-// `center` is itself one of `centers`, so it takes two within reach.
-fn has_neighbor(center: Point, centers: [Point], reach: F64) -> Bool {
-  var found = 0
-  for other in centers {
-    if (other.x - center.x).abs() < reach and (other.y - center.y).abs() < reach { found += 1 }
-    if found == 2 { return true }
-  }
-
-  false
+// Circles that just touch don't overlap, however their distance was rounded.
+fn Circle.overlaps(self, other: Circle) -> Bool {
+  @center.distance_to(other.center) < @reach + other.reach - 1e-9
 }
 
 data Area { center: Point, half_width: F64, half_height: F64 }

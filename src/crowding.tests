@@ -6,19 +6,6 @@ fn grid(spacing: F64) -> List<Point> {
   })
 }
 
-test "symbols shrink until they're apart" {
-  expect symbol_radius(grid(34.0)) == 17.0
-  expect symbol_radius(grid(25.0)) == 10.0
-  expect symbol_radius(grid(0.0)) == 4.0
-  expect symbol_radius(grid(34.0) + [Point { x: 99.0, y: 99.0 }]) == 17.0
-}
-
-test "a tenth of the symbols may overlap, and no more" {
-  close = [Point { x: 75.0, y: 100.0 }]
-  expect symbol_radius(grid(34.0)[..19] + close) == 17.0
-  expect symbol_radius(grid(34.0)[..18] + close) == 10.0
-}
-
 test "a label takes the first free side, and is left out if there's none" {
   centers = grid(34.0)
   var space = Space.new(centers, 17.0)
@@ -71,14 +58,18 @@ test "no label covers a symbol or another label, and one with room below goes th
   }
 }
 
-test "a frame that's filled with symbols that just fit doesn't shrink them further" {
-  radius = each(17.0, 6.0)
-  (across, down) = (frame.width / radius / 2.0, frame.height / radius / 2.0)
-  (columns, rows) = (across.to_int_clamped(), down.to_int_clamped())
-  centers = List.filled_by(columns * rows, i => Point {
-    x: radius * F64(1 + 2 * (i % columns)),
-    y: radius * F64(1 + 2 * (i / columns)),
+test "the circles that overlap are those that a look at every pair finds" (spots: List<Spot>) {
+  radius = each(4.0, 17.0)
+  circles = spots.map(spot => Circle {
+    center: Point { x: F64(spot.x) / 10.0, y: F64(spot.y) / 10.0 },
+    reach: radius + F64(spot.x % 2 * 3),
   })
 
-  expect symbol_radius(centers) == radius
+  expect find_overlaps(circles) == circles.map(a => {
+    touched = circles.count(b => {
+      (a.center.x - b.center.x).hypot(a.center.y - b.center.y) < a.reach + b.reach - 1e-6
+    })
+
+    touched > 1  // One is the circle itself.
+  })
 }

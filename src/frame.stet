@@ -13,6 +13,10 @@ const min_span_meters = 20.0
 
 pub data Point { x: F64, y: F64 }
 
+pub fn Point.distance_to(self, other: Point) -> F64 {
+  ((other.x - @x).powi(2) + (other.y - @y).powi(2)).sqrt()
+}
+
 pub type Frame {
   latitude: F64,  // At the frame's middle.
   longitude: F64,

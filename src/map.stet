@@ -1,10 +1,10 @@
 // Draws the map. A station is a disc colored by its mean size, in a ring colored by its sorting.
 import markup
 import math
-import ./crowding
 import ./earth { Position }
 import ./frame { Frame, Point }
 import ./grain { SizeClass, SortingClass }
+import ./layout { Pin }
 import ./release { Landing }
 import ./survey { Grab, Station }
 
@@ -35,11 +35,8 @@ const blank: Literal = "#ffffff"
 
 pub fn render(grabs: Map<Text, Grab>, stations: [Station], stack: grain.Stack) -> Text {
   placed = grabs_to_draw(grabs)
-  chart: Html = if placed.is_empty() {
-    `<text x="380" y="310" text-anchor="middle" font-size="16">No grab could be placed.</text>`
-  } else {
-    draw_survey(placed, stations, stack)
-  }
+  (chart, overlapping) = draw_survey(placed, stations, stack)
+  overlaps = if overlapping == 0 { "" } else { " {overlapping.with_commas()} symbols overlap." }
 
   unplaced = grabs.size - placed.size
   left_off = if unplaced == 0 {
@@ -53,7 +50,7 @@ pub fn render(grabs: Map<Text, Grab>, stations: [Station], stack: grain.Stack) -
     <title>Mean grain size and sorting</title>
     <rect width="1140" height="740" fill="{blank}"/>
     <text x="90" y="38" font-size="21" font-weight="bold">Mean grain size and sorting</text>
-    <text x="90" y="60" font-size="13">{placed.size.with_commas()} of {grabs.size.with_noun("grab", "grabs")} placed.{left_off} Positions on WGS 84; statistics after Folk and Ward.</text>
+    <text x="90" y="60" font-size="13">{placed.size.with_commas()} of {grabs.size.with_noun("grab", "grabs")} placed.{left_off}{overlaps} Positions on WGS 84; statistics after Folk and Ward.</text>
     <g transform="translate(90 76)">
     <rect width="{pixels(frame.width)}" height="{pixels(frame.height)}" fill="#f1f6f9" stroke="{ink}"/>
     {chart}
@@ -91,7 +88,18 @@ fn grabs_to_draw(grabs: Map<Text, Grab>) -> List<Placed> {
 
 fn pixels(length: F64) -> Text { length.to_fixed(1) }
 
-fn draw_survey(placed: [Placed], stations: [Station], stack: grain.Stack) -> Html {
+// Rounds as `pixels` does, so that the overlaps that are counted are those on the page.
+fn as_printed(point: Point) -> Point { Point { x: point.x.round_to(1), y: point.y.round_to(1) } }
+
+// Returns the chart, and how many of its symbols overlap another.
+fn draw_survey(placed: [Placed], stations: [Station], stack: grain.Stack) -> (Html, Int) {
+  if placed.is_empty() {
+    return (
+      `<text x="380" y="310" text-anchor="middle" font-size="16">No grab could be placed.</text>`,
+      0,
+    )
+  }
+
   // A site is a mean on the globe, so it may lie outside the latitudes and longitudes of its grabs.
   sites = stations.filter_map(station => station.site?.position)
   var positions = copy sites
@@ -101,16 +109,19 @@ fn draw_survey(placed: [Placed], stations: [Station], stack: grain.Stack) -> Htm
 
   view = Frame.around(positions)
 
-  centers = sites.map(site => view.point(site))
-  radius = crowding.symbol_radius(centers)
-  var space = crowding.Space.new(centers, radius), symbols = List<Html>(), labels = List<Html>()
-  for station in stations {
-    site = station.site else continue
-    center = view.point(site.position)
-    symbols.push(draw_station(station, center, radius, stack))
-    if space.reserve_label(center, station.name) is some(at) {
-      labels.push(draw_label(station.name, at))
-    }
+  mapped = stations.filter(station => station.site is not none)
+  statistics = mapped.map(station => stack.statistics(station.sample))
+  pins = List.filled_by(mapped.size, at => Pin {
+    name: mapped[at].name,
+    site: as_printed(view.point(sites[at])),
+    has_dashes: statistics[at]?.is_extrapolated == true,
+  })
+
+  plan = layout.arrange(pins)
+  var symbols = List<Html>(), labels = List<Html>()
+  for at, spot in plan.spots {
+    symbols.push(draw_station(mapped[at], statistics[at], spot.center, plan.radius))
+    if spot.label is some(label) { labels.push(draw_label(pins[at].name, label)) }
   }
 
   antennas = placed.map(grab => {
@@ -119,8 +130,8 @@ fn draw_survey(placed: [Placed], stations: [Station], stack: grain.Stack) -> Htm
 
   // Landings go over the symbols, unless those are so small that their colors would be hidden.
   landings = placed.map(grab => draw_landing(grab.name, view.point(grab.landing.position)))
-  marks = if radius == crowding.full_radius { symbols + landings } else { landings + symbols }
-  """
+  marks = if plan.radius == layout.full_radius { symbols + landings } else { landings + symbols }
+  chart: Html = """
     {draw_graticule(view)}
     {antennas}
     {marks}
@@ -128,6 +139,8 @@ fn draw_survey(placed: [Placed], stations: [Station], stack: grain.Stack) -> Htm
     {labels}</g>
     {draw_scale(view.scale_bar())}
     """
+
+  (chart, plan.overlapping)
 }
 
 fn draw_label(name: Str, at: Point) -> Html {
@@ -168,8 +181,7 @@ fn draw_scale(bar: frame.ScaleBar) -> Html {
     """
 }
 
-fn draw_station(station: Station, at: Point, radius: F64, stack: grain.Stack) -> Html {
-  statistics = stack.statistics(station.sample)
+fn draw_station(station: Station, statistics: grain.Statistics?, at: Point, radius: F64) -> Html {
   symbol = if statistics is some(measured) {
     draw_symbol(
       at,
@@ -207,7 +219,7 @@ fn draw_symbol(at: Point, disc: Literal, ring: Literal, radius: F64) -> Html {
 
 // Marks assumed statistics. The dashes go around the symbol, so that they hide neither color.
 fn draw_dashes(at: Point, radius: F64) -> Html {
-  middle = radius + 2.0
+  middle = radius + layout.dashes_reach - 1.0
   """
     <circle cx="{pixels(at.x)}" cy="{pixels(at.y)}" r="{pixels(middle)}" fill="none" stroke="{ink}" stroke-width="2" stroke-dasharray="{(math.tau * middle / 24.0).to_fixed(3)}"/>
     """

@@ -465,7 +465,7 @@ fn apart(a: Point, b: Point) -> F64 { (a.x - b.x).hypot(a.y - b.y) }
 fn in_rows(count: Int) -> List<Plot> {
   List.filled_by(count, at => Plot {
     name: "S{at}",
-    x: 34.0 * F64(at % 20),
+    x: 30.0 * F64(at % 20),
     y: 36.0 * F64(at / 20),
   })
 }
