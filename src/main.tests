@@ -175,6 +175,36 @@ test "sieves in millimeters are refused, in any order" with scenarios {
   })
 }
 
+test "the table has close stations where they lie, though the map keeps them apart" with scenarios {
+  release_rows = """
+    A1,A,1780304657000,56.46,-5.48,20,crane
+    B1,B,1780304657000,56.46027,-5.48,20,crane
+    R1,REF,1780304657000,56.73,-5.48,20,crane
+    """
+
+  sieve_file = """
+    grab,4000,2000,1000,500,250,125,63,32,pan
+    A1,0,90,10,0,0,0,0,0,0
+    B1,0,0,0,0,0,0,10,90,0
+    R1,0,0,0,10,80,10,0,0,0
+    """
+
+  with_survey(() => {
+    result = run_survey(release_rows, level_ship, sieve_file)
+    expect result.exit_code == 0
+    expect result.stdout.lines()[1..] == [
+      "grab,A1,A,placed,56.4600000,-5.4800000,20.00,0.00,0.00,5.00,0,100,-1.444,2720.7,0.408,gravel,well sorted,",
+      "grab,B1,B,placed,56.4602700,-5.4800000,20.00,0.00,0.00,5.00,0,100,4.423,46.6,0.399,mud,well sorted,",
+      "grab,R1,REF,placed,56.7300000,-5.4800000,20.00,0.00,0.00,5.00,0,100,1.500,353.6,0.516,medium sand,moderately well sorted,",
+      "station,,A,placed,56.4600000,-5.4800000,20.00,,,,,100,-1.444,2720.7,0.408,gravel,well sorted,1 of 1 grab combined",
+      "station,,B,placed,56.4602700,-5.4800000,20.00,,,,,100,4.423,46.6,0.399,mud,well sorted,1 of 1 grab combined",
+      "station,,REF,placed,56.7300000,-5.4800000,20.00,,,,,100,1.500,353.6,0.516,medium sand,moderately well sorted,1 of 1 grab combined",
+    ]
+
+    expect not saved_map().contains("symbols overlap")
+  })
+}
+
 test "times and sieves just outside those rules are read" with scenarios {
   release_rows = """
     A1,A,999999999,56.46,-5.48,20,crane

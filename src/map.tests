@@ -528,3 +528,41 @@ test "above 300, no label stands for an overlapped symbol, and the heading count
     expect station.site is some(site) and chart.shows(site.position, seen[at].center)
   }
 }
+
+const example_releases: Str = embed "../example/releases.csv"
+const example_motion: Str = embed "../example/motion.csv"
+const example_arms: Str = embed "../example/arms.csv"
+const example_sieves: Str = embed "../example/sieves.csv"
+
+fn draw_example(more_releases: Str) -> Drawn {
+  sieving = input.read_sieves(example_sieves)
+  releases = input.read_releases(example_releases + more_releases, input.read_arms(example_arms))
+  grabs = survey.place_grabs(releases, sieving.samples, input.read_motion(example_motion), 500ms)
+  stations = survey.stations(grabs)
+  Drawn { grabs, stations, page: render(grabs, stations, sieving.stack) }
+}
+
+const reference_10_km_north = "R1,REF,2026-06-01T09:04:17.436Z,56.55,-5.478,30,crane"
+
+const close_pair = """
+  A1,A,0,56.46,-5.48,20,b
+  B1,B,0,56.46027,-5.48,20,b
+  R1,REF,0,56.73,-5.48,20,b
+  """
+
+test "a distant reference station doesn't make the others hide each other" {
+  drawn = if each(false, true) { draw_example(reference_10_km_north) } else { draw(close_pair) }
+  seen = Chart.read(drawn.page).stations()
+  expect seen.size == drawn.stations.size
+  expect not seen.any(station => station.overlaps_any(seen, 0.0))
+}
+
+test "the example's stations have room, and stay where they lie" {
+  drawn = draw_example("")
+  chart = Chart.read(drawn.page)
+  for at, seen in chart.stations() {
+    expect drawn.stations[at].site is some(site) and chart.shows(site.position, seen.center)
+    expect seen.radius == 17.0 and seen.label is not none
+    expect (seen.reach > seen.radius) == ["S01", "S05", "S12"].has(seen.name)
+  }
+}
