@@ -566,3 +566,62 @@ test "the example's stations have room, and stay where they lie" {
     expect (seen.reach > seen.radius) == ["S01", "S05", "S12"].has(seen.name)
   }
 }
+
+const leader_color = "#e0201b"
+
+// Where a reader finds that the station lies: at the end of its symbol's line, if it has one.
+fn Chart.trace(self, symbol: Point) -> Point {
+  line = @marks.first_where(mark => {
+    mark.tag == "line" and mark.get("stroke") == leader_color and mark.point("x1", "y1") == symbol
+  })
+
+  line?.point("x2", "y2") else symbol
+}
+
+fn expect_each_seen_and_found(drawn: Drawn) {
+  chart = Chart.read(drawn.page)
+  seen = chart.stations()
+  sites = seen.map(station => chart.trace(station.center))
+  expect seen.size == drawn.stations.size and not drawn.page.contains("symbols overlap")
+  for at, station in seen {
+    expect not station.overlaps_any(seen, 0.7)  // That's the width of two outlines.
+    for side in [-station.reach, station.reach] {
+      expect chart.encloses(Point { x: station.center.x + side, y: station.center.y + side })
+    }
+
+    expect drawn.stations[at].site is some(site) and chart.shows(site.position, sites[at])
+    if sites[at] == station.center { continue }
+
+    // It was moved, so it had a neighbor, and nothing covers the end of its line.
+    expect sites.count(other => apart(other, sites[at]) < 2.0 * station.radius + 7.1) > 1
+    expect seen.all(other => apart(other.center, sites[at]) > other.reach + 2.0)
+    expect not seen.any(other => {
+      other.label is some(label)
+        and label.x.is_near(sites[at].x, 4.0 * F64(other.name.char_count()) + 2.0)
+        and (label.y - 4.0).is_near(sites[at].y, 8.0)
+    })
+  }
+
+  // No line is drawn over a symbol.
+  expect chart.marks.find_last_where(mark => mark.tag == "line") is some(line)
+    and not chart.marks[..line].any(mark => mark.title.contains(":"))
+  expect_grabs_in_place(drawn)
+}
+
+type UpTo40 = Int where 1 <= it <= 40
+
+test "each of up to 40 stations is seen and found, however they lie" (
+  survey: Survey,
+  count: UpTo40,
+) {
+  set_time_limit(120s)
+  expect_each_seen_and_found(survey.draw(count))
+}
+
+test "each of up to 300 stations is seen and found, however they lie" (
+  survey: Survey,
+  is_full: Bool,
+) {
+  set_time_limit(120s)
+  expect_each_seen_and_found(survey.draw(if is_full { 300 } else { 41 + Int(survey.seed) }))
+}
