@@ -1,9 +1,7 @@
 # Notes
 
 ## Open questions
-- **What if stations are too close to draw apart?** Each is drawn where it lies, so a later one covers
-  an earlier one, whose label may then stand beside the wrong colors. One reference station 30 km away
-  does that to two that are 30 m apart. They could be spread out on leader lines, or shown in an inset.
+None.
 
 ## Rules that must always hold
 1. Each release uses the motion record nearest in time, and a tie goes to the earlier one.
@@ -13,7 +11,9 @@
    replicates' totals.
 5. A grab's cumulative weights never decrease, and the last one is its total.
 6. No grab goes missing: each one in the input is in the table once, placed or with the reason why not.
-7. No label stands for a symbol that another overlaps.
+7. On a map of up to 300 stations, both colors of every station can be seen, and where it truly lies
+   can be found.
+8. No label stands for a symbol that another overlaps.
 
 ## Other rules
 - Each release has one antenna fix. A continuous navigation log isn't read.
@@ -54,7 +54,11 @@
   the finer or the less sorted class.
 - The map's scale is true at its middle latitude, so a survey that spans many degrees or lies at a pole
   looks stretched. The table isn't affected.
-- On a crowded map, the symbols shrink and cover the landing dots, and a label with no room is left out.
+- Symbols shrink until no more than a tenth are crowded, but up to 300 stations, never below 12 pixels
+  across. Shrunken symbols cover the landing dots, and a label with no room is left out.
+- Up to 300 stations, all the symbols that would overlap are moved aside, so that none covers another's
+  true position. Those with room stay, unless that would leave no room for the rest, when all are moved.
+  Landing dots, antennas and the table's positions never move.
 - A symbol's dashes are part of it, so a symbol that only they overlap is counted, and has no label.
 - `--map` replaces an existing file, all or nothing, but never one of the inputs. If the table is
   redirected to that same file, the map replaces it too.

@@ -41,6 +41,10 @@ around the ring mean that over 5% was on the top sieve or in the pan, so the sta
 assumed. Dots mark where its grabs landed, with a line back to the antenna. Point at a symbol to see its
 name, classes and warnings.
 
+With up to 300 stations, no symbol overlaps another. Crowded ones are moved aside, each with a red line
+to a cross at its true position. Point at a line or a cross to see whose it is. Above 300, symbols stay
+where they lie. Those that overlap get no label, and the line under the title counts them.
+
 **The table** is CSV, with a row for each grab and then one for each station. `status` is `placed` or
 `unplaced`, and `notes` gives the reason. The `tip_` columns are the boom tip's offset from the antenna,
 and `motion_offset_ms` is how long after the release its motion record was taken. Mean size and sorting

@@ -41,9 +41,29 @@ fn Circle.overlaps(self, other: Circle) -> Bool {
   @center.distance_to(other.center) < @reach + other.reach - 1e-9
 }
 
-data Area { center: Point, half_width: F64, half_height: F64 }
+pub data Area { center: Point, half_width: F64, half_height: F64 }
 
-fn Area.is_in_frame(self) -> Bool { @half_width <= @center.x <= frame.width - @half_width }
+pub fn Area.square(center: Point, half_side: F64) -> Area {
+  Area { center, half_width: half_side, half_height: half_side }
+}
+
+// The north arrow and the longest scale bar.
+const furniture = [
+  Area { center: Point { x: 18.0, y: 27.0 }, half_width: 10.0, half_height: 19.0 },
+  Area { center: Point { x: 140.0, y: frame.height - 9.0 }, half_width: 130.0, half_height: 9.0 },
+]
+
+// Whether it's inside the border, and off the north arrow and the scale bar.
+pub fn Area.is_on_chart(self) -> Bool {
+  @half_width < @center.x < frame.width - @half_width
+    and @half_height < @center.y < frame.height - @half_height
+    and furniture.all(other => @is_apart(other, 0.0))
+}
+
+pub fn Area.is_apart(self, other: Area, gap: F64) -> Bool {
+  (@center.x - other.center.x).abs() >= @half_width + other.half_width + gap
+    or (@center.y - other.center.y).abs() >= @half_height + other.half_height + gap
+}
 
 const frame_columns = frame.width.to_int_clamped()
 const frame_rows = frame.height.to_int_clamped()
@@ -66,14 +86,13 @@ pub type Space { radius: F64, taken: List<List<Bool>> }
 
 pub fn Space.new(centers: [Point], radius: F64) -> Space {
   var space = Space { radius, taken: List.filled(frame_rows, List.filled(frame_columns, false)) }
-  for center in centers {
-    space.occupy(Area { center, half_width: radius, half_height: radius }.pixels())
-  }
+  for center in centers { space.occupy(Area.square(center, radius)) }
 
   space
 }
 
-fn Space.occupy(edit self, pixels: Pixels) {
+pub fn Space.occupy(edit self, area: Area) {
+  pixels = area.pixels()
   for y in pixels.top..pixels.bottom { @taken[y][pixels.left..pixels.right].fill(true) }
 }
 
@@ -91,8 +110,8 @@ pub fn Space.reserve_label(edit self, symbol: Point, text: Str) -> Point? {
   down = @radius + half_height + 3.0
   for (x, y) in [(0.0, down), (0.0, -down), (across, 0.0), (-across, 0.0)] {
     area = Area { center: Point { x: symbol.x + x, y: symbol.y + y }, half_width, half_height }
-    if area.is_in_frame() and @is_free(area.pixels()) {
-      @occupy(area.pixels())
+    if area.is_on_chart() and @is_free(area.pixels()) {
+      @occupy(area)
       return area.center
     }
   }

@@ -1,12 +1,16 @@
 // Chooses the symbols' size, and where each symbol and label goes. All lengths are in pixels.
-import ./crowding { Circle, Space }
+import ./crowding { Area, Circle, Space }
 import ./frame { Point }
 
 pub const full_radius = 17.0
 const radii = [full_radius, 13.0, 10.0, 8.0, 6.0]
 
-// How far a symbol's dashes reach beyond its radius.
+// How far a symbol's dashes reach beyond its radius, and a cross from its middle.
 pub const dashes_reach = 3.0
+pub const cross_reach = 4.0
+
+// Up to this many stations, no symbol overlaps another.
+const most_kept_apart = 300
 
 // A station, at its true position.
 pub data Pin { name: Text, site: Point, has_dashes: Bool }
@@ -18,6 +22,19 @@ pub data Spot { center: Point, label: Point? = none }
 pub data Layout { radius: F64, spots: List<Spot>, overlapping: Int = 0 }
 
 pub fn arrange(pins: [Pin]) -> Layout {
+  if pins.size > most_kept_apart { return leave_in_place(pins) }
+
+  smallest = 6.0
+  for radius in radii.filter(size => size >= smallest) {
+    kept = keep_those_with_room(pins, radius)
+    if radius > smallest and not is_few(kept.map(spot => spot is none)) { continue }
+    if move_aside(pins, kept, radius, fine_grid) is some(layout) { return layout }
+  }
+
+  move_all(pins)
+}
+
+fn leave_in_place(pins: [Pin]) -> Layout {
   radius = radii.first_where(size => is_few(find_overlaps(pins, size))) else 4.0
   overlaps = find_overlaps(pins, radius)
   var spots = pins.map(pin => Spot { center: pin.site })
@@ -36,9 +53,102 @@ fn find_overlaps(pins: [Pin], radius: F64) -> List<Bool> {
   }))
 }
 
+// Returns none for each station that has no room where it lies.
+fn keep_those_with_room(pins: [Pin], radius: F64) -> List<Spot?> {
+  overlaps = find_overlaps(pins, radius + 0.5)  // The half pixel keeps the outlines apart too.
+  List.filled_by(pins.size, at => if overlaps[at] { none } else { Spot { center: pins[at].site } })
+}
+
+// The spots that a symbol may be moved to.
+data Grid { across: F64, down: F64 }
+
+const fine_grid = Grid { across: 5.0, down: 5.0 }
+
+fn Grid.spots(self) -> List<Spot> {
+  columns = (frame.width / @across).to_int_clamped()
+  rows = (frame.height / @down).to_int_clamped()
+  List.filled_by(columns * rows, at => Spot {
+    center: Point { x: @across * (F64(at % columns) + 0.5), y: @down * (F64(at / columns) + 0.5) },
+  })
+}
+
+// The last resort, if the stations that could stay leave no room for the rest. Its grid has over
+// 900 spots that all clear each other, and a cross rules out at most two.
+fn move_all(pins: [Pin]) -> Layout {
+  move_aside(pins, List.filled(pins.size, none), 6.0, Grid { across: 22.0, down: 22.0 })
+    else panic("the grid has room for every station")
+}
+
+// Gives each station that wasn't kept a free spot near it. Returns none if the spots run out.
+fn move_aside(pins: [Pin], kept: [Spot?], radius: F64, grid: Grid) -> Layout? {
+  movers = List.filled_by(pins.size, at => at).filter(at => kept[at] is none)
+  sites = movers.map(at => pins[at].site)
+
+  var free = if movers.is_empty() { List<Spot>() } else { grid.spots() }
+  free.retain(spot => spot.is_on_chart(radius) and sites.all(site => spot.shows(site, radius)))
+  for stayer in kept.filter_map(spot => spot) { free.retain(spot => spot.clears(stayer, radius)) }
+
+  var chosen = List<Spot>()
+  for site in sites {
+    nearest = copy try free.min_by(spot => spot.cost(site))
+    free.retain(spot => spot.clears(nearest, radius))
+    chosen.push(nearest)
+  }
+
+  untangle(edit chosen, sites)
+
+  var spots = List.filled_by(pins.size, at => kept[at] else Spot { center: pins[at].site })
+  for turn, at in movers { spots[at] = chosen[turn] }
+
+  add_labels(edit spots, pins, radius, _ => true)
+  Layout { radius, spots }
+}
+
+fn Spot.is_on_chart(self, radius: F64) -> Bool {
+  Area.square(@center, radius + dashes_reach).is_on_chart()
+}
+
+// Whether the spot leaves the cross at `site` in sight, with a bit of its line.
+fn Spot.shows(self, site: Point, radius: F64) -> Bool {
+  @center.distance_to(site) >= radius + dashes_reach + cross_reach + 2.0
+}
+
+// Whether two spots can both be used, with room for a line to be seen between their symbols.
+fn Spot.clears(self, other: Spot, radius: F64) -> Bool {
+  @center.distance_to(other.center) >= 2.0 * (radius + dashes_reach) + 3.0
+}
+
+// The squared distance from `site`.
+fn Spot.cost(self, site: Point) -> F64 {
+  (@center.x - site.x).powi(2) + (@center.y - site.y).powi(2)
+}
+
+// Trades spots while that lowers their cost. A crowd then keeps its pattern, with its northern
+// stations to the north.
+fn untangle(edit spots: [Spot], sites: [Point]) {
+  loop {
+    var has_traded = false
+    for a in 0..spots.size {
+      for b in 0..a {
+        before = spots[a].cost(sites[a]) + spots[b].cost(sites[b])
+        if spots[b].cost(sites[a]) + spots[a].cost(sites[b]) < before - 1e-6 {
+          spots.swap(a, b)
+          has_traded = true
+        }
+      }
+    }
+
+    if not has_traded { return }
+  }
+}
+
 // Labels each station that `wants` it, if there's room.
 fn add_labels(edit spots: [Spot], pins: [Pin], radius: F64, wants: fn(Int) -> Bool) {
   var space = Space.new(spots.map(spot => spot.center), radius)
+  for at, spot in spots {
+    if spot.center != pins[at].site { space.occupy(Area.square(pins[at].site, cross_reach)) }
+  }
+
   for at, pin in pins {
     if wants(at) {
       spots[at].label = space.reserve_label(spots[at].center, pin.name)

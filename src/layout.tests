@@ -10,7 +10,7 @@ fn pins_at(sites: [Point]) -> List<Pin> {
   sites.map(site => Pin { name: "A", site, has_dashes: false })
 }
 
-fn symbol_radius(sites: [Point]) -> F64 { arrange(pins_at(sites)).radius }
+fn symbol_radius(sites: [Point]) -> F64 { leave_in_place(pins_at(sites)).radius }
 
 test "symbols shrink until they're apart" {
   expect symbol_radius(grid(34.0)) == 17.0
@@ -35,4 +35,36 @@ test "a frame that's filled with symbols that just fit doesn't shrink them furth
   })
 
   expect symbol_radius(centers) == radius
+}
+
+test "one close pair is moved aside, and the rest keep their size and their places" {
+  sites = grid(70.0) + [Point { x: 101.0, y: 100.0 }]
+  layout = arrange(pins_at(sites))
+  expect layout.radius == 17.0
+  for at, spot in layout.spots {
+    expect (spot.center != sites[at]) == (at == 0 or at == 25)
+    expect spot.center.distance_to(sites[at]) < 50.0
+  }
+}
+
+test "a crowd keeps its pattern" {
+  spots = arrange(pins_at(grid(1.0))).spots
+  for at in 0..5 {
+    expect spots[at].center.y < spots[20 + at].center.y
+    expect spots[5 * at].center.x < spots[5 * at + 4].center.x
+  }
+}
+
+// Each site is midway between two spots of the grid, and so rules out both.
+test "the last resort has room for 300 stations at their worst" {
+  sites = List.filled_by(300, at => Point {
+    x: 66.0 + 44.0 * F64(at % 15),
+    y: 77.0 + 22.0 * F64(at / 15),
+  })
+
+  spots = move_all(pins_at(sites)).spots
+  for at, spot in spots {
+    expect spots[..at].all(other => other.center.distance_to(spot.center) > 18.0)
+    expect sites.all(site => site.distance_to(spot.center) > 13.0)
+  }
 }

@@ -31,6 +31,7 @@ table sorting_color(class: SortingClass) -> Literal {
 }
 
 const ink: Literal = "#22303a"
+const leader: Literal = "#e0201b"
 const blank: Literal = "#ffffff"
 
 pub fn render(grabs: Map<Text, Grab>, stations: [Station], stack: grain.Stack) -> Text {
@@ -118,10 +119,12 @@ fn draw_survey(placed: [Placed], stations: [Station], stack: grain.Stack) -> (Ht
   })
 
   plan = layout.arrange(pins)
-  var symbols = List<Html>(), labels = List<Html>()
+  var leaders = List<Html>(), symbols = List<Html>(), labels = List<Html>()
   for at, spot in plan.spots {
+    pin = pins[at]
     symbols.push(draw_station(mapped[at], statistics[at], spot.center, plan.radius))
-    if spot.label is some(label) { labels.push(draw_label(pins[at].name, label)) }
+    if spot.center != pin.site { leaders.push(draw_leader(pin.name, spot.center, pin.site)) }
+    if spot.label is some(label) { labels.push(draw_label(pin.name, label)) }
   }
 
   antennas = placed.map(grab => {
@@ -130,7 +133,8 @@ fn draw_survey(placed: [Placed], stations: [Station], stack: grain.Stack) -> (Ht
 
   // Landings go over the symbols, unless those are so small that their colors would be hidden.
   landings = placed.map(grab => draw_landing(grab.name, view.point(grab.landing.position)))
-  marks = if plan.radius == layout.full_radius { symbols + landings } else { landings + symbols }
+  stacked = leaders + symbols
+  marks = if plan.radius == layout.full_radius { stacked + landings } else { landings + stacked }
   chart: Html = """
     {draw_graticule(view)}
     {antennas}
@@ -141,6 +145,16 @@ fn draw_survey(placed: [Placed], stations: [Station], stack: grain.Stack) -> (Ht
     """
 
   (chart, plan.overlapping)
+}
+
+// The line from a symbol that was moved aside to a cross at its station's true position.
+fn draw_leader(name: Str, symbol: Point, site: Point) -> Html {
+  (x, y, arm) = (pixels(site.x), pixels(site.y), layout.cross_reach)
+  """
+    <line x1="{pixels(symbol.x)}" y1="{pixels(symbol.y)}" x2="{x}" y2="{y}" stroke="{leader}" stroke-width="0.8"><title>{name} lies at this line's cross</title></line>
+    <path d="M{pixels(site.x - arm)} {y} H{pixels(site.x + arm)} M{x} {pixels(site.y - arm)} V{pixels(site.y + arm)}" stroke="{leader}" stroke-width="1.4"><title>{name} lies here</title></path>
+
+    """
 }
 
 fn draw_label(name: Str, at: Point) -> Html {
@@ -211,9 +225,12 @@ fn describe(station: Station, statistics: grain.Statistics?) -> Text {
 
 fn draw_symbol(at: Point, disc: Literal, ring: Literal, radius: F64) -> Html {
   (x, y) = (pixels(at.x), pixels(at.y))
+
+  // The outlines would leave little of a small symbol's ring.
+  disc_share = if radius < 8.0 { 0.58 } else { 0.68 }
   """
     <circle cx="{x}" cy="{y}" r="{pixels(radius)}" fill="{ring}" stroke="{ink}" stroke-width="0.7"/>
-    <circle cx="{x}" cy="{y}" r="{pixels(radius * 0.68)}" fill="{disc}" stroke="{blank}"/>
+    <circle cx="{x}" cy="{y}" r="{pixels(radius * disc_share)}" fill="{disc}" stroke="{blank}"/>
     """
 }
 
@@ -267,6 +284,8 @@ fn draw_key() -> Html {
     <text x="36" y="69">statistics partly assumed:</text><text x="36" y="83" font-size="11">{grain.extrapolated_note}</text>
     {draw_landing("a grab", Point { x: 13.0, y: 104.0 })}<text x="36" y="108">where a grab landed</text>
     {draw_antenna(Point { x: 4.0, y: 128.0 }, Point { x: 26.0, y: 128.0 })}<text x="36" y="132">antenna at its release</text>
+    {draw_leader("a station", Point { x: 22.0, y: 156.0 }, Point { x: 2.0, y: 156.0 })}{draw_symbol(Point { x: 22.0, y: 156.0 }, blank, blank, 6.0)}
+    <text x="36" y="153">symbol moved aside, with a line</text><text x="36" y="167">to the station's true position</text>
     </g>
     """
 }

@@ -122,7 +122,8 @@ fn expect_stations_in_place(drawn: Drawn) {
       continue
     }
 
-    expect circles.size == 2 and circles.all(circle => chart.shows(site.position, circle.center()))
+    expect circles.size == 2
+      and circles.all(circle => chart.shows(site.position, chart.trace(circle.center())))
 
     // A label with no room is left out. Any other is just clear of its own symbol.
     (center, radius) = (circles[0].center(), circles[0].length("r"))
@@ -268,7 +269,7 @@ fn key_rows(page: Str) -> List<KeyRow> {
   for at in 0..all.size - 3 {
     [ring, disc, title, limits] = all[at..at + 4] else panic("there are four")
     if ring.tag != "circle" or disc.tag != "circle" or ring.origin.x < right { continue }
-    if disc.is_dashed() or title.is_dashed() { continue }  // That row has a test of its own.
+    if ring.length("r") < 13.0 { continue }  // The dashes and the line have tests of their own.
 
     y = ring.center().y
     expect disc.center() == ring.center() and disc.length("r") < ring.length("r")
@@ -624,4 +625,24 @@ test "each of up to 300 stations is seen and found, however they lie" (
 ) {
   set_time_limit(120s)
   expect_each_seen_and_found(survey.draw(if is_full { 300 } else { 41 + Int(survey.seed) }))
+}
+
+test "a moved symbol's line ends in a cross that's named, and the key explains it" {
+  page = draw(close_pair).page
+  chart = Chart.read(page)
+  end = chart.trace(chart.stations()[0].center)
+  (x, y) = (end.x - chart.border.origin.x, end.y - chart.border.origin.y)
+  cross = chart.marks.first_where(mark => mark.title == "A lies here") else panic("A has no cross")
+  expect cross.get("d")
+    == "M{pixels(x - 4.0)} {pixels(y)} H{pixels(x + 4.0)} M{pixels(x)} {pixels(y - 4.0)} V{pixels(y + 4.0)}"
+
+  all = svg.elements(page)
+  line = all.last_where(mark => mark.tag == "line" and mark.get("stroke") == leader_color)
+    else panic("there's no line")
+  expect all
+      .filter(text => text.tag == "text" and text.origin == line.origin)
+      .filter(text => text.center().y.is_near(line.point("x1", "y1").y, 12.0))
+      .map(text => text.text)
+      .join(" ")
+    == "symbol moved aside, with a line to the station's true position"
 }
