@@ -646,3 +646,9 @@ test "a moved symbol's line ends in a cross that's named, and the key explains i
       .join(" ")
     == "symbol moved aside, with a line to the station's true position"
 }
+
+test "a distant reference station costs the others neither their names nor their size" {
+  drawn = if each(false, true) { draw_example(reference_10_km_north) } else { draw(close_pair) }
+  seen = Chart.read(drawn.page).stations()
+  expect seen.all(station => station.label is not none and station.radius >= 10.0)
+}
