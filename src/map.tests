@@ -652,3 +652,101 @@ test "a distant reference station costs the others neither their names nor their
   seen = Chart.read(drawn.page).stations()
   expect seen.all(station => station.label is not none and station.radius >= 10.0)
 }
+
+// A name is a prefix and up to two digits. `letter` is how wide its letters are in bold Arial.
+table Naming | prefix: Str    | letter: F64 {
+  brief      | "S"            | 8.0
+  narrow     | "iiiiii"       | 3.3
+  ordinary   | "Stn-00"       | 6.7
+  round      | "OOOOOO"       | 9.3
+  widest     | "WWWWWW"       | 11.3
+  chinese    | "海底調査地点" | 12.0
+}
+
+// The box that a label's letters fill, which are 9 pixels high.
+data Letters { middle: Point, half_width: F64 }
+
+fn Letters.gap_to(self, point: Point) -> F64 {
+  max((point.x - @middle.x).abs() - @half_width, 0.0)
+    .hypot(max((point.y - @middle.y).abs() - 4.5, 0.0))
+}
+
+fn expect_each_named(drawn: Drawn, naming: Naming) {
+  chart = Chart.read(drawn.page)
+  seen = chart.stations()
+  var earlier = List<Letters>()
+  for station in seen {
+    expect station.radius >= 10.0 and station.label is not none
+
+    foot = station.label else continue
+    count = station.name.char_count()
+    digits = station.name.char_list().count(letter => letter.is_digit())
+    letters = Letters {
+      middle: Point { x: foot.x, y: foot.y - 4.0 },
+      half_width: if station.name == "REF" {
+        12.0
+      } else {
+        (F64(count - digits) * naming.letter + F64(digits) * 6.7) / 2.0
+      },
+    }
+
+    for side in [-1.0, 1.0] {
+      expect chart.encloses(Point {
+        x: foot.x + side * letters.half_width,
+        y: letters.middle.y + side * 5.0,
+      })
+    }
+
+    expect letters.gap_to(station.center) > station.radius
+    for other in seen.filter(other => other.name != station.name) {
+      expect apart(letters.middle, station.center) < apart(letters.middle, other.center)
+      expect apart(foot, station.center) < apart(foot, other.center)
+      expect letters.gap_to(station.center) < letters.gap_to(other.center)
+    }
+
+    expect not earlier.any(other => {
+      other.middle.x.is_near(foot.x, other.half_width + letters.half_width)
+        and other.middle.y.is_near(letters.middle.y, 11.0)
+    })
+
+    earlier.push(letters)
+  }
+}
+
+test "each of up to 40 stations is large, and named nearest its own symbol, however they lie" (
+  survey: Survey,
+  count: UpTo40,
+  naming: Naming,
+) {
+  set_time_limit(120s)
+  drawn = survey.draw(each(count, 40), naming.prefix)
+  expect_each_named(drawn, naming)
+  expect_each_seen_and_found(drawn)
+}
+
+test "so is each station on a transect or a grid, however close its rows" (
+  naming: Naming,
+  spacing: u8,
+) {
+  set_time_limit(120s)
+  (columns, step) = (each(1, 6, 39), F64(spacing) / 4.0)
+  plots = List.filled_by(39, at => Plot {
+    name: "{naming.prefix}{at}",
+    x: step * F64(at % columns),
+    y: step * F64(at / columns),
+  })
+
+  drawn = draw_plots(plots + [Plot { name: "REF", x: 648.0, y: 508.0 }])
+  expect_each_named(drawn, naming)
+  expect_each_seen_and_found(drawn)
+}
+
+test "above 40, any label that's shown is nearest its own symbol" (survey: Survey, naming: Naming) {
+  set_time_limit(120s)
+  seen = Chart.read(survey.draw(41 + 2 * Int(survey.seed), naming.prefix).page).stations()
+  for station in seen {
+    foot = station.label else continue
+    middle = Point { x: foot.x, y: foot.y - 4.0 }
+    expect seen.all(other => apart(middle, station.center) < apart(middle, other.center) + 0.2)
+  }
+}
