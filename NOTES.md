@@ -55,9 +55,11 @@ None.
 - The map's scale is true at its middle latitude, so a survey that spans many degrees or lies at a pole
   looks stretched. The table isn't affected.
 - Symbols shrink until no more than a tenth are crowded, but up to 300 stations, never below 12 pixels
-  across. Shrunken symbols cover the landing dots, and a label with no room is left out.
-- Up to 300 stations, all the symbols that would overlap are moved aside, so that none covers another's
-  true position. Those with room stay, unless that would leave no room for the rest, when all are moved.
+  across. Shrunken symbols cover the landing dots.
+- Up to 40 stations, a station is also crowded if a name of up to eight characters has no room beside
+  it. Any other label is left out if it has no room that's nearest its own symbol.
+- Up to 300 stations, all the crowded symbols are moved aside, so that none covers another's true
+  position. Those with room stay, unless that would leave no room for the rest, when all are moved.
   Landing dots, antennas and the table's positions never move.
 - A symbol's dashes are part of it, so a symbol that only they overlap is counted, and has no label.
 - `--map` replaces an existing file, all or nothing, but never one of the inputs. If the table is

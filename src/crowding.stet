@@ -65,6 +65,55 @@ pub fn Area.is_apart(self, other: Area, gap: F64) -> Bool {
     or (@center.y - other.center.y).abs() >= @half_height + other.half_height + gap
 }
 
+pub fn Area.distance_to(self, point: Point) -> F64 {
+  point.distance_to(Point {
+    x: max(@center.x - @half_width, min(point.x, @center.x + @half_width)),
+    y: max(@center.y - @half_height, min(point.y, @center.y + @half_height)),
+  })
+}
+
+// The viewer chooses the font, so this is an estimate for bold letters 12 pixels high.
+pub fn label_width(text: Str) -> F64 {
+  text.char_list().sum(letter => match letter {
+    'M' | 'W' | 'm' | 'w' | '@' | '%' => widest_letter
+    'A'..='Z' => 9.0
+    ' '..='~' => 8.0
+    else => widest_letter
+  })
+}
+
+pub const widest_letter = 12.0
+
+// How far below a label's middle its letters stand.
+pub const baseline = 4.0
+
+// In the order that they're tried.
+pub table Side | x: F64 | y: F64 {
+  below        | 0.0    | 1.0
+  above        | 0.0    | -1.0
+  right        | 1.0    | 0.0
+  left         | -1.0   | 0.0
+}
+
+pub fn Side.label(self, symbol: Point, radius: F64, width: F64) -> Area {
+  (half_width, half_height) = (width / 2.0, 6.0)
+  center = Point {
+    x: symbol.x + @x * (radius + half_width + 3.0),
+    y: symbol.y + @y * (radius + half_height + 3.0),
+  }
+
+  Area { center, half_width, half_height }
+}
+
+// Whether a label is nearer its own symbol than the other, whether that's judged from its middle,
+// its baseline or its edge.
+pub fn Area.is_plainly_nearer(self, own: Point, other: Point) -> Bool {
+  foot = Point { x: @center.x, y: @center.y + baseline }
+  @center.distance_to(own) + 2.0 < @center.distance_to(other)
+    and foot.distance_to(own) + 2.0 < foot.distance_to(other)
+    and @distance_to(own) + 2.0 < @distance_to(other)
+}
+
 const frame_columns = frame.width.to_int_clamped()
 const frame_rows = frame.height.to_int_clamped()
 
@@ -100,19 +149,14 @@ fn Space.is_free(self, pixels: Pixels) -> Bool {
   not @taken[pixels.top..pixels.bottom].any(row => row[pixels.left..pixels.right].has(true))
 }
 
-// Returns the middle of a free place for a label below, above or beside its symbol, if there's one.
-pub fn Space.reserve_label(edit self, symbol: Point, text: Str) -> Point? {
-  // The viewer chooses the font, so this is an estimate for bold letters 12 pixels high.
-  half_width = 4.0 * F64(text.char_count())
-  half_height = 6.0
-
-  across = @radius + half_width + 3.0
-  down = @radius + half_height + 3.0
-  for (x, y) in [(0.0, down), (0.0, -down), (across, 0.0), (-across, 0.0)] {
-    area = Area { center: Point { x: symbol.x + x, y: symbol.y + y }, half_width, half_height }
-    if area.is_on_chart() and @is_free(area.pixels()) {
+// Returns a free place for a label below, above or beside its symbol, if there's one that `suits`.
+pub fn Space.reserve_label(edit self, symbol: Point, text: Str, suits: fn(Area) -> Bool) -> Area? {
+  width = label_width(text)
+  for side in Side.all {
+    area = side.label(symbol, @radius, width)
+    if area.is_on_chart() and @is_free(area.pixels()) and suits(area) {
       @occupy(area)
-      return area.center
+      return area
     }
   }
 

@@ -9,16 +9,17 @@ fn grid(spacing: F64) -> List<Point> {
 test "a label takes the first free side, and is left out if there's none" {
   centers = grid(34.0)
   var space = Space.new(centers, 17.0)
-  expect space.reserve_label(centers[22], "A") == Point { x: 168.0, y: 262.0 }
-  expect space.reserve_label(centers[0], "A") == Point { x: 100.0, y: 74.0 }
-  expect space.reserve_label(centers[0], "A") == Point { x: 76.0, y: 100.0 }
-  expect space.reserve_label(centers[12], "A") is none
+  expect space.reserve_label(centers[22], "a", _ => true)?.center == Point { x: 168.0, y: 262.0 }
+  expect space.reserve_label(centers[0], "a", _ => true)?.center == Point { x: 100.0, y: 74.0 }
+  expect space.reserve_label(centers[0], "a", _ => true)?.center == Point { x: 76.0, y: 100.0 }
+  expect space.reserve_label(centers[12], "a", _ => true)?.center is none
 }
 
 test "a long label stays in the frame" {
   center = Point { x: 60.0, y: 100.0 }
   var space = Space.new([center], 17.0)
-  expect space.reserve_label(center, "A".repeat(20)) == Point { x: 160.0, y: 100.0 }
+  expect space.reserve_label(center, "a".repeat(20), _ => true)?.center
+    == Point { x: 160.0, y: 100.0 }
 }
 
 // In tenths of a pixel, and close enough together to get in each other's way.
@@ -40,7 +41,7 @@ test "no label covers a symbol or another label, and one with room below goes th
   var space = Space.new(centers, radius)
   var taken = centers.map(center => Rectangle { center, width: 2.0 * radius, height: 2.0 * radius })
   for center in centers {
-    found = space.reserve_label(center, "S01")
+    found = space.reserve_label(center, "s01", _ => true)?.center
 
     // This leaves a pixel to spare on each side.
     below = Point { x: center.x, y: center.y + (radius + 9.0) }
@@ -72,4 +73,11 @@ test "the circles that overlap are those that a look at every pair finds" (spots
 
     touched > 1  // One is the circle itself.
   })
+}
+
+test "a label keeps off the north arrow and the scale bar" {
+  (top_left, bottom_left) = (Point { x: 56.0, y: 56.0 }, Point { x: 56.0, y: 580.0 })
+  var space = Space.new([top_left, Point { x: 56.0, y: 90.0 }, bottom_left], 17.0)
+  expect space.reserve_label(top_left, "00000000", _ => true)?.center == Point { x: 108.0, y: 56.0 }
+  expect space.reserve_label(bottom_left, "a", _ => true)?.center == Point { x: 56.0, y: 554.0 }
 }

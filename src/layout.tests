@@ -68,3 +68,35 @@ test "the last resort has room for 300 stations at their worst" {
     expect sites.all(site => site.distance_to(spot.center) > 13.0)
   }
 }
+
+// Each site is on a spot of the grid, or on the edge between two.
+test "the last resort has room for 40 of the widest names at their worst" {
+  (x, y) = (each(162.0, 108.0, 110.0), each(75.0, 104.0, 106.0))
+  pins = List.filled_by(40, at => Pin {
+    name: "WWWWWWWW",
+    site: Point { x: x + 108.0 * F64(at % 5), y: y + 50.0 * F64(at / 5) },
+    has_dashes: true,
+  })
+
+  spots = move_all(pins).spots
+  for at, spot in spots {
+    expect spot.label?.center == Point { x: spot.center.x, y: spot.center.y + 19.0 }
+    expect pins.all(pin => pin.site.distance_to(spot.center) > 17.0)
+    expect not spots[..at].any(other => {
+      other.center.x.is_near(spot.center.x, 96.0) and other.center.y.is_near(spot.center.y, 46.0)
+    })
+  }
+}
+
+test "a name too long to show moves nobody, and one that fits is shown beside a moved symbol" {
+  names = ["A".repeat(200), "Station-01", "Station-02"]
+  sites = [Point { x: 100.0, y: 100.0 }, Point { x: 300.0, y: 300.0 }, Point { x: 300.0, y: 300.0 }]
+  spots = arrange(List.filled_by(3, at => Pin {
+    name: names[at],
+    site: sites[at],
+    has_dashes: false,
+  })).spots
+
+  expect spots[0] == Spot { center: sites[0] }
+  expect spots[1..].all(spot => spot.label is not none)
+}

@@ -1,6 +1,7 @@
 // Draws the map. A station is a disc colored by its mean size, in a ring colored by its sorting.
 import markup
 import math
+import ./crowding
 import ./earth { Position }
 import ./frame { Frame, Point }
 import ./grain { SizeClass, SortingClass }
@@ -124,7 +125,7 @@ fn draw_survey(placed: [Placed], stations: [Station], stack: grain.Stack) -> (Ht
     pin = pins[at]
     symbols.push(draw_station(mapped[at], statistics[at], spot.center, plan.radius))
     if spot.center != pin.site { leaders.push(draw_leader(pin.name, spot.center, pin.site)) }
-    if spot.label is some(label) { labels.push(draw_label(pin.name, label)) }
+    if spot.label is some(label) { labels.push(draw_label(pin.name, label.center)) }
   }
 
   antennas = placed.map(grab => {
@@ -159,7 +160,7 @@ fn draw_leader(name: Str, symbol: Point, site: Point) -> Html {
 
 fn draw_label(name: Str, at: Point) -> Html {
   """
-    <text x="{pixels(at.x)}" y="{pixels(at.y + 4.0)}">{name}</text>
+    <text x="{pixels(at.x)}" y="{pixels(at.y + crowding.baseline)}">{name}</text>
 
     """
 }

@@ -593,8 +593,11 @@ fn expect_each_seen_and_found(drawn: Drawn) {
     expect drawn.stations[at].site is some(site) and chart.shows(site.position, sites[at])
     if sites[at] == station.center { continue }
 
-    // It was moved, so it had a neighbor, and nothing covers the end of its line.
-    expect sites.count(other => apart(other, sites[at]) < 2.0 * station.radius + 7.1) > 1
+    // It was moved, so a neighbor was in the way of its symbol, or of a name that has to be shown.
+    for_name = if seen.size <= 40 { 12.0 * F64(station.name.char_count()) } else { 0.0 }
+    expect sites.count(other => apart(other, sites[at]) < 2.0 * station.radius + 7.1 + for_name) > 1
+
+    // Nothing covers the end of its line.
     expect seen.all(other => apart(other.center, sites[at]) > other.reach + 2.0)
     expect not seen.any(other => {
       other.label is some(label)
