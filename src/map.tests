@@ -753,3 +753,32 @@ test "above 40, any label that's shown is nearest its own symbol" (survey: Surve
     expect seen.all(other => apart(middle, station.center) < apart(middle, other.center) + 0.2)
   }
 }
+
+// The grabs of station A land evenly over a circle. The chart is about 4.5 pixels to a meter.
+fn draw_replicates(count: Int, radius_meters: F64) -> Chart {
+  var releases = "N1,N,0,0.0005,0,9,b\nS1,S,0,-0.0005,0,9,b\n"
+  for at in 0..count {
+    (out, angle) = (radius_meters / 111e3 * (F64(at) / F64(count)).sqrt(), 2.4 * F64(at))
+    releases.add("{at},A,0,{out * angle.sin()},{out * angle.cos()},9,b\n")
+  }
+
+  Chart.read(draw(releases).page)
+}
+
+// The share of the circle at this radius around station A that no later dot covers.
+fn Chart.share_in_sight(self, radius: F64) -> F64 {
+  ring = @marks.find_where(mark => mark.tag == "circle" and mark.title.starts_with("A:"))
+    else panic("A has no symbol")
+  center = @marks[ring].center()
+  dots = @marks[ring..].filter(mark => mark.tag == "circle" and mark.get("r") == "2")
+  points = List.filled_by(60, at => Point {
+    x: center.x + radius * F64(at).cos(),
+    y: center.y + radius * F64(at).sin(),
+  })
+
+  F64(points.count(point => dots.all(dot => apart(dot.center(), point) > 2.3))) / 60.0
+}
+
+test "a station's many replicates don't cover its disc" {
+  expect draw_replicates(60, 2.5).share_in_sight(9.0) > 0.5
+}
