@@ -782,3 +782,9 @@ fn Chart.share_in_sight(self, radius: F64) -> F64 {
 test "a station's many replicates don't cover its disc" {
   expect draw_replicates(60, 2.5).share_in_sight(9.0) > 0.5
 }
+
+test "both colors can be seen, however many grabs land on a symbol" (count: u8, spread: u8) {
+  chart = draw_replicates(1 + Int(count), F64(spread) / 32.0)
+  expect [3.0, 6.0, 9.0].any(in_disc => chart.share_in_sight(in_disc) > 0.5)
+  expect chart.share_in_sight(14.5) > 0.3
+}
