@@ -35,6 +35,9 @@ const ink: Literal = "#22303a"
 const leader: Literal = "#e0201b"
 const blank: Literal = "#ffffff"
 
+// This many landing dots cover at most about half of a full-sized symbol's disc.
+const most_dots = 12
+
 pub fn render(grabs: Map<Text, Grab>, stations: [Station], stack: grain.Stack) -> Text {
   placed = grabs_to_draw(grabs)
   (chart, overlapping) = draw_survey(placed, stations, stack)
@@ -120,26 +123,35 @@ fn draw_survey(placed: [Placed], stations: [Station], stack: grain.Stack) -> (Ht
   })
 
   plan = layout.arrange(pins)
-  var leaders = List<Html>(), symbols = List<Html>(), labels = List<Html>()
+  is_full_size = plan.radius == layout.full_radius
+  dots = placed.map(grab => view.point(grab.landing.position))
+
+  // Landing dots go over the symbols, except where they would hide the colors.
+  var under_dots = List<Html>(), over_dots = List<Html>()
+  var leaders = List<Html>(), labels = List<Html>()
   for at, spot in plan.spots {
-    pin = pins[at]
-    symbols.push(draw_station(mapped[at], statistics[at], spot.center, plan.radius))
-    if spot.center != pin.site { leaders.push(draw_leader(pin.name, spot.center, pin.site)) }
-    if spot.label is some(label) { labels.push(draw_label(pin.name, label.center)) }
+    symbol = draw_station(mapped[at], statistics[at], spot.center, plan.radius)
+    if is_full_size and dots.count(dot => dot.distance_to(spot.center) < plan.radius) <= most_dots {
+      under_dots.push(symbol)
+    } else {
+      over_dots.push(symbol)
+    }
+
+    Pin { name, site, .. } = pins[at]
+    if spot.center != site { leaders.push(draw_leader(name, spot.center, site)) }
+    if spot.label is some(label) { labels.push(draw_label(name, label.center)) }
   }
 
   antennas = placed.map(grab => {
     draw_antenna(view.point(grab.landing.antenna), view.point(grab.landing.position))
   })
 
-  // Landings go over the symbols, unless those are so small that their colors would be hidden.
-  landings = placed.map(grab => draw_landing(grab.name, view.point(grab.landing.position)))
-  stacked = leaders + symbols
-  marks = if plan.radius == layout.full_radius { stacked + landings } else { landings + stacked }
+  landings = List.filled_by(placed.size, at => draw_landing(placed[at].name, dots[at]))
+  marks = if is_full_size { leaders + under_dots + landings } else { landings + leaders }
   chart: Html = """
     {draw_graticule(view)}
     {antennas}
-    {marks}
+    {marks}{over_dots}
     <g text-anchor="middle" font-weight="bold" stroke="#f1f6f9" stroke-width="3" paint-order="stroke">
     {labels}</g>
     {draw_scale(view.scale_bar())}
