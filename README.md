@@ -66,10 +66,12 @@ The proofs start from the values that were read, and cover any run that gets as 
 | Cumulative weights never decrease, and the last one is the total. | Working out mean size and sorting from them, which is tested by hand and against a slow model. |
 | A mean or a sorting goes in the class whose limits hold it, at every boundary. | The classes' names and colors, and that the key agrees with the symbols. |
 | The table has one row for each grab and each station. A grab's row has its name, station and status, and if it's unplaced, the reason and no position. A station's row has its name and status, and no position if it's unplaced. | The rest of each row, and writing the rows as CSV. |
-| The grabs that are picked for drawing are just those that were placed. | The drawing. Tests read each dot, antenna and station symbol back off the graticule, to half a pixel. |
+| The grabs that are picked for drawing are just those that were placed. | The drawing. Tests read each dot, antenna and station's true position back off the graticule, to half a pixel. |
 
-Also only tested: reading the files and options, that main hands each step's results to the next, the
-exit codes, and that the map is saved whole and never over an input.
+Also only tested: reading the files and options, the checks of their units, the note about 100 m, the
+dashes, that main hands each step's results to the next, the exit codes, and that the map is saved whole
+and never over an input. So is all that's said above of overlaps and names, on generated surveys that
+are read back from the SVG. A name's width is an estimate, since the viewer chooses the font.
 
 Each number's range is checked at run time, as it's read. Nothing proves that a run can't panic, though
 damaged files are tested. The files are held in memory: 11 million motion records and 60,000 grabs took
