@@ -16,7 +16,7 @@ import xml.etree.ElementTree as xml
 from decimal import Decimal
 
 RECORDS, STATIONS = map(int, sys.argv[1:] or [500_000, 1_000])
-STEP_MS, GAP_MS = 100, 500
+START_MS, STEP_MS, GAP_MS = 1_780_300_000_000, 100, 500
 ARMS = {"crane": (-14.0, 9.0, 5.5), "davit": (6.0, -7.5, 8.0)}
 SIEVES = [4000, 2000, 1000, 500, 250, 125, 63]
 random.seed(1)
@@ -84,14 +84,14 @@ def axis(chart, sides, attribute):
     return lambda degrees: start + (end - start) * (degrees - first) / (last - first)
 
 
-times = [tick * STEP_MS for tick in range(RECORDS) if not 0.50 < tick / RECORDS < 0.55]
+times = [START_MS + tick * STEP_MS for tick in range(RECORDS) if not 0.50 < tick / RECORDS < 0.55]
 releases, weights = [], {}
 side = math.isqrt(STATIONS - 1) + 1
 for station in range(STATIONS):
     row, column = divmod(station, side)
     for replicate in "abc":
         grab = f"S{station}{replicate}"
-        ms = random.randrange(RECORDS * 2) * STEP_MS // 2  # Half of these are ties.
+        ms = START_MS + random.randrange(RECORDS * 2) * STEP_MS // 2  # Half of these are ties.
         fix = 56 + row / 500, column / 250 - 5
         depth, boom = random.randrange(9000) / 100, random.choice(list(ARMS))
         releases.append((grab, f"S{station}", ms, *fix, depth, boom))
