@@ -42,10 +42,11 @@ assumed. Dots mark where its grabs landed, with a line back to the antenna. Poin
 name, classes and warnings.
 
 With up to 300 stations, no symbol overlaps another. Crowded ones are moved aside, each with a red line
-to a cross at its true position. Point at a line or a cross to see whose it is. With up to 40, every
-symbol is at least 20 pixels across, and every name of up to eight characters is shown, nearer its own
-symbol than any other. Above 300, symbols stay where they lie. Those that overlap get no label, and the
-line under the title counts them.
+to a cross at its true position. Point at a line or a cross to see whose it is. Where a hundred or so
+lines run together, it's easier to point at the symbol and look its name up in the table. With up to 40,
+every symbol is at least 20 pixels across, and every name of up to eight characters is shown, nearer its
+own symbol than any other. Above 300, symbols stay where they lie. Those that overlap get no label, and
+the line under the title counts them.
 
 **The table** is CSV, with a row for each grab and then one for each station. `status` is `placed` or
 `unplaced`, and `notes` gives the reason. The `tip_` columns are the boom tip's offset from the antenna,
