@@ -14,6 +14,11 @@ None.
 7. On a map of up to 300 stations, both colors of every station can be seen, and where it truly lies
    can be found.
 8. No label stands for a symbol that another overlaps.
+9. Nothing from an off-target grab reaches any station's weights, position or depth, and the grabs that
+   count still add up exactly.
+10. Every planned station is in the table once, and is called complete only if enough of its own grabs
+    landed on target and held sediment.
+11. Without `--plan`, the table and the map have no trace of a plan: no column, mark or line of text.
 
 ## Other rules
 - Each release has one antenna fix. A continuous navigation log isn't read.
@@ -27,7 +32,8 @@ None.
   sieved but never released. Any other blank or bad cell, such as a time, an attitude or a weight,
   stops the run, and names its file and line.
 - A release that lacks several things is listed with the first of them: motion, then fix, then depth.
-- A repeated grab, sieve or leg of a boom is refused, and so is a boom that the arms file lacks.
+- A repeated grab, sieve, leg of a boom or planned station is refused, and so is a boom that the arms
+  file lacks.
 - Extra columns are ignored, except in the sieves file, where one may be a mistyped sieve. Headings may
   be in any case, and one that's read may not be repeated. The names of grabs, stations and booms must
   match exactly.
@@ -37,12 +43,13 @@ None.
 - A stack has at most 63 sieves. A weight has at most six decimals, and a class holds at most a billion
   grams, even with its replicates added. Within those limits, every sum is exact.
 - The ship's attitude is applied as heading, then pitch, then roll.
-- A station's position and depth are the means over its placed grabs that held sediment. If none did,
-  they're the means over all its placed grabs, and its symbol is white.
+- A grab counts toward its station if it was placed and isn't off target. The station's position and
+  depth are the means over those that held sediment. If none did, they're the means over all that count,
+  and its symbol is white.
 - Replicates are combined however far apart they are. If a grab that counts toward the station's position
   landed over 100 m from it, the station's notes end with `a grab landed over 100 m away`.
-- A white symbol says "no sediment" only if every grab at the station, placed or not, was sieved and
-  weighed nothing. Otherwise it says "no usable sample".
+- A white symbol says "no sediment" only if every grab at the station, even one that's unplaced or off
+  target, was sieved and weighed nothing. Otherwise it says "no usable sample".
 - Replicates are added by weight, so a heavier one counts for more.
 - Percentiles are interpolated in phi within a class. One that falls on empty classes takes their
   coarse end.
@@ -61,7 +68,22 @@ None.
 - Up to 300 stations, all the crowded symbols are moved aside, so that none covers another's true
   position. Those with room stay, unless that would leave no room for the rest, when all are moved.
   Landing dots, antennas and the table's positions never move.
-- A symbol's dashes are part of it, so a symbol that only they overlap is counted, and has no label.
+- A symbol's dashes and its mark for being short are part of it, so a symbol that only they overlap is
+  counted, and has no label.
 - `--map` replaces an existing file, all or nothing, but never one of the inputs. If the table is
   redirected to that same file, the map replaces it too.
 - A leap second is read as the second after it.
+- A plan's tolerance is from 0 to 1,000 m. Its replicates are from 1 to 1,000, with no decimal point.
+- A plan with no rows is still a plan, so every station is `unplanned`, and 0 of 0 are complete.
+- A distance from a target is rounded to two decimals before it's compared with anything: the tolerance,
+  the distance to another target, or the 1,000 m beyond which an off-target grab isn't drawn.
+- `on target for NAME` names the nearest station whose own tolerance holds the grab, and of equally near
+  ones the earliest in the plan. The grab is never reassigned.
+- In `2 of 3 grabs combined`, the 3 is all the station's releases, on target or not.
+- A station with no position says why: `no grab was released`, `no grab was placed` or
+  `no grab landed on target`. If it's planned, it has a symbol at its target, which counts as a station
+  in the rules on overlaps and names.
+- An off-target grab that's too far away to draw still counts as placed, and its antenna isn't drawn
+  either. An unplanned grab is always drawn, so a wrong fix there still widens the map, as does a wrong
+  target.
+- A tolerance circle is drawn by the scale bar, so it stays round where the map is stretched.
