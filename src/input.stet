@@ -3,6 +3,7 @@ import ./boom { Arm }
 import ./earth { Position }
 import ./grain
 import ./motion
+import ./plan { Plan, Target }
 import ./release { Release }
 import ./sheet { Sheet }
 import ./sieve { Sample }
@@ -82,6 +83,29 @@ fn read_fix(row: Sheet) -> Position? {
   longitude = row.number_or_blank("longitude", -180.0, 180.0)
   Position { latitude: try latitude, longitude: try longitude }
 }
+
+pub fn read_plan(text: Str) -> Plan {
+  var rows = Sheet.new(text, ["station", "latitude", "longitude", "tolerance_m", "replicates"])
+  var targets = Map<Text, Target>()
+  while rows.next() {
+    station = rows.name("station")
+    if targets.has(station) { fail rows.mistake("station {station} is listed twice") }
+
+    targets[station] = Target {
+      position: Position {
+        latitude: rows.number("latitude", -90.0, 90.0),
+        longitude: rows.number("longitude", -180.0, 180.0),
+      },
+      tolerance: rows.number("tolerance_m", 0.0, plan.max_tolerance),
+      replicates: parse_replicates(rows.cell("replicates"))
+        else fail rows.unexpected("replicates", "a whole number from 1 to 1000"),
+    }
+  }
+
+  Plan { targets }
+}
+
+fn parse_replicates(cell: Str) -> plan.Replicates? { plan.Replicates.of(try cell.to_int()) }
 
 pub data Sieving { stack: grain.Stack, samples: Map<Text, Sample> }
 

@@ -253,3 +253,62 @@ test "every grab in a file is read under its exact name, or a repeat is refused"
   expect read_sieves(sieves).samples.map((name, sample) => (name, sample.weight(0) / 1_000_000))
     == expected
 }
+
+const plan_header = "station,latitude,longitude,tolerance_m,replicates\n"
+
+test "a plan keeps its order, and is read as the other files are" {
+  header = "\u{feff}Replicates, remark ,TOLERANCE_M,longitude,latitude,Station"
+  read = read_plan("{header}\r\n1000,x, 0 ,-180,90,b\r\n,,,,,\r\n1,,1000,5.5,-60.25,B\r\n")
+  expect read.targets.keys() == ["b", "B"]
+  expect read.targets.values() == [
+    Target {
+      position: Position { latitude: 90.0, longitude: -180.0 },
+      tolerance: 0.0,
+      replicates: 1000,
+    },
+    Target {
+      position: Position { latitude: -60.25, longitude: 5.5 },
+      tolerance: 1000.0,
+      replicates: 1,
+    },
+  ]
+
+  expect read_plan(plan_header).targets.is_empty()
+}
+
+test "a blank or bad cell in a plan is refused at its line and column" {
+  (row, column) = each(
+    (",0,0,9,1", "station"),
+    ("B,,0,9,1", "latitude"),
+    ("B,90.1,0,9,1", "latitude"),
+    ("B,0,,9,1", "longitude"),
+    ("B,0,-180.1,9,1", "longitude"),
+    ("B,0,0,,1", "tolerance_m"),
+    ("B,0,0,-0.01,1", "tolerance_m"),
+    ("B,0,0,1000.01,1", "tolerance_m"),
+    ("B,0,0,NaN,1", "tolerance_m"),
+    ("B,0,0,9,", "replicates"),
+    ("B,0,0,9,0", "replicates"),
+    ("B,0,0,9,1001", "replicates"),
+    ("B,0,0,9,2.5", "replicates"),
+  )
+
+  _ = read_plan("{plan_header}A,0,0,9,1\n{row}\n") catch e {
+    expect e.line == 3 and e.message.starts_with("column {column}: expected ")
+    return
+  }
+
+  panic("the row wasn't refused")
+}
+
+test "a plan that repeats a station or lacks a column is refused" {
+  expect read_plan("{plan_header}A,0,0,9,1\nB,0,0,9,1\n A ,1,1,9,1\n") fails Mistake {
+    line: 4,
+    message: "station A is listed twice",
+  }
+
+  expect read_plan("station,latitude,longitude,replicates\n") fails Mistake {
+    line: 1,
+    message: "there's no column tolerance_m",
+  }
+}

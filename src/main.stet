@@ -1,4 +1,4 @@
-// grabmap: reads a survey's four files, saves a map and prints where each grab landed.
+// grabmap: reads a survey's files, saves a map and prints where each grab landed.
 import cli
 import io
 import system
@@ -16,6 +16,7 @@ data Options {
   motion: cli.File,      // CSV of time, heading, pitch, roll
   arms: cli.File,        // CSV of boom, leg, forward_m, starboard_m, down_m
   sieves: cli.File,      // CSV of grab, the grams on each sieve (headed by its micrometers), pan
+  plan: cli.File?,       // CSV of station, latitude, longitude, tolerance_m, replicates
   map: cli.File,         // where to save the SVG map
   max_gap: Gap = 500ms,  // how far a motion record may be from a release
 }
@@ -39,7 +40,10 @@ fn load<T: Owned>(file: cli.File, parse: fn(Str) -> T fails sheet.Mistake) -> T 
 }
 
 fn check_map_is_no_input(options: Options) {
-  for file in [options.releases, options.motion, options.arms, options.sieves] {
+  var inputs: List<cli.File> = [options.releases, options.motion, options.arms, options.sieves]
+  if options.plan is some(file) { inputs.push(file) }
+
+  for file in inputs {
     is_input = io.is_same_file(options.map.path(), file.path()) catch e {
       fail Failure { exit_code: cannot_start, message: "{e}" }
     }
@@ -55,6 +59,7 @@ fn run(options: Options) {
   arms = load(options.arms, text => input.read_arms(text))
   releases = load(options.releases, text => input.read_releases(text, arms))
   sieving = load(options.sieves, text => input.read_sieves(text))
+  _plan = if options.plan is some(file) { load(file, text => input.read_plan(text)) } else { none }
   log = load(options.motion, text => input.read_motion(text))
 
   grabs = survey.place_grabs(releases, sieving.samples, log, options.max_gap)

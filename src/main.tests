@@ -377,6 +377,42 @@ test "whatever fails, the map is the old one or the new one" with scenarios {
   })
 }
 
+const plan_header = "station,latitude,longitude,tolerance_m,replicates"
+
+test "a mistake in the plan is reported, and nothing is printed or saved" with scenarios {
+  (rows, message) = each(
+    ("A,56.46,-5.48,10,1\nA,56.47,-5.48,10,1", "line 3: station A is listed twice"),
+    (
+      "A,56.46,-5.48,10,2.5",
+      `line 2: column replicates: expected a whole number from 1 to 1000, but found "2.5"`,
+    ),
+  )
+
+  with_survey(() => {
+    write_file("p.csv", "{plan_header}\n{rows}\n")
+    expect run_command("{command} --plan p.csv")
+      == CommandResult { exit_code: 1, stderr: "grabmap: p.csv: {message}\n" }
+    expect read_file("map.svg") is none
+  })
+}
+
+test "a missing plan is reported" with scenarios {
+  with_survey(() => {
+    expect run_command("{command} --plan x")
+      == CommandResult { exit_code: 2, stderr: "grabmap: \"x\": no such file or folder\n" }
+  })
+}
+
+test "the map never replaces the plan" with scenarios {
+  with_survey(() => {
+    contents = "{plan_header}\nA,56.46,-5.48,10,1\n"
+    write_file("p.csv", contents)
+    expect run_command(command.replace("map.svg", each("p.csv", "./p.csv")) + " --plan p.csv")
+      == CommandResult { exit_code: 2, stderr: "grabmap: --map is one of the inputs\n" }
+    expect read_file("p.csv") == contents
+  })
+}
+
 table InputFile | path: Str {
   release_log   | "r.csv"
   motion_log    | "m.csv"
