@@ -59,10 +59,10 @@ fn run(options: Options) {
   arms = load(options.arms, text => input.read_arms(text))
   releases = load(options.releases, text => input.read_releases(text, arms))
   sieving = load(options.sieves, text => input.read_sieves(text))
-  _plan = if options.plan is some(file) { load(file, text => input.read_plan(text)) } else { none }
+  plan = if options.plan is some(file) { load(file, text => input.read_plan(text)) } else { none }
   log = load(options.motion, text => input.read_motion(text))
 
-  grabs = survey.place_grabs(releases, sieving.samples, log, options.max_gap)
+  grabs = survey.place_grabs(releases, sieving.samples, log, options.max_gap, plan)
   stations = survey.stations(grabs) catch e {
     message = "station {e.name} has over a billion grams in one size class"
     fail Failure { exit_code: bad_data, message }
@@ -73,7 +73,8 @@ fn run(options: Options) {
     fail Failure { exit_code: cannot_write, message: "the map wasn't saved: {e}" }
   }
 
-  io.with_stdout(add => add(report.render(grabs, stations, sieving.stack))) catch e {
+  rows = report.render(grabs, stations, sieving.stack, has_plan: plan is not none)
+  io.with_stdout(add => add(rows)) catch e {
     fail Failure { exit_code: cannot_write, message: "the table is incomplete: {e}" }
   }
 

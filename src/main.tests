@@ -413,6 +413,21 @@ test "the map never replaces the plan" with scenarios {
   })
 }
 
+test "a plan adds a distance and a verdict to each placed grab" with scenarios {
+  with_survey(() => {
+    write_file("p.csv", "{plan_header}\nA,0,0,7,1\nB,0,1,7,1\n")
+    rows = run_command("{command} --plan p.csv").stdout.lines()
+    expect rows[..6].map(row => row.split(',').list().last_items(3).join(",")) == [
+      "from_target_m,verdict,notes",
+      "6.66,on target,",
+      "10.00,off target,",
+      ",,no motion record within the allowed gap; over 5% on the top sieve or in the pan",
+      ",unplanned,not sieved",
+      ",,sieved but not among the releases; no sediment",
+    ]
+  })
+}
+
 table InputFile | path: Str {
   release_log   | "r.csv"
   motion_log    | "m.csv"

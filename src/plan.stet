@@ -11,3 +11,42 @@ pub data Target { position: Position, tolerance: Tolerance, replicates: Replicat
 
 // The targets by station, in the file's order.
 pub data Plan { targets: Map<Text, Target> }
+
+// Rounded to the two places that are printed, so that a verdict agrees with the number beside it.
+pub fn Target.meters_from(self, position: Position) -> F64 {
+  position.meters_to(@position).round_to(2)
+}
+
+pub table Verdict | text: Str {
+  on_target       | "on target"
+  off_target      | "off target"
+  unplanned       | "unplanned"
+}
+
+// What the plan makes of a grab that was placed.
+pub data Check {
+  verdict: Verdict,
+  from_target: F64?,  // This is none if the plan lacks its station.
+}
+
+// Whether the check is right for a grab of this station that landed there.
+pub spec fn Check.is_right(self, plan: Plan, station: Str, landing: Position) -> Bool {
+  if plan.targets.get(station) is some(target) {
+    @from_target is some(meters)
+      and identical(meters, target.meters_from(landing))
+      and @verdict == if meters <= target.tolerance { :on_target } else { :off_target }
+  } else {
+    @verdict == :unplanned and @from_target is none
+  }
+}
+
+pub fn Plan.check(self, station: Str, landing: Position) -> Check {
+  claim result.is_right(self, station, landing)
+
+  target = @targets.get(station) else return Check { verdict: :unplanned, from_target: none }
+  meters = target.meters_from(landing)
+  Check {
+    verdict: if meters <= target.tolerance { :on_target } else { :off_target },
+    from_target: meters,
+  }
+}

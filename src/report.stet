@@ -25,17 +25,29 @@ data Row {
   sorting_phi: Text = "",
   size_class: Text = "",
   sorting_class: Text = "",
+  from_target_m: Text? = none,  // Without a plan, these two have no column, and have to be none.
+  verdict: Text? = none,
   notes: Text = "",
 }
 
 Row is csv.Csv
 
-pub fn render(grabs: Map<Text, Grab>, stations: [Station], stack: grain.Stack) -> Text {
+const plan_columns = ["from_target_m", "verdict"]
+
+pub fn render(
+  grabs: Map<Text, Grab>,
+  stations: [Station],
+  stack: grain.Stack,
+  has_plan: Bool = false,
+) -> Text {
+  columns = csv.column_names<Row>().filter(name => has_plan or not plan_columns.has(name))
+
   // The names are the analyst's own, and have to stay exact to join with their other files.
   var writer = csv.Writer.for_programs(',', line_ending: :lf)
-  writer.write_header<Row>()
+  writer.write_row(columns)
+  writer.use_header(columns)
   for row in rows(grabs, stations, stack) {
-    writer.write_record(row) catch _ { panic("every cell is text") }
+    writer.write_record(row) catch _ { panic("every cell is text, and has a column") }
   }
 
   writer.take_text()
@@ -90,6 +102,11 @@ fn grab_row(name: Str, grab: Grab, stack: grain.Stack) -> Row {
     row.add_note("not sieved")
   }
 
+  if grab.check is some(check) {
+    row.verdict = check.verdict.text
+    row.from_target_m = check.from_target.map(meters => fixed(meters, 2))
+  }
+
   row
 }
 
@@ -98,7 +115,7 @@ fn station_row(station: Station, stack: grain.Stack) -> Row {
 
   var row = Row { kind: "station", station: station.name }
   site = station.site else {
-    row.add_note("no grab was placed")
+    row.add_note(station.unplaced_note())
     return row
   }
 

@@ -1,11 +1,28 @@
 // Joins each grab's release to its sample, and combines the replicates at each station.
 import ./earth { Position }
 import ./motion
+import ./plan { Check, Plan }
 import ./release { Landing, Placement, Release }
 import ./sieve { Sample }
 
-// A grab that was only sieved has no station, and one that was only released has no sample.
-pub data Grab { station: Text?, placement: Placement, sample: Sample? }
+pub data Grab {
+  station: Text?,  // This is none if it was only sieved.
+  placement: Placement,
+  sample: Sample?,  // This is none if it was only released.
+  check: Check?,    // This is none if it wasn't placed, or there's no plan.
+}
+
+pub fn Grab.is_off_target(self) -> Bool { @check is some(Check { verdict: :off_target, .. }) }
+
+pub spec fn Grab.is_checked_by(self, plan: Plan?) -> Bool {
+  if plan is some(planned) and @placement is :placed(landing) {
+    @station is some(name)
+      and @check is some(check)
+      and check.is_right(planned, name, landing.position)
+  } else {
+    @check is none
+  }
+}
 
 // Returns the grabs by name: first those that were released, and then those that were only sieved.
 pub fn place_grabs(
@@ -13,6 +30,7 @@ pub fn place_grabs(
   samples: Map<Text, Sample>,
   log: motion.Log,
   max_gap: Duration,
+  plan: Plan? = none,
 ) -> Map<Text, Grab> {
   claim every name: Text {
     result.has(name) == (releases.has(name) or samples.has(name))
@@ -38,6 +56,9 @@ pub fn place_grabs(
     }
   }
 
+  // With a plan, each placed grab is judged by its own landing and its own station's target.
+  claim every _, grab in result { grab.is_checked_by(plan) }
+
   var grabs = Map<Text, Grab>()
   for name, release in releases {
     // The prover can find this by itself, but only by a long search.
@@ -48,12 +69,18 @@ pub fn place_grabs(
     }
 
     placement = release.place(log, max_gap)
-    grabs[name] = Grab { station: release.station, placement, sample: samples.get(name) }
+    check = if plan is some(planned) and placement is :placed(landing) {
+      planned.check(release.station, landing.position)
+    } else {
+      none
+    }
+
+    grabs[name] = Grab { station: release.station, placement, sample: samples.get(name), check }
   }
 
   for name, sample in samples {
     if not releases.has(name) {
-      grabs[name] = Grab { station: none, placement: :unplaced(:no_release), sample }
+      grabs[name] = Grab { station: none, placement: :unplaced(:no_release), sample, check: none }
     }
   }
 
@@ -72,17 +99,28 @@ pub const scattered_note = "a grab landed over 100 m away"
 pub data Station {
   name: Text,
   released: Int,  // How many grabs were released here.
-  combined: Int,  // How many of them were placed and held sediment, and so make up the sample.
+  placed: Int,    // How many of them were placed, on target or not.
+  combined: Int,  // How many of them count and held sediment, and so make up the sample.
   sample: Sample,
-  site: Site?,    // This is none if no grab was placed.
-  is_bare: Bool,  // Every grab, placed or not, was sieved and came up empty.
+  site: Site?,    // This is none if no grab counts.
+  is_bare: Bool,  // Every grab, whether or not it counts, was sieved and came up empty.
+}
+
+// Why a station has no site.
+pub fn Station.unplaced_note(self) -> Str {
+  if @placed == 0 { "no grab was placed" } else { "no grab landed on target" }
 }
 
 pub data StationTooHeavy { name: Text }
 
+// Whether a grab counts toward its station.
+pub spec fn Grab.is_counted(self) -> Bool {
+  @placement is :placed(_) and not (@check is some(check) and check.verdict == :off_target)
+}
+
 // What a grab adds to its station in one size class.
-pub spec fn Grab.placed_weight(self, class: Int) -> Int {
-  if @placement is :placed(_) and @sample is some(sample) and 0 <= class < sieve.max_classes {
+pub spec fn Grab.added_weight(self, class: Int) -> Int {
+  if @is_counted() and @sample is some(sample) and 0 <= class < sieve.max_classes {
     sample.weight(class)
   } else {
     0
@@ -90,8 +128,8 @@ pub spec fn Grab.placed_weight(self, class: Int) -> Int {
 }
 
 // What a grab adds to its station in all.
-pub spec fn Grab.placed_total(self) -> Int {
-  if @placement is :placed(_) and @sample is some(sample) {
+pub spec fn Grab.added_total(self) -> Int {
+  if @is_counted() and @sample is some(sample) {
     sample.weight_of_first(sieve.max_classes)
   } else {
     0
@@ -102,25 +140,25 @@ pub spec fn grabs_at(grabs: [Grab], station: Str) -> [Grab] {
   grabs.filter(grab => grab.station == station)
 }
 
-// Whether the station has all the sediment of the replicates that were placed, and no other.
+// Whether the station has all the sediment of the replicates that count, and no other.
 pub spec fn Station.adds_up(self, replicates: [Grab]) -> Bool {
-  @sample.weight_of_first(sieve.max_classes) == replicates.sum(grab => grab.placed_total())
+  @sample.weight_of_first(sieve.max_classes) == replicates.sum(grab => grab.added_total())
     and every class in 0..sieve.max_classes {
-      @sample.weight(class) == replicates.sum(grab => grab.placed_weight(class))
+      @sample.weight(class) == replicates.sum(grab => grab.added_weight(class))
     }
 }
 
-// Whether the station counts these replicates rightly, and is on the map just if one was placed.
+// Whether the station counts these replicates rightly, and has a position just if one counts.
 pub spec fn Station.counts(self, replicates: [Grab]) -> Bool {
   @released == replicates.size
-    and @combined == replicates.count(grab => grab.placed_total() > 0)
-    and (@site is not none) == any grab in replicates { grab.placement is :placed(_) }
+    and @combined == replicates.count(grab => grab.added_total() > 0)
+    and (@site is not none) == any grab in replicates { grab.is_counted() }
 }
 
 // The billion grams are written out again, so that a slip in the code's limit can't go unnoticed.
 pub spec fn is_too_heavy(replicates: [Grab]) -> Bool {
   any class in 0..sieve.max_classes {
-    replicates.sum(grab => grab.placed_weight(class)) > 1_000_000_000 * 1_000_000
+    replicates.sum(grab => grab.added_weight(class)) > 1_000_000_000 * 1_000_000
   }
 }
 
@@ -198,16 +236,18 @@ fn combine_replicates(name: Str, replicates: [Grab]) -> Station {
   var landings = List<Landing>(), sampled_landings = List<Landing>(), samples = List<Sample>()
   for done, grab in replicates {
     invariant samples.sum(sample => sample.total())
-      == replicates[..done].sum(each => each.placed_total())
+      == replicates[..done].sum(each => each.added_total())
     invariant every class in 0..sieve.max_classes {
       samples.sum(sample => sample.weight(class))
-        == replicates[..done].sum(each => each.placed_weight(class))
+        == replicates[..done].sum(each => each.added_weight(class))
     }
 
     invariant sampled_landings.size == samples.size <= landings.size
-    invariant (landings.size > 0) == any each in replicates[..done] { each.placement is :placed(_) }
+    invariant (landings.size > 0) == any each in replicates[..done] { each.is_counted() }
 
     :placed(landing) = grab.placement else continue
+    if grab.is_off_target() { continue }
+
     landings.push(landing)
     if grab.sample is some(sample) and sample.total() > 0 {
       sampled_landings.push(landing)
@@ -218,6 +258,7 @@ fn combine_replicates(name: Str, replicates: [Grab]) -> Station {
   Station {
     name,
     released: replicates.size,
+    placed: replicates.count(grab => grab.placement is :placed(_)),
     combined: samples.size,
     sample: sieve.combine(samples) catch sieve.TooHeavy(_) { fail StationTooHeavy { name } },
     // A grab that came up empty mustn't pull the station away from where its sediment was found.

@@ -1,7 +1,7 @@
 import ./input
 
 // The ship lies level with its boom tip under the antenna, and the log has one record, at 0 ms.
-fn grabs_of(release_rows: Str, sieve_rows: Str) -> Map<Text, Grab> {
+fn grabs_of(release_rows: Str, sieve_rows: Str, plan: Plan? = none) -> Map<Text, Grab> {
   arms = input.read_arms("boom,leg,forward_m,starboard_m,down_m\nb,all,0,0,5")
   header = "grab,station,time,latitude,longitude,depth_m,boom"
   place_grabs(
@@ -9,6 +9,7 @@ fn grabs_of(release_rows: Str, sieve_rows: Str) -> Map<Text, Grab> {
     input.read_sieves("grab,63,pan\n{sieve_rows}").samples,
     input.read_motion("time,heading,pitch,roll\n0,0,0,0"),
     500ms,
+    plan,
   )
 }
 
@@ -115,4 +116,59 @@ test "a station lies at the mean of its grabs with sediment, or else of all that
     expect site.is_scattered
       == counted.any(cast => (F64(cast.east) - east).abs() * 111.3195 > 100.0)
   }
+}
+
+fn plan_of(rows: Str) -> Plan {
+  input.read_plan("station,latitude,longitude,tolerance_m,replicates\n{rows}")
+}
+
+// The plan lacks the shelf. Its tolerances are 64 ten-thousandths of a degree along the equator.
+const two_targets = "reef,0,0.001,712.45,3\nbay,0,0,712.45,2"
+
+// Here `east` is in ten-thousandths of a degree.
+fn Cast.is_off_target(self) -> Bool {
+  not @is_late and match @station {
+    :bay => Int(@east).abs() > 64
+    :reef => (Int(@east) - 10).abs() > 64
+    :shelf => false
+  }
+}
+
+fn grabs_from(casts: [Cast], plan: Plan?) -> Map<Text, Grab> {
+  var releases = "", sieves = ""
+  for at, cast in casts {
+    time = if cast.is_late { 501 } else { 500 }
+    releases.add("{at},{cast.station},{time},0,{F64(cast.east) / 1e4},{cast.depth},b\n")
+    match cast.haul {
+      :sediment => sieves.add("{at},{cast.depth},0.000001\n")
+      :empty => sieves.add("{at},0,0\n")
+      :not_sieved => {}
+    }
+  }
+
+  grabs_of(releases, sieves, plan)
+}
+
+test "a station is just what it would be if its off-target grabs had never been released" (
+  casts: List<Cast>,
+) {
+  grabs = grabs_from(casts, plan_of(two_targets))
+  expect grabs.map((_, grab) => grab.is_off_target()) == casts.map(cast => cast.is_off_target())
+
+  without = stations(grabs_from(casts.filter(cast => not cast.is_off_target()), none))
+  for station in stations(grabs) {
+    expect station.released == casts.count(cast => cast.station.name == station.name)
+    if without.first_where(other => other.name == station.name) is some(other) {
+      expect (station.combined, station.sample, station.site)
+        == (other.combined, other.sample, other.site)
+    } else {
+      expect (station.combined, station.sample.total()) == (0, 0) and station.site is none
+    }
+  }
+}
+
+test "an off-target grab can't make its station too heavy" {
+  releases = "A1,A,0,0,0,9,b\nA2,A,0,1,0,9,b"
+  grabs = grabs_of(releases, "A1,1000000000,0\nA2,1,0", plan_of("A,0,0,9,1"))
+  expect stations(grabs)[0].sample.total() == sieve.max_micrograms
 }
