@@ -63,7 +63,7 @@ fn run(options: Options) {
   log = load(options.motion, text => input.read_motion(text))
 
   grabs = survey.place_grabs(releases, sieving.samples, log, options.max_gap, plan)
-  stations = survey.stations(grabs) catch e {
+  stations = survey.stations(grabs, plan) catch e {
     message = "station {e.name} has over a billion grams in one size class"
     fail Failure { exit_code: bad_data, message }
   }
@@ -82,6 +82,8 @@ fn run(options: Options) {
   io.print_error(
     "grabmap: placed {placed.with_commas()} of {grabs.size.with_noun("grab", "grabs")}"
   )
+
+  if plan is not none { io.print_error("grabmap: {survey.progress(stations)}") }
 }
 
 fn main() -> u8 {

@@ -428,11 +428,201 @@ test "a plan adds a distance and a verdict to each placed grab" with scenarios {
   })
 }
 
+// Runs a survey that has a plan, and checks the exit code and the table's header.
+fn run_planned(
+  release_rows: Str,
+  motion_rows: Str,
+  arm_rows: Str,
+  sieve_rows: Str,
+  plan_rows: Str,
+) -> CommandResult {
+  write_file("r.csv", "grab,station,time,latitude,longitude,depth_m,boom\n{release_rows}\n")
+  write_file("m.csv", "time,heading,pitch,roll\n{motion_rows}\n")
+  write_file("a.csv", "boom,leg,forward_m,starboard_m,down_m\n{arm_rows}\n")
+  write_file("s.csv", "grab,4000,2000,1000,500,250,125,63,32,pan\n{sieve_rows}\n")
+  write_file("p.csv", "{plan_header}\n{plan_rows}\n")
+  result = run_command("{command} --plan p.csv")
+  expect result.exit_code == 0
+  expect result.stdout.lines()[0]
+    == expected_table.lines()[0].replace("notes", "from_target_m,verdict,notes")
+  result
+}
+
+test "it's the landing that has to be on target, and not the antenna" with scenarios {
+  release_rows = """
+    A1,A,1780304657000,56.46,-5.48024,20,crane
+    A2,A,1780304657000,56.46,-5.48,30,crane
+    A3,A,1780304717000,56.46018,-5.48002,21,crane
+    """
+
+  sieve_rows = """
+    A1,0,0,0,10,80,10,0,0,0
+    A2,0,90,10,0,0,0,0,0,0
+    A3,0,0,0,0,10.5,40,10,0,0
+    """
+
+  plan_rows = """
+    A,56.46,-5.48,10,3
+    """
+
+  motion_rows = "1780304657000,0,0,0\n1780304717000,90,0,0"
+  arm_rows = "crane,all,0,15,5"
+  with_survey(() => {
+    result = run_planned(release_rows, motion_rows, arm_rows, sieve_rows, plan_rows)
+    expect result.stderr
+      == "grabmap: placed 3 of 3 grabs\ngrabmap: 0 of 1 planned station complete\n"
+    expect result.stdout.lines()[1..] == [
+      "grab,A1,A,placed,56.4600000,-5.4799967,20.00,0.00,15.00,5.00,0,100,1.500,353.6,0.516,medium sand,moderately well sorted,0.20,on target,",
+      "grab,A2,A,placed,56.4600000,-5.4797567,30.00,0.00,15.00,5.00,0,100,-1.444,2720.7,0.408,gravel,well sorted,15.00,off target,",
+      "grab,A3,A,placed,56.4600453,-5.4800200,21.00,-15.00,0.00,5.00,0,60.5,2.482,179.0,0.641,fine sand,moderately well sorted,5.19,on target,",
+      "station,,A,placed,56.4600226,-5.4800083,20.50,,,,,160.5,1.879,271.9,0.741,medium sand,moderately sorted,2.57,short by 1,2 of 3 grabs combined",
+    ]
+  })
+}
+
+test "a grab is on target if its printed distance is at most the tolerance" with scenarios {
+  release_rows = """
+    A1,A,1780304657000,0,0,20,exact
+    A2,A,1780304657000,0,0,22,under
+    A3,A,1780304657000,0,0,90,over
+    B1,B,1780304657000,0.001,0,20,plumb
+    B2,B,1780304657000,0.001,0,20,plumb
+    """
+
+  sieve_rows = """
+    A1,0,0,0,10,80,10,0,0,0
+    A2,0,0,0,0,10.5,40,10,0,0
+    A3,0,90,10,0,0,0,0,0,0
+    B1,0,0,0,10,80,10,0,0,0
+    B2,0,0,0,10,80,10,0,0,0
+    """
+
+  plan_rows = """
+    A,0,0,10,2
+    B,0.001,0,0,1
+    """
+
+  motion_rows = "1780304657000,0,0,0"
+  arm_rows = "exact,all,10,0,5\nunder,all,10.004,0,5\nover,all,10.007,0,5\nplumb,all,0,0,5"
+  with_survey(() => {
+    result = run_planned(release_rows, motion_rows, arm_rows, sieve_rows, plan_rows)
+    expect result.stderr
+      == "grabmap: placed 5 of 5 grabs\ngrabmap: 2 of 2 planned stations complete\n"
+    expect result.stdout.lines()[1..] == [
+      "grab,A1,A,placed,0.0000904,0.0000000,20.00,10.00,0.00,5.00,0,100,1.500,353.6,0.516,medium sand,moderately well sorted,10.00,on target,",
+      "grab,A2,A,placed,0.0000905,0.0000000,22.00,10.00,0.00,5.00,0,60.5,2.482,179.0,0.641,fine sand,moderately well sorted,10.00,on target,",
+      "grab,A3,A,placed,0.0000905,0.0000000,90.00,10.01,0.00,5.00,0,100,-1.444,2720.7,0.408,gravel,well sorted,10.01,off target,",
+      "grab,B1,B,placed,0.0010000,0.0000000,20.00,0.00,0.00,5.00,0,100,1.500,353.6,0.516,medium sand,moderately well sorted,0.00,on target,",
+      "grab,B2,B,placed,0.0010000,0.0000000,20.00,0.00,0.00,5.00,0,100,1.500,353.6,0.516,medium sand,moderately well sorted,0.00,on target,",
+      "station,,A,placed,0.0000905,0.0000000,21.00,,,,,160.5,1.879,271.9,0.741,medium sand,moderately sorted,10.00,complete,2 of 3 grabs combined",
+      "station,,B,placed,0.0010000,0.0000000,20.00,,,,,200,1.500,353.6,0.516,medium sand,moderately well sorted,0.00,complete,2 of 2 grabs combined",
+    ]
+  })
+}
+
+test "a station with no position says why, and those never visited come last" with scenarios {
+  release_rows = """
+    D1,D,1780304657000,0,0,20,crane
+    D2,D,1780304657501,56.46,-5.48,20,crane
+    C1,C,1780304657501,56.461,-5.48,20,crane
+    X1,X,1780304657000,56.47,-5.48,20,crane
+    Y1,Y,1780304657000,,,20,crane
+    """
+
+  sieve_rows = """
+    D1,0,0,0,10,80,10,0,0,0
+    D2,0,0,0,10,80,10,0,0,0
+    C1,0,0,0,10,80,10,0,0,0
+    X1,0,0,0,10,80,10,0,0,0
+    Y1,0,0,0,10,80,10,0,0,0
+    Z1,0,0,0,10,80,10,0,0,0
+    """
+
+  plan_rows = """
+    B,56.463,-5.48,20,3
+    C,56.461,-5.48,20,1
+    A,56.462,-5.48,20,1
+    D,56.459,-5.48,20,2
+    """
+
+  motion_rows = "1780304657000,0,0,0"
+  arm_rows = "crane,all,0,0,5"
+  with_survey(() => {
+    result = run_planned(release_rows, motion_rows, arm_rows, sieve_rows, plan_rows)
+    expect result.stderr
+      == "grabmap: placed 2 of 6 grabs\ngrabmap: 0 of 4 planned stations complete\n"
+    expect result.stdout.lines()[1..] == [
+      "grab,D1,D,placed,0.0000000,0.0000000,20.00,0.00,0.00,5.00,0,100,1.500,353.6,0.516,medium sand,moderately well sorted,6026497.63,off target,",
+      "grab,D2,D,unplaced,,,,,,,,100,1.500,353.6,0.516,medium sand,moderately well sorted,,,no motion record within the allowed gap",
+      "grab,C1,C,unplaced,,,,,,,,100,1.500,353.6,0.516,medium sand,moderately well sorted,,,no motion record within the allowed gap",
+      "grab,X1,X,placed,56.4700000,-5.4800000,20.00,0.00,0.00,5.00,0,100,1.500,353.6,0.516,medium sand,moderately well sorted,,unplanned,",
+      "grab,Y1,Y,unplaced,,,,,,,,100,1.500,353.6,0.516,medium sand,moderately well sorted,,,no antenna fix",
+      "grab,Z1,,unplaced,,,,,,,,100,1.500,353.6,0.516,medium sand,moderately well sorted,,,sieved but not among the releases",
+      "station,,D,unplaced,,,,,,,,,,,,,,,short by 2,no grab landed on target",
+      "station,,C,unplaced,,,,,,,,,,,,,,,short by 1,no grab was placed",
+      "station,,X,placed,56.4700000,-5.4800000,20.00,,,,,100,1.500,353.6,0.516,medium sand,moderately well sorted,,unplanned,1 of 1 grab combined",
+      "station,,Y,unplaced,,,,,,,,,,,,,,,unplanned,no grab was placed",
+      "station,,B,unplaced,,,,,,,,,,,,,,,short by 3,no grab was released",
+      "station,,A,unplaced,,,,,,,,,,,,,,,short by 1,no grab was released",
+    ]
+  })
+}
+
+test "empty and unsieved grabs leave a station short, even across the 180th meridian"
+    with scenarios {
+  release_rows = """
+    A1,A,1780304657000,-17,179.99995,20,crane
+    A2,A,1780304657000,-17,-179.99991,22,crane
+    A3,A,1780304657000,-17.01,179.99995,90,crane
+    B1,B,1780304657000,-17.101,179.9,30,crane
+    B2,B,1780304657000,-17.099,179.9,32,crane
+    """
+
+  sieve_rows = """
+    A1,0,0,0,0,0,0,0,0,0
+    A3,0,90,10,0,0,0,0,0,0
+    B1,0,0,0,10,80,10,0,0,0
+    B2,0,0,0,10,80,10,0,0,0
+    """
+
+  plan_rows = """
+    A,-17,179.99999,25,2
+    B,-17.1,179.9,1000,2
+    """
+
+  motion_rows = "1780304657000,0,0,0"
+  arm_rows = "crane,all,0,0,5"
+  with_survey(() => {
+    result = run_planned(release_rows, motion_rows, arm_rows, sieve_rows, plan_rows)
+    expect result.stderr
+      == "grabmap: placed 5 of 5 grabs\ngrabmap: 1 of 2 planned stations complete\n"
+    expect result.stdout.lines()[1..] == [
+      "grab,A1,A,placed,-17.0000000,179.9999500,20.00,0.00,0.00,5.00,0,0,,,,,,4.26,on target,no sediment",
+      "grab,A2,A,placed,-17.0000000,-179.9999100,22.00,0.00,0.00,5.00,0,,,,,,,10.65,on target,not sieved",
+      "grab,A3,A,placed,-17.0100000,179.9999500,90.00,0.00,0.00,5.00,0,100,-1.444,2720.7,0.408,gravel,well sorted,1106.70,off target,",
+      "grab,B1,B,placed,-17.1010000,179.9000000,30.00,0.00,0.00,5.00,0,100,1.500,353.6,0.516,medium sand,moderately well sorted,110.67,on target,",
+      "grab,B2,B,placed,-17.0990000,179.9000000,32.00,0.00,0.00,5.00,0,100,1.500,353.6,0.516,medium sand,moderately well sorted,110.67,on target,",
+      "station,,A,placed,-17.0000000,-179.9999800,21.00,,,,,,,,,,,3.19,short by 2,0 of 3 grabs combined",
+      "station,,B,placed,-17.1000000,179.9000000,31.00,,,,,200,1.500,353.6,0.516,medium sand,moderately well sorted,0.00,complete,2 of 2 grabs combined; a grab landed over 100 m away",
+    ]
+  })
+}
+
+test "a plan with no rows leaves every station unplanned" with scenarios {
+  with_survey(() => {
+    write_file("p.csv", plan_header)
+    result = run_command("{command} --plan p.csv")
+    expect result.stdout.count(",,unplanned,") == 6
+    expect result.stderr.ends_with("grabmap: 0 of 0 planned stations complete\n")
+  })
+}
+
 table InputFile | path: Str {
   release_log   | "r.csv"
   motion_log    | "m.csv"
   lever_arms    | "a.csv"
   sieving       | "s.csv"
+  survey_plan   | "p.csv"
 }
 
 // Changes one byte of a file to another that CSV numbers use, or cuts the file off there.
@@ -440,8 +630,10 @@ test "a damaged file is mapped or refused, and never crashes" (
   file: InputFile,
   position: u16,
   choice: u8?,
+  has_plan: Bool,
 ) with scenarios {
   with_survey(() => {
+    write_file("p.csv", "{plan_header}\nA,0.0,0.0,7.5,2\nB,0,1,100,1\nD,0,2,20,3\n")
     var bytes = (read_file("{file.path}") else panic("the survey has that file")).into_bytes()
     at = Int(position) % bytes.size
     replacements = "09-.e,\" \n"
@@ -453,7 +645,8 @@ test "a damaged file is mapped or refused, and never crashes" (
 
     write_file("{file.path}", bytes)
 
-    result = run_command(command)
+    result =
+      run_command(if has_plan or file == :survey_plan { "{command} --plan p.csv" } else { command })
     if result.exit_code == 0 {
       expect not result.stdout.contains("NaN") and not saved_map().contains("NaN")
     } else {

@@ -50,3 +50,20 @@ pub fn Plan.check(self, station: Str, landing: Position) -> Check {
     from_target: meters,
   }
 }
+
+// What the plan makes of a station.
+pub type Standing = complete | short(Int) | unplanned
+
+pub fn Standing.text(self) -> Text {
+  match self {
+    :complete => "complete"
+    :short(missing) => "short by {missing}"
+    :unplanned => "unplanned"
+  }
+}
+
+// `combined` is how many of the station's grabs landed on target and held sediment.
+pub fn Plan.standing(self, station: Str, combined: Size) -> Standing {
+  target = @targets.get(station) else return :unplanned
+  if combined >= target.replicates { :complete } else { :short(target.replicates - combined) }
+}

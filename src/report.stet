@@ -113,13 +113,14 @@ fn grab_row(name: Str, grab: Grab, stack: grain.Stack) -> Row {
 fn station_row(station: Station, stack: grain.Stack) -> Row {
   claim result.lists_station(station)
 
-  var row = Row { kind: "station", station: station.name }
+  var row = Row { kind: "station", station: station.name, verdict: station.standing?.text() }
   site = station.site else {
     row.add_note(station.unplaced_note())
     return row
   }
 
   row.set_position(site.position, site.depth)
+  row.from_target_m = station.target.map(target => fixed(target.meters_from(site.position), 2))
   row.add_note("{station.combined} of {station.released.with_noun("grab", "grabs")} combined")
   if station.combined > 0 { row.set_sediment(station.sample, stack) }
   if site.is_scattered { row.add_note(survey.scattered_note) }

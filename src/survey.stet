@@ -1,7 +1,7 @@
 // Joins each grab's release to its sample, and combines the replicates at each station.
 import ./earth { Position }
 import ./motion
-import ./plan { Check, Plan }
+import ./plan { Check, Plan, Standing, Target }
 import ./release { Landing, Placement, Release }
 import ./sieve { Sample }
 
@@ -102,13 +102,23 @@ pub data Station {
   placed: Int,    // How many of them were placed, on target or not.
   combined: Int,  // How many of them count and held sediment, and so make up the sample.
   sample: Sample,
-  site: Site?,    // This is none if no grab counts.
-  is_bare: Bool,  // Every grab, whether or not it counts, was sieved and came up empty.
+  site: Site?,          // This is none if no grab counts.
+  is_bare: Bool,        // Every grab, whether or not it counts, was sieved and came up empty.
+  target: Target?,      // This is none if it's unplanned, or there's no plan.
+  standing: Standing?,  // This is none if there's no plan.
 }
 
 // Why a station has no site.
 pub fn Station.unplaced_note(self) -> Str {
+  if @released == 0 { return "no grab was released" }
   if @placed == 0 { "no grab was placed" } else { "no grab landed on target" }
+}
+
+// Says how many of the planned stations are complete.
+pub fn progress(stations: [Station]) -> Text {
+  complete = stations.count(station => station.standing is some(:complete))
+  planned = stations.count(station => station.target is not none)
+  "{complete.with_commas()} of {planned.with_noun("planned station")} complete"
 }
 
 pub data StationTooHeavy { name: Text }
@@ -155,6 +165,18 @@ pub spec fn Station.counts(self, replicates: [Grab]) -> Bool {
     and (@site is not none) == any grab in replicates { grab.is_counted() }
 }
 
+// Whether the station has its own target, and a standing that's true of the grabs that it combined.
+pub spec fn Station.is_checked_by(self, plan: Plan?) -> Bool {
+  planned = plan else return @target is none and @standing is none
+  identical(@target, planned.targets.get(@name)) and match @standing {
+    some(:complete) => @target is some(target) and @combined >= target.replicates
+    some(:short(missing)) =>
+      @target is some(target) and missing > 0 and @combined + missing == target.replicates
+    some(:unplanned) => @target is none
+    none => false
+  }
+}
+
 // The billion grams are written out again, so that a slip in the code's limit can't go unnoticed.
 pub spec fn is_too_heavy(replicates: [Grab]) -> Bool {
   any class in 0..sieve.max_classes {
@@ -162,8 +184,8 @@ pub spec fn is_too_heavy(replicates: [Grab]) -> Bool {
   }
 }
 
-// Returns the stations in the order of their first grabs.
-pub fn stations(grabs: Map<Text, Grab>) -> List<Station> {
+// Returns the stations in the order of their first grabs, and then the plan's others in its order.
+pub fn stations(grabs: Map<Text, Grab>, plan: Plan? = none) -> List<Station> {
   claim if succeeds {
     every station in result { station.adds_up(grabs_at(grabs.values(), station.name)) }
   }
@@ -172,7 +194,11 @@ pub fn stations(grabs: Map<Text, Grab>) -> List<Station> {
     every station in result { station.counts(grabs_at(grabs.values(), station.name)) }
   }
 
-  // Each station that a grab names is there once, and there's no other.
+  claim if succeeds {
+    every station in result { station.is_checked_by(plan) }
+  }
+
+  // Each station that a grab or the plan names is there once, and there's no other.
   claim if succeeds {
     every _, grab in grabs {
       if grab.station is some(name) {
@@ -181,8 +207,14 @@ pub fn stations(grabs: Map<Text, Grab>) -> List<Station> {
     }
   }
 
+  claim if succeeds and plan is some(planned) {
+    every name, _ in planned.targets {
+      any station in result { station.name == name }
+    }
+  }
+
   claim if succeeds {
-    every station in result { station.released > 0 }
+    every station in result { station.released > 0 or station.target is not none }
   }
 
   claim if succeeds {
@@ -196,7 +228,14 @@ pub fn stations(grabs: Map<Text, Grab>) -> List<Station> {
     any name: Text { is_too_heavy(grabs_at(grabs.values(), name)) }
   }
 
-  group_by_station(grabs).map((name, replicates) => combine_replicates(name, replicates))
+  var groups = group_by_station(grabs)
+  if plan is some(planned) {
+    for name, _ in planned.targets {
+      if not groups.has(name) { groups[name] = [] }
+    }
+  }
+
+  groups.map((name, replicates) => combine_replicates(name, replicates, plan))
 }
 
 fn group_by_station(grabs: Map<Text, Grab>) -> Map<Text, List<Grab>> {
@@ -227,10 +266,11 @@ fn group_by_station(grabs: Map<Text, Grab>) -> Map<Text, List<Grab>> {
   groups
 }
 
-fn combine_replicates(name: Str, replicates: [Grab]) -> Station {
+fn combine_replicates(name: Str, replicates: [Grab], plan: Plan?) -> Station {
   claim if succeeds { result.name == name }
   claim if succeeds { result.adds_up(replicates) }
   claim if succeeds { result.counts(replicates) }
+  claim if succeeds { result.is_checked_by(plan) }
   claim if fails { is_too_heavy(replicates) }
 
   var landings = List<Landing>(), sampled_landings = List<Landing>(), samples = List<Sample>()
@@ -264,6 +304,8 @@ fn combine_replicates(name: Str, replicates: [Grab]) -> Station {
     // A grab that came up empty mustn't pull the station away from where its sediment was found.
     site: mean_site(if samples.is_empty() { landings } else { sampled_landings }),
     is_bare: replicates.all(grab => grab.sample?.total() == 0),
+    target: plan?.targets.get(name),
+    standing: plan?.standing(name, samples.size),
   }
 }
 

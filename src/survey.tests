@@ -172,3 +172,34 @@ test "an off-target grab can't make its station too heavy" {
   grabs = grabs_of(releases, "A1,1000000000,0\nA2,1,0", plan_of("A,0,0,9,1"))
   expect stations(grabs)[0].sample.total() == sieve.max_micrograms
 }
+
+test "each planned station is listed once, and is complete only with enough good grabs" (
+  casts: List<Cast>,
+) {
+  plan = plan_of(two_targets)
+  found = stations(grabs_from(casts, plan), plan)
+
+  var names = List<Place>()
+  for place in casts.map(cast => cast.station) + [Place.reef, Place.bay] {
+    names.push_unique(place)
+  }
+
+  expect found.map(station => station.name) == names.map(place => "{place}")
+
+  for at, place in names {
+    good = casts.count(cast => {
+      cast.station == place
+        and cast.haul == :sediment
+        and not cast.is_late
+        and not cast.is_off_target()
+    })
+
+    expect found[at].standing?.text() == match (place, good) {
+      (:shelf, _) => "unplanned"
+      (:reef, 0) => "short by 3"
+      (:reef, 1) | (:bay, 0) => "short by 2"
+      (:reef, 2) | (:bay, 1) => "short by 1"
+      else => "complete"
+    }
+  }
+}
