@@ -48,7 +48,7 @@ pub fn Position.moved(self, north: F64, east: F64) -> Position {
 }
 
 // In meters from the Earth's center.
-fn Position.in_space(self) -> Vec3<F64> {
+pub fn Position.in_space(self) -> Vec3<F64> {
   up = @up()
   vec3(up.x, up.y, up.z * (1.0 - eccentricity_squared)) * east_radius(@latitude)
 }

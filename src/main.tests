@@ -608,6 +608,51 @@ test "empty and unsieved grabs leave a station short, even across the 180th meri
   })
 }
 
+test "a stray grab's notes name the nearest station that it's on target for" with scenarios {
+  release_rows = """
+    G1,A,1780304657000,0.0011,0,20,crane
+    G2,b,1780304657000,0.001,0,20,crane
+    G3,A,1780304657000,0.002,0,20,crane
+    G4,B,1780304657000,0.0011,0,20,crane
+    """
+
+  sieve_rows = """
+    G1,0,0,0,0,0,0,10,70,20
+    G3,0,0,0,10,80,10,0,0,0
+    G4,0,0,0,10,80,10,0,0,0
+    """
+
+  plan_rows = """
+    A,0,0,20,1
+    WIDE,0.0008,0,50,1
+    B,0.001,0,20,1
+    TIGHT,0.00112,0,1,1
+    W,0.002,-0.0001,20,1
+    E,0.002,0.0001,20,1
+    """
+
+  motion_rows = "1780304657000,0,0,0"
+  arm_rows = "crane,all,0,0,5"
+  with_survey(() => {
+    result = run_planned(release_rows, motion_rows, arm_rows, sieve_rows, plan_rows)
+    expect result.stderr
+      == "grabmap: placed 4 of 4 grabs\ngrabmap: 1 of 6 planned stations complete\n"
+    expect result.stdout.lines()[1..] == [
+      "grab,G1,A,placed,0.0011000,0.0000000,20.00,0.00,0.00,5.00,0,100,4.862,34.4,1.265,mud,poorly sorted,121.63,off target,over 5% on the top sieve or in the pan; on target for B",
+      "grab,G2,b,placed,0.0010000,0.0000000,20.00,0.00,0.00,5.00,0,,,,,,,,unplanned,not sieved; on target for B",
+      "grab,G3,A,placed,0.0020000,0.0000000,20.00,0.00,0.00,5.00,0,100,1.500,353.6,0.516,medium sand,moderately well sorted,221.15,off target,on target for W",
+      "grab,G4,B,placed,0.0011000,0.0000000,20.00,0.00,0.00,5.00,0,100,1.500,353.6,0.516,medium sand,moderately well sorted,11.06,on target,",
+      "station,,A,unplaced,,,,,,,,,,,,,,,short by 1,no grab landed on target",
+      "station,,b,placed,0.0010000,0.0000000,20.00,,,,,,,,,,,,unplanned,0 of 1 grab combined",
+      "station,,B,placed,0.0011000,0.0000000,20.00,,,,,100,1.500,353.6,0.516,medium sand,moderately well sorted,11.06,complete,1 of 1 grab combined",
+      "station,,WIDE,unplaced,,,,,,,,,,,,,,,short by 1,no grab was released",
+      "station,,TIGHT,unplaced,,,,,,,,,,,,,,,short by 1,no grab was released",
+      "station,,W,unplaced,,,,,,,,,,,,,,,short by 1,no grab was released",
+      "station,,E,unplaced,,,,,,,,,,,,,,,short by 1,no grab was released",
+    ]
+  })
+}
+
 test "a plan with no rows leaves every station unplanned" with scenarios {
   with_survey(() => {
     write_file("p.csv", plan_header)

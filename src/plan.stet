@@ -12,9 +12,12 @@ pub data Target { position: Position, tolerance: Tolerance, replicates: Replicat
 // The targets by station, in the file's order.
 pub data Plan { targets: Map<Text, Target> }
 
-// Rounded to the two places that are printed, so that a verdict agrees with the number beside it.
+// Distances are rounded before they're compared, so that a verdict agrees with the number beside
+// it.
+pub fn as_printed(meters: F64) -> F64 { meters.round_to(2) }
+
 pub fn Target.meters_from(self, position: Position) -> F64 {
-  position.meters_to(@position).round_to(2)
+  as_printed(position.meters_to(@position))
 }
 
 pub table Verdict | text: Str {
@@ -26,7 +29,8 @@ pub table Verdict | text: Str {
 // What the plan makes of a grab that was placed.
 pub data Check {
   verdict: Verdict,
-  from_target: F64?,  // This is none if the plan lacks its station.
+  from_target: F64?,            // This is none if the plan lacks its station.
+  on_target_for: Text? = none,  // If it isn't on target, another station for which it would be.
 }
 
 // Whether the check is right for a grab of this station that landed there.

@@ -105,6 +105,7 @@ fn grab_row(name: Str, grab: Grab, stack: grain.Stack) -> Row {
   if grab.check is some(check) {
     row.verdict = check.verdict.text
     row.from_target_m = check.from_target.map(meters => fixed(meters, 2))
+    if check.on_target_for is some(other) { row.add_note("on target for {other}") }
   }
 
   row
