@@ -41,6 +41,17 @@ pub fn Frame.around(positions: [Position]) -> Frame {
   }
 }
 
+// Zooms out, if that's needed to take in a circle of this radius. Its center is already in the
+// frame.
+pub fn Frame.make_room(edit self, center: Position, meters: F64) {
+  at = @point(center)
+  across = (at.x - width / 2.0).abs() + @pixels(meters)
+  up = (at.y - height / 2.0).abs() + @pixels(meters)
+  @pixels_per_meter /= max(1.0, max(across / (width / 2.0 - margin), up / (height / 2.0 - margin)))
+}
+
+pub fn Frame.pixels(self, meters: F64) -> F64 { meters * @pixels_per_meter }
+
 fn extremes(numbers: [F64]) -> (F64, F64) {
   var low = numbers[0], high = numbers[0]
   for number in numbers {

@@ -68,12 +68,13 @@ fn run(options: Options) {
     fail Failure { exit_code: bad_data, message }
   }
 
-  svg = map.render(grabs, stations, sieving.stack)
+  has_plan = plan is not none
+  svg = map.render(grabs, stations, sieving.stack, has_plan)
   io.save_or_print(options.map.path(), add => add(svg)) catch e {
     fail Failure { exit_code: cannot_write, message: "the map wasn't saved: {e}" }
   }
 
-  rows = report.render(grabs, stations, sieving.stack, has_plan: plan is not none)
+  rows = report.render(grabs, stations, sieving.stack, has_plan)
   io.with_stdout(add => add(rows)) catch e {
     fail Failure { exit_code: cannot_write, message: "the table is incomplete: {e}" }
   }
@@ -83,7 +84,7 @@ fn run(options: Options) {
     "grabmap: placed {placed.with_commas()} of {grabs.size.with_noun("grab", "grabs")}"
   )
 
-  if plan is not none { io.print_error("grabmap: {survey.progress(stations)}") }
+  if has_plan { io.print_error("grabmap: {survey.progress(stations)}") }
 }
 
 fn main() -> u8 {

@@ -33,12 +33,18 @@ table sorting_color(class: SortingClass) -> Literal {
 
 const ink: Literal = "#22303a"
 const leader: Literal = "#e0201b"
+const target_green: Literal = "#1e8449"
 const blank: Literal = "#ffffff"
 
 // This many landing dots cover at most about half of a full-sized symbol's disc.
 const most_dots = 12
 
-pub fn render(grabs: Map<Text, Grab>, stations: [Station], stack: grain.Stack) -> Text {
+pub fn render(
+  grabs: Map<Text, Grab>,
+  stations: [Station],
+  stack: grain.Stack,
+  has_plan: Bool = false,
+) -> Text {
   placed = grabs_to_draw(grabs)
   (chart, overlapping) = draw_survey(placed, stations, stack)
   overlaps = if overlapping == 0 { "" } else { " {overlapping.with_commas()} symbols overlap." }
@@ -50,24 +56,35 @@ pub fn render(grabs: Map<Text, Grab>, stations: [Station], stack: grain.Stack) -
     " The table lists the {unplaced.with_commas()} left off."
   }
 
+  // A plan needs a second line under the title, and more of the key below the chart.
+  (height, title_y, summary_y) = if has_plan { (800, 28, 48) } else { (740, 38, 60) }
+  about_plan: Html = if has_plan { "{draw_plan_summary(stations)}{draw_plan_key()}" } else { "" }
+
   svg: Html = """
-    <svg xmlns="http://www.w3.org/2000/svg" width="1140" height="740" viewBox="0 0 1140 740" font-family="sans-serif" font-size="12" fill="{ink}">
+    <svg xmlns="http://www.w3.org/2000/svg" width="1140" height="{height}" viewBox="0 0 1140 {height}" font-family="sans-serif" font-size="12" fill="{ink}">
     <title>Mean grain size and sorting</title>
-    <rect width="1140" height="740" fill="{blank}"/>
-    <text x="90" y="38" font-size="21" font-weight="bold">Mean grain size and sorting</text>
-    <text x="90" y="60" font-size="13">{placed.size.with_commas()} of {grabs.size.with_noun("grab", "grabs")} placed.{left_off}{overlaps} Positions on WGS 84; statistics after Folk and Ward.</text>
+    <rect width="1140" height="{height}" fill="{blank}"/>
+    <text x="90" y="{title_y}" font-size="21" font-weight="bold">Mean grain size and sorting</text>
+    <text x="90" y="{summary_y}" font-size="13">{placed.size.with_commas()} of {grabs.size.with_noun("grab", "grabs")} placed.{left_off}{overlaps} Positions on WGS 84; statistics after Folk and Ward.</text>
     <g transform="translate(90 76)">
     <rect width="{pixels(frame.width)}" height="{pixels(frame.height)}" fill="#f1f6f9" stroke="{ink}"/>
     {chart}
     </g>
     <g transform="translate(876 76)">
     {draw_key()}
-    </g>
+    </g>{about_plan}
     </svg>
 
     """
 
   svg.xml()
+}
+
+fn draw_plan_summary(stations: [Station]) -> Html {
+  """
+
+    <text x="90" y="66" font-size="13">{survey.progress(stations)}.</text>
+    """
 }
 
 data Placed { name: Text, landing: Landing }
@@ -98,7 +115,8 @@ fn as_printed(point: Point) -> Point { Point { x: point.x.round_to(1), y: point.
 
 // Returns the chart, and how many of its symbols overlap another.
 fn draw_survey(placed: [Placed], stations: [Station], stack: grain.Stack) -> (Html, Int) {
-  if placed.is_empty() {
+  targets = stations.filter_map(station => station.target)
+  if placed.is_empty() and targets.is_empty() {
     return (
       `<text x="380" y="310" text-anchor="middle" font-size="16">No grab could be placed.</text>`,
       0,
@@ -107,12 +125,13 @@ fn draw_survey(placed: [Placed], stations: [Station], stack: grain.Stack) -> (Ht
 
   // A site is a mean on the globe, so it may lie outside the latitudes and longitudes of its grabs.
   sites = stations.filter_map(station => station.site?.position)
-  var positions = copy sites
+  var positions = sites + targets.map(target => target.position)
   for grab in placed {
     positions.extend([grab.landing.antenna, grab.landing.position])
   }
 
-  view = Frame.around(positions)
+  var view = Frame.around(positions)
+  for target in targets { view.make_room(target.position, target.tolerance) }
 
   mapped = stations.filter(station => station.site is not none)
   statistics = mapped.map(station => stack.statistics(station.sample))
@@ -122,16 +141,17 @@ fn draw_survey(placed: [Placed], stations: [Station], stack: grain.Stack) -> (Ht
     has_dashes: statistics[at]?.is_extrapolated == true,
   })
 
-  plan = layout.arrange(pins)
-  is_full_size = plan.radius == layout.full_radius
+  arranged = layout.arrange(pins)
+  is_full_size = arranged.radius == layout.full_radius
   dots = placed.map(grab => view.point(grab.landing.position))
 
   // Landing dots go over the symbols, except where they would hide the colors.
   var under_dots = List<Html>(), over_dots = List<Html>()
   var leaders = List<Html>(), labels = List<Html>()
-  for at, spot in plan.spots {
-    symbol = draw_station(mapped[at], statistics[at], spot.center, plan.radius)
-    if is_full_size and dots.count(dot => dot.distance_to(spot.center) < plan.radius) <= most_dots {
+  for at, spot in arranged.spots {
+    symbol = draw_station(mapped[at], statistics[at], spot.center, arranged.radius)
+    if is_full_size
+        and dots.count(dot => dot.distance_to(spot.center) < arranged.radius) <= most_dots {
       under_dots.push(symbol)
     } else {
       over_dots.push(symbol)
@@ -142,6 +162,11 @@ fn draw_survey(placed: [Placed], stations: [Station], stack: grain.Stack) -> (Ht
     if spot.label is some(label) { labels.push(draw_label(name, label.center)) }
   }
 
+  circles = stations.filter_map(station => {
+    target = try station.target
+    draw_target(station.name, view.point(target.position), view.pixels(target.tolerance))
+  })
+
   antennas = placed.map(grab => {
     draw_antenna(view.point(grab.landing.antenna), view.point(grab.landing.position))
   })
@@ -150,14 +175,14 @@ fn draw_survey(placed: [Placed], stations: [Station], stack: grain.Stack) -> (Ht
   marks = if is_full_size { leaders + under_dots + landings } else { landings + leaders }
   chart: Html = """
     {draw_graticule(view)}
-    {antennas}
+    {circles}{antennas}
     {marks}{over_dots}
     <g text-anchor="middle" font-weight="bold" stroke="#f1f6f9" stroke-width="3" paint-order="stroke">
     {labels}</g>
     {draw_scale(view.scale_bar())}
     """
 
-  (chart, plan.overlapping)
+  (chart, arranged.overlapping)
 }
 
 // The line from a symbol that was moved aside to a cross at its station's true position.
@@ -166,6 +191,13 @@ fn draw_leader(name: Str, symbol: Point, site: Point) -> Html {
   """
     <line x1="{pixels(symbol.x)}" y1="{pixels(symbol.y)}" x2="{x}" y2="{y}" stroke="{leader}" stroke-width="0.8"><title>{name} lies at this line's cross</title></line>
     <path d="M{pixels(site.x - arm)} {y} H{pixels(site.x + arm)} M{x} {pixels(site.y - arm)} V{pixels(site.y + arm)}" stroke="{leader}" stroke-width="1.4"><title>{name} lies here</title></path>
+
+    """
+}
+
+fn draw_target(name: Str, at: Point, radius: F64) -> Html {
+  """
+    <g fill="none" stroke="{target_green}"><title>target for {name}</title><circle cx="{pixels(at.x)}" cy="{pixels(at.y)}" r="{pixels(radius)}"/><path d="M{pixels(at.x - 3.0)} {pixels(at.y - 3.0)} l6 6 m0 -6 l-6 6"/></g>
 
     """
 }
@@ -299,6 +331,16 @@ fn draw_key() -> Html {
     {draw_antenna(Point { x: 4.0, y: 128.0 }, Point { x: 26.0, y: 128.0 })}<text x="36" y="132">antenna at its release</text>
     {draw_leader("a station", Point { x: 22.0, y: 156.0 }, Point { x: 2.0, y: 156.0 })}{draw_symbol(Point { x: 22.0, y: 156.0 }, blank, blank, 6.0)}
     <text x="36" y="153">symbol moved aside, with a line</text><text x="36" y="167">to the station's true position</text>
+    </g>
+    """
+}
+
+fn draw_plan_key() -> Html {
+  """
+
+    <g transform="translate(90 740)">
+    {draw_target("a station", Point { x: 13.0, y: 20.0 }, 12.0)}
+    <text x="36" y="17">planned target, with its</text><text x="36" y="31">tolerance circle to scale</text>
     </g>
     """
 }

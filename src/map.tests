@@ -61,8 +61,12 @@ fn Chart.encloses(self, point: Point) -> Bool {
 }
 
 fn Chart.dots(self) -> List<Element> {
-  @marks.filter(mark => mark.tag == "circle" and not mark.title.contains(":"))
+  @marks.filter(
+    mark => mark.tag == "circle" and not mark.title.contains(":") and not mark.is_target()
+  )
 }
+
+fn Element.is_target(self) -> Bool { @title.starts_with("target for ") }
 
 // Returns the rings and discs of the stations, in that order for each.
 fn symbols(page: Str) -> List<Element> {
@@ -76,20 +80,27 @@ fn Element.is_dashed(self) -> Bool { @get("stroke-dasharray") != "" }
 data Drawn { grabs: Map<Text, Grab>, stations: List<Station>, page: Text }
 
 // The boom reaches out 15 m. At each of the seconds 0 to 3, the ship has turned 100 degrees more.
-fn draw(release_rows: Str, sieves: Str = "grab,63,pan") -> Drawn {
+fn draw(release_rows: Str, sieves: Str = "grab,63,pan", plan_rows: Str? = none) -> Drawn {
   arms = input.read_arms("boom,leg,forward_m,starboard_m,down_m\nb,all,-12,9,5")
   header = "grab,station,time,latitude,longitude,depth_m,boom"
   log = "time,heading,pitch,roll\n0,0,0,0\n1000,100,2,9\n2000,200,-2,0\n3000,300,0,-9"
   sieving = input.read_sieves(sieves)
+  plan = if plan_rows is some(rows) {
+    input.read_plan("station,latitude,longitude,tolerance_m,replicates\n{rows}")
+  } else {
+    none
+  }
+
   grabs = survey.place_grabs(
     input.read_releases("{header}\n{release_rows}", arms),
     sieving.samples,
     input.read_motion(log),
     500ms,
+    plan,
   )
 
-  stations = survey.stations(grabs)
-  Drawn { grabs, stations, page: render(grabs, stations, sieving.stack) }
+  stations = survey.stations(grabs, plan)
+  Drawn { grabs, stations, page: render(grabs, stations, sieving.stack, plan is not none) }
 }
 
 fn expect_grabs_in_place(drawn: Drawn) {
@@ -227,7 +238,7 @@ test "the north arrow points up" {
 }
 
 test "the chart and the key are all on the page" {
-  all = svg.elements(draw(small_survey).page)
+  all = svg.elements(if each(false, true) { draw_planned().page } else { draw(small_survey).page })
   (width, height) = (all[0].length("width"), all[0].length("height"))
   expect all[0].get("viewBox") == "0 0 {width} {height}"
   for element in all.filter(element => ["circle", "rect", "text"].has(element.tag)) {
@@ -794,4 +805,129 @@ test "both colors can be seen, however many grabs land on a symbol" (count: u8, 
   chart = draw_replicates(1 + Int(count), F64(spread) / 32.0)
   expect [3.0, 6.0, 9.0].any(in_disc => chart.share_in_sight(in_disc) > 0.5)
   expect chart.share_in_sight(14.5) > 0.3
+}
+
+// A1 is on target and A2 isn't. The reef is complete, and the shelf is unplanned. No grab was
+// placed in the sound, and the cove was never visited.
+fn draw_planned() -> Drawn {
+  plan_rows = """
+    bay,55.9999,-4.9999,10,2
+    reef,56.0009,-5.0004,25,1
+    sound,56.0012,-4.9985,20,1
+    cove,55.9995,-4.9982,0,3
+    """
+
+  draw(small_survey, "grab,500,63,pan\nA1,0,1,1\nA2,1,0,0\nB1,0,1,0\nC1,0,1,0", plan_rows)
+}
+
+// By the scale bar.
+fn Chart.pixels_per_meter(self) -> F64 {
+  at = @marks.find_last_where(mark => mark.text.ends_with(" m") or mark.text.ends_with(" km"))
+    else panic("the scale bar is missing")
+  (digits, unit) = @marks[at].text.cut(' ')
+  length = digits.to_float() else panic("the scale bar has a length")
+  @marks[at - 1].length("width") / length / if unit == "km" { 1000.0 } else { 1.0 }
+}
+
+// Returns each planned station's circle, once it's found to be to scale and inside the border.
+fn expect_circles(drawn: Drawn) -> List<(Position, Element)> {
+  chart = Chart.read(drawn.page)
+  circles = chart.marks.filter(mark => mark.tag == "circle" and mark.is_target())
+  planned = drawn.stations.filter(station => station.target is not none)
+  expect circles.map(circle => circle.title) == planned.map(station => "target for {station.name}")
+
+  // All of them are beneath all the symbols.
+  first_symbol = chart.marks.find_where(mark => mark.title.contains(":")) else chart.marks.size
+  expect not chart.marks[first_symbol..].any(mark => mark.is_target())
+
+  List.filled_by(planned.size, at => {
+    target = planned[at].target else panic("it's planned")
+    (center, radius) = (circles[at].center(), circles[at].length("r"))
+    expect radius.is_near(target.tolerance * chart.pixels_per_meter(), 0.3)
+    for side in [-radius, radius] {
+      expect chart.encloses(Point { x: center.x + side, y: center.y + side })
+    }
+
+    (target.position, circles[at])
+  })
+}
+
+// `north` and `east` are in ten-thousandths of a degree, and the tolerance in 255ths of 1,000 m.
+data Aim { north: i8, east: i8, tolerance: u8 }
+
+test "each target and its circle are in place, to scale and inside the border" (
+  ground: Ground,
+  aims: List<Aim>,
+) {
+  var rows = "bay,{ground.latitude},{ground.longitude},20,1\n"
+  for at, aim in aims {
+    latitude = ground.latitude + F64(aim.north) / 1e4
+    longitude = turn(0.0, ground.longitude + F64(aim.east) / 1e4)
+    rows.add("{at},{latitude},{longitude},{F64(aim.tolerance) * 1000.0 / 255.0},1\n")
+  }
+
+  drawn = draw("A1,bay,0,{ground.latitude},{ground.longitude},9,b", plan_rows: rows)
+  chart = Chart.read(drawn.page)
+  for (position, circle) in expect_circles(drawn) { expect chart.shows(position, circle.center()) }
+  expect_grabs_in_place(drawn)
+}
+
+test "every circle is inside the border, wherever the targets are" (
+  region: Region,
+  fixes: List<Fix>,
+) {
+  var rows = "first,{region.south},0,1000,1\n"
+  for at, fix in fixes {
+    latitude = min(region.south + region.span * F64(fix.north) / 255.0, 90.0)
+    rows.add("{at},{latitude},{360.0 * F64(fix.east) / 255.0 - 180.0},{Int(fix.station) * 500},1\n")
+  }
+
+  _ = expect_circles(draw("", plan_rows: rows))
+}
+
+test "a target is marked at its circle's center" {
+  marks = Chart.read(draw_planned().page).marks.filter(mark => mark.title == "target for bay")
+  [_, _, circle, cross] = marks else panic("a target is a group, its title, a circle and a cross")
+  (x, y) = (circle.length("cx") - 3.0, circle.length("cy") - 3.0)
+  expect cross.get("d") == "M{pixels(x)} {pixels(y)} l6 6 m0 -6 l-6 6"
+}
+
+// The texts above the chart, from the top down.
+fn heading(page: Str) -> List<Text> {
+  top = Chart.read(page).border.origin.y
+  texts = svg.elements(page)
+    .filter(text => text.tag == "text" and text.center().y < top)
+    .sorted_by(text => text.center().y)
+  for at in 1..texts.size {
+    expect texts[at].center().y - texts[at - 1].center().y >= 16.0
+  }
+
+  texts.map(text => text.text)
+}
+
+test "a line under the title says how many planned stations are complete" {
+  expect heading(draw_planned().page)[2..] == ["1 of 4 planned stations complete."]
+  expect heading(draw(small_survey, plan_rows: "").page)[2..]
+    == ["0 of 0 planned stations complete."]
+}
+
+// The words just to the right of a mark in the key below the chart.
+fn plan_key_words(page: Str, is_mark: fn(Element) -> Bool) -> Text {
+  key = svg.elements(page).filter(element => element.origin.y > 700.0)
+  mark = key.first_where(is_mark) else panic("the key lacks that mark")
+  key
+    .filter(text => text.tag == "text" and text.origin == mark.origin)
+    .map(text => text.text)
+    .join(" ")
+}
+
+test "the key explains the targets" {
+  expect plan_key_words(draw_planned().page, mark => mark.is_target())
+    == "planned target, with its tolerance circle to scale"
+}
+
+test "without a plan, the map has no trace of one" {
+  page = draw(small_survey).page
+  expect not ["plan", "target", "short", "complete"].any(word => page.contains(word))
+  expect heading(page).size == 2
 }
