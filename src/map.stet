@@ -113,6 +113,11 @@ fn pixels(length: F64) -> Text { length.to_fixed(1) }
 // Rounds as `pixels` does, so that the overlaps that are counted are those on the page.
 fn as_printed(point: Point) -> Point { Point { x: point.x.round_to(1), y: point.y.round_to(1) } }
 
+// A planned station that has no position is shown at its target.
+fn symbol_position(station: Station) -> Position? {
+  station.site?.position else station.target?.position
+}
+
 // Returns the chart, and how many of its symbols overlap another.
 fn draw_survey(placed: [Placed], stations: [Station], stack: grain.Stack) -> (Html, Int) {
   targets = stations.filter_map(station => station.target)
@@ -124,7 +129,7 @@ fn draw_survey(placed: [Placed], stations: [Station], stack: grain.Stack) -> (Ht
   }
 
   // A site is a mean on the globe, so it may lie outside the latitudes and longitudes of its grabs.
-  sites = stations.filter_map(station => station.site?.position)
+  sites = stations.filter_map(station => symbol_position(station))
   var positions = sites + targets.map(target => target.position)
   for grab in placed {
     positions.extend([grab.landing.antenna, grab.landing.position])
@@ -133,7 +138,7 @@ fn draw_survey(placed: [Placed], stations: [Station], stack: grain.Stack) -> (Ht
   var view = Frame.around(positions)
   for target in targets { view.make_room(target.position, target.tolerance) }
 
-  mapped = stations.filter(station => station.site is not none)
+  mapped = stations.filter(station => symbol_position(station) is not none)
   statistics = mapped.map(station => stack.statistics(station.sample))
   pins = List.filled_by(mapped.size, at => Pin {
     name: mapped[at].name,
@@ -241,7 +246,9 @@ fn draw_scale(bar: frame.ScaleBar) -> Html {
 }
 
 fn draw_station(station: Station, statistics: grain.Statistics?, at: Point, radius: F64) -> Html {
-  symbol = if statistics is some(measured) {
+  symbol = if station.site is none {
+    draw_diamond(at, radius)
+  } else if statistics is some(measured) {
     draw_symbol(
       at,
       size_color(measured.size_class()),
@@ -260,11 +267,13 @@ fn draw_station(station: Station, statistics: grain.Statistics?, at: Point, radi
 fn describe(station: Station, statistics: grain.Statistics?) -> Text {
   var words: Text = match statistics {
     some(measured) => "{measured.size_class().title}, {measured.sorting_class().title}"
+    none if station.site is none => station.unplaced_note()
     none => if station.is_bare { "no sediment" } else { "no usable sample" }
   }
 
   if statistics?.is_extrapolated == true { words.add("; {grain.extrapolated_note}") }
   if station.site?.is_scattered == true { words.add("; {survey.scattered_note}") }
+  if station.standing is some(standing) { words.add("; {standing.text()}") }
   words
 }
 
@@ -276,6 +285,16 @@ fn draw_symbol(at: Point, disc: Literal, ring: Literal, radius: F64) -> Html {
   """
     <circle cx="{x}" cy="{y}" r="{pixels(radius)}" fill="{ring}" stroke="{ink}" stroke-width="0.7"/>
     <circle cx="{x}" cy="{y}" r="{pixels(radius * disc_share)}" fill="{disc}" stroke="{blank}"/>
+    """
+}
+
+// Stands for a planned station with no position. It takes no more room than any other symbol.
+fn draw_diamond(at: Point, radius: F64) -> Html {
+  (x, y) = (pixels(at.x), pixels(at.y))
+  (left, right) = (pixels(at.x - radius), pixels(at.x + radius))
+  (top, bottom) = (pixels(at.y - radius), pixels(at.y + radius))
+  """
+    <polygon points="{x},{top} {right},{y} {x},{bottom} {left},{y}" fill="#7d8a93" stroke="{ink}" stroke-width="0.7"/>
     """
 }
 
@@ -341,6 +360,10 @@ fn draw_plan_key() -> Html {
     <g transform="translate(90 740)">
     {draw_target("a station", Point { x: 13.0, y: 20.0 }, 12.0)}
     <text x="36" y="17">planned target, with its</text><text x="36" y="31">tolerance circle to scale</text>
+    </g>
+    <g transform="translate(295 740)">
+    {draw_diamond(Point { x: 13.0, y: 20.0 }, 12.0)}
+    <text x="36" y="17">planned station with no</text><text x="36" y="31">position, shown at its target</text>
     </g>
     """
 }

@@ -435,16 +435,26 @@ test "a replicate that wasn't placed leaves no trace on the chart" {
 }
 
 // A station with one grab. `x` and `y` are about pixels, if the survey is 648 wide or 508 high.
-data Plot { name: Text, x: F64, y: F64, has_dashes: Bool = false }
+data Plot { name: Text, x: F64, y: F64, has_dashes: Bool = false, outcome: Outcome = :unplanned }
+
+// A station that was missed has no grab. There's no plan if all the stations are unplanned.
+type Outcome = unplanned | complete | short | missed
 
 fn draw_plots(plots: [Plot]) -> Drawn {
-  var releases = "", sieves = "grab,500,63,pan\n"
+  var releases = "", sieves = "grab,500,63,pan\n", plan_rows = ""
   for at, plot in plots {
-    releases.add("{at},{plot.name},0,{-plot.y / 1e4},{plot.x / 1e4},9,b\n")
+    fix = "{-plot.y / 1e4},{plot.x / 1e4}"
+    if plot.outcome != :unplanned {
+      plan_rows.add("{plot.name},{fix},20,{if plot.outcome == :complete { 1 } else { 2 }}\n")
+    }
+
+    if plot.outcome == :missed { continue }
+
+    releases.add("{at},{plot.name},0,{fix},9,b\n")
     sieves.add("{at},0,1,{if plot.has_dashes { 1 } else { 0 }}\n")
   }
 
-  draw(releases, sieves)
+  draw(releases, sieves, if plan_rows.is_empty() { none } else { plan_rows[..] })
 }
 
 // A station as it's seen on the page. `reach` takes in its dashes, and `label` is on the baseline.
@@ -454,9 +464,9 @@ fn Chart.stations(self) -> List<Seen> {
   labels = Map.of(@marks.filter(mark => mark.tag == "text"), mark => (mark.text, mark.center()))
   var seen = Map<Text, Seen>()
   for mark in @marks {
-    if mark.tag != "circle" or not mark.title.contains(":") { continue }
+    if not ["circle", "polygon"].has(mark.tag) or not mark.title.contains(":") { continue }
 
-    (name, radius) = (mark.title.cut(':').0, mark.length("r"))
+    (name, radius) = (mark.title.cut(':').0, mark.radius())
     edit station = seen.get_or_insert(name, Seen {
       name,
       center: mark.center(),
@@ -503,7 +513,7 @@ data Patch { x: u8, y: u8, spread: Spread }
 // A reference station in a corner, and the others dealt out among the patches.
 data Survey { first: Patch, others: List<Patch>, seed: u8 }
 
-fn Survey.draw(self, count: Int, prefix: Str = "S") -> Drawn {
+fn Survey.draw(self, count: Int, prefix: Str = "S", has_plan: Bool = false) -> Drawn {
   patches = @others.first_items(3) + [@first]
   var rng = random.new(@seed)
   var plots: List<Plot> = [Plot { name: "REF", x: 648.0, y: 508.0 }]
@@ -514,6 +524,7 @@ fn Survey.draw(self, count: Int, prefix: Str = "S") -> Drawn {
       x: F64(x) / 255.0 * (648.0 - spread.pixels) + rng.float() * spread.pixels,
       y: F64(y) / 255.0 * (508.0 - spread.pixels) + rng.float() * spread.pixels,
       has_dashes: rng.below(3) == 0,
+      outcome: if has_plan { Outcome.all[rng.below(4)] } else { :unplanned },
     })
   }
 
@@ -601,7 +612,10 @@ fn expect_each_seen_and_found(drawn: Drawn) {
       expect chart.encloses(Point { x: station.center.x + side, y: station.center.y + side })
     }
 
-    expect drawn.stations[at].site is some(site) and chart.shows(site.position, sites[at])
+    own = drawn.stations.first_where(other => other.name == station.name)
+      else panic("it's a station")
+    expect (own.site?.position else own.target?.position) is some(position)
+      and chart.shows(position, sites[at])
     if sites[at] == station.center { continue }
 
     // It was moved, so a neighbor was in the way of its symbol, or of a name that has to be shown.
@@ -930,4 +944,69 @@ test "without a plan, the map has no trace of one" {
   page = draw(small_survey).page
   expect not ["plan", "target", "short", "complete"].any(word => page.contains(word))
   expect heading(page).size == 2
+}
+
+test "a planned station with no position is a gray diamond at its target, as the key says" {
+  drawn = draw_planned()
+  chart = Chart.read(drawn.page)
+  diamonds = chart.marks.filter(mark => mark.tag == "polygon" and mark.title.contains(":"))
+  expect diamonds.map(diamond => diamond.title.cut(':').0) == ["sound", "cove"]
+  expect chart.shows(Position { latitude: 56.0012, longitude: -4.9985 }, diamonds[0].center())
+  expect chart.shows(Position { latitude: 55.9995, longitude: -4.9982 }, diamonds[1].center())
+  expect_each_seen_and_found(drawn)
+
+  gray = diamonds[0].get("fill")
+  expect not key_rows(drawn.page).any(row => row.ring == gray or row.disc == gray)
+  expect plan_key_words(drawn.page, mark => mark.tag == "polygon" and mark.get("fill") == gray)
+    == "planned station with no position, shown at its target"
+}
+
+test "the planned stations are shown even if no grab was placed" {
+  drawn = draw(each("", "A1,A,4000,0,0,9,b"), plan_rows: "A,56,-5,{each(0, 1000)},1\nB,56,-5,0,1")
+  expect Chart.read(drawn.page).stations().all(station => station.label is not none)
+  expect_each_seen_and_found(drawn)
+}
+
+test "pointing at a symbol shows its verdict" {
+  titles = Chart.read(draw_planned().page).marks
+    .filter(mark => mark.tag == "g" and mark.title.contains(":"))
+  expect titles.map(group => group.title) == [
+    "bay: mud, very poorly sorted; {assumed}; short by 1",
+    "reef: fine sand, moderately sorted; complete",
+    "shelf: fine sand, moderately sorted; unplanned",
+    "sound: no grab was placed; short by 1",
+    "cove: no grab was released; short by 3",
+  ]
+}
+
+test "with a plan, each of up to 40 stations is large and named, sampled or not" (
+  survey: Survey,
+  count: UpTo40,
+  naming: Naming,
+) {
+  set_time_limit(120s)
+  drawn = survey.draw(count, naming.prefix, has_plan: true)
+  expect_each_named(drawn, naming)
+  expect_each_seen_and_found(drawn)
+}
+
+test "with a plan, each of up to 300 stations is seen and found, sampled or not" (
+  survey: Survey,
+  is_full: Bool,
+) {
+  set_time_limit(120s)
+  expect_each_seen_and_found(
+    survey.draw(if is_full { 300 } else { 41 + Int(survey.seed) }, has_plan: true)
+  )
+}
+
+test "with a plan, above 300, the overlapped symbols of every kind are counted and have no label" (
+  survey: Survey,
+) {
+  set_time_limit(120s)
+  page = survey.draw(301, has_plan: true).page
+  seen = Chart.read(page).stations()
+  overlapped = seen.filter(station => station.overlaps_any(seen, -1e-6))
+  expect seen.size == 301 and overlapped.all(station => station.label is none)
+  expect page.contains("placed. {overlapped.size} symbols overlap. ")
 }

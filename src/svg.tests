@@ -71,8 +71,32 @@ pub fn Element.point(self, x: Str, y: Str) -> Point {
   Point { x: @origin.x + @length(x), y: @origin.y + @length(y) }
 }
 
+// A polygon's corners on the page.
+pub fn Element.corners(self) -> List<Point> {
+  points = @get("points")
+  points.split(' ').map(pair => {
+    (x, some(y)) = pair.cut(',') else panic("a corner has two numbers")
+    Point { x: @origin.x + number(x), y: @origin.y + number(y) }
+  })
+}
+
+// How far a circle or a polygon reaches from its center.
+pub fn Element.radius(self) -> F64 {
+  if @tag == "circle" { return @length("r") }
+  @corners().map(corner => corner.distance_to(@center()).round_to(1)).max() else 0.0
+}
+
 pub fn Element.center(self) -> Point {
   if @tag == "circle" { return @point("cx", "cy") }
+  if @tag == "polygon" {
+    corners = @corners()
+    mean = Point {
+      x: corners.sum(at => at.x) / F64(corners.size),
+      y: corners.sum(at => at.y) / F64(corners.size),
+    }
+
+    return Point { x: mean.x.round_to(1), y: mean.y.round_to(1) }
+  }
 
   corner = @point("x", "y")
   Point { x: corner.x + @length("width") / 2.0, y: corner.y + @length("height") / 2.0 }
