@@ -34,6 +34,7 @@ table sorting_color(class: SortingClass) -> Literal {
 const ink: Literal = "#22303a"
 const leader: Literal = "#e0201b"
 const target_green: Literal = "#1e8449"
+const warning: Literal = "#ff5a1f"
 const blank: Literal = "#ffffff"
 
 // This many landing dots cover at most about half of a full-sized symbol's disc.
@@ -118,6 +119,8 @@ fn symbol_position(station: Station) -> Position? {
   station.site?.position else station.target?.position
 }
 
+fn is_short(station: Station) -> Bool { station.standing is some(:short(_)) }
+
 // Returns the chart, and how many of its symbols overlap another.
 fn draw_survey(placed: [Placed], stations: [Station], stack: grain.Stack) -> (Html, Int) {
   targets = stations.filter_map(station => station.target)
@@ -143,7 +146,7 @@ fn draw_survey(placed: [Placed], stations: [Station], stack: grain.Stack) -> (Ht
   pins = List.filled_by(mapped.size, at => Pin {
     name: mapped[at].name,
     site: as_printed(view.point(sites[at])),
-    has_dashes: statistics[at]?.is_extrapolated == true,
+    has_rim: statistics[at]?.is_extrapolated == true or is_short(mapped[at]),
   })
 
   arranged = layout.arrange(pins)
@@ -259,8 +262,9 @@ fn draw_station(station: Station, statistics: grain.Statistics?, at: Point, radi
     draw_symbol(at, blank, blank, radius)
   }
 
+  band: Html = if is_short(station) { draw_band(at, radius) } else { "" }
   dashes: Html = if statistics?.is_extrapolated == true { draw_dashes(at, radius) } else { "" }
-  "<g><title>{station.name}: {describe(station, statistics)}</title>{symbol}{dashes}</g>\n"
+  "<g><title>{station.name}: {describe(station, statistics)}</title>{symbol}{band}{dashes}</g>\n"
 }
 
 // What pointing at a station's symbol shows after its name.
@@ -300,9 +304,17 @@ fn draw_diamond(at: Point, radius: F64) -> Html {
 
 // Marks assumed statistics. The dashes go around the symbol, so that they hide neither color.
 fn draw_dashes(at: Point, radius: F64) -> Html {
-  middle = radius + layout.dashes_reach - 1.0
+  middle = radius + layout.rim_reach - 1.0
   """
     <circle cx="{pixels(at.x)}" cy="{pixels(at.y)}" r="{pixels(middle)}" fill="none" stroke="{ink}" stroke-width="2" stroke-dasharray="{(math.tau * middle / 24.0).to_fixed(3)}"/>
+    """
+}
+
+// Marks a short station. It goes beneath any dashes and reaches no farther, so the layout's grids
+// have room for it too.
+fn draw_band(at: Point, radius: F64) -> Html {
+  """
+    <circle cx="{pixels(at.x)}" cy="{pixels(at.y)}" r="{pixels(radius + layout.rim_reach - 1.0)}" fill="none" stroke="{warning}" stroke-width="2"/>
     """
 }
 
@@ -364,6 +376,10 @@ fn draw_plan_key() -> Html {
     <g transform="translate(295 740)">
     {draw_diamond(Point { x: 13.0, y: 20.0 }, 12.0)}
     <text x="36" y="17">planned station with no</text><text x="36" y="31">position, shown at its target</text>
+    </g>
+    <g transform="translate(510 740)">
+    {draw_symbol(Point { x: 13.0, y: 20.0 }, blank, blank, 10.0)}{draw_band(Point { x: 13.0, y: 20.0 }, 10.0)}
+    <text x="36" y="17">orange rim: station is short</text><text x="36" y="31">of the grabs planned</text>
     </g>
     """
 }

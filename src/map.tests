@@ -71,11 +71,14 @@ fn Element.is_target(self) -> Bool { @title.starts_with("target for ") }
 // Returns the rings and discs of the stations, in that order for each.
 fn symbols(page: Str) -> List<Element> {
   svg.elements(page).filter(element => {
-    element.tag == "circle" and element.title.contains(":") and not element.is_dashed()
+    element.tag == "circle" and element.title.contains(":") and not element.is_rim()
   })
 }
 
 fn Element.is_dashed(self) -> Bool { @get("stroke-dasharray") != "" }
+
+// The dashes, or the mark of a short station.
+fn Element.is_rim(self) -> Bool { @tag == "circle" and @get("fill") == "none" }
 
 data Drawn { grabs: Map<Text, Grab>, stations: List<Station>, page: Text }
 
@@ -457,7 +460,7 @@ fn draw_plots(plots: [Plot]) -> Drawn {
   draw(releases, sieves, if plan_rows.is_empty() { none } else { plan_rows[..] })
 }
 
-// A station as it's seen on the page. `reach` takes in its dashes, and `label` is on the baseline.
+// A station as it's seen on the page. `reach` takes in its rim, and `label` is on the baseline.
 data Seen { name: Text, center: Point, radius: F64, reach: F64, label: Point? }
 
 fn Chart.stations(self) -> List<Seen> {
@@ -475,7 +478,9 @@ fn Chart.stations(self) -> List<Seen> {
       label: labels.get(name),
     })
 
-    if mark.is_dashed() { station.reach = radius + mark.length("stroke-width") / 2.0 }
+    if mark.is_rim() {
+      station.reach = max(station.reach, radius + mark.length("stroke-width") / 2.0)
+    }
   }
 
   seen.values()
@@ -1009,4 +1014,46 @@ test "with a plan, above 300, the overlapped symbols of every kind are counted a
   overlapped = seen.filter(station => station.overlaps_any(seen, -1e-6))
   expect seen.size == 301 and overlapped.all(station => station.label is none)
   expect page.contains("placed. {overlapped.size} symbols overlap. ")
+}
+
+fn Element.is_short_mark(self) -> Bool { @is_rim() and @get("stroke") == "#ff5a1f" }
+
+test "just the short stations are marked, outside their colors and beneath their dashes" (
+  survey: Survey,
+  count: UpTo40,
+) {
+  set_time_limit(120s)
+  marks = Chart.read(survey.draw(count, has_plan: true).page).marks
+  for group in marks.filter(mark => mark.tag == "g" and mark.title.contains(":")) {
+    parts =
+      marks.filter(mark => mark.title == group.title and mark.tag != "g" and mark.tag != "title")
+    expect parts.count(part => part.is_short_mark())
+      == if group.title.contains("; short by ") { 1 } else { 0 }
+    expect parts.any(part => part.is_dashed()) == group.title.contains(assumed)
+
+    at = parts.find_where(part => part.is_short_mark()) else continue
+    band = parts[at]
+    expect band.center() == parts[0].center()
+    expect band.radius() - band.length("stroke-width") / 2.0 > parts[0].radius() + 0.5
+    expect not parts[..at].any(part => part.is_dashed())
+  }
+}
+
+test "the key explains the mark of a short station" {
+  expect plan_key_words(draw_planned().page, mark => mark.is_short_mark())
+    == "orange rim: station is short of the grabs planned"
+}
+
+// The rows leave a few pixels between symbols, which two marks take up.
+test "symbols that only their marks overlap are counted, and have no label" {
+  outcome = each(Outcome.complete, Outcome.short)
+  var plots = in_rows(301)
+  for edit plot in plots { plot.outcome = :complete }
+  for edit plot in plots[..2] { plot.outcome = outcome }
+
+  page = draw_plots(plots).page
+  seen = Chart.read(page).stations()
+  expect 0.0 < apart(seen[0].center, seen[1].center) - 2.0 * seen[0].radius < 6.0
+  expect (seen[0].label is none) == (outcome == :short)
+  expect page.contains("symbols overlap") == (outcome == :short)
 }
