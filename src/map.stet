@@ -46,11 +46,12 @@ pub fn render(
   stack: grain.Stack,
   has_plan: Bool = false,
 ) -> Text {
-  placed = grabs_to_draw(grabs)
-  (chart, overlapping) = draw_survey(placed, stations, stack)
+  drawn = grabs_to_draw(grabs)
+  (chart, overlapping) = draw_survey(drawn, stations, stack)
   overlaps = if overlapping == 0 { "" } else { " {overlapping.with_commas()} symbols overlap." }
 
-  unplaced = grabs.size - placed.size
+  placed = grabs.count((_, grab) => grab.placement is :placed(_))
+  unplaced = grabs.size - placed
   left_off = if unplaced == 0 {
     ""
   } else {
@@ -59,14 +60,18 @@ pub fn render(
 
   // A plan needs a second line under the title, and more of the key below the chart.
   (height, title_y, summary_y) = if has_plan { (800, 28, 48) } else { (740, 38, 60) }
-  about_plan: Html = if has_plan { "{draw_plan_summary(stations)}{draw_plan_key()}" } else { "" }
+  about_plan: Html = if has_plan {
+    "{draw_plan_summary(stations, placed - drawn.size)}{draw_plan_key()}"
+  } else {
+    ""
+  }
 
   svg: Html = """
     <svg xmlns="http://www.w3.org/2000/svg" width="1140" height="{height}" viewBox="0 0 1140 {height}" font-family="sans-serif" font-size="12" fill="{ink}">
     <title>Mean grain size and sorting</title>
     <rect width="1140" height="{height}" fill="{blank}"/>
     <text x="90" y="{title_y}" font-size="21" font-weight="bold">Mean grain size and sorting</text>
-    <text x="90" y="{summary_y}" font-size="13">{placed.size.with_commas()} of {grabs.size.with_noun("grab", "grabs")} placed.{left_off}{overlaps} Positions on WGS 84; statistics after Folk and Ward.</text>
+    <text x="90" y="{summary_y}" font-size="13">{placed.with_commas()} of {grabs.size.with_noun("grab", "grabs")} placed.{left_off}{overlaps} Positions on WGS 84; statistics after Folk and Ward.</text>
     <g transform="translate(90 76)">
     <rect width="{pixels(frame.width)}" height="{pixels(frame.height)}" fill="#f1f6f9" stroke="{ink}"/>
     {chart}
@@ -81,31 +86,58 @@ pub fn render(
   svg.xml()
 }
 
-fn draw_plan_summary(stations: [Station]) -> Html {
+fn draw_plan_summary(stations: [Station], too_far: Int) -> Html {
+  not_drawn = if too_far == 0 {
+    ""
+  } else {
+    " {too_far.with_noun("off-target grab is", "off-target grabs are")} over 1,000 m away, and not drawn."
+  }
+
   """
 
-    <text x="90" y="66" font-size="13">{survey.progress(stations)}.</text>
+    <text x="90" y="66" font-size="13">{survey.progress(stations)}.{not_drawn}</text>
     """
 }
 
-data Placed { name: Text, landing: Landing }
+data Placed { name: Text, landing: Landing, is_off_target: Bool }
+
+// A wild fix, such as 0,0, would shrink the survey to a blot.
+fn is_too_far(grab: Grab) -> Bool {
+  grab.is_off_target() and grab.check?.from_target is some(meters) and meters > 1000.0
+}
+
+// The rule is written out again for the claims, so that a slip in the code can't go unnoticed.
+spec fn is_wild(grab: Grab) -> Bool {
+  grab.check is some(check)
+    and check.verdict == :off_target
+    and check.from_target is some(meters)
+    and meters > 1000.0
+}
 
 fn grabs_to_draw(grabs: Map<Text, Grab>) -> List<Placed> {
-  // Nothing is drawn for a grab that wasn't placed, and none that was placed is left off.
+  // Nothing is drawn for a grab that wasn't placed, and none that was placed is left off, unless
+  // it's off target by over 1,000 m.
   claim every drawn in result {
     grabs.get(drawn.name) is some(grab)
       and grab.placement is :placed(landing)
       and identical(drawn.landing, landing)
+      and drawn.is_off_target == not grab.is_counted()
+      and not is_wild(grab)
   }
 
   claim every name, grab in grabs {
-    if grab.placement is :placed(_) {
+    if grab.placement is :placed(_) and not is_wild(grab) {
       any drawn in result { drawn.name == name }
     }
   }
 
   grabs.filter_map((name, grab) => {
-    if grab.placement is :placed(landing) { Placed { name, landing } } else { none }
+    :placed(landing) = grab.placement else return none
+    if is_too_far(grab) {
+      none
+    } else {
+      Placed { name, landing, is_off_target: grab.is_off_target() }
+    }
   })
 }
 
@@ -158,8 +190,7 @@ fn draw_survey(placed: [Placed], stations: [Station], stack: grain.Stack) -> (Ht
   var leaders = List<Html>(), labels = List<Html>()
   for at, spot in arranged.spots {
     symbol = draw_station(mapped[at], statistics[at], spot.center, arranged.radius)
-    if is_full_size
-        and dots.count(dot => dot.distance_to(spot.center) < arranged.radius) <= most_dots {
+    if is_full_size and dots_on(spot.center, placed, dots) <= most_dots {
       under_dots.push(symbol)
     } else {
       over_dots.push(symbol)
@@ -179,7 +210,11 @@ fn draw_survey(placed: [Placed], stations: [Station], stack: grain.Stack) -> (Ht
     draw_antenna(view.point(grab.landing.antenna), view.point(grab.landing.position))
   })
 
-  landings = List.filled_by(placed.size, at => draw_landing(placed[at].name, dots[at]))
+  landings = List.filled_by(placed.size, at => {
+    Placed { name, is_off_target, .. } = placed[at]
+    if is_off_target { draw_off_target(name, dots[at]) } else { draw_landing(name, dots[at]) }
+  })
+
   marks = if is_full_size { leaders + under_dots + landings } else { landings + leaders }
   chart: Html = """
     {draw_graticule(view)}
@@ -191,6 +226,18 @@ fn draw_survey(placed: [Placed], stations: [Station], stack: grain.Stack) -> (Ht
     """
 
   (chart, arranged.overlapping)
+}
+
+// Counts the dots on a full-sized symbol. An off-target grab's triangle covers as much as two.
+fn dots_on(symbol: Point, placed: [Placed], dots: [Point]) -> Int {
+  var count = 0
+  for at, dot in dots {
+    if dot.distance_to(symbol) < layout.full_radius {
+      count += if placed[at].is_off_target { 2 } else { 1 }
+    }
+  }
+
+  count
 }
 
 // The line from a symbol that was moved aside to a cross at its station's true position.
@@ -334,6 +381,14 @@ fn draw_landing(name: Str, at: Point) -> Html {
     """
 }
 
+fn draw_off_target(name: Str, at: Point) -> Html {
+  (left, right, base) = (pixels(at.x - 4.0), pixels(at.x + 4.0), pixels(at.y + 2.3))
+  """
+    <polygon points="{pixels(at.x)},{pixels(at.y - 4.6)} {right},{base} {left},{base}" fill="{warning}" stroke="{ink}" stroke-width="0.6"><title>{name}</title></polygon>
+
+    """
+}
+
 fn draw_key() -> Html {
   var sizes = List<Html>(), sortings = List<Html>()
   for row, class in SizeClass.all {
@@ -380,6 +435,10 @@ fn draw_plan_key() -> Html {
     <g transform="translate(510 740)">
     {draw_symbol(Point { x: 13.0, y: 20.0 }, blank, blank, 10.0)}{draw_band(Point { x: 13.0, y: 20.0 }, 10.0)}
     <text x="36" y="17">orange rim: station is short</text><text x="36" y="31">of the grabs planned</text>
+    </g>
+    <g transform="translate(720 740)">
+    {draw_off_target("a grab", Point { x: 20.0, y: 20.0 })}
+    <text x="36" y="17">grab that landed off target,</text><text x="36" y="31">and counts for nothing</text>
     </g>
     """
 }

@@ -60,10 +60,11 @@ fn Chart.encloses(self, point: Point) -> Bool {
     and point.y.is_near(middle.y, @border.length("height") / 2.0)
 }
 
+// An off-target grab's is a triangle.
 fn Chart.dots(self) -> List<Element> {
-  @marks.filter(
-    mark => mark.tag == "circle" and not mark.title.contains(":") and not mark.is_target()
-  )
+  @marks.filter(mark => {
+    ["circle", "polygon"].has(mark.tag) and not mark.title.contains(":") and not mark.is_target()
+  })
 }
 
 fn Element.is_target(self) -> Bool { @title.starts_with("target for ") }
@@ -115,7 +116,10 @@ fn expect_grabs_in_place(drawn: Drawn) {
   var seen = 0
   for name, grab in drawn.grabs {
     :placed(landing) = grab.placement else continue
+    if grab.check?.from_target is some(meters) and meters > 1000.0 { continue }
+
     expect dots[seen].title == name
+    expect (dots[seen].tag == "polygon") == (grab.check?.verdict == :off_target)
     expect chart.shows(landing.position, dots[seen].center())
     expect chart.shows(landing.antenna, antennas[seen].center())
     expect chart.shows(landing.antenna, lines[seen].point("x1", "y1"))
@@ -1056,4 +1060,52 @@ test "symbols that only their marks overlap are counted, and have no label" {
   expect 0.0 < apart(seen[0].center, seen[1].center) - 2.0 * seen[0].radius < 6.0
   expect (seen[0].label is none) == (outcome == :short)
   expect page.contains("symbols overlap") == (outcome == :short)
+}
+
+test "an off-target grab is a triangle, as the key says" {
+  page = draw_planned().page
+  dots = Chart.read(page).dots()
+  expect dots.map(dot => "{dot.title} {dot.tag}")
+    == ["A1 circle", "A2 polygon", "B1 circle", "C1 circle"]
+  expect dots[1].corners().size == 3
+  expect plan_key_words(
+    page,
+    mark => mark.tag == "polygon" and mark.get("fill") == dots[1].get("fill"),
+  ) == "grab that landed off target, and counts for nothing"
+}
+
+test "a wild fix leaves no trace on the chart, and a line under the title counts it" {
+  (releases, plan_rows) = ("A1,A,0,56,-5,9,b\n", "A,56,-5,20,1")
+  (wild, summary, words) = each(
+    ("A2,A,0,0,0,9,b", "2 of 2 grabs placed. Positions", "1 off-target grab is"),
+    ("A2,A,0,0,0,9,b\nA3,A,0,56,5,9,b", "3 of 3 grabs placed. Positions", "2 off-target grabs are"),
+  )
+
+  page = draw(releases + wild, plan_rows: plan_rows).page
+  expect Chart.read(page) == Chart.read(draw(releases, plan_rows: plan_rows).page)
+  expect heading(page)[1].starts_with(summary)
+  expect heading(page)[2]
+    == "0 of 1 planned station complete. {words} over 1,000 m away, and not drawn."
+}
+
+// The grab lands 12 m south and 9 m east of the antenna.
+test "an off-target grab is drawn up to 1,000 m from its target, and an unplanned one anywhere" {
+  (station, meters, is_drawn) =
+    each(("A", 1000.004, true), ("A", 1000.006, false), ("X", 9000.0, true))
+  target = Position { latitude: 0.0, longitude: 0.0 }.moved(meters - 12.0, 9.0)
+  drawn = draw("G,{station},0,0,0,9,b", plan_rows: "A,{target.latitude},{target.longitude},5,1")
+  expect (Chart.read(drawn.page).dots().size == 1) == is_drawn
+  expect drawn.page.contains("not drawn") != is_drawn
+  expect_grabs_in_place(drawn)
+}
+
+test "off-target grabs go beneath a symbol if over six lie on it" {
+  count = each(6, 7)
+  var releases = ""
+  for at in 0..count { releases.add("stray{at},B,0,0.00001,0,9,b\n") }
+
+  marks = Chart.read(draw(releases, plan_rows: "A,-0.0001,0.00008,0,1\nB,0.001,0,0,1").page).marks
+  expect marks.find_where(mark => mark.title == "stray0") is some(stray)
+    and marks.find_where(mark => mark.title.starts_with("A:")) is some(symbol)
+    and (stray < symbol) == (count == 7)
 }
