@@ -34,7 +34,8 @@ table sorting_color(class: SortingClass) -> Literal {
 const ink: Literal = "#22303a"
 const leader: Literal = "#e0201b"
 const target_green: Literal = "#1e8449"
-const warning: Literal = "#ff5a1f"
+const short_orange: Literal = "#ff9500"
+const off_target_red: Literal = "#ff5a1f"
 const blank: Literal = "#ffffff"
 
 // This many landing dots cover at most about half of a full-sized symbol's disc.
@@ -361,7 +362,7 @@ fn draw_dashes(at: Point, radius: F64) -> Html {
 // have room for it too.
 fn draw_band(at: Point, radius: F64) -> Html {
   """
-    <circle cx="{pixels(at.x)}" cy="{pixels(at.y)}" r="{pixels(radius + layout.rim_reach - 1.0)}" fill="none" stroke="{warning}" stroke-width="2"/>
+    <circle cx="{pixels(at.x)}" cy="{pixels(at.y)}" r="{pixels(radius + layout.rim_reach - 1.2)}" fill="none" stroke="{short_orange}" stroke-width="2.4"/>
     """
 }
 
@@ -384,7 +385,7 @@ fn draw_landing(name: Str, at: Point) -> Html {
 fn draw_off_target(name: Str, at: Point) -> Html {
   (left, right, base) = (pixels(at.x - 4.0), pixels(at.x + 4.0), pixels(at.y + 2.3))
   """
-    <polygon points="{pixels(at.x)},{pixels(at.y - 4.6)} {right},{base} {left},{base}" fill="{warning}" stroke="{ink}" stroke-width="0.6"><title>{name}</title></polygon>
+    <polygon points="{pixels(at.x)},{pixels(at.y - 4.6)} {right},{base} {left},{base}" fill="{off_target_red}" stroke="{ink}" stroke-width="0.6"><title>{name}</title></polygon>
 
     """
 }

@@ -1020,7 +1020,7 @@ test "with a plan, above 300, the overlapped symbols of every kind are counted a
   expect page.contains("placed. {overlapped.size} symbols overlap. ")
 }
 
-fn Element.is_short_mark(self) -> Bool { @is_rim() and @get("stroke") == "#ff5a1f" }
+fn Element.is_short_mark(self) -> Bool { @is_rim() and @get("stroke") == "#ff9500" }
 
 test "just the short stations are marked, outside their colors and beneath their dashes" (
   survey: Survey,
