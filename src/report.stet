@@ -53,11 +53,16 @@ pub fn render(
   writer.take_text()
 }
 
-// Whether the row names the grab, and either places it, or gives the reason and no position.
+// Whether the row has the grab's names and verdict, and either places it, or gives the reason and
+// no position.
 spec fn Row.lists(self, name: Str, grab: Grab) -> Bool {
   @kind == "grab"
     and @grab == name
     and @station == (grab.station else "")
+    and match grab.check {
+      some(check) => @verdict is some(verdict) and verdict == check.verdict.text
+      none => @verdict is none and @from_target_m is none
+    }
     and match grab.placement {
       :placed(_) => @status == "placed"
       :unplaced(reason) => @status == "unplaced"
@@ -67,10 +72,13 @@ spec fn Row.lists(self, name: Str, grab: Grab) -> Bool {
     }
 }
 
-// Whether the row names the station, and either places it, or gives no position.
+// Whether the row names the station, calls it complete just if it is, and either places it, or
+// gives no position.
 spec fn Row.lists_station(self, station: Station) -> Bool {
   @kind == "station"
     and @station == station.name
+    and (@verdict is some(verdict) and verdict == "complete")
+      == (station.standing is some(:complete))
     and if station.site is none {
       @status == "unplaced" and @latitude == "" and @longitude == ""
     } else {

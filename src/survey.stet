@@ -169,6 +169,16 @@ pub spec fn Station.counts(self, replicates: [Grab]) -> Bool {
     and (@site is not none) == any grab in replicates { grab.is_counted() }
 }
 
+pub spec fn landings_of(grabs: [Grab]) -> [Landing] {
+  grabs.filter_map(grab => if grab.placement is :placed(landing) { landing } else { none })
+}
+
+// The landings that give a station its position and depth. None of them is off target.
+pub spec fn site_landings(replicates: [Grab]) -> [Landing] {
+  sampled = landings_of(replicates.filter(grab => grab.added_total() > 0))
+  if sampled.size > 0 { sampled } else { landings_of(replicates.filter(grab => grab.is_counted())) }
+}
+
 // Whether the station has its own target, and a standing that's true of the grabs that it combined.
 pub spec fn Station.is_checked_by(self, plan: Plan?) -> Bool {
   planned = plan else return @target is none and @standing is none
@@ -196,6 +206,12 @@ pub fn stations(grabs: Map<Text, Grab>, plan: Plan? = none) -> List<Station> {
 
   claim if succeeds {
     every station in result { station.counts(grabs_at(grabs.values(), station.name)) }
+  }
+
+  claim if succeeds {
+    every station in result {
+      identical(station.site, mean_site(site_landings(grabs_at(grabs.values(), station.name))))
+    }
   }
 
   claim if succeeds {
@@ -232,14 +248,37 @@ pub fn stations(grabs: Map<Text, Grab>, plan: Plan? = none) -> List<Station> {
     any name: Text { is_too_heavy(grabs_at(grabs.values(), name)) }
   }
 
-  var groups = group_by_station(grabs)
-  if plan is some(planned) {
-    for name, _ in planned.targets {
-      if not groups.has(name) { groups[name] = [] }
-    }
+  group_with_planned(grabs, plan)
+    .map((name, replicates) => combine_replicates(name, replicates, plan))
+}
+
+// Adds an empty group for each planned station that has no release.
+fn group_with_planned(grabs: Map<Text, Grab>, plan: Plan?) -> Map<Text, List<Grab>> {
+  claim every name, replicates in result {
+    identical(replicates, grabs_at(grabs.values(), name))
+      and (replicates.size > 0 or (plan is some(planned) and planned.targets.has(name)))
   }
 
-  groups.map((name, replicates) => combine_replicates(name, replicates, plan))
+  claim every _, grab in grabs {
+    if grab.station is some(name) { result.has(name) }
+  }
+
+  claim if plan is some(planned) {
+    every name, _ in planned.targets { result.has(name) }
+  }
+
+  var groups = group_by_station(grabs)
+  planned = plan else return groups
+  for name, _ in planned.targets {
+    invariant every other, replicates in groups {
+      identical(replicates, grabs_at(grabs.values(), other))
+        and (replicates.size > 0 or planned.targets.has(other))
+    }
+
+    if not groups.has(name) { groups[name] = [] }
+  }
+
+  groups
 }
 
 fn group_by_station(grabs: Map<Text, Grab>) -> Map<Text, List<Grab>> {
@@ -274,6 +313,7 @@ fn combine_replicates(name: Str, replicates: [Grab], plan: Plan?) -> Station {
   claim if succeeds { result.name == name }
   claim if succeeds { result.adds_up(replicates) }
   claim if succeeds { result.counts(replicates) }
+  claim if succeeds { identical(result.site, mean_site(site_landings(replicates))) }
   claim if succeeds { result.is_checked_by(plan) }
   claim if fails { is_too_heavy(replicates) }
 
@@ -286,6 +326,11 @@ fn combine_replicates(name: Str, replicates: [Grab], plan: Plan?) -> Station {
         == replicates[..done].sum(each => each.added_weight(class))
     }
 
+    invariant identical(landings, landings_of(replicates[..done].filter(each => each.is_counted())))
+    invariant identical(
+      sampled_landings,
+      landings_of(replicates[..done].filter(each => each.added_total() > 0)),
+    )
     invariant sampled_landings.size == samples.size <= landings.size
     invariant (landings.size > 0) == any each in replicates[..done] { each.is_counted() }
 
