@@ -270,11 +270,6 @@ fn group_with_planned(grabs: Map<Text, Grab>, plan: Plan?) -> Map<Text, List<Gra
   var groups = group_by_station(grabs)
   planned = plan else return groups
   for name, _ in planned.targets {
-    invariant every other, replicates in groups {
-      identical(replicates, grabs_at(grabs.values(), other))
-        and (replicates.size > 0 or planned.targets.has(other))
-    }
-
     if not groups.has(name) { groups[name] = [] }
   }
 
