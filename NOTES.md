@@ -62,7 +62,8 @@ None.
 - The map's scale is true at its middle latitude, so a survey that spans many degrees or lies at a pole
   looks stretched. The table isn't affected.
 - Symbols shrink until no more than a tenth are crowded, but up to 300 stations, never below 12 pixels
-  across. A symbol covers the landing dots if it has shrunk, or if over 12 of them lie on it.
+  across. A symbol covers the landing dots if it has shrunk, or if over 12 of them lie on it. An
+  off-target grab's triangle counts as two dots.
 - Up to 40 stations, a station is also crowded if a name of up to eight characters has no room beside
   it. Any other label is left out if it has no room that's nearest its own symbol.
 - Up to 300 stations, all the crowded symbols are moved aside, so that none covers another's true

@@ -3,7 +3,8 @@
 A grab that's dropped from a crane doesn't land where the ship's antenna was. grabmap carries each
 antenna fix through heading, pitch, roll and the boom to the seabed. It adds up the replicates at each
 station, and works out their mean grain size and sorting. It saves an SVG map colored by both, and
-prints a table of positions that also lists any grabs that it couldn't place.
+prints a table of positions that also lists any grabs that it couldn't place. Given the survey plan, it
+also checks each grab against its target, and says which stations are still short.
 
 ## Running it
 Build it with `stet build`, and try the made-up survey in example/:
@@ -12,10 +13,11 @@ Build it with `stet build`, and try the made-up survey in example/:
       --arms example/arms.csv --sieves example/sieves.csv --map tmp/map.svg > tmp/table.csv
 
 `--max-gap 200ms` sets how far in time a motion record may be from a release. The default is 500 ms.
+Add `--plan example/plan.csv` to check the survey against its plan.
 
-It exits with 0 even if some grabs weren't placed, with 1 for a mistake in the data, with 2 for a wrong
-option or a file that can't be read, and with 3 if it can't write its output. If the table's reader
-stops early, as `head` does, it ends quietly with 141.
+It exits with 0 even if some grabs weren't placed or some stations are short, with 1 for a mistake in
+the data, with 2 for a wrong option or a file that can't be read, and with 3 if it can't write its
+output. If the table's reader stops early, as `head` does, it ends quietly with 141.
 
 ## What it reads
 Each file is CSV in UTF-8 with a header, and its rows and columns may come in any order. A time is either
@@ -27,6 +29,7 @@ like `2026-06-01T09:30:00.250Z` or whole milliseconds since 1970.
 | motion | `time`, `heading`, `pitch`, `roll` | Degrees. Heading is clockwise from true north, pitch is positive bow up, and roll is positive starboard down. |
 | arms | `boom`, `leg`, `forward_m`, `starboard_m`, `down_m` | A boom's legs, such as antenna to pedestal and pedestal to tip, are added up. One leg is enough. |
 | sieves | `grab`, one column for each sieve, `pan` | The grams left on each sieve, under its opening in micrometers. |
+| plan (optional) | `station`, `latitude`, `longitude`, `tolerance_m`, `replicates` | Each station's target, how far from it a grab may land, and how many grabs are wanted. |
 
 Units that look wrong are refused, by rules that can err both ways:
 
@@ -54,6 +57,27 @@ and `motion_offset_ms` is how long after the release its motion record was taken
 are Folk and Ward's, in phi. A station whose notes end with `a grab landed over 100 m away` may have a
 mistyped fix or station name among its replicates.
 
+## With a plan
+The table gains two columns before `notes`. `from_target_m` is the straight line from a grab's landing,
+or a station's position, to the target, ignoring depth. `verdict` is one of these:
+
+| Row | Verdict | |
+|-|-|-|
+| grab | `on target` | The printed distance is at most the tolerance. |
+| grab | `off target` | It keeps its own position and statistics, but counts for nothing at its station. |
+| station | `complete` | At least `replicates` of its grabs landed on target and held sediment. |
+| station | `short by N` | It needs N more. Planned stations with no release come last, in the plan's order. |
+| either | `unplanned` | The plan lacks the station, so its grabs are combined unchecked. |
+
+An unplaced grab has no verdict. If an off-target or unplanned grab's notes end with `on target for S07`,
+it may have been logged under the wrong station. Standard error and a line under the map's title say how
+many planned stations are complete.
+
+On the map, each target is a green cross in its tolerance circle, beneath the symbols. A planned station
+with no position is a gray diamond at its target. A short station has an orange rim, with any dashes on
+top of it, and pointing at a symbol shows its verdict. An off-target grab is a red triangle in place of a
+dot. One that's over 1,000 m from its target isn't drawn, and the line under the title counts those.
+
 ## What's proved, and what's only tested
 The proofs start from the values that were read, and cover any run that gets as far as an answer.
 
@@ -63,17 +87,21 @@ The proofs start from the values that were read, and cover any run that gets as 
 | A release is placed if, and only if, it has a fix, a depth and a record within the allowed gap. Otherwise the reason that's given is true of it. | The words for each reason. |
 | A grab lands at its own release's depth, and at that release's fix moved by the boom tip's offset under that record's attitude. | The rotation and the move in latitude and longitude. They agree with a separate calculation to about a centimeter. |
 | Every grab that was released or sieved gets one result, with its own sample and station. | |
-| Each station is listed once. It weighs exactly what its own placed grabs do, in each size class and in total, and it has a position if, and only if, one of them was placed. Replicates are only refused if a class would hold over a billion grams. | What that position and depth are, and whether it's said to have no sediment. |
+| With a plan, a placed grab is on target if, and only if, its landing's distance from its own station's target is at most the tolerance. It's unplanned just if the plan lacks that station. | Measuring and rounding that distance. Finding the other station that it's on target for, which is tested against measuring to every target. |
+| Each station that's released at or planned is listed once. The grabs that count toward it are its own that were placed and aren't off target. It weighs exactly what they do, in each size class and in total. It has a position if, and only if, there's one of them, and its position and depth are worked out from theirs alone. Replicates are only refused if a class would hold over a billion grams. | Working out that mean position and depth, the stations' order, and whether one is said to have no sediment. |
+| A planned station is complete if, and only if, enough of the grabs that count toward it held sediment. Otherwise it's short by just the number missing. | Counting the complete stations. |
 | Cumulative weights never decrease, and the last one is the total. | Working out mean size and sorting from them, which is tested by hand and against a slow model. |
 | A mean or a sorting goes in the class whose limits hold it, at every boundary. | The classes' names and colors, and that the key agrees with the symbols. |
-| The table has one row for each grab and each station. A grab's row has its name, station and status, and if it's unplaced, the reason and no position. A station's row has its name and status, and no position if it's unplaced. | The rest of each row, and writing the rows as CSV. |
-| The grabs that are picked for drawing are just those that were placed. | The drawing. Tests read each dot, antenna and station's true position back off the graticule, to half a pixel. |
+| The table has one row for each grab and each station. A grab's row has its name, station, status and verdict, and if it's unplaced, the reason and no position. A station's row has its name and status, no position if it's unplaced, and the verdict `complete` just if it's complete. | The rest of each row, and writing the rows as CSV. |
+| The grabs that are picked for drawing are just those that were placed, less any that are off target by over 1,000 m. | The drawing. Tests read each dot, antenna, target and station's true position back off the graticule, to half a pixel. |
 
 Also only tested: reading the files and options, the checks of their units, the note about 100 m, the
-dashes, that main hands each step's results to the next, the exit codes, and that the map is saved whole
-and never over an input. So is all that's said above of overlaps and names, on generated surveys that
-are read back from the SVG. A name's width is an estimate, since the viewer chooses the font.
+dashes, that main hands each step's results and the same plan to the next, that nothing changes without
+a plan, the exit codes, and that the map is saved whole and never over an input. So is all that's said
+above of overlaps and names, on generated surveys that are read back from the SVG. A name's width is an
+estimate, since the viewer chooses the font.
 
 Each number's range is checked at run time, as it's read. Nothing proves that a run can't panic, though
 damaged files are tested. The files are held in memory: 11 million motion records and 60,000 grabs took
-4 seconds and 1 GB.
+4 seconds and 1 GB. A plan of 40,000 stations with 60,000 grabs, all off target, takes 1 to 3 seconds.
+The slowest that was found took 11, with every circle just missing every grab.
