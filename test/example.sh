@@ -3,9 +3,10 @@
 set -eu
 
 example=$(dirname "$0")/../example
+releases=$example/releases.csv
 run() {
-  "$PROGRAM" --releases "$example/releases.csv" --motion "$example/motion.csv" \
-    --arms "$example/arms.csv" --sieves "$example/sieves.csv" --map map.svg
+  "$PROGRAM" --releases "$releases" --motion "$example/motion.csv" \
+    --arms "$example/arms.csv" --sieves "$example/sieves.csv" --map map.svg "$@"
 }
 
 run > table.csv 2> summary
@@ -16,6 +17,24 @@ grep -q '^grab,S10b,S10,unplaced,.*no antenna fix$' table.csv
 grep -q '<title>S08: fine sand, very well sorted</title>' map.svg
 marked=$(sed -n 's/.*<title>\(S[0-9]*\): .*; over 5% on the top sieve or in the pan<.*/\1/p' map.svg)
 [ "$(echo $marked)" = 'S01 S05 S12' ]
+
+# Without a plan, both are byte for byte what they were before there were plans.
+[ "$(cat table.csv map.svg | cksum)" = '797671305 26600' ]
+
+run --plan "$example/plan.csv" > table.csv 2> summary
+grep -qx 'grabmap: 10 of 13 planned stations complete' summary
+grep -q '>10 of 13 planned stations complete\.<' map.svg
+grep -q '^grab,S08a,S08,placed,.*,17.55,off target,$' table.csv
+grep -q '^station,,S13,unplaced,.*,short by 3,no grab was released$' table.csv
+
+# A grab that's logged under the wrong station changes nothing there but the count of its releases.
+expected=$(grep '^station,,S11,' table.csv | sed 's/3 of 3/3 of 4/')
+sed 's/^S07a,S07,/S07a,S11,/' "$example/releases.csv" > mislogged.csv
+releases=mislogged.csv
+run --plan "$example/plan.csv" > table.csv 2> summary
+grep -qxF "$expected" table.csv
+grep -q '^grab,S07a,S11,placed,.*,off target,on target for S07$' table.csv
+grep -q '^station,,S07,placed,.*,short by 1,2 of 2 grabs combined$' table.csv
 
 # A table that's lost to a full disk mustn't look like a success. Not every system has this device.
 if [ -c /dev/full ]; then
