@@ -1,11 +1,17 @@
 # Notes
 
 ## Open questions
-None.
+- **Should a grab be placed by a filled reading that's older than the allowed gap?** The ticket on
+  missing readings sets no limit on a reading's age. But if the gyro stops while the logger goes on, that
+  would place grabs by a heading from minutes or hours before, with nothing in the table to show it, and
+  rule 2 says never to guess. So rule 2 wins: such a record isn't within the gap. At the default 500 ms, a
+  gyro that reports five times a second is unaffected, and a slower sensor needs a wider `--max-gap`.
 
 ## Rules that must always hold
-1. Each release uses the motion record nearest in time, and a tie goes to the earlier one.
-2. A release with no record within the allowed gap is left off the map and listed, never guessed.
+1. Of the motion records within the allowed gap, each release uses the nearest in time, and a tie goes to
+   the earlier one.
+2. A release with no record within the allowed gap is left off the map and listed, never guessed. A
+   filled record is within the gap only if the rows that its readings came from are too.
 3. A grab lands straight below the boom tip, wherever heading, pitch and roll have swung it.
 4. Adding replicates keeps each size class separate, and the combined total is exactly the sum of the
    replicates' totals.
@@ -19,6 +25,9 @@ None.
 10. Every planned station is in the table once, and is called complete only if enough of its own grabs
     landed on target and held sediment.
 11. Without `--plan`, the table and the map have no trace of a plan: no column, mark or line of text.
+12. A reading that's in the motion log is never changed, and a filled one is exactly the latest earlier
+    one of its kind, never a zero or a later one in its place.
+13. Filling has no effect on the table or the map of a log with no missing reading.
 
 ## Other rules
 - Each release has one antenna fix. A continuous navigation log isn't read.
@@ -29,8 +38,11 @@ None.
 - A record exactly the allowed gap away is used. Of records with the same time, the first in the file
   is used.
 - A release with a blank latitude, longitude or depth is listed as unplaced, and so is a grab that was
-  sieved but never released. Any other blank or bad cell, such as a time, an attitude or a weight,
-  stops the run, and names its file and line.
+  sieved but never released. A heading, pitch or roll that's blank or `NaN` is a missing reading. Any
+  other blank or bad cell, such as a time, a weight or a heading of `-NaN`, stops the run, and names its
+  file and line.
+- A motion row with a time and no readings is filled like any other. The count of rows with missing
+  readings includes those that couldn't be filled, but not rows of empty cells.
 - A release that lacks several things is listed with the first of them: motion, then fix, then depth.
 - A repeated grab, sieve, leg of a boom or planned station is refused, and so is a boom that the arms
   file lacks.
