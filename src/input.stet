@@ -16,19 +16,17 @@ const max_depth_meters = 12_000.0
 
 pub fn read_motion(text: Str) -> motion.Log {
   var rows = Sheet.new(text, ["time", "heading", "pitch", "roll"])
-  var records = List<motion.Record>()
+  var logged = List<motion.Row>()
   while rows.next() {
-    time = rows.moment("time")
-    attitude = motion.Attitude {
+    logged.push(motion.Row {
+      time: rows.moment("time"),
       heading: rows.number("heading", -180.0, 360.0),
       pitch: rows.number("pitch", -90.0, 90.0),
       roll: rows.number("roll", -180.0, 180.0),
-    }
-
-    records.push(motion.Record { time, attitude })
+    })
   }
 
-  motion.Log.new(records)
+  motion.Log.new(logged)
 }
 
 // Returns each boom's whole arm from the antenna to its tip, which is the sum of its legs.

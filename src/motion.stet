@@ -1,4 +1,4 @@
-// The motion log, and the choice of a record for each release.
+// The motion log, the filling of its missing readings, and the choice of a record for each release.
 
 // Degrees clockwise from true north. Logs count from -180 to 180, or from 0 to 360.
 pub type Heading = F64 where -180.0 <= it <= 360.0
@@ -10,6 +10,10 @@ pub type Pitch = F64 where -90.0 <= it <= 90.0
 pub type Roll = F64 where -180.0 <= it <= 180.0
 
 pub data Attitude { heading: Heading, pitch: Pitch, roll: Roll }
+
+// A row as it was logged. A reading that's missing is none.
+pub data Row { time: Moment, heading: Heading?, pitch: Pitch?, roll: Roll? }
+
 pub data Record { time: Moment, attitude: Attitude }
 
 pub type Log { pub readonly records: List<Record> }
@@ -17,13 +21,35 @@ pub type Log { pub readonly records: List<Record> }
     every j in i..@records.size { @records[i].time <= @records[j].time }
   }
 
-// The records may come in any order. Those with the same time keep the order that they had.
-pub fn Log.new(take records: List<Record>) -> Log {
-  claim is_permutation(result.records, old records)
-  claim keeps_ties(result.records, old records, (a, b) => a.time < b.time)
+// The rows may come in any order.
+pub fn Log.new(take rows: List<Row>) -> Log { Log { records: fill(in_time_order(rows)) } }
 
-  records.sort_by(record => record.time)
-  Log { records }
+// Rows with the same time keep the order that they had.
+fn in_time_order(take rows: List<Row>) -> List<Row> {
+  claim is_permutation(result, old rows)
+  claim keeps_ties(result, old rows, (a, b) => a.time < b.time)
+
+  rows.sort_by(row => row.time)
+  rows
+}
+
+// Makes a record of each row, with the latest reading of each kind so far. The rows before the
+// first heading, pitch or roll get no record.
+fn fill(rows: [Row]) -> List<Record> {
+  var records = List<Record>()
+  records.reserve(rows.size)
+  var last_heading: Heading? = none, last_pitch: Pitch? = none, last_roll: Roll? = none
+  for row in rows {
+    last_heading = row.heading else last_heading
+    last_pitch = row.pitch else last_pitch
+    last_roll = row.roll else last_roll
+
+    if last_heading is some(heading) and last_pitch is some(pitch) and last_roll is some(roll) {
+      records.push(Record { time: row.time, attitude: Attitude { heading, pitch, roll } })
+    }
+  }
+
+  records
 }
 
 pub spec fn apart(a: Moment, b: Moment) -> Int { (a.micros() - b.micros()).abs() }

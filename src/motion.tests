@@ -1,6 +1,14 @@
-fn log_at(times: [Int]) -> Log {
-  level = Attitude { heading: 0.0, pitch: 0.0, roll: 0.0 }
-  Log.new(times.map(ms => Record { time: Moment.from_ms(ms), attitude: level }))
+fn row_at(ms: Int, heading: Heading?, pitch: Pitch?, roll: Roll?) -> Row {
+  Row { time: Moment.from_ms(ms), heading, pitch, roll }
+}
+
+fn log_at(times: [Int]) -> Log { Log.new(times.map(ms => row_at(ms, 0.0, 0.0, 0.0))) }
+
+// A record's time, heading, pitch and roll.
+type Cells = (Int, F64, F64, F64)
+
+fn Record.cells(self) -> Cells {
+  (@time.ms(), @attitude.heading, @attitude.pitch, @attitude.roll)
 }
 
 fn nearest_ms(times: [Int], release: Int, max_gap: Duration) -> Int? {
@@ -28,15 +36,70 @@ type Tick = Int where 0 <= it <= 12
 
 // Each record's roll is its line in the file, which tells apart those with the same time.
 test "matches a scan of the unsorted log" (times: List<Tick>, release: Tick, max_gap: Tick) {
-  var records = List<Record>(), best: (Int, Int, Int)? = none
+  var rows = List<Row>(), best: (Int, Int, Int)? = none
   for line, time in times {
-    attitude = Attitude { heading: 0.0, pitch: 0.0, roll: F64(line) / F64(times.size) }
-    records.push(Record { time: Moment.from_ms(time), attitude })
+    rows.push(row_at(time, 0.0, 0.0, F64(line) / F64(times.size)))
     rank = ((time - release).abs(), Int(time), line)
     if rank.0 <= max_gap and (best is not some(so_far) or rank < so_far) { best = rank }
   }
 
-  log = Log.new(records)
+  log = Log.new(rows)
   found = log.find_nearest(Moment.from_ms(release), max_gap * 1ms)
-  expect found.map(at => log.records[at]) == best.map(rank => records[rank.2])
+  expect found.map(at => log.records[at].cells())
+    == best.map(rank => (rank.1, 0.0, 0.0, F64(rank.2) / F64(times.size)))
+}
+
+fn filled(rows: [Row]) -> List<Cells> { Log.new(rows).records.map(record => record.cells()) }
+
+test "each reading is copied on its own from the latest earlier row, even if it's zero" {
+  rows = [row_at(30, none, 0.0, none), row_at(40, 9.0, none, none), row_at(10, 1.0, 2.0, 3.0)]
+  expect filled(rows) == [(10, 1.0, 2.0, 3.0), (30, 1.0, 0.0, 3.0), (40, 9.0, 0.0, 3.0)]
+}
+
+test "a row is filled from those above it that have the same time, and not from those below" {
+  rows = [row_at(5, none, 1.0, 2.0), row_at(5, 3.0, none, none), row_at(5, 4.0, 5.0, none)]
+  expect filled(rows) == [(5, 3.0, 1.0, 2.0), (5, 4.0, 5.0, 2.0)]
+}
+
+test "a log that never has one kind of reading has no records" {
+  row = each(row_at(1, none, 1.0, 1.0), row_at(1, 1.0, none, 1.0), row_at(1, 1.0, 1.0, none))
+  expect filled([row, row]).is_empty()
+}
+
+data Sketch { time: Tick, has_heading: Bool, has_pitch: Bool, has_roll: Bool }
+
+// No two readings are alike, so each shows which row and column it came from.
+fn rows_of(sketches: [Sketch]) -> List<Row> {
+  List.filled_by(sketches.size, line => {
+    (sketch, mark) = (sketches[line], F64(line) / F64(sketches.size))
+    row_at(
+      sketch.time,
+      if sketch.has_heading { 10.0 + mark } else { none },
+      if sketch.has_pitch { 20.0 + mark } else { none },
+      if sketch.has_roll { 30.0 + mark } else { none },
+    )
+  })
+}
+
+// The slow way: searches the whole file for the row that gives this line one of its readings.
+fn source_of(rows: [Row], line: Int, has_reading: fn(Row) -> Bool) -> Row? {
+  lines = List
+    .filled_by(rows.size, at => at)
+    .filter(at => has_reading(rows[at]) and (rows[at].time, at) <= (rows[line].time, line))
+  rows[try lines.max_by(at => (rows[at].time, at))]
+}
+
+fn slowly_filled(rows: [Row], line: Int) -> Cells? {
+  (
+    rows[line].time.ms(),
+    try source_of(rows, line, row => row.heading is not none)?.heading,
+    try source_of(rows, line, row => row.pitch is not none)?.pitch,
+    try source_of(rows, line, row => row.roll is not none)?.roll,
+  )
+}
+
+test "filling matches a search of the unsorted log" (sketches: List<Sketch>) {
+  rows = rows_of(sketches)
+  lines = List.filled_by(rows.size, at => at).sorted_by(at => (rows[at].time, at))
+  expect filled(rows) == lines.filter_map(line => slowly_filled(rows, line))
 }

@@ -1,14 +1,8 @@
 // At 1 s the ship heads north, rolled 30 degrees to starboard. At 2 s it heads south, level.
 fn rolling_log() -> motion.Log {
   motion.Log.new([
-    motion.Record {
-      time: Moment.from_ms(1000),
-      attitude: motion.Attitude { heading: 0.0, pitch: 0.0, roll: 30.0 },
-    },
-    motion.Record {
-      time: Moment.from_ms(2000),
-      attitude: motion.Attitude { heading: 180.0, pitch: 0.0, roll: 0.0 },
-    },
+    motion.Row { time: Moment.from_ms(1000), heading: 0.0, pitch: 0.0, roll: 30.0 },
+    motion.Row { time: Moment.from_ms(2000), heading: 180.0, pitch: 0.0, roll: 0.0 },
   ])
 }
 
