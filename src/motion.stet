@@ -14,12 +14,21 @@ pub data Attitude { heading: Heading, pitch: Pitch, roll: Roll }
 // A row as it was logged. A reading that's missing is none.
 pub data Row { time: Moment, heading: Heading?, pitch: Pitch?, roll: Roll? }
 
-pub data Record { time: Moment, attitude: Attitude }
+pub data Record {
+  time: Moment,
+  attitude: Attitude,
+  oldest_reading: Moment,  // When that was logged, which is `time` unless the row was filled.
+}
 
 pub type Log { pub readonly records: List<Record> }
   claim every i in 0..@records.size {
-    every j in i..@records.size { @records[i].time <= @records[j].time }
+    every j in i..@records.size {
+      @records[i].time <= @records[j].time
+        and @records[i].oldest_reading <= @records[j].oldest_reading
+    }
   }
+
+  claim every record in @records { record.oldest_reading <= record.time }
 
 // The rows may come in any order.
 pub fn Log.new(take rows: List<Row>) -> Log { Log { records: fill(in_time_order(rows)) } }
@@ -33,20 +42,26 @@ fn in_time_order(take rows: List<Row>) -> List<Row> {
   rows
 }
 
-// Makes a record of each row, with the latest reading of each kind so far. The rows before the
-// first heading, pitch or roll get no record.
+data Reading { time: Moment, degrees: F64 }
+
+// Makes a record of each row, with the latest reading of each kind so far. A row gets no record
+// until there's been a heading, a pitch and a roll.
 fn fill(rows: [Row]) -> List<Record> {
   var records = List<Record>()
   records.reserve(rows.size)
-  var last_heading: Heading? = none, last_pitch: Pitch? = none, last_roll: Roll? = none
+  var last_heading: Reading? = none, last_pitch: Reading? = none, last_roll: Reading? = none
   for row in rows {
-    last_heading = row.heading else last_heading
-    last_pitch = row.pitch else last_pitch
-    last_roll = row.roll else last_roll
+    time = row.time
+    if row.heading is some(degrees) { last_heading = Reading { time, degrees } }
+    if row.pitch is some(degrees) { last_pitch = Reading { time, degrees } }
+    if row.roll is some(degrees) { last_roll = Reading { time, degrees } }
 
-    if last_heading is some(heading) and last_pitch is some(pitch) and last_roll is some(roll) {
-      records.push(Record { time: row.time, attitude: Attitude { heading, pitch, roll } })
-    }
+    (some(heading), some(pitch), some(roll)) = (last_heading, last_pitch, last_roll) else continue
+    records.push(Record {
+      time,
+      attitude: Attitude { heading: heading.degrees, pitch: pitch.degrees, roll: roll.degrees },
+      oldest_reading: min(heading.time, min(pitch.time, roll.time)),
+    })
   }
 
   records
@@ -54,29 +69,43 @@ fn fill(rows: [Row]) -> List<Record> {
 
 pub spec fn apart(a: Moment, b: Moment) -> Int { (a.micros() - b.micros()).abs() }
 
-// Returns the position of the record that's nearest to `time`, or none if it's over `max_gap` away.
+// Whether the record and all its readings were logged within `max_gap` of `time`.
+pub spec fn Record.is_within(self, max_gap: Duration, time: Moment) -> Bool {
+  apart(@time, time) <= max_gap.micros() and apart(@oldest_reading, time) <= max_gap.micros()
+}
+
+// Returns the position of the record that's nearest to `time`, of those within `max_gap` of it.
 pub fn Log.find_nearest(self, time: Moment, max_gap: Duration) -> Int? {
-  claim (result is none) == every record in @records { apart(record.time, time) > max_gap.micros() }
+  claim (result is none) == every record in @records { not record.is_within(max_gap, time) }
   claim if result is some(chosen) {
-    0 <= chosen < @records.size and apart(@records[chosen].time, time) <= max_gap.micros()
+    0 <= chosen < @records.size and @records[chosen].is_within(max_gap, time)
   }
 
-  // No record is nearer, and every earlier one is farther.
+  // No other record within the gap is nearer, and every earlier one is farther.
   claim if result is some(chosen) {
     every at, other in @records {
-      apart(other.time, time) >= apart(@records[chosen].time, time)
-        and if at < chosen { apart(other.time, time) > apart(@records[chosen].time, time) }
+      if other.is_within(max_gap, time) {
+        apart(other.time, time) >= apart(@records[chosen].time, time)
+          and if at < chosen { apart(other.time, time) > apart(@records[chosen].time, time) }
+      }
     }
   }
 
-  if @records.is_empty() { return none }
+  // A sensor that has stopped leaves records that are near in time, but whose readings aren't.
+  first_fresh = @records.partition_point(record => time - record.oldest_reading > max_gap)
+  if first_fresh == @records.size { return none }
 
-  next = @first_from(time)
+  next = max(@first_from(time), first_fresh)
   is_previous_nearest = next == @records.size
-    or (next > 0 and time - @records[next - 1].time <= @records[next].time - time)
+    or (next > first_fresh and time - @records[next - 1].time <= @records[next].time - time)
 
   // Several records may share the previous time, and the first of them wins.
-  nearest = if is_previous_nearest { @first_from(@records[next - 1].time) } else { next }
+  nearest = if is_previous_nearest {
+    max(@first_from(@records[next - 1].time), first_fresh)
+  } else {
+    next
+  }
+
   if (@records[nearest].time - time).abs() <= max_gap { nearest } else { none }
 }
 

@@ -89,17 +89,50 @@ fn source_of(rows: [Row], line: Int, has_reading: fn(Row) -> Bool) -> Row? {
   rows[try lines.max_by(at => (rows[at].time, at))]
 }
 
-fn slowly_filled(rows: [Row], line: Int) -> Cells? {
-  (
-    rows[line].time.ms(),
-    try source_of(rows, line, row => row.heading is not none)?.heading,
-    try source_of(rows, line, row => row.pitch is not none)?.pitch,
-    try source_of(rows, line, row => row.roll is not none)?.roll,
-  )
+// Returns a line's cells once they're filled, and the times of the three rows that they came from.
+fn slowly_filled(rows: [Row], line: Int) -> (Cells, List<Int>)? {
+  heading = try source_of(rows, line, row => row.heading is not none)
+  pitch = try source_of(rows, line, row => row.pitch is not none)
+  roll = try source_of(rows, line, row => row.roll is not none)
+  cells: Cells = (rows[line].time.ms(), try heading.heading, try pitch.pitch, try roll.roll)
+  (cells, [heading, pitch, roll].map(row => Int(row.time.ms())))
 }
 
 test "filling matches a search of the unsorted log" (sketches: List<Sketch>) {
   rows = rows_of(sketches)
   lines = List.filled_by(rows.size, at => at).sorted_by(at => (rows[at].time, at))
-  expect filled(rows) == lines.filter_map(line => slowly_filled(rows, line))
+  expect filled(rows) == lines.filter_map(line => slowly_filled(rows, line)?.0)
+}
+
+fn nearest_cells(rows: [Row], release: Int, max_gap: Duration) -> Cells? {
+  log = Log.new(rows)
+  log.records[try log.find_nearest(Moment.from_ms(release), max_gap)].cells()
+}
+
+test "a filled reading may be the gap away from a release, and not a millisecond more" {
+  later =
+    each(row_at(400, none, 2.0, 3.0), row_at(400, 1.0, none, 3.0), row_at(400, 1.0, 2.0, none))
+  rows = [row_at(0, 1.0, 2.0, 3.0), later]
+  expect nearest_cells(rows, 500, 500ms) == (400, 1.0, 2.0, 3.0)
+  expect nearest_cells(rows, 501, 500ms) is none
+}
+
+test "a record with an old reading doesn't hide a farther one whose readings are fresh" {
+  rows = [row_at(0, 1.0, 2.0, 3.0), row_at(9000, none, 4.0, 5.0), row_at(9100, 6.0, none, none)]
+  expect nearest_cells(rows, 9000, 500ms) == (9100, 6.0, 4.0, 5.0)
+}
+
+test "the choice among filled records matches a scan of the unsorted log" (sketches: List<Sketch>) {
+  rows = rows_of(sketches)
+  candidates = List.filled_by(rows.size, at => at).filter_map(line => slowly_filled(rows, line))
+  for release in 0..=12 {
+    for max_gap in [0, 1, 2, 3, 5, 12] {
+      expected = candidates
+        .filter(
+          ((cells, sources)) => (sources + [cells.0]).all(ms => (ms - release).abs() <= max_gap)
+        )
+        .min_by(((cells, _)) => ((cells.0 - release).abs(), cells.0))
+      expect nearest_cells(rows, release, max_gap * 1ms) == expected?.0
+    }
+  }
 }

@@ -29,7 +29,7 @@ pub table Reason | text: Str {
 pub type Placement = placed(Landing) | unplaced(Reason)
 
 pub spec fn Release.has_motion(self, log: motion.Log, max_gap: Duration) -> Bool {
-  any record in log.records { motion.apart(record.time, @time) <= max_gap.micros() }
+  any record in log.records { record.is_within(max_gap, @time) }
 }
 
 // Whether a record at `offset` from a release is farther than the one that's used, or ties with it
@@ -64,10 +64,13 @@ pub fn Release.place(self, log: motion.Log, max_gap: Duration) -> Placement {
       and identical(landing.position, fix.moved(landing.tip.north, landing.tip.east))
   }
 
-  // An analyst who checks the motion offset against the log never finds it stale or bettered.
+  // An analyst who checks the motion offset against the log never finds it stale, or bettered by a
+  // record whose readings are all within the gap.
   claim if result is :placed(landing) {
     landing.motion_offset.micros().abs() <= max_gap.micros() and every record in log.records {
-      is_no_better(record.time.micros() - @time.micros(), landing.motion_offset.micros())
+      if record.is_within(max_gap, @time) {
+        is_no_better(record.time.micros() - @time.micros(), landing.motion_offset.micros())
+      }
     }
   }
 
