@@ -46,8 +46,33 @@ test "a bad motion log is refused at its line" {
     message: `column pitch: expected a number from -90 to 90, but found "91"`,
   }
 
-  row = each("1,NaN,0,0", "1,361,0,0", "1,0,0,", "1.5,0,0,0", "9000000000000000000,0,0,0", "1,0,0")
+  row = each("1,361,0,0", "1.5,0,0,0", "9000000000000000000,0,0,0", "1,0,0")
   expect read_motion("{motion_header}{row}\n") fails Mistake { line: 2, .. }
+}
+
+test "a blank or NaN in any case is a missing reading, in any of the three columns" {
+  cell = each("", " ", `""`, "NaN", "nan", "NAN", " nAn ")
+  log = read_motion("{motion_header}1,1,2,3\n2,{cell},5,6\n3,7,{cell},9\n4,10,11,{cell}\n")
+  expect log.records[1..].map(record => record.attitude) == [
+    motion.Attitude { heading: 1.0, pitch: 5.0, roll: 6.0 },
+    motion.Attitude { heading: 7.0, pitch: 5.0, roll: 9.0 },
+    motion.Attitude { heading: 10.0, pitch: 11.0, roll: 9.0 },
+  ]
+}
+
+test "a log whose only row has a missing reading has no records" {
+  expect read_motion("{motion_header}{each("1,NaN,0,0", "1,0,0,", "1,,,")}\n").records.is_empty()
+}
+
+test "any other text or a number out of range is refused, even in a row that can't be filled" {
+  cell = each("n/a", "null", "-", "-NaN", "+nan", "NaNs", "inf", "-999")
+  row = each("1,{cell},,", "1,,{cell},", "1,NaN,NaN,{cell}")
+  expect read_motion("{motion_header}{row}\n") fails Mistake { line: 2, .. }
+}
+
+test "a time or a whole cell is never filled" {
+  row = each(",1,2,3", "NaN,1,2,3", ",NaN,NaN,NaN", "2,,", "2", "2,,,,")
+  expect read_motion("{motion_header}1,0,0,0\n{row}\n") fails Mistake { line: 3, .. }
 }
 
 test "a boom's legs add up, apart from other booms'" {

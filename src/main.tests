@@ -699,3 +699,209 @@ test "a damaged file is mapped or refused, and never crashes" (
     }
   })
 }
+
+// Sets up a survey with a swinging boom. Its grabs are sieved as two sands by turns.
+fn write_swinging_survey(release_rows: Str, motion_rows: Str) {
+  sands = ["0,2,10,30,40,12,4,1,1", "0,0,3,12,36,34,10,4,1"]
+  var sieve_file = "grab,4000,2000,1000,500,250,125,63,32,pan\n"
+  for at, row in release_rows.lines() { sieve_file.add("{row.cut(',').0},{sands[at % 2]}\n") }
+
+  write_file("r.csv", "grab,station,time,latitude,longitude,depth_m,boom\n{release_rows}\n")
+  write_file("m.csv", "time,heading,pitch,roll\n{motion_rows}\n")
+  write_file("a.csv", "boom,leg,forward_m,starboard_m,down_m\ncrane,all,-12,6,9.5\n")
+  write_file("s.csv", sieve_file)
+}
+
+test "rows between the gyro's reports take its last heading, and keep their own times"
+    with scenarios {
+  release_rows = """
+    A1,A,1780304657060,56.46,-5.48,20,crane
+    A2,A,1780304657160,56.46,-5.48,20,crane
+    A3,A,1780304657175,56.46,-5.48,20,crane
+    A4,A,1780304657240,56.46,-5.48,20,crane
+    """
+
+  motion_rows = """
+    1780304657000,90,1,2
+    1780304657050,,1.5,3
+    1780304657100,,2,4
+    1780304657150,,2.5,5
+    1780304657200,94,3,6
+    1780304657250,,3.5,7
+    """
+
+  with_survey(() => {
+    write_swinging_survey(release_rows, motion_rows)
+    result = run_command(command)
+    expect result.exit_code == 0
+    expect result.stdout.lines()[1..] == [
+      "grab,A1,A,placed,56.4599507,-5.4801904,20.00,-5.49,-11.74,10.11,-10,100,1.167,445.3,1.106,medium sand,poorly sorted,",
+      "grab,A2,A,placed,56.4599538,-5.4801874,20.00,-5.15,-11.55,10.50,-10,100,1.990,251.7,1.065,medium sand,poorly sorted,",
+      "grab,A3,A,placed,56.4599538,-5.4801874,20.00,-5.15,-11.55,10.50,-25,100,1.167,445.3,1.106,medium sand,poorly sorted,",
+      "grab,A4,A,placed,56.4599641,-5.4801892,20.00,-3.99,-11.66,10.87,10,100,1.990,251.7,1.065,medium sand,poorly sorted,",
+      "station,,A,placed,56.4599556,-5.4801886,20.00,,,,,400,1.577,335.2,1.220,medium sand,poorly sorted,4 of 4 grabs combined",
+    ]
+  })
+}
+
+test "heading, pitch and roll are each filled on their own, whether blank or NaN" with scenarios {
+  release_rows = """
+    A1,A,1780304657150,56.46,-5.48,20,crane
+    B1,B,1780304657260,56.461,-5.48,20,crane
+    """
+
+  motion_rows = """
+    1780304657000,30,4,-8
+    1780304657050,32,5,NaN
+    1780304657100,35,nan,NAN
+    1780304657150,NaN,,-3
+    1780304657200,0,0,0
+    1780304657250,,NaN,6
+    """
+
+  with_survey(() => {
+    write_swinging_survey(release_rows, motion_rows)
+    result = run_command(command)
+    expect result.exit_code == 0
+    expect result.stdout.lines()[1..] == [
+      "grab,A1,A,placed,56.4598845,-5.4800176,20.00,-12.86,-1.08,10.18,0,100,1.167,445.3,1.106,medium sand,poorly sorted,",
+      "grab,B1,B,placed,56.4608922,-5.4799193,20.00,-12.00,4.97,10.08,-10,100,1.990,251.7,1.065,medium sand,poorly sorted,",
+      "station,,A,placed,56.4598845,-5.4800176,20.00,,,,,100,1.167,445.3,1.106,medium sand,poorly sorted,1 of 1 grab combined",
+      "station,,B,placed,56.4608922,-5.4799193,20.00,,,,,100,1.990,251.7,1.065,medium sand,poorly sorted,1 of 1 grab combined",
+    ]
+  })
+}
+
+test "a reading is filled from earlier in time, wherever that is in the file" with scenarios {
+  release_rows = """
+    A1,A,1780304657100,56.46,-5.48,20,crane
+    A2,A,1780304657300,56.46,-5.48,20,crane
+    """
+
+  motion_rows = """
+    1780304657200,200,-2,4
+    1780304657100,,1,1
+    1780304657000,180,0,0
+    1780304657400,220,0,0
+    1780304657300,,,-5
+    """
+
+  with_survey(() => {
+    write_swinging_survey(release_rows, motion_rows)
+    result = run_command(command)
+    expect result.exit_code == 0
+    expect result.stdout.lines()[1..] == [
+      "grab,A1,A,placed,56.4601062,-5.4800946,20.00,11.83,-5.83,9.81,0,100,1.167,445.3,1.106,medium sand,poorly sorted,",
+      "grab,A2,A,placed,56.4601247,-5.4800355,20.00,13.89,-2.19,8.52,0,100,1.990,251.7,1.065,medium sand,poorly sorted,",
+      "station,,A,placed,56.4601155,-5.4800650,20.00,,,,,200,1.577,335.2,1.220,medium sand,poorly sorted,2 of 2 grabs combined",
+    ]
+  })
+}
+
+test "rows with the same time are filled in the file's order" with scenarios {
+  release_rows = """
+    A1,A,1780304657100,56.46,-5.48,20,crane
+    A2,A,1780304657150,56.46,-5.48,20,crane
+    """
+
+  motion_rows = """
+    1780304657000,10,0,0
+    1780304657100,,2,3
+    1780304657100,20,,
+    1780304657100,25,4,
+    1780304657150,,,-6
+    """
+
+  with_survey(() => {
+    write_swinging_survey(release_rows, motion_rows)
+    result = run_command(command)
+    expect result.exit_code == 0
+    expect result.stdout.lines()[1..] == [
+      "grab,A1,A,placed,56.4598884,-5.4799450,20.00,-12.43,3.39,10.21,0,100,1.167,445.3,1.106,medium sand,poorly sorted,",
+      "grab,A2,A,placed,56.4598812,-5.4799755,20.00,-13.23,1.51,9.64,0,100,1.990,251.7,1.065,medium sand,poorly sorted,",
+      "station,,A,placed,56.4598848,-5.4799603,20.00,,,,,200,1.577,335.2,1.220,medium sand,poorly sorted,2 of 2 grabs combined",
+    ]
+  })
+}
+
+test "a row that can't be filled is passed over, but its readings fill later rows" with scenarios {
+  release_rows = """
+    A1,A,1780304656580,56.46,-5.48,20,crane
+    A2,A,1780304657000,56.46,-5.48,20,crane
+    A3,A,1780304657160,56.46,-5.48,20,crane
+    """
+
+  motion_rows = """
+    1780304657000,,1,2
+    1780304657050,,3,-4
+    1780304657100,270,,
+    1780304657150,,2,5
+    """
+
+  with_survey(() => {
+    write_swinging_survey(release_rows, motion_rows)
+    result = run_command(command)
+    expect result.exit_code == 0
+    expect result.stdout.lines()[1..] == [
+      "grab,A1,A,unplaced,,,,,,,,100,1.167,445.3,1.106,medium sand,poorly sorted,no motion record within the allowed gap",
+      "grab,A2,A,placed,56.4600597,-5.4798133,20.00,6.65,11.51,9.67,100,100,1.990,251.7,1.065,medium sand,poorly sorted,",
+      "grab,A3,A,placed,56.4600462,-5.4798111,20.00,5.15,11.64,10.40,-10,100,1.167,445.3,1.106,medium sand,poorly sorted,",
+      "station,,A,placed,56.4600530,-5.4798122,20.00,,,,,200,1.577,335.2,1.220,medium sand,poorly sorted,2 of 3 grabs combined",
+    ]
+  })
+}
+
+test "a NaN an hour from any release doesn't stop a survey that has a plan" with scenarios {
+  release_rows = """
+    A1,A,1780304657050,56.46,-5.48,20,crane
+    A2,A,1780304657250,56.46,-5.48,20,crane
+    """
+
+  motion_rows = """
+    1780304657000,180,0,0
+    1780304657050,,1,2
+    1780304657200,182,0,0
+    1780304657250,,-1,-2
+    1780308257000,10,0,0
+    1780308257050,11,NaN,0
+    """
+
+  with_survey(() => {
+    write_swinging_survey(release_rows, motion_rows)
+    write_file("p.csv", "{plan_header}\nA,56.460107,-5.480097,5,2\n")
+    result = run_command("{command} --plan p.csv")
+    expect result.exit_code == 0
+    expect result.stdout.lines()[1..] == [
+      "grab,A1,A,placed,56.4601062,-5.4800919,20.00,11.83,-5.66,9.91,0,100,1.167,445.3,1.106,medium sand,poorly sorted,0.33,on target,",
+      "grab,A2,A,placed,56.4601111,-5.4800957,20.00,12.37,-5.90,9.07,0,100,1.990,251.7,1.065,medium sand,poorly sorted,0.47,on target,",
+      "station,,A,placed,56.4601087,-5.4800938,20.00,,,,,200,1.577,335.2,1.220,medium sand,poorly sorted,0.27,complete,2 of 2 grabs combined",
+    ]
+  })
+}
+
+test "a blank time or a number out of range still stops the run" with scenarios {
+  (row, message) = each(
+    (
+      ",91,3,4",
+      `time: expected whole milliseconds or a time like 2026-06-01T09:30:00.250Z, but found ""`,
+    ),
+    ("1780304657100,91,-999,4", `pitch: expected a number from -90 to 90, but found "-999"`),
+  )
+
+  with_survey(() => {
+    write_swinging_survey(one_release, "1780304657000,90,1,2\n1780304657050,,1,2\n{row}")
+    expect run_command(command)
+      == CommandResult { exit_code: 1, stderr: "grabmap: m.csv: line 4: column {message}\n" }
+  })
+}
+
+test "a grab isn't placed by a gyro that stopped a minute before, unless the gap allows it"
+    with scenarios {
+  with_survey(() => {
+    write_swinging_survey(one_release, "1780304597000,90,1,2\n1780304657000,,0,0")
+    expect run_command(command).stdout.lines()[1]
+      == "grab,A1,A,unplaced,,,,,,,,100,1.167,445.3,1.106,medium sand,poorly sorted,no motion record within the allowed gap"
+    expect saved_map().contains("No grab could be placed.")
+    expect run_command("{command} --max-gap 1m").stdout.contains(",20.00,-6.00,-12.00,9.50,0,")
+  })
+}
