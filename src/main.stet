@@ -79,6 +79,10 @@ fn run(options: Options) {
     fail Failure { exit_code: cannot_write, message: "the table is incomplete: {e}" }
   }
 
+  if log.incomplete_rows > 0 {
+    io.print_error("grabmap: {log.incomplete_rows.with_noun("motion row")} had missing readings")
+  }
+
   placed = grabs.count((_, grab) => grab.placement is :placed(_))
   io.print_error(
     "grabmap: placed {placed.with_commas()} of {grabs.size.with_noun("grab", "grabs")}"

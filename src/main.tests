@@ -734,6 +734,8 @@ test "rows between the gyro's reports take its last heading, and keep their own 
     write_swinging_survey(release_rows, motion_rows)
     result = run_command(command)
     expect result.exit_code == 0
+    expect result.stderr
+      == "grabmap: 4 motion rows had missing readings\ngrabmap: placed 4 of 4 grabs\n"
     expect result.stdout.lines()[1..] == [
       "grab,A1,A,placed,56.4599507,-5.4801904,20.00,-5.49,-11.74,10.11,-10,100,1.167,445.3,1.106,medium sand,poorly sorted,",
       "grab,A2,A,placed,56.4599538,-5.4801874,20.00,-5.15,-11.55,10.50,-10,100,1.990,251.7,1.065,medium sand,poorly sorted,",
@@ -763,6 +765,8 @@ test "heading, pitch and roll are each filled on their own, whether blank or NaN
     write_swinging_survey(release_rows, motion_rows)
     result = run_command(command)
     expect result.exit_code == 0
+    expect result.stderr
+      == "grabmap: 4 motion rows had missing readings\ngrabmap: placed 2 of 2 grabs\n"
     expect result.stdout.lines()[1..] == [
       "grab,A1,A,placed,56.4598845,-5.4800176,20.00,-12.86,-1.08,10.18,0,100,1.167,445.3,1.106,medium sand,poorly sorted,",
       "grab,B1,B,placed,56.4608922,-5.4799193,20.00,-12.00,4.97,10.08,-10,100,1.990,251.7,1.065,medium sand,poorly sorted,",
@@ -790,6 +794,8 @@ test "a reading is filled from earlier in time, wherever that is in the file" wi
     write_swinging_survey(release_rows, motion_rows)
     result = run_command(command)
     expect result.exit_code == 0
+    expect result.stderr
+      == "grabmap: 2 motion rows had missing readings\ngrabmap: placed 2 of 2 grabs\n"
     expect result.stdout.lines()[1..] == [
       "grab,A1,A,placed,56.4601062,-5.4800946,20.00,11.83,-5.83,9.81,0,100,1.167,445.3,1.106,medium sand,poorly sorted,",
       "grab,A2,A,placed,56.4601247,-5.4800355,20.00,13.89,-2.19,8.52,0,100,1.990,251.7,1.065,medium sand,poorly sorted,",
@@ -816,6 +822,8 @@ test "rows with the same time are filled in the file's order" with scenarios {
     write_swinging_survey(release_rows, motion_rows)
     result = run_command(command)
     expect result.exit_code == 0
+    expect result.stderr
+      == "grabmap: 4 motion rows had missing readings\ngrabmap: placed 2 of 2 grabs\n"
     expect result.stdout.lines()[1..] == [
       "grab,A1,A,placed,56.4598884,-5.4799450,20.00,-12.43,3.39,10.21,0,100,1.167,445.3,1.106,medium sand,poorly sorted,",
       "grab,A2,A,placed,56.4598812,-5.4799755,20.00,-13.23,1.51,9.64,0,100,1.990,251.7,1.065,medium sand,poorly sorted,",
@@ -842,6 +850,8 @@ test "a row that can't be filled is passed over, but its readings fill later row
     write_swinging_survey(release_rows, motion_rows)
     result = run_command(command)
     expect result.exit_code == 0
+    expect result.stderr
+      == "grabmap: 4 motion rows had missing readings\ngrabmap: placed 2 of 3 grabs\n"
     expect result.stdout.lines()[1..] == [
       "grab,A1,A,unplaced,,,,,,,,100,1.167,445.3,1.106,medium sand,poorly sorted,no motion record within the allowed gap",
       "grab,A2,A,placed,56.4600597,-5.4798133,20.00,6.65,11.51,9.67,100,100,1.990,251.7,1.065,medium sand,poorly sorted,",
@@ -871,6 +881,8 @@ test "a NaN an hour from any release doesn't stop a survey that has a plan" with
     write_file("p.csv", "{plan_header}\nA,56.460107,-5.480097,5,2\n")
     result = run_command("{command} --plan p.csv")
     expect result.exit_code == 0
+    expect result.stderr
+      == "grabmap: 3 motion rows had missing readings\ngrabmap: placed 2 of 2 grabs\ngrabmap: 1 of 1 planned station complete\n"
     expect result.stdout.lines()[1..] == [
       "grab,A1,A,placed,56.4601062,-5.4800919,20.00,11.83,-5.66,9.91,0,100,1.167,445.3,1.106,medium sand,poorly sorted,0.33,on target,",
       "grab,A2,A,placed,56.4601111,-5.4800957,20.00,12.37,-5.90,9.07,0,100,1.990,251.7,1.065,medium sand,poorly sorted,0.47,on target,",
@@ -903,5 +915,13 @@ test "a grab isn't placed by a gyro that stopped a minute before, unless the gap
       == "grab,A1,A,unplaced,,,,,,,,100,1.167,445.3,1.106,medium sand,poorly sorted,no motion record within the allowed gap"
     expect saved_map().contains("No grab could be placed.")
     expect run_command("{command} --max-gap 1m").stdout.contains(",20.00,-6.00,-12.00,9.50,0,")
+  })
+}
+
+test "a row counts once however much it lacks, and a row of empty cells doesn't" with scenarios {
+  with_survey(() => {
+    write_swinging_survey(one_release, "{level_ship}\n,,,\n1780304657050,,NaN,")
+    expect run_command(command).stderr
+      == "grabmap: 1 motion row had missing readings\ngrabmap: placed 1 of 1 grab\n"
   })
 }

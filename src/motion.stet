@@ -20,7 +20,10 @@ pub data Record {
   oldest_reading: Moment,  // When that was logged, which is `time` unless the row was filled.
 }
 
-pub type Log { pub readonly records: List<Record> }
+pub type Log {
+  pub readonly records: List<Record>,
+  pub readonly incomplete_rows: Int,  // How many had a missing reading, whether filled or not.
+}
   claim every i in 0..@records.size {
     every j in i..@records.size {
       @records[i].time <= @records[j].time
@@ -31,7 +34,10 @@ pub type Log { pub readonly records: List<Record> }
   claim every record in @records { record.oldest_reading <= record.time }
 
 // The rows may come in any order.
-pub fn Log.new(take rows: List<Row>) -> Log { Log { records: fill(in_time_order(rows)) } }
+pub fn Log.new(take rows: List<Row>) -> Log {
+  incomplete_rows = rows.count(row => row.heading is none or row.pitch is none or row.roll is none)
+  Log { records: fill(in_time_order(rows)), incomplete_rows }
+}
 
 // Rows with the same time keep the order that they had.
 fn in_time_order(take rows: List<Row>) -> List<Row> {
