@@ -20,20 +20,13 @@ pub fn read_motion(text: Str) -> motion.Log {
   while rows.next() {
     logged.push(motion.Row {
       time: rows.moment("time"),
-      heading: read_angle(rows, "heading", -180.0, 360.0),
-      pitch: read_angle(rows, "pitch", -90.0, 90.0),
-      roll: read_angle(rows, "roll", -180.0, 180.0),
+      heading: rows.reading("heading", -180.0, 360.0),
+      pitch: rows.reading("pitch", -90.0, 90.0),
+      roll: rows.reading("roll", -180.0, 180.0),
     })
   }
 
   motion.Log.new(logged)
-}
-
-// Returns none for a missing reading.
-fn read_angle(row: Sheet, column: Str, low: F64, high: F64) -> F64? {
-  cell = row.cell(column)
-  if cell.is_empty() or cell.equals_no_case_ascii("nan") { return none }
-  row.number(column, low, high)
 }
 
 // Returns each boom's whole arm from the antenna to its tip, which is the sum of its legs.

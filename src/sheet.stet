@@ -63,12 +63,23 @@ pub fn Sheet.name(self, column: Str) -> Text {
 }
 
 pub fn Sheet.number(self, column: Str, low: F64, high: F64) -> F64 {
-  if @cell(column).to_float() is some(number) and low <= number <= high { return number }
+  @parse_number(@cell(column), column, low, high)
+}
+
+fn Sheet.parse_number(self, cell: Str, column: Str, low: F64, high: F64) -> F64 {
+  if cell.to_float() is some(number) and low <= number <= high { return number }
   fail @unexpected(column, "a number from {low} to {high}")
 }
 
 pub fn Sheet.number_or_blank(self, column: Str, low: F64, high: F64) -> F64? {
   if @cell(column).is_empty() { none } else { @number(column, low, high) }
+}
+
+// A sensor's number, or none if it's blank or NaN.
+pub fn Sheet.reading(self, column: Str, low: F64, high: F64) -> F64? {
+  cell = @cell(column)
+  if cell.is_empty() or cell.equals_no_case_ascii("nan") { return none }
+  @parse_number(cell, column, low, high)
 }
 
 pub fn Sheet.moment(self, column: Str) -> Moment {
