@@ -14,6 +14,10 @@ pub data Attitude { heading: Heading, pitch: Pitch, roll: Roll }
 // A row as it was logged. A reading that's missing is none.
 pub data Row { time: Moment, heading: Heading?, pitch: Pitch?, roll: Roll? }
 
+pub spec fn Row.is_complete(self) -> Bool {
+  @heading is not none and @pitch is not none and @roll is not none
+}
+
 pub data Record {
   time: Moment,
   attitude: Attitude,
@@ -35,28 +39,96 @@ pub type Log {
 
 // The rows may come in any order.
 pub fn Log.new(take rows: List<Row>) -> Log {
+  claim identical(result.records, fill(in_time_order(old rows)))
+  claim result.incomplete_rows == (old rows).count(row => not row.is_complete())
+
   incomplete_rows = rows.count(row => row.heading is none or row.pitch is none or row.roll is none)
   Log { records: fill(in_time_order(rows)), incomplete_rows }
+}
+
+spec fn is_in_time_order(rows: [Row]) -> Bool {
+  every i in 0..rows.size {
+    every j in i..rows.size { rows[i].time <= rows[j].time }
+  }
 }
 
 // Rows with the same time keep the order that they had.
 fn in_time_order(take rows: List<Row>) -> List<Row> {
   claim is_permutation(result, old rows)
   claim keeps_ties(result, old rows, (a, b) => a.time < b.time)
+  claim is_in_time_order(result)
 
   rows.sort_by(row => row.time)
   rows
 }
 
+spec fn can_fill(rows: [Row]) -> Bool {
+  rows.any(row => row.heading is not none)
+    and rows.any(row => row.pitch is not none)
+    and rows.any(row => row.roll is not none)
+}
+
+// Whether the record has the last heading, pitch and roll in these rows, and the oldest one's time.
+spec fn Record.has_last_readings(self, rows: [Row]) -> Bool {
+  rows.find_last_where(row => row.heading is not none) is some(heading_at)
+    and rows.find_last_where(row => row.pitch is not none) is some(pitch_at)
+    and rows.find_last_where(row => row.roll is not none) is some(roll_at)
+    and identical(rows[heading_at].heading, some(@attitude.heading))
+    and identical(rows[pitch_at].pitch, some(@attitude.pitch))
+    and identical(rows[roll_at].roll, some(@attitude.roll))
+    and @oldest_reading == min(rows[heading_at].time, min(rows[pitch_at].time, rows[roll_at].time))
+}
+
+// Whether the record has the row's time, and each reading that the row has.
+spec fn Record.keeps(self, row: Row) -> Bool {
+  @time == row.time
+    and (row.heading is none or identical(row.heading, some(@attitude.heading)))
+    and (row.pitch is none or identical(row.pitch, some(@attitude.pitch)))
+    and (row.roll is none or identical(row.roll, some(@attitude.roll)))
+}
+
 data Reading { time: Moment, degrees: F64 }
+
+// Whether `reading` is the last in one column of these rows, or none if that column has none.
+spec fn is_last(reading: Reading?, rows: [Row], column: fn(Row) -> F64?) -> Bool {
+  at = rows.find_last_where(row => column(row) is not none) else return reading is none
+  reading is some(last)
+    and last.time == rows[at].time
+    and identical(column(rows[at]), some(last.degrees))
+}
 
 // Makes a record of each row, with the latest reading of each kind so far. A row gets no record
 // until there's been a heading, a pitch and a roll.
 fn fill(rows: [Row]) -> List<Record> {
+  proved require is_in_time_order(rows)
+
+  // Only rows that can't be filled are passed over, and each of the rest has its record, in order.
+  claim result.size <= rows.size and not can_fill(rows[..rows.size - result.size])
+  claim every at, record in result {
+    record.has_last_readings(rows[..rows.size - result.size + at + 1])
+  }
+
+  // What was logged is never changed, and a log with nothing missing loses no row and gains no age.
+  claim every at, record in result { record.keeps(rows[rows.size - result.size + at]) }
+  claim if rows.all(row => row.is_complete()) {
+    result.size == rows.size and every record in result { record.oldest_reading == record.time }
+  }
+
   var records = List<Record>()
   records.reserve(rows.size)
   var last_heading: Reading? = none, last_pitch: Reading? = none, last_roll: Reading? = none
-  for row in rows {
+  for done, row in rows {
+    invariant is_last(last_heading, rows[..done], each => each.heading)
+    invariant is_last(last_pitch, rows[..done], each => each.pitch)
+    invariant is_last(last_roll, rows[..done], each => each.roll)
+    invariant records.size <= done and not can_fill(rows[..done - records.size])
+    invariant records.size == 0 or can_fill(rows[..done])
+    invariant every at, record in records {
+      record.has_last_readings(rows[..done - records.size + at + 1])
+    }
+
+    invariant every at, record in records { record.keeps(rows[done - records.size + at]) }
+
     time = row.time
     if row.heading is some(degrees) { last_heading = Reading { time, degrees } }
     if row.pitch is some(degrees) { last_pitch = Reading { time, degrees } }
