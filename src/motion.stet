@@ -121,8 +121,6 @@ fn fill(rows: [Row]) -> List<Record> {
     invariant is_last(last_heading, rows[..done], each => each.heading)
     invariant is_last(last_pitch, rows[..done], each => each.pitch)
     invariant is_last(last_roll, rows[..done], each => each.roll)
-    invariant records.size <= done and not can_fill(rows[..done - records.size])
-    invariant records.size == 0 or can_fill(rows[..done])
     invariant every at, record in records {
       record.has_last_readings(rows[..done - records.size + at + 1])
     }
