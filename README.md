@@ -31,6 +31,14 @@ like `2026-06-01T09:30:00.250Z` or whole milliseconds since 1970.
 | sieves | `grab`, one column for each sieve, `pan` | The grams left on each sieve, under its opening in micrometers. |
 | plan (optional) | `station`, `latitude`, `longitude`, `tolerance_m`, `replicates` | Each station's target, how far from it a grab may land, and how many grabs are wanted. |
 
+In the motion log, a heading, pitch or roll that's blank or `NaN`, in any case, is a missing reading. It's
+copied from the latest earlier row that has that reading, going by time and then by the file's order. The
+filled row is a record at its own time. A row that can't be filled, as at the start of the log, is passed
+over, though its readings can fill later rows. Standard error says how many rows had missing readings.
+
+A filled reading has to have been logged within `--max-gap` of the release too. So if the gyro stops while
+the logger goes on, the grabs in that stretch are listed with `no motion record within the allowed gap`.
+
 Units that look wrong are refused, by rules that can err both ways:
 
 | Refused | What that wrongly refuses | What it misses |
@@ -83,7 +91,8 @@ The proofs start from the values that were read, and cover any run that gets as 
 
 | Proved | Where the proof stops, and tests take over |
 |-|-|
-| A release uses the motion record nearest in time, and a tie goes to the earlier. Of records with the same time, it uses the first. Its motion offset is that record's. | |
+| Each motion row becomes a record at its own time, unless it lacks a reading that no earlier row has. A reading that was logged is never changed, and a missing one is exactly the latest earlier one of its kind. The count of rows with missing readings is right. | Telling which cells are missing readings, and printing the count. |
+| A record is within the allowed gap if it and all its readings were logged that near the release. Of those, a release uses the nearest in time, and a tie goes to the earlier. Of those with the same time, it uses the first. Its motion offset is that record's. | |
 | A release is placed if, and only if, it has a fix, a depth and a record within the allowed gap. Otherwise the reason that's given is true of it. | The words for each reason. |
 | A grab lands at its own release's depth, and at that release's fix moved by the boom tip's offset under that record's attitude. | The rotation and the move in latitude and longitude. They agree with a separate calculation to about a centimeter. |
 | Every grab that was released or sieved gets one result, with its own sample and station. | |
@@ -97,11 +106,13 @@ The proofs start from the values that were read, and cover any run that gets as 
 
 Also only tested: reading the files and options, the checks of their units, the note about 100 m, the
 dashes, that main hands each step's results and the same plan to the next, that nothing changes without
-a plan, the exit codes, and that the map is saved whole and never over an input. So is all that's said
-above of overlaps and names, on generated surveys that are read back from the SVG. A name's width is an
-estimate, since the viewer chooses the font.
+a plan, that a log with no missing reading gives the table and map that it always did, the exit codes, and
+that the map is saved whole and never over an input. So is all that's said above of overlaps and names, on
+generated surveys that are read back from the SVG. A name's width is an estimate, since the viewer chooses
+the font.
 
 Each number's range is checked at run time, as it's read. Nothing proves that a run can't panic, though
-damaged files are tested. The files are held in memory: 11 million motion records and 60,000 grabs took
-4 seconds and 1 GB. A plan of 40,000 stations with 60,000 grabs, all off target, takes 1 to 3 seconds.
-The slowest that was found took 11, with every circle just missing every grab.
+damaged files are tested. The files are held in memory. A day's log at 20 rows a second takes about half a
+second and 200 MB, and 11 million motion rows with 60,000 grabs took under 5 seconds and 1.2 GB. A plan of
+40,000 stations with 60,000 grabs, all off target, takes 1 to 3 seconds. The slowest that was found took
+11, with every circle just missing every grab.
