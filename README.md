@@ -87,29 +87,35 @@ top of it, and pointing at a symbol shows its verdict. An off-target grab is a r
 dot. One that's over 1,000 m from its target isn't drawn, and the line under the title counts those.
 
 ## What's proved, and what's only tested
-The proofs start from the values that were read, and cover any run that gets as far as an answer.
+The proofs start from the values that were read, and cover any run that gets as far as an answer. They're
+about what's worked out. That the table prints those numbers, and that the map draws them, is only tested.
 
-| Proved | Where the proof stops, and tests take over |
+| Proved | Only tested |
 |-|-|
-| Each motion row becomes a record at its own time, unless it lacks a reading that no earlier row has. A reading that was logged is never changed, and a missing one is exactly the latest earlier one of its kind. The count of rows with missing readings is right. | Telling which cells are missing readings, and printing the count. |
-| A record is within the allowed gap if it and all its readings were logged that near the release. Of those, a release uses the nearest in time, and a tie goes to the earlier. Of those with the same time, it uses the first. Its motion offset is that record's. | |
-| A release is placed if, and only if, it has a fix, a depth and a record within the allowed gap. Otherwise the reason that's given is true of it. | The words for each reason. |
-| A grab lands at its own release's depth, and at that release's fix moved by the boom tip's offset under that record's attitude. | The rotation and the move in latitude and longitude. They agree with a separate calculation to about a centimeter. |
+| A logged motion reading is never changed, and a missing one is exactly the latest earlier one of its kind. Each row becomes a record at its own time, unless it can't be filled. The count of rows with missing readings is right. | Telling which cells are missing readings. |
+| A release uses the nearest usable record, and its motion offset is that record's. A record is usable if it, and every reading that it was filled with, was logged within the allowed gap of the release. So a nearer record with an older reading is passed over. A tie goes to the earlier record, and then to the first in the file. | |
+| A release is placed if, and only if, it has a fix, a depth and a usable record. Otherwise the reason names one that it lacks. | The words for each reason. |
+| A grab lands at its release's depth, and at its release's fix moved by the boom tip's offset under that record's attitude. | Adding up the boom's legs, rotating them, and the move in latitude and longitude. Landings agree with a separate calculation to about a centimeter. |
 | Every grab that was released or sieved gets one result, with its own sample and station. | |
-| With a plan, a placed grab is on target if, and only if, its landing's distance from its own station's target is at most the tolerance. It's unplanned just if the plan lacks that station. | Measuring and rounding that distance. Finding the other station that it's on target for, which is tested against measuring to every target. |
-| Each station that's released at or planned is listed once. The grabs that count toward it are its own that were placed and aren't off target. It weighs exactly what they do, in each size class and in total. It has a position if, and only if, there's one of them, and its position and depth are worked out from theirs alone. Replicates are only refused if a class would hold over a billion grams. | Working out that mean position and depth, the stations' order, and whether one is said to have no sediment. |
-| A planned station is complete if, and only if, enough of the grabs that count toward it held sediment. Otherwise it's short by just the number missing. | Counting the complete stations. |
+| With a plan, a placed grab is on target if, and only if, it landed within the tolerance of its own station's target. It's unplanned if, and only if, the plan lacks that station. | Measuring and rounding that distance. Finding the other station that it's on target for. |
+| Each station that has a release or is planned is listed once. A grab counts toward its own station if it was placed and isn't off target. | The stations' order. |
+| A station weighs exactly what the grabs that count do, in each size class and in total. Replicates are only refused if a class would hold over a billion grams. | Whether it's said to have no sediment. |
+| A station has a position if, and only if, at least one grab counts. No other grab affects its position or depth. | Working out that mean position and depth, and saying why a station has none. |
+| A planned station is complete if, and only if, enough of the grabs that count held sediment. Otherwise it's short by exactly the number missing. | Counting the complete stations. |
 | Cumulative weights never decrease, and the last one is the total. | Working out mean size and sorting from them, which is tested by hand and against a slow model. |
 | A mean or a sorting goes in the class whose limits hold it, at every boundary. | The classes' names and colors, and that the key agrees with the symbols. |
-| The table has one row for each grab and each station. A grab's row has its name, station, status and verdict, and if it's unplaced, the reason and no position. A station's row has its name and status, no position if it's unplaced, and the verdict `complete` just if it's complete. | The rest of each row, and writing the rows as CSV. |
-| The grabs that are picked for drawing are just those that were placed, less any that are off target by over 1,000 m. | The drawing. Tests read each dot, antenna, target and station's true position back off the graticule, to half a pixel. |
+| The table has one row for each grab and each station, with the right names and status, and no position if it's unplaced. A grab's row has its verdict, or the reason that it's unplaced. A station's row says `complete` if, and only if, it is. | Every other cell, including `short by N`, and writing the rows as CSV. |
+| Every placed grab is picked for drawing, unless it's off target and over 1,000 m from its target. No other grab is. | The drawing. Tests read each dot, antenna, target and station's true position back off the graticule, to half a pixel. |
 
-Also only tested: reading the files and options, the checks of their units, the note about 100 m, the
-dashes, that main hands each step's results and the same plan to the next, that nothing changes without
-a plan, that a log with no missing reading gives the table and map that it always did, the exit codes, and
-that the map is saved whole and never over an input. So is all that's said above of overlaps and names, on
-generated surveys that are read back from the SVG. A name's width is an estimate, since the viewer chooses
-the font.
+These are also only tested:
+- Reading the files and options, the checks of their units, the messages and the exit codes.
+- That each step is handed the results of the last, and the same plan.
+- That a plan leaves no trace unless it's given, and that filling doesn't change the table or the map of
+  a log with no missing reading.
+- The note about 100 m, and the dashes.
+- That the map is saved whole, and never over an input.
+- All that's said above of overlaps and names, on generated surveys that are read back from the SVG. A
+  name's width is an estimate, since the viewer chooses the font.
 
 Each number's range is checked at run time, as it's read. Nothing proves that a run can't panic, though
 damaged files are tested. The files are held in memory. A day's log at 20 rows a second takes about half a
