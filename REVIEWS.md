@@ -63,3 +63,51 @@ Each of these was seen, exits with 0, and gives no warning of its own.
    plan lacks. Add a release at 0,0 under `s01` to the example, and its scale bar becomes 2,000 km.
    NOTES.md names this.
 5. **`--map out.svg > out.svg` loses the table.** NOTES.md names this.
+
+## 2027-01-07, a second look, at 54c1ec8
+No new bug was found. The code hasn't changed, so the bug and the five items above still stand.
+
+### What was tried
+- About 3,000 generated surveys of 2 to 400 stations, in lines, rings, grids and heaps, with short, wide
+  and long names. Each map was read back by a separate checker, for overlaps and their count, covered
+  crosses, names, and symbols or circles off the chart. Each `on target for` was checked against a search
+  of every target. All agreed with README.md and NOTES.md.
+- 346 more maps were measured in a browser. No labels collided or left the chart, and every disc and ring
+  could be pointed at.
+- Names with markup, quotes, line breaks and control characters, which all gave well-formed SVG. Quotes in
+  ignored columns, lone CRs, other encodings, time zones, a leap second, and times in microseconds.
+- Repeated options, the table given back as an input, a full disk, and `--map` at a hard link to an input,
+  a dangling link and a private file. Nothing panicked.
+
+### For the owner to decide
+Each of these was seen, exits with 0, and gives no warning of its own. The worst come first.
+
+6. **An option that's given twice drops its first file.** Split the example's releases and sieves into
+   two days of 18 grabs, and give `--releases` and `--sieves` once for each day. It says
+   `placed 17 of 18 grabs`, and the first day is in neither the table nor the map. With two `--motion`
+   logs, the first one's grabs get `no motion record within the allowed gap`, and `--map` will overwrite
+   that log if it's named. Many commands let the last option win, but nothing here says so.
+7. **Ditto marks in an ignored column swallow rows.** Add a last column `remarks` to the example's plan,
+   with a lone `"` for S12 and S13. S13, which was never sampled, vanishes, and it says
+   `10 of 12 planned stations complete`. A release is lost the same way. That's valid CSV for a cell of
+   two lines, so it takes a file that was typed by hand.
+8. **A sounder's 0 or 9999 for no reading is averaged in as a depth.** Replicates at 40, 0 and 9999 m give
+   a station at 3346.33 m. Only codes under 0 or over 12,000 are refused.
+9. **With a row for each sensor, a reading at the very time of a release can go unused.** With the first
+   review's arm and a release at 1780304657000, give this log:
+
+       time,heading,pitch,roll
+       1780304656600,90,0,0
+       1780304657000,90,,
+       1780304657000,,0,10
+
+   The roll from 400 ms before is used, though `motion_offset_ms` is 0. Swap the last two rows, and the
+   grab moves 1.74 m. That follows from the ticket's order of filling, and from NOTES.md's rule that the
+   first of the records with one time is used.
+10. **Without a plan, a grab that's logged under the next station is combined unremarked.** Put the
+    example's S01b under S02, 55 m away. S02 moves 14 m, and its mean goes from 1305 to 1518 µm. The note
+    about 100 m is measured from the mean, so two replicates can be nearly 200 m apart without it.
+11. **Shrunken symbols can hide every off-target triangle.** On a 15 by 15 grid of stations 500 m apart,
+    with 23 grabs about 45 m from the others at their stations and off target, the key shows a triangle
+    and the chart shows none. The table and the orange rims are right. NOTES.md names this for dots, but
+    README.md says that only a grab over 1,000 m away isn't drawn.
