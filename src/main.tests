@@ -355,6 +355,41 @@ test "the map never replaces an input" with scenarios {
   })
 }
 
+test "an option that's given twice is refused by name, and nothing is written" with scenarios {
+  (option, value, other) = each(
+    ("--releases", "r.csv", "copy-r.csv"),
+    ("--motion", "m.csv", "copy-m.csv"),
+    ("--arms", "a.csv", "copy-a.csv"),
+    ("--sieves", "s.csv", "copy-s.csv"),
+    ("--plan", "p.csv", "copy-p.csv"),
+    ("--map", "map.svg", "other.svg"),
+    ("--max-gap", "1s", "2s"),
+  )
+
+  again = "{option}{each(" ", "=")}{each(value, other)}"
+  with_survey(() => {
+    write_file("p.csv", plan_header)
+    for name in ["r", "m", "a", "s", "p"] {
+      write_file("copy-{name}.csv", read_file("{name}.csv") else panic("the survey has that file"))
+    }
+
+    result = run_command("{command} --plan p.csv --max-gap 1s {again}")
+    expect result.exit_code == 2 and result.stdout == ""
+    expect result.stderr.contains("{option} was given twice")
+    expect read_file("map.svg") is none and read_file("other.svg") is none
+  })
+}
+
+test "the map never replaces the first of two motion logs" with scenarios {
+  with_survey(() => {
+    log = read_file("m.csv")
+    write_file("m2.csv", "time,heading,pitch,roll\n1780391057000,180,0,0\n")
+    result = run_command(command.replace("map.svg", "m.csv") + " --motion m2.csv")
+    expect read_file("m.csv") == log
+    expect result.exit_code == 2
+  })
+}
+
 test "a map that can't be saved is reported" with scenarios {
   with_survey(() => {
     expect run_command(command.replace("map.svg", "no/map.svg")).exit_code == 3
