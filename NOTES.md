@@ -28,6 +28,7 @@
 12. A reading that's in the motion log is never changed, and a filled one is exactly the latest earlier
     one of its kind, never a zero or a later one in its place.
 13. Filling has no effect on the table or the map of a log with no missing reading.
+14. No input file that's named on the command line is ever silently dropped or replaced.
 
 ## Other rules
 - Each release has one antenna fix. A continuous navigation log isn't read.

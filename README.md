@@ -13,7 +13,8 @@ Build it with `stet build`, and try the made-up survey in example/:
       --arms example/arms.csv --sieves example/sieves.csv --map tmp/map.svg > tmp/table.csv
 
 `--max-gap 200ms` sets how far in time a motion record may be from a release. The default is 500 ms.
-Add `--plan example/plan.csv` to check the survey against its plan.
+Add `--plan example/plan.csv` to check the survey against its plan. An option that's given twice is refused,
+even with the same value, so join several days' files into one first.
 
 It exits with 0 even if some grabs weren't placed or some stations are short, with 1 for a mistake in
 the data, with 2 for a wrong option or a file that can't be read, and with 3 if it can't write its

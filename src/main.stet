@@ -92,7 +92,7 @@ fn run(options: Options) {
 }
 
 fn main() -> u8 {
-  options = cli.read<Options>("grabmap") catch e { return cli.report(e) }
+  options = cli.read<Options>("grabmap", reject_repeats: true) catch e { return cli.report(e) }
   run(options) catch failure {
     return io.report(failure.exit_code, "grabmap: {system.unquoted_line(failure.message)}")
   }
