@@ -960,3 +960,66 @@ test "a row counts once however much it lacks, and a row of empty cells doesn't"
       == "grabmap: 1 motion row had missing readings\ngrabmap: placed 1 of 1 grab\n"
   })
 }
+
+const ditto_message =
+  "a quoted cell runs over several lines, and its opening quote looks like a ditto mark"
+
+const swinging_ship = "1780304657000,90,0,0"
+
+const three_releases = """
+  A1,A,1780304657000,56.46,-5.48,20,crane
+  A2,A,1780304657000,56.4595,-5.48,21,crane
+  A3,A,1780304657000,56.4593,-5.48,22,crane
+  """
+
+test "ditto marks among the releases stop the run, at the first of them" with scenarios {
+  release_file = """
+    grab,remarks,station,time,latitude,longitude,depth_m,boom
+    A1,calm,A,1780304657000,56.46,-5.48,20,crane
+    A2,",A,1780304657000,56.4595,-5.48,21,crane
+    A3,",A,1780304657000,56.4593,-5.48,22,crane
+    """
+
+  with_survey(() => {
+    write_swinging_survey(three_releases, swinging_ship)
+    write_file("r.csv", release_file)
+    expect run_command(command)
+      == CommandResult { exit_code: 1, stderr: "grabmap: r.csv: line 3: {ditto_message}\n" }
+    expect read_file("map.svg") is none
+  })
+}
+
+test "ditto marks in the plan's last column stop the run" with scenarios {
+  plan_file = """
+    {plan_header},remarks
+    A,56.46,-5.48,25,1,shallow
+    B,56.461,-5.48,25,1,"
+    C,56.462,-5.48,25,1,"
+
+    """
+
+  with_survey(() => {
+    write_swinging_survey(one_release, swinging_ship)
+    write_file("p.csv", plan_file)
+    expect run_command("{command} --plan p.csv")
+      == CommandResult { exit_code: 1, stderr: "grabmap: p.csv: line 3: {ditto_message}\n" }
+    expect read_file("map.svg") is none
+  })
+}
+
+test "other quoted remarks are read, even over several lines or after a comma" with scenarios {
+  remarks = ["\"shell,\nthen mud\"", `""""`, `", as above"`]
+  var release_file = "grab,station,time,latitude,longitude,depth_m,boom,remarks\n"
+  for at, row in three_releases.lines() { release_file.add("{row},{remarks[at]}\n") }
+
+  with_survey(() => {
+    write_swinging_survey(three_releases, swinging_ship)
+    write_file("r.csv", release_file)
+    expect run_command(command).stdout.lines()[1..] == [
+      "grab,A1,A,placed,56.4599461,-5.4801946,20.00,-6.00,-12.00,9.50,0,100,1.167,445.3,1.106,medium sand,poorly sorted,",
+      "grab,A2,A,placed,56.4594461,-5.4801946,21.00,-6.00,-12.00,9.50,0,100,1.990,251.7,1.065,medium sand,poorly sorted,",
+      "grab,A3,A,placed,56.4592461,-5.4801946,22.00,-6.00,-12.00,9.50,0,100,1.167,445.3,1.106,medium sand,poorly sorted,",
+      "station,,A,placed,56.4595461,-5.4801946,21.00,,,,,300,1.456,364.5,1.220,medium sand,poorly sorted,3 of 3 grabs combined",
+    ]
+  })
+}
