@@ -69,3 +69,48 @@ test "a header is refused just if a column that's read is missing or ambiguous" 
     expect read_all(text) fails Mistake { line: 1, .. }
   }
 }
+
+table Remark  | text: Str {
+  nothing     | ""
+  plain       | "calm"
+  ditto       | `"`
+  empty       | `""`
+  quote       | `""""`
+  after_comma | `", as above"`
+  two_lines   | "\"shell,\n, then mud\""
+}
+
+type Column = first | middle | last
+
+fn Column.row(self, a: Str, b: Str, remark: Str) -> Text {
+  var cells: List<Text> = [a, b]
+  cells.insert(Int(self), remark)
+  cells.join(",")
+}
+
+test "whatever the remarks, each row is read as it was typed, or the first ditto mark is refused" (
+  remarks: List<Remark>,
+  column: Column,
+) {
+  var text = column.row("a", "b", "remarks"), typed = List<(Int, Text, Text)>()
+  for at, remark in remarks {
+    typed.push((text.count("\n") + 2, "a{at}", "b{at}"))
+    text.add("\n" + column.row("a{at}", "b{at}", remark.text))
+  }
+
+  file = text.replace("\n", each("\n", "\r\n"))
+  first = remarks.find(:ditto) else {
+    expect read_all(file) == typed
+    return
+  }
+
+  // A mark that no later quote closes is refused for that.
+  is_closed = remarks[first + 1..].any(remark => remark is :ditto | :after_comma | :two_lines)
+  _ = read_all(file) catch e {
+    expect e.line == typed[first].0
+    expect e.message.contains(if is_closed { "looks like a ditto mark" } else { "isn't closed" })
+    return
+  }
+
+  panic("a ditto mark swallowed a row")
+}
