@@ -40,12 +40,13 @@ over, though its readings can fill later rows. Standard error says how many rows
 A filled reading has to have been logged within `--max-gap` of the release too. So if the gyro stops while
 the logger goes on, the grabs in that stretch are listed with `no motion record within the allowed gap`.
 
-Units that look wrong are refused, by rules that can err both ways:
+Units and quotes that look wrong are refused, by rules that can err both ways:
 
 | Refused | What that wrongly refuses | What it misses |
 |-|-|-|
 | A whole-number time from 1,000,000,000 to 9,999,999,999, which looks like seconds. | True milliseconds from 12 January to 26 April 1970, as from a logger's own clock that has run for about 12 to 116 days. Add the same amount to the times in both files. | Seconds from before 9 September 2001, and seconds counted from the start of the day, the week or the survey. |
 | A stack whose coarsest opening is under 250 and whose finest is under 1, which looks like millimeters. | A true stack for fines alone, such as a pipette's 63 down to 0.5 µm. Add a column of zeros headed 250. | A stack in millimeters with no sieve under 1 mm, or with one of 250 mm or more, and a stack that mixes the units and has a heading of 250 or more. |
+| In any file, a quoted cell that runs over several lines and begins with a comma or a line break. It looks like a ditto mark, a lone `"` that would swallow the rows up to the next quote. | A true remark of several lines that begins that way. Put a space after its opening quote. | A ditto mark with a space or anything else after it in its cell. If a later mark in the same column closes it, the rows between them are still lost without a word. |
 
 ## What it makes
 **The map** shows each station as a disc colored by mean size, in a ring colored by sorting. Dashes
@@ -109,7 +110,7 @@ about what's worked out. That the table prints those numbers, and that the map d
 | Every placed grab is picked for drawing, unless it's off target and over 1,000 m from its target. No other grab is. | The drawing. Tests read each dot, antenna, target and station's true position back off the graticule, to half a pixel. |
 
 These are also only tested:
-- Reading the files and options, the checks of their units, the messages and the exit codes.
+- Reading the files and options, the checks of their units and for ditto marks, the messages and the exit codes.
 - That each step is handed the results of the last, and the same plan.
 - That a plan leaves no trace unless it's given, and that filling doesn't change the table or the map of
   a log with no missing reading.

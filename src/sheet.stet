@@ -40,11 +40,27 @@ pub fn Sheet.next(edit self) -> Bool {
 fn Sheet.next_filled(edit self) -> Bool {
   loop {
     has_row = @reader.next() catch e {
+      // A ditto mark is closed by the next quote, so the reader may only trip many lines later.
+      @refuse_ditto_marks()
       fail Mistake { line: e.line, message: "{e.kind.message()}" }
     }
 
     if not has_row { return false }
+
+    @refuse_ditto_marks()
     if @reader.row.any(cell => not cell.is_blank()) { return true }
+  }
+}
+
+// A lone quote opens a cell that takes in the rest of its row, and each row up to the next quote.
+fn Sheet.refuse_ditto_marks(self) {
+  for cell in @reader.row {
+    if (cell.starts_with(",") or cell.starts_with("\n") or cell.starts_with("\r\n"))
+        and cell.has('\n') {
+      fail @mistake(
+        "a quoted cell runs over several lines, and its opening quote looks like a ditto mark"
+      )
+    }
   }
 }
 

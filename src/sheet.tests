@@ -114,3 +114,23 @@ test "whatever the remarks, each row is read as it was typed, or the first ditto
 
   panic("a ditto mark swallowed a row")
 }
+
+test "a ditto mark is refused at its row's first line, whatever else is wrong with the row" {
+  (text, line) = each(
+    ("a,b,\"\n1,2,\"\n3,4,5", 1),           // It's in the header.
+    ("a,b\n1,2\n,\"\n,\"\n3,4", 3),         // All the row's cells are blank.
+    ("a,b,c\n\",1,2\n3,4,\"\n", 2),         // The row is too narrow.
+    ("a,b,c\n\"x\ny\",2,\"\n3,4,\"\n", 2),  // The mark is on the row's second line.
+  )
+
+  expect read_all(text) fails Mistake {
+    line,
+    message: "a quoted cell runs over several lines, and its opening quote looks like a ditto mark",
+  }
+}
+
+test "the rule on ditto marks errs both ways, as README.md says" {
+  expect read_all("a,b,c\n1,2,\"{each("\nmud", ", and\nmud")}\"") fails Mistake { line: 2, .. }
+  expect read_all("a,b,c\n1,2,\"{each(" \nmud", " , and\nmud")}\"") == [(2, "1", "2")]
+  expect read_all("a,b,c\n1,2,\"{each(" ", "ditto")}\n3,4,\"") == [(2, "1", "2")]
+}
