@@ -1,17 +1,11 @@
 # Notes
 
-## Open questions
-- **Should a grab be placed by a filled reading that's older than the allowed gap?** The ticket on
-  missing readings sets no limit on a reading's age. But if the gyro stops while the logger goes on, that
-  would place grabs by a heading from minutes or hours before, with nothing in the table to show it, and
-  rule 2 says never to guess. So rule 2 wins: such a record isn't within the gap. At the default 500 ms, a
-  gyro that reports five times a second is unaffected, and a slower sensor needs a wider `--max-gap`.
-
 ## Rules that must always hold
 1. Of the motion records within the allowed gap, each release uses the nearest in time, and a tie goes to
    the earlier one.
 2. A release with no record within the allowed gap is left off the map and listed, never guessed. A
-   filled record is within the gap only if the rows that its readings came from are too.
+   filled record is within the gap only if the rows that its readings came from are too, even if that
+   passes over a nearer record.
 3. A grab lands straight below the boom tip, wherever heading, pitch and roll have swung it.
 4. Adding replicates keeps each size class separate, and the combined total is exactly the sum of the
    replicates' totals.

@@ -39,6 +39,7 @@ over, though its readings can fill later rows. Standard error says how many rows
 
 A filled reading has to have been logged within `--max-gap` of the release too. So if the gyro stops while
 the logger goes on, the grabs in that stretch are listed with `no motion record within the allowed gap`.
+A slower sensor needs a wider gap.
 
 Units and quotes that look wrong are refused, by rules that can err both ways:
 
