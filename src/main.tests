@@ -867,6 +867,49 @@ test "rows with the same time are filled in the file's order" with scenarios {
   })
 }
 
+test "a roll that's logged at the release is used, whichever sensor's row is first" with scenarios {
+  at_release =
+    each("1780304657000,90,,\n1780304657000,,0,10", "1780304657000,,0,10\n1780304657000,90,,")
+
+  with_survey(() => {
+    write_swinging_survey(one_release, "1780304656600,90,0,0\n{at_release}")
+    expect run_command(command).stdout.contains(",20.00,-4.26,-12.00,10.40,0,")
+  })
+}
+
+test "a log may have a row for each sensor, in any order and from its very start" with scenarios {
+  release_rows = """
+    A1,A,1780304657000,56.2,-5.48,20,crane
+    A2,A,1780304657200,56.2,-5.48,20,crane
+    B1,B,1780304656600,56.201,-5.48,20,crane
+    """
+
+  motion_rows = """
+    1780304656600,90,,
+    1780304656600,,0,0
+    1780304657000,90,,
+    1780304657200,,2,
+    1780304657000,,0,10
+    1780304657200,95,,
+    1780304657200,99,,
+    """
+
+  with_survey(() => {
+    write_swinging_survey(release_rows, motion_rows)
+    result = run_command(command)
+    expect result.exit_code == 0
+    expect result.stderr
+      == "grabmap: 7 motion rows had missing readings\ngrabmap: placed 3 of 3 grabs\n"
+    expect result.stdout.lines()[1..] == [
+      "grab,A1,A,placed,56.1999617,-5.4801933,20.00,-4.26,-12.00,10.40,0,100,1.167,445.3,1.106,medium sand,poorly sorted,",
+      "grab,A2,A,placed,56.1999710,-5.4801926,20.00,-3.23,-11.96,10.81,0,100,1.990,251.7,1.065,medium sand,poorly sorted,",
+      "grab,B1,B,placed,56.2009461,-5.4801933,20.00,-6.00,-12.00,9.50,0,100,1.167,445.3,1.106,medium sand,poorly sorted,",
+      "station,,A,placed,56.1999664,-5.4801930,20.00,,,,,200,1.577,335.2,1.220,medium sand,poorly sorted,2 of 2 grabs combined",
+      "station,,B,placed,56.2009461,-5.4801933,20.00,,,,,100,1.167,445.3,1.106,medium sand,poorly sorted,1 of 1 grab combined",
+    ]
+  })
+}
+
 test "a row that can't be filled is passed over, but its readings fill later rows" with scenarios {
   release_rows = """
     A1,A,1780304656580,56.46,-5.48,20,crane
