@@ -87,6 +87,12 @@ spec fn Record.keeps(self, row: Row) -> Bool {
     and (row.roll is none or identical(row.roll, some(@attitude.roll)))
 }
 
+// Whether `degrees` was logged at `time`, or else nothing in its column was.
+spec fn is_fresh(degrees: F64, time: Moment, rows: [Row], column: fn(Row) -> F64?) -> Bool {
+  (every row in rows { row.time != time or column(row) is none })
+    or any row in rows { row.time == time and identical(column(row), some(degrees)) }
+}
+
 data Reading { time: Moment, degrees: F64 }
 
 // Whether `reading` is the last in one column of these rows, or none if that column has none.
@@ -112,6 +118,13 @@ fn fill(rows: [Row]) -> List<Record> {
   claim every at, record in result { record.keeps(rows[rows.size - result.size + at]) }
   claim if rows.all(row => row.is_complete()) {
     result.size == rows.size and every record in result { record.oldest_reading == record.time }
+  }
+
+  // A record never takes an older reading when one was logged at its own time.
+  claim every record in result {
+    is_fresh(record.attitude.heading, record.time, rows, row => row.heading)
+      and is_fresh(record.attitude.pitch, record.time, rows, row => row.pitch)
+      and is_fresh(record.attitude.roll, record.time, rows, row => row.roll)
   }
 
   var records = List<Record>()
