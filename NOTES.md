@@ -19,8 +19,9 @@
 10. Every planned station is in the table once, and is called complete only if enough of its own grabs
     landed on target and held sediment.
 11. Without `--plan`, the table and the map have no trace of a plan: no column, mark or line of text.
-12. A reading that's in the motion log is never changed, and a filled one is exactly the latest earlier
-    one of its kind, never a zero or a later one in its place.
+12. A reading that's in the motion log is never changed, and a record never takes an older reading when
+    one was logged at its own time. A filled one is exactly the first of its kind with that time, or else
+    the latest earlier one, and never a zero or one from a later time.
 13. Filling has no effect on the table or the map of a log with no missing reading.
 14. No input file that's named on the command line is ever silently dropped or replaced.
 

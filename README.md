@@ -33,9 +33,11 @@ like `2026-06-01T09:30:00.250Z` or whole milliseconds since 1970.
 | plan (optional) | `station`, `latitude`, `longitude`, `tolerance_m`, `replicates` | Each station's target, how far from it a grab may land, and how many grabs are wanted. |
 
 In the motion log, a heading, pitch or roll that's blank or `NaN`, in any case, is a missing reading. It's
-copied from the latest earlier row that has that reading, going by time and then by the file's order. The
-filled row is a record at its own time. A row that can't be filled, as at the start of the log, is passed
-over, though its readings can fill later rows. Standard error says how many rows had missing readings.
+copied from the first row in the file that has the same time and has that reading, so each sensor may have
+its own row. If there's none, it's copied from the latest earlier row that has it, going by time and then
+by the file's order. It never comes from a later time. The filled row is a record at its own time. A row
+that can't be filled, as at the start of the log, is passed over, though its readings can fill later rows.
+Standard error says how many rows had missing readings.
 
 A filled reading has to have been logged within `--max-gap` of the release too. So if the gyro stops while
 the logger goes on, the grabs in that stretch are listed with `no motion record within the allowed gap`.
@@ -95,7 +97,7 @@ about what's worked out. That the table prints those numbers, and that the map d
 
 | Proved | Only tested |
 |-|-|
-| A logged motion reading is never changed, and a missing one is exactly the latest earlier one of its kind. Each row becomes a record at its own time, unless it can't be filled. The count of rows with missing readings is right. | Telling which cells are missing readings. |
+| A logged motion reading is never changed, and a missing one is exactly the first of its kind with the same time, or else the latest earlier one. No record takes an older reading when one was logged at its own time. Each row becomes a record at its own time, unless it can't be filled. The count of rows with missing readings is right. | Telling which cells are missing readings. |
 | A release uses the nearest usable record, and its motion offset is that record's. A record is usable if it, and every reading that it was filled with, was logged within the allowed gap of the release. So a nearer record with an older reading is passed over. A tie goes to the earlier record, and then to the first in the file. | |
 | A release is placed if, and only if, it has a fix, a depth and a usable record. Otherwise the reason names one that it lacks. | The words for each reason. |
 | A grab lands at its release's depth, and at its release's fix moved by the boom tip's offset under that record's attitude. | Adding up the boom's legs, rotating them, and the move in latitude and longitude. Landings agree with a separate calculation to about a centimeter. |

@@ -839,7 +839,8 @@ test "a reading is filled from earlier in time, wherever that is in the file" wi
   })
 }
 
-test "rows with the same time are filled in the file's order" with scenarios {
+test "of rows with the same time, the first fills that time and the last fills a later one"
+    with scenarios {
   release_rows = """
     A1,A,1780304657100,56.46,-5.48,20,crane
     A2,A,1780304657150,56.46,-5.48,20,crane
@@ -860,9 +861,9 @@ test "rows with the same time are filled in the file's order" with scenarios {
     expect result.stderr
       == "grabmap: 4 motion rows had missing readings\ngrabmap: placed 2 of 2 grabs\n"
     expect result.stdout.lines()[1..] == [
-      "grab,A1,A,placed,56.4598884,-5.4799450,20.00,-12.43,3.39,10.21,0,100,1.167,445.3,1.106,medium sand,poorly sorted,",
+      "grab,A1,A,placed,56.4598848,-5.4799809,20.00,-12.83,1.18,10.21,0,100,1.167,445.3,1.106,medium sand,poorly sorted,",
       "grab,A2,A,placed,56.4598812,-5.4799755,20.00,-13.23,1.51,9.64,0,100,1.990,251.7,1.065,medium sand,poorly sorted,",
-      "station,,A,placed,56.4598848,-5.4799603,20.00,,,,,200,1.577,335.2,1.220,medium sand,poorly sorted,2 of 2 grabs combined",
+      "station,,A,placed,56.4598830,-5.4799782,20.00,,,,,200,1.577,335.2,1.220,medium sand,poorly sorted,2 of 2 grabs combined",
     ]
   })
 }

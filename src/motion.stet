@@ -62,21 +62,33 @@ fn in_time_order(take rows: List<Row>) -> List<Row> {
   rows
 }
 
-spec fn can_fill(rows: [Row]) -> Bool {
-  rows.any(row => row.heading is not none)
-    and rows.any(row => row.pitch is not none)
-    and rows.any(row => row.roll is not none)
+data Reading { time: Moment, degrees: F64 }
+
+// A row's reading in one column: its own, or else the first with its time, or else the last before.
+spec fn reading_for(row: Row, rows: [Row], column: fn(Row) -> F64?) -> Reading? {
+  if column(row) is some(degrees) { return Reading { time: row.time, degrees } }
+
+  at = try (rows.find_where(other => other.time == row.time and column(other) is not none)
+    else rows.find_last_where(other => other.time < row.time and column(other) is not none))
+  Reading { time: rows[at].time, degrees: try column(rows[at]) }
 }
 
-// Whether the record has the last heading, pitch and roll in these rows, and the oldest one's time.
-spec fn Record.has_last_readings(self, rows: [Row]) -> Bool {
-  rows.find_last_where(row => row.heading is not none) is some(heading_at)
-    and rows.find_last_where(row => row.pitch is not none) is some(pitch_at)
-    and rows.find_last_where(row => row.roll is not none) is some(roll_at)
-    and identical(rows[heading_at].heading, some(@attitude.heading))
-    and identical(rows[pitch_at].pitch, some(@attitude.pitch))
-    and identical(rows[roll_at].roll, some(@attitude.roll))
-    and @oldest_reading == min(rows[heading_at].time, min(rows[pitch_at].time, rows[roll_at].time))
+// Whether each kind of reading has been logged by this time.
+spec fn can_fill(time: Moment, rows: [Row]) -> Bool {
+  rows.any(row => row.time <= time and row.heading is not none)
+    and rows.any(row => row.time <= time and row.pitch is not none)
+    and rows.any(row => row.time <= time and row.roll is not none)
+}
+
+// Whether the record has the heading, pitch and roll for this row, and the oldest one's time.
+spec fn Record.has_readings_for(self, row: Row, rows: [Row]) -> Bool {
+  reading_for(row, rows, each => each.heading) is some(heading)
+    and reading_for(row, rows, each => each.pitch) is some(pitch)
+    and reading_for(row, rows, each => each.roll) is some(roll)
+    and identical(heading.degrees, @attitude.heading)
+    and identical(pitch.degrees, @attitude.pitch)
+    and identical(roll.degrees, @attitude.roll)
+    and @oldest_reading == min(heading.time, min(pitch.time, roll.time))
 }
 
 // Whether the record has the row's time, and each reading that the row has.
@@ -93,8 +105,6 @@ spec fn is_fresh(degrees: F64, time: Moment, rows: [Row], column: fn(Row) -> F64
     or any row in rows { row.time == time and identical(column(row), some(degrees)) }
 }
 
-data Reading { time: Moment, degrees: F64 }
-
 // Whether `reading` is the last in one column of these rows, or none if that column has none.
 spec fn is_last(reading: Reading?, rows: [Row], column: fn(Row) -> F64?) -> Bool {
   at = rows.find_last_where(row => column(row) is not none) else return reading is none
@@ -103,15 +113,52 @@ spec fn is_last(reading: Reading?, rows: [Row], column: fn(Row) -> F64?) -> Bool
     and identical(column(rows[at]), some(last.degrees))
 }
 
-// Makes a record of each row, with the latest reading of each kind so far. A row gets no record
-// until there's been a heading, a pitch and a roll.
+// How far one column has been searched, and the last reading that was passed. It only moves
+// forward, so filling takes no longer however many rows have the same time.
+data Search { next: Int = 0, earlier: Reading? = none }
+
+// Whether all the readings that it has passed are from before `time`, and it has the last of them.
+spec fn Search.is_ready_for(self, time: Moment, rows: [Row], column: fn(Row) -> F64?) -> Bool {
+  0 <= @next <= rows.size
+    and is_last(@earlier, rows[..@next], column)
+    and every row in rows[..@next] {
+      row.time < time or (row.time == time and column(row) is none)
+    }
+}
+
+// Returns the row's reading in this column. The rows have to be asked about in order of time.
+fn Search.reading(edit self, row: Row, rows: [Row], column: fn(Row) -> F64?) -> Reading? {
+  proved require is_in_time_order(rows), @is_ready_for(row.time, rows, column)
+  claim identical(result, reading_for(row, rows, column))
+  claim @is_ready_for(row.time, rows, column)
+
+  if column(row) is some(degrees) { return Reading { time: row.time, degrees } }
+
+  while @next < rows.size and rows[@next].time <= row.time {
+    invariant @is_ready_for(row.time, rows, column)
+
+    if column(rows[@next]) is some(degrees) {
+      reading = Reading { time: rows[@next].time, degrees }
+      if reading.time == row.time { return reading }
+      @earlier = reading
+    }
+
+    @next += 1
+  }
+
+  @earlier
+}
+
+// Makes a record of each row. A missing reading comes from the first row that has it at the same
+// time, or else from the latest earlier one. A row gets no record if there's neither.
 fn fill(rows: [Row]) -> List<Record> {
   proved require is_in_time_order(rows)
 
   // Only rows that can't be filled are passed over, and each of the rest has its record, in order.
-  claim result.size <= rows.size and not can_fill(rows[..rows.size - result.size])
+  claim result.size <= rows.size
+  claim every row in rows[..rows.size - result.size] { not can_fill(row.time, rows) }
   claim every at, record in result {
-    record.has_last_readings(rows[..rows.size - result.size + at + 1])
+    record.has_readings_for(rows[rows.size - result.size + at], rows)
   }
 
   // What was logged is never changed, and a log with nothing missing loses no row and gains no age.
@@ -129,25 +176,30 @@ fn fill(rows: [Row]) -> List<Record> {
 
   var records = List<Record>()
   records.reserve(rows.size)
-  var last_heading: Reading? = none, last_pitch: Reading? = none, last_roll: Reading? = none
+  var headings = Search {}, pitches = Search {}, rolls = Search {}
   for done, row in rows {
-    invariant is_last(last_heading, rows[..done], each => each.heading)
-    invariant is_last(last_pitch, rows[..done], each => each.pitch)
-    invariant is_last(last_roll, rows[..done], each => each.roll)
+    invariant every later in rows[done..] {
+      headings.is_ready_for(later.time, rows, each => each.heading)
+        and pitches.is_ready_for(later.time, rows, each => each.pitch)
+        and rolls.is_ready_for(later.time, rows, each => each.roll)
+    }
+
+    invariant records.size <= done
+    invariant every skipped in rows[..done - records.size] { not can_fill(skipped.time, rows) }
     invariant every at, record in records {
-      record.has_last_readings(rows[..done - records.size + at + 1])
+      record.has_readings_for(rows[done - records.size + at], rows)
     }
 
     invariant every at, record in records { record.keeps(rows[done - records.size + at]) }
 
-    time = row.time
-    if row.heading is some(degrees) { last_heading = Reading { time, degrees } }
-    if row.pitch is some(degrees) { last_pitch = Reading { time, degrees } }
-    if row.roll is some(degrees) { last_roll = Reading { time, degrees } }
+    (some(heading), some(pitch), some(roll)) = (
+      headings.reading(row, rows, each => each.heading),
+      pitches.reading(row, rows, each => each.pitch),
+      rolls.reading(row, rows, each => each.roll),
+    ) else continue
 
-    (some(heading), some(pitch), some(roll)) = (last_heading, last_pitch, last_roll) else continue
     records.push(Record {
-      time,
+      time: row.time,
       attitude: Attitude { heading: heading.degrees, pitch: pitch.degrees, roll: roll.degrees },
       oldest_reading: min(heading.time, min(pitch.time, roll.time)),
     })

@@ -56,9 +56,22 @@ test "each reading is copied on its own from the latest earlier row, even if it'
   expect filled(rows) == [(10, 1.0, 2.0, 3.0), (30, 1.0, 0.0, 3.0), (40, 9.0, 0.0, 3.0)]
 }
 
-test "a row is filled from those above it that have the same time, and not from those below" {
-  rows = [row_at(5, none, 1.0, 2.0), row_at(5, 3.0, none, none), row_at(5, 4.0, 5.0, none)]
-  expect filled(rows) == [(5, 3.0, 1.0, 2.0), (5, 4.0, 5.0, 2.0)]
+test "a row is filled from the first with its time, and a later time from the last" {
+  rows = [
+    row_at(5, none, 1.0, 2.0),
+    row_at(5, 3.0, none, none),
+    row_at(5, 4.0, 5.0, none),
+    row_at(5, none, none, 6.0),
+    row_at(6, none, none, none),
+  ]
+
+  expect filled(rows) == [
+    (5, 3.0, 1.0, 2.0),
+    (5, 3.0, 1.0, 2.0),
+    (5, 4.0, 5.0, 2.0),
+    (5, 3.0, 1.0, 6.0),
+    (6, 4.0, 5.0, 6.0),
+  ]
 }
 
 test "a log that never has one kind of reading has no records" {
@@ -83,10 +96,13 @@ fn rows_of(sketches: [Sketch]) -> List<Row> {
 
 // The slow way: searches the whole file for the row that gives this line one of its readings.
 fn source_of(rows: [Row], line: Int, has_reading: fn(Row) -> Bool) -> Row? {
-  lines = List
-    .filled_by(rows.size, at => at)
-    .filter(at => has_reading(rows[at]) and (rows[at].time, at) <= (rows[line].time, line))
-  rows[try lines.max_by(at => (rows[at].time, at))]
+  if has_reading(rows[line]) { return rows[line] }
+
+  lines = List.filled_by(rows.size, at => at).filter(at => has_reading(rows[at]))
+  if lines.first_where(at => rows[at].time == rows[line].time) is some(at) { return rows[at] }
+
+  earlier = lines.filter(at => rows[at].time < rows[line].time)
+  rows[try earlier.max_by(at => (rows[at].time, at))]
 }
 
 // Returns a line's cells once they're filled, and the times of the three rows that they came from.

@@ -63,3 +63,9 @@ assert output == expected
 assert expected_lines == ["grabmap: placed 690 of 720 grabs"], expected_lines
 assert lines == [f"grabmap: {incomplete:,} motion rows had missing readings", *expected_lines], lines
 assert seconds < 3 * expected_seconds + 0.5, (seconds, expected_seconds)
+
+# If the logger's clock has stuck, each row's missing readings may be as far away as the last row.
+write("stuck.csv", "time,heading,pitch,roll", [f"{times[0]},90,,"] * ROWS + [f"{times[0]},,0,10"])
+_, lines, seconds = run("stuck.csv")
+assert lines[-1] == "grabmap: placed 1 of 720 grabs", lines
+assert seconds < 3 * expected_seconds + 0.5, (seconds, expected_seconds)
