@@ -147,6 +147,16 @@ test "a mistyped fix or depth is refused, and isn't taken as missing" {
   expect releases_in("A1,A,7,{cells},crane\n") fails Mistake { line: 2, .. }
 }
 
+test "a depth of 0 or 9999 is read as a blank, however it's written" {
+  cell = each("0", "-0", "+0.00", "0e5", " 000 ", "9999", "09999.0", "9.999e3", `"9999"`)
+  expect releases_in("A1,A,7,0,0,{cell},crane") == releases_in("A1,A,7,0,0,,crane")
+}
+
+test "any other depth in range is read as it's written" {
+  depth = each(0.001, 0.01, 99.99, 999.0, 999.9, 9998.99, 9999.01, 9999.9, 12_000.0)
+  expect releases_in("A1,A,7,0,0,{depth},crane").get("A1")?.depth == depth
+}
+
 test "a bad release is refused at its line" {
   row = each(
     "A1,A,8,0,0,1,crane",

@@ -1067,3 +1067,46 @@ test "other quoted remarks are read, even over several lines or after a comma" w
     ]
   })
 }
+
+test "a sounder's 0 or 9999 is no depth, and isn't averaged into a station's" with scenarios {
+  release_rows = """
+    A1,A,1780304657000,56.46,-5.48,40,crane
+    A2,A,1780304657000,56.46,-5.48,0,crane
+    A3,A,1780304657000,56.46,-5.48,9999,crane
+    B1,B,1780304657000,56.461,-5.48,0.0,crane
+    B2,B,1780304657000,56.461,-5.48,9999.00,crane
+    C1,C,1780304657000,56.458,-5.48,0.01,crane
+    D1,D,1780304657000,56.457,-5.48,9998.9,crane
+    """
+
+  sieve_file = """
+    grab,4000,2000,1000,500,250,125,63,32,pan
+    A1,0,2,10,30,40,12,4,1,1
+    A2,0,0,3,12,36,34,10,4,1
+    A3,0,0,3,12,36,34,10,4,1
+    B1,0,2,10,30,40,12,4,1,1
+    B2,0,2,10,30,40,12,4,1,1
+    C1,0,2,10,30,40,12,4,1,1
+    D1,0,2,10,30,40,12,4,1,1
+    """
+
+  with_survey(() => {
+    write_swinging_survey(release_rows, swinging_ship)
+    write_file("s.csv", sieve_file)
+    result = run_command(command)
+    expect result.exit_code == 0
+    expect result.stdout.lines()[1..] == [
+      "grab,A1,A,placed,56.4599461,-5.4801946,40.00,-6.00,-12.00,9.50,0,100,1.167,445.3,1.106,medium sand,poorly sorted,",
+      "grab,A2,A,unplaced,,,,,,,,100,1.990,251.7,1.065,medium sand,poorly sorted,no depth",
+      "grab,A3,A,unplaced,,,,,,,,100,1.990,251.7,1.065,medium sand,poorly sorted,no depth",
+      "grab,B1,B,unplaced,,,,,,,,100,1.167,445.3,1.106,medium sand,poorly sorted,no depth",
+      "grab,B2,B,unplaced,,,,,,,,100,1.167,445.3,1.106,medium sand,poorly sorted,no depth",
+      "grab,C1,C,placed,56.4579461,-5.4801946,0.01,-6.00,-12.00,9.50,0,100,1.167,445.3,1.106,medium sand,poorly sorted,",
+      "grab,D1,D,placed,56.4569461,-5.4801946,9998.90,-6.00,-12.00,9.50,0,100,1.167,445.3,1.106,medium sand,poorly sorted,",
+      "station,,A,placed,56.4599461,-5.4801946,40.00,,,,,100,1.167,445.3,1.106,medium sand,poorly sorted,1 of 3 grabs combined",
+      "station,,B,unplaced,,,,,,,,,,,,,,no grab was placed",
+      "station,,C,placed,56.4579461,-5.4801946,0.01,,,,,100,1.167,445.3,1.106,medium sand,poorly sorted,1 of 1 grab combined",
+      "station,,D,placed,56.4569461,-5.4801946,9998.90,,,,,100,1.167,445.3,1.106,medium sand,poorly sorted,1 of 1 grab combined",
+    ]
+  })
+}
