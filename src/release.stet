@@ -3,19 +3,16 @@ import ./boom
 import ./earth { Position }
 import ./motion
 
-pub data Release {
-  station: Text,
-  time: Moment,
-  antenna: Position?,
-  depth: F64?,  // Meters of water.
-  arm: boom.Arm,
-}
+// Meters of water. A sounder writes 0 or 9999 when it has no reading, so neither is a depth.
+pub type Depth = F64 where it != 0.0 and it != 9999.0
+
+pub data Release { station: Text, time: Moment, antenna: Position?, depth: Depth?, arm: boom.Arm }
 
 pub data Landing {
   antenna: Position,
   tip: boom.Offset,
   position: Position,
-  depth: F64,
+  depth: Depth,
   motion_offset: Duration,  // The time of the record that was used, less that of the release.
 }
 

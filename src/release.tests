@@ -23,7 +23,7 @@ fn landing_of(release: Release) -> Landing {
 
 // On the equator, a degree is 111,319.5 m from east to west.
 test "a grab lands below the boom tip, however deep the water is" {
-  depth = each(0.0, 40.0, 5000.0)
+  depth = each(0.01, 40.0, 5000.0)
   landing = landing_of(Release { ..release_at(1500), depth })
   expect landing.position.longitude.is_near((8.660254 - 2.0) / 111_319.5, 1e-9)
   expect landing.position.latitude.is_near(0.0, 1e-9)
