@@ -43,6 +43,10 @@ A filled reading has to have been logged within `--max-gap` of the release too. 
 the logger goes on, the grabs in that stretch are listed with `no motion record within the allowed gap`.
 A slower sensor needs a wider gap.
 
+A depth of exactly 0 or 9999, however it's written, is a sounder's code for no reading. It's treated like a
+blank, so the grab is listed with `no depth`. A true 0 or 9999 has to be written a centimeter off, as 0.01
+or 9999.01. Other codes from 0 to 12,000, such as 999 or 9999.9, are missed, and are taken as depths.
+
 Units and quotes that look wrong are refused, by rules that can err both ways:
 
 | Refused | What that wrongly refuses | What it misses |
@@ -99,7 +103,7 @@ about what's worked out. That the table prints those numbers, and that the map d
 |-|-|
 | A logged motion reading is never changed, and a missing one is exactly the first of its kind with the same time, or else the latest earlier one. No record takes an older reading when one was logged at its own time. Each row becomes a record at its own time, unless it can't be filled. The count of rows with missing readings is right. | Telling which cells are missing readings. |
 | A release uses the nearest usable record, and its motion offset is that record's. A record is usable if it, and every reading that it was filled with, was logged within the allowed gap of the release. So a nearer record with an older reading is passed over. A tie goes to the earlier record, and then to the first in the file. | |
-| A release is placed if, and only if, it has a fix, a depth and a usable record. Otherwise the reason names one that it lacks. | The words for each reason. |
+| A release is placed if, and only if, it has a fix, a depth and a usable record. Otherwise the reason names one that it lacks. | Reading 0 and 9999 as no depth, and the words for each reason. |
 | A grab lands at its release's depth, and at its release's fix moved by the boom tip's offset under that record's attitude. | Adding up the boom's legs, rotating them, and the move in latitude and longitude. Landings agree with a separate calculation to about a centimeter. |
 | Every grab that was released or sieved gets one result, with its own sample and station. | |
 | With a plan, a placed grab is on target if, and only if, it landed within the tolerance of its own station's target. It's unplanned if, and only if, the plan lacks that station. | Measuring and rounding that distance. Finding the other station that it's on target for. |

@@ -67,7 +67,7 @@ pub fn read_releases(text: Str, arms: Map<Text, Arm>) -> Map<Text, Release> {
       station: rows.name("station"),
       time: rows.moment("time"),
       antenna: read_fix(rows),
-      depth: rows.number_or_blank("depth_m", 0.0, max_depth_meters),
+      depth: read_depth(rows),
       arm: arms.get(rows.cell("boom"))
         else fail rows.unexpected("boom", "a boom in the lever arms"),
     }
@@ -80,6 +80,11 @@ fn read_fix(row: Sheet) -> Position? {
   latitude = row.number_or_blank("latitude", -90.0, 90.0)
   longitude = row.number_or_blank("longitude", -180.0, 180.0)
   Position { latitude: try latitude, longitude: try longitude }
+}
+
+// Returns none for a blank, or for a sounder's code that's within the range.
+fn read_depth(row: Sheet) -> release.Depth? {
+  release.Depth.of(try row.number_or_blank("depth_m", 0.0, max_depth_meters))
 }
 
 pub fn read_plan(text: Str) -> Plan {

@@ -83,6 +83,8 @@ type Haul = sediment | empty | not_sieved
 // `east` is in thousandths of a degree along the equator.
 data Cast { station: Place, is_late: Bool, haul: Haul, east: i8, depth: u8 }
 
+fn Cast.is_placed(self) -> Bool { not @is_late and @depth != 0 }
+
 test "a station lies at the mean of its grabs with sediment, or else of all that were placed" (
   casts: List<Cast>,
 ) {
@@ -101,7 +103,7 @@ test "a station lies at the mean of its grabs with sediment, or else of all that
   found = stations(grabs_of(releases, sieves))
   expect found.map(station => station.name) == names
   for station in found {
-    placed = casts.filter(cast => "{cast.station}" == station.name and not cast.is_late)
+    placed = casts.filter(cast => "{cast.station}" == station.name and cast.is_placed())
     with_sediment = placed.filter(cast => cast.haul == :sediment)
     counted = if with_sediment.is_empty() { placed } else { with_sediment }
     expect (station.site is none) == counted.is_empty()
@@ -127,7 +129,7 @@ const two_targets = "reef,0,0.001,712.45,3\nbay,0,0,712.45,2"
 
 // Here `east` is in ten-thousandths of a degree.
 fn Cast.is_off_target(self) -> Bool {
-  not @is_late and match @station {
+  @is_placed() and match @station {
     :bay => Int(@east).abs() > 64
     :reef => (Int(@east) - 10).abs() > 64
     :shelf => false
@@ -190,7 +192,7 @@ test "each planned station is listed once, and is complete only with enough good
     good = casts.count(cast => {
       cast.station == place
         and cast.haul == :sediment
-        and not cast.is_late
+        and cast.is_placed()
         and not cast.is_off_target()
     })
 

@@ -120,7 +120,7 @@ for (grab, station, ms, latitude, longitude, depth, boom), row in zip(releases, 
 
     after = bisect.bisect(times, ms)
     gap, nearest = min((abs(time - ms), time) for time in times[max(after - 1, 0) : after + 1])
-    if gap > GAP_MS:
+    if gap > GAP_MS or depth == 0:
         assert (row["status"], row["latitude"]) == ("unplaced", ""), row
         continue
 
