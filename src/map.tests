@@ -1109,3 +1109,40 @@ test "off-target grabs go beneath a symbol if over six lie on it" {
     and marks.find_where(mark => mark.title.starts_with("A:")) is some(symbol)
     and (stray < symbol) == (count == 7)
 }
+
+// The stations are 500 m apart, with two grabs each. At every tenth, one lands 45 m off.
+test "a line under the title counts the triangles that a large map's symbols hide" {
+  var releases = "", plan_rows = ""
+  for at in 0..225 {
+    target =
+      Position { latitude: 56.0, longitude: -5.0 }.moved(500.0 * F64(at / 15), 500.0 * F64(at % 15))
+    plan_rows.add("S{at},{target.latitude},{target.longitude},25,2\n")
+    for grab, miss in [0.0, if at % 10 == 0 { 45.0 } else { 0.0 }] {
+      antenna = target.moved(12.0, miss - 9.0)
+      releases.add("G{at}-{grab},S{at},0,{antenna.latitude},{antenna.longitude},9,b\n")
+    }
+  }
+
+  expect heading(draw(releases, plan_rows: plan_rows).page)[2]
+    == "0 of 225 planned stations complete. 23 off-target grabs hidden under symbols."
+}
+
+// A2 lands at B, and A3 is too far away to draw.
+test "pointing at a symbol says how many of its own grabs landed off target" {
+  releases = """
+    A1,A,0,0,0,9,b
+    A2,A,0,0.001,0,9,b
+    A3,A,0,1,0,9,b
+    A4,A,4000,1,0,9,b
+    B1,B,0,0.001,0,9,b
+    C1,C,0,0.003,0,9,b
+    """
+
+  page = draw(releases, plan_rows: "A,0,0,20,1\nB,0.001,0,20,1\nC,0.002,0,20,1").page
+  groups = Chart.read(page).marks.filter(mark => mark.tag == "g" and mark.title.contains(":"))
+  expect groups.map(group => group.title) == [
+    "A: no usable sample; short by 1; 2 grabs landed off target",
+    "B: no usable sample; short by 1",
+    "C: no grab landed on target; short by 1; 1 grab landed off target",
+  ]
+}
