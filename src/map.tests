@@ -1146,3 +1146,125 @@ test "pointing at a symbol says how many of its own grabs landed off target" {
     "C: no grab landed on target; short by 1; 1 grab landed off target",
   ]
 }
+
+// Whether one shape of a symbol hides a point. A disc hides all that's inside its rim.
+fn Element.hides(self, point: Point, is_diamond: Bool) -> Bool {
+  (center, half_stroke) = (@center(), @length("stroke-width") / 2.0)
+  if @tag == "polygon" {
+    along_axes = (point.x - center.x).abs() + (point.y - center.y).abs()
+    return along_axes < @radius() + half_stroke * F64(2.0).sqrt()
+  }
+
+  beyond = apart(center, point) - @radius()
+  (if is_diamond { beyond.abs() } else { beyond }) < half_stroke - 1e-6
+}
+
+fn Element.is_triangle(self) -> Bool { @tag == "polygon" and not @title.contains(":") }
+
+// Counts the triangles that have a symbol painted over their centers.
+fn Chart.count_hidden(self) -> Int {
+  shapes = @marks.filter(mark => ["circle", "polygon"].has(mark.tag))
+  diamonds = Set.of(shapes.filter(shape => shape.tag == "polygon").map(shape => shape.title))
+  var hidden = 0
+  for at, shape in shapes {
+    if not shape.is_triangle() { continue }
+
+    center = shape.center()
+    later_symbols = shapes[at..].filter(later => later.title.contains(":"))
+    if later_symbols.any(part => part.hides(center, diamonds.has(part.title))) { hidden += 1 }
+  }
+
+  hidden
+}
+
+// The number before these words in the lines under the title, which never say 0.
+fn count_in_heading(page: Str, words: Str) -> Int {
+  lines = heading(page).join(" ")
+  sentence = lines.split('.').first_where(each => each.contains(words)) else return 0
+  count = sentence.trim().cut(' ').0.to_int() else panic("the sentence starts with a number")
+  expect count > 0
+  count
+}
+
+// A grab that's logged under one station, and lands near that or the next. `north` and `east` are
+// in 128ths of its spread. The survey is 648 m wide, so a meter is about a pixel.
+data Stray { station: u8, is_at_next: Bool, north: i8, east: i8, is_close: Bool }
+
+table Crowd | stations: Int | meters_apart: F64 {
+  roomy     | 6             | 90.0
+  shrunk    | 60            | 24.0
+  moved     | 12            | 3.0
+  heaped    | 301           | 7.0
+}
+
+// By turns, a station is complete, has dashes, is short, or has no grab on target.
+fn Crowd.draw(self, strays: [Stray]) -> Drawn {
+  origin = Position { latitude: 0.0, longitude: 0.0 }
+  var targets = List.filled_by(@stations - 1, at => {
+    origin.moved(@meters_apart * F64(at / 5), @meters_apart * F64(at % 5))
+  })
+
+  targets.push(origin.moved(508.0, 648.0))
+
+  var landings = List<(Int, Position)>()
+  var plan_rows = ""
+  var releases = ""
+  var sieves = "grab,500,63,pan\n"
+  for at, stray in strays {
+    station = Int(stray.station) % targets.size
+    near = targets[if stray.is_at_next { (station + 1) % targets.size } else { station }]
+    step = (if stray.is_close { 10.0 } else { 30.0 }) / 128.0
+    landings.push((station, near.moved(step * F64(stray.north), step * F64(stray.east))))
+  }
+
+  for at, target in targets {
+    plan_rows.add("S{at},{target.latitude},{target.longitude},1,{if at % 4 < 2 { 1 } else { 2 }}\n")
+    if at % 4 != 3 { landings.push((at, target)) }
+  }
+
+  for at, (station, landing) in landings {
+    antenna = landing.moved(12.0, -9.0)
+    releases.add("{at},S{station},0,{antenna.latitude},{antenna.longitude},9,b\n")
+    sieves.add("{at},0,1,{if station % 4 == 1 { 1 } else { 0 }}\n")
+  }
+
+  draw(releases, sieves, plan_rows)
+}
+
+fn expect_each_stray_seen_or_counted(drawn: Drawn) {
+  chart = Chart.read(drawn.page)
+  expect count_in_heading(drawn.page, "hidden under symbols") == chart.count_hidden()
+  expect chart.marks.count(mark => mark.is_triangle()) + count_in_heading(drawn.page, "not drawn")
+    == drawn.grabs.count((_, grab) => grab.is_off_target())
+
+  // No name, dot or line can hide a triangle uncounted, since none is painted after one.
+  first = chart.marks.find_where(mark => mark.is_triangle()) else return
+  for mark in chart.marks[first..].filter(mark => mark.tag != "title") {
+    is_scale_or_arrow = mark.title == "" and ["rect", "path"].has(mark.tag)
+      or mark.text == "N"
+      or mark.text.ends_with("m")
+    expect mark.is_triangle() or mark.title.contains(":") or is_scale_or_arrow
+  }
+}
+
+test "every off-target grab shows on the map or is counted under its title" (
+  crowd: Crowd,
+  strays: List<Stray>,
+) {
+  set_time_limit(120s)
+  expect_each_stray_seen_or_counted(crowd.draw(strays))
+}
+
+test "so is each of a heap that lands on and around one symbol, of any kind and size" {
+  set_time_limit(120s)
+  (crowd, station, is_close) = (each(Crowd.all), each(0..4), each(false, true))
+  strays = List.filled_by(100, at => Stray {
+    station: u8(station),
+    is_at_next: false,
+    north: i8((1.27 * F64(at) * F64(at).sin()).to_int_clamped(-127, 127)),
+    east: i8((1.27 * F64(at) * F64(at).cos()).to_int_clamped(-127, 127)),
+    is_close,
+  })
+
+  expect_each_stray_seen_or_counted(crowd.draw(strays))
+}
