@@ -24,6 +24,7 @@
     the latest earlier one, and never a zero or one from a later time.
 13. Filling has no effect on the table or the map of a log with no missing reading.
 14. No input file that's named on the command line is ever silently dropped or replaced.
+15. Every off-target grab either shows on the map or is counted under its title.
 
 ## Other rules
 - Each release has one antenna fix. A continuous navigation log isn't read.
@@ -80,6 +81,8 @@
   Landing dots, antennas and the table's positions never move.
 - A symbol's dashes and its mark for being short are part of it, so a symbol that only they overlap is
   counted, and has no label.
+- A triangle counts as hidden if its center is under a disc or anywhere inside that disc's dashes or rim,
+  or is under a diamond or its rim. One between a diamond and its rim shows, and isn't counted.
 - `--map` replaces an existing file, all or nothing, but never one of the inputs. If the table is
   redirected to that same file, the map replaces it too.
 - A leap second is read as the second after it.

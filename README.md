@@ -94,6 +94,8 @@ On the map, each target is a green cross in its tolerance circle, beneath the sy
 with no position is a gray diamond at its target. A short station has an orange rim, with any dashes on
 top of it, and pointing at a symbol shows its verdict. An off-target grab is a red triangle in place of a
 dot. One that's over 1,000 m from its target isn't drawn, and the line under the title counts those.
+Symbols may cover triangles, to keep their colors clear. That line then counts the triangles whose centers
+are covered, as in `23 off-target grabs hidden under symbols`.
 
 ## What's proved, and what's only tested
 The proofs start from the values that were read, and cover any run that gets as far as an answer. They're

@@ -1,6 +1,7 @@
 // Draws the map. A station is a disc colored by its mean size, in a ring colored by its sorting.
 import markup
 import math
+import ./cover
 import ./crowding
 import ./earth { Position }
 import ./frame { Frame, Point }
@@ -48,7 +49,7 @@ pub fn render(
   has_plan: Bool = false,
 ) -> Text {
   drawn = grabs_to_draw(grabs)
-  (chart, overlapping) = draw_survey(drawn, stations, stack)
+  Picture { chart, overlapping, hidden } = draw_survey(drawn, stations, stack)
   overlaps = if overlapping == 0 { "" } else { " {overlapping.with_commas()} symbols overlap." }
 
   placed = grabs.count((_, grab) => grab.placement is :placed(_))
@@ -62,7 +63,7 @@ pub fn render(
   // A plan needs a second line under the title, and more of the key below the chart.
   (height, title_y, summary_y) = if has_plan { (800, 28, 48) } else { (740, 38, 60) }
   about_plan: Html = if has_plan {
-    "{draw_plan_summary(stations, placed - drawn.size)}{draw_plan_key()}"
+    "{draw_plan_summary(stations, placed - drawn.size, hidden)}{draw_plan_key()}"
   } else {
     ""
   }
@@ -87,16 +88,22 @@ pub fn render(
   svg.xml()
 }
 
-fn draw_plan_summary(stations: [Station], too_far: Int) -> Html {
+fn draw_plan_summary(stations: [Station], too_far: Int, hidden: Int) -> Html {
   not_drawn = if too_far == 0 {
     ""
   } else {
     " {too_far.with_noun("off-target grab is", "off-target grabs are")} over 1,000 m away, and not drawn."
   }
 
+  not_seen = if hidden == 0 {
+    ""
+  } else {
+    " {hidden.with_noun("off-target grab")} hidden under symbols."
+  }
+
   """
 
-    <text x="90" y="66" font-size="13">{survey.progress(stations)}.{not_drawn}</text>
+    <text x="90" y="66" font-size="13">{survey.progress(stations)}.{not_drawn}{not_seen}</text>
     """
 }
 
@@ -154,14 +161,18 @@ fn symbol_position(station: Station) -> Position? {
 
 fn is_short(station: Station) -> Bool { station.standing is some(:short(_)) }
 
-// Returns the chart, and how many of its symbols overlap another.
-fn draw_survey(placed: [Placed], stations: [Station], stack: grain.Stack) -> (Html, Int) {
+data Picture {
+  chart: Html,
+  overlapping: Int = 0,  // How many symbols overlap another.
+  hidden: Int = 0,       // How many triangles have a symbol over their centers.
+}
+
+fn draw_survey(placed: [Placed], stations: [Station], stack: grain.Stack) -> Picture {
   targets = stations.filter_map(station => station.target)
   if placed.is_empty() and targets.is_empty() {
-    return (
-      `<text x="380" y="310" text-anchor="middle" font-size="16">No grab could be placed.</text>`,
-      0,
-    )
+    return Picture {
+      chart: `<text x="380" y="310" text-anchor="middle" font-size="16">No grab could be placed.</text>`,
+    }
   }
 
   // A site is a mean on the globe, so it may lie outside the latitudes and longitudes of its grabs.
@@ -187,17 +198,22 @@ fn draw_survey(placed: [Placed], stations: [Station], stack: grain.Stack) -> (Ht
   dots = placed.map(grab => view.point(grab.landing.position))
 
   // Landing dots go over the symbols, except where they would hide the colors.
-  var under_dots = List<Html>(), over_dots = List<Html>()
+  var under_dots = List<Html>(), over_dots = List<Html>(), covers = List<cover.Symbol>()
   var leaders = List<Html>(), labels = List<Html>()
   for at, spot in arranged.spots {
+    Pin { name, site, has_rim } = pins[at]
     symbol = draw_station(mapped[at], statistics[at], spot.center, arranged.radius)
     if is_full_size and dots_on(spot.center, placed, dots) <= most_dots {
       under_dots.push(symbol)
     } else {
       over_dots.push(symbol)
+      covers.push(cover.Symbol {
+        center: spot.center,
+        is_diamond: mapped[at].site is none,
+        has_rim,
+      })
     }
 
-    Pin { name, site, .. } = pins[at]
     if spot.center != site { leaders.push(draw_leader(name, spot.center, site)) }
     if spot.label is some(label) { labels.push(draw_label(name, label.center)) }
   }
@@ -226,7 +242,12 @@ fn draw_survey(placed: [Placed], stations: [Station], stack: grain.Stack) -> (Ht
     {draw_scale(view.scale_bar())}
     """
 
-  (chart, arranged.overlapping)
+  strays = placed.filter_map(grab => {
+    if grab.is_off_target { as_printed(view.point(grab.landing.position)) } else { none }
+  })
+
+  hidden = cover.count_covered(strays, covers, arranged.radius)
+  Picture { chart, overlapping: arranged.overlapping, hidden }
 }
 
 // Counts the dots on a full-sized symbol. An off-target grab's triangle covers as much as two.
@@ -335,7 +356,7 @@ fn draw_symbol(at: Point, disc: Literal, ring: Literal, radius: F64) -> Html {
   // The outlines would leave little of a small symbol's ring.
   disc_share = if radius < 8.0 { 0.58 } else { 0.68 }
   """
-    <circle cx="{x}" cy="{y}" r="{pixels(radius)}" fill="{ring}" stroke="{ink}" stroke-width="0.7"/>
+    <circle cx="{x}" cy="{y}" r="{pixels(radius)}" fill="{ring}" stroke="{ink}" stroke-width="{cover.outline_width}"/>
     <circle cx="{x}" cy="{y}" r="{pixels(radius * disc_share)}" fill="{disc}" stroke="{blank}"/>
     """
 }
@@ -346,7 +367,7 @@ fn draw_diamond(at: Point, radius: F64) -> Html {
   (left, right) = (pixels(at.x - radius), pixels(at.x + radius))
   (top, bottom) = (pixels(at.y - radius), pixels(at.y + radius))
   """
-    <polygon points="{x},{top} {right},{y} {x},{bottom} {left},{y}" fill="#7d8a93" stroke="{ink}" stroke-width="0.7"/>
+    <polygon points="{x},{top} {right},{y} {x},{bottom} {left},{y}" fill="#7d8a93" stroke="{ink}" stroke-width="{cover.outline_width}"/>
     """
 }
 
@@ -362,7 +383,7 @@ fn draw_dashes(at: Point, radius: F64) -> Html {
 // have room for it too.
 fn draw_band(at: Point, radius: F64) -> Html {
   """
-    <circle cx="{pixels(at.x)}" cy="{pixels(at.y)}" r="{pixels(radius + layout.rim_reach - 1.2)}" fill="none" stroke="{short_orange}" stroke-width="2.4"/>
+    <circle cx="{pixels(at.x)}" cy="{pixels(at.y)}" r="{pixels(radius + layout.rim_reach - cover.band_width / 2.0)}" fill="none" stroke="{short_orange}" stroke-width="{cover.band_width}"/>
     """
 }
 
