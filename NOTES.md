@@ -83,6 +83,8 @@
   counted, and has no label.
 - A triangle counts as hidden if its center is under a disc or anywhere inside that disc's dashes or rim,
   or is under a diamond or its rim. One between a diamond and its rim shows, and isn't counted.
+- Triangles are painted over names, dots, lines and crosses, so one may cover part of a name, or the cross
+  that a line leads to. Triangles on the same spot look like one, and aren't counted as hidden.
 - `--map` replaces an existing file, all or nothing, but never one of the inputs. If the table is
   redirected to that same file, the map replaces it too.
 - A leap second is read as the second after it.

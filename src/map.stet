@@ -227,24 +227,32 @@ fn draw_survey(placed: [Placed], stations: [Station], stack: grain.Stack) -> Pic
     draw_antenna(view.point(grab.landing.antenna), view.point(grab.landing.position))
   })
 
-  landings = List.filled_by(placed.size, at => {
-    Placed { name, is_off_target, .. } = placed[at]
-    if is_off_target { draw_off_target(name, dots[at]) } else { draw_landing(name, dots[at]) }
-  })
+  var landings = List<Html>(), triangles = List<Html>(), strays = List<Point>()
+  for at, grab in placed {
+    if grab.is_off_target {
+      stray = as_printed(dots[at])
+      strays.push(stray)
+      triangles.push(draw_off_target(grab.name, stray))
+    } else {
+      landings.push(draw_landing(grab.name, dots[at]))
+    }
+  }
 
+  names: Html = """
+
+    <g text-anchor="middle" font-weight="bold" stroke="#f1f6f9" stroke-width="3" paint-order="stroke">
+    {labels}</g>
+    """
+
+  // Only symbols may go over the triangles, since only what they hide is counted.
+  top: Html = if strays.is_empty() { "{over_dots}{names}" } else { "{names}{triangles}{over_dots}" }
   marks = if is_full_size { leaders + under_dots + landings } else { landings + leaders }
   chart: Html = """
     {draw_graticule(view)}
     {circles}{antennas}
-    {marks}{over_dots}
-    <g text-anchor="middle" font-weight="bold" stroke="#f1f6f9" stroke-width="3" paint-order="stroke">
-    {labels}</g>
+    {marks}{top}
     {draw_scale(view.scale_bar())}
     """
-
-  strays = placed.filter_map(grab => {
-    if grab.is_off_target { as_printed(view.point(grab.landing.position)) } else { none }
-  })
 
   hidden = cover.count_covered(strays, covers, arranged.radius)
   Picture { chart, overlapping: arranged.overlapping, hidden }

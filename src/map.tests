@@ -109,7 +109,7 @@ fn draw(release_rows: Str, sieves: Str = "grab,63,pan", plan_rows: Str? = none) 
 
 fn expect_grabs_in_place(drawn: Drawn) {
   chart = Chart.read(drawn.page)
-  dots = chart.dots()
+  dots = Map.of(chart.dots(), dot => (dot.title, dot))
   antennas = chart.marks.filter(mark => mark.tag == "rect" and mark.get("width") == "4")
   lines = chart.marks.filter(mark => mark.tag == "line" and mark.get("stroke") == "#8c9ba5")
 
@@ -118,16 +118,16 @@ fn expect_grabs_in_place(drawn: Drawn) {
     :placed(landing) = grab.placement else continue
     if grab.check?.from_target is some(meters) and meters > 1000.0 { continue }
 
-    expect dots[seen].title == name
-    expect (dots[seen].tag == "polygon") == (grab.check?.verdict == :off_target)
-    expect chart.shows(landing.position, dots[seen].center())
+    dot = dots.get(name) else panic("a grab has no dot")
+    expect (dot.tag == "polygon") == (grab.check?.verdict == :off_target)
+    expect chart.shows(landing.position, dot.center())
     expect chart.shows(landing.antenna, antennas[seen].center())
     expect chart.shows(landing.antenna, lines[seen].point("x1", "y1"))
     expect chart.shows(landing.position, lines[seen].point("x2", "y2"))
     seen += 1
   }
 
-  expect (dots.size, antennas.size, lines.size) == (seen, seen, seen)
+  expect (chart.dots().size, antennas.size, lines.size) == (seen, seen, seen)
 }
 
 fn expect_stations_in_place(drawn: Drawn) {
@@ -1066,11 +1066,11 @@ test "an off-target grab is a triangle, as the key says" {
   page = draw_planned().page
   dots = Chart.read(page).dots()
   expect dots.map(dot => "{dot.title} {dot.tag}")
-    == ["A1 circle", "A2 polygon", "B1 circle", "C1 circle"]
-  expect dots[1].corners().size == 3
+    == ["A1 circle", "B1 circle", "C1 circle", "A2 polygon"]
+  expect dots[3].corners().size == 3
   expect plan_key_words(
     page,
-    mark => mark.tag == "polygon" and mark.get("fill") == dots[1].get("fill"),
+    mark => mark.tag == "polygon" and mark.get("fill") == dots[3].get("fill"),
   ) == "grab that landed off target, and counts for nothing"
 }
 
