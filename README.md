@@ -95,7 +95,8 @@ with no position is a gray diamond at its target. A short station has an orange 
 top of it, and pointing at a symbol shows its verdict. An off-target grab is a red triangle in place of a
 dot. One that's over 1,000 m from its target isn't drawn, and the line under the title counts those.
 Symbols may cover triangles, to keep their colors clear. That line then counts the triangles whose centers
-are covered, as in `23 off-target grabs hidden under symbols`.
+are covered, as in `23 off-target grabs hidden under symbols`. Pointing at a symbol also says how many of
+its own station's grabs landed off target, whether or not they can be seen.
 
 ## What's proved, and what's only tested
 The proofs start from the values that were read, and cover any run that gets as far as an answer. They're
@@ -112,7 +113,7 @@ about what's worked out. That the table prints those numbers, and that the map d
 | Each station that has a release or is planned is listed once. A grab counts toward its own station if it was placed and isn't off target. | The stations' order. |
 | A station weighs exactly what the grabs that count do, in each size class and in total. Replicates are only refused if a class would hold over a billion grams. | Whether it's said to have no sediment. |
 | A station has a position if, and only if, at least one grab counts. No other grab affects its position or depth. | Working out that mean position and depth, and saying why a station has none. |
-| A planned station is complete if, and only if, enough of the grabs that count held sediment. Otherwise it's short by exactly the number missing. | Counting the complete stations. |
+| A planned station is complete if, and only if, enough of the grabs that count held sediment. Otherwise it's short by exactly the number missing. Each station's count of its off-target grabs is right. | Counting the complete stations. |
 | Cumulative weights never decrease, and the last one is the total. | Working out mean size and sorting from them, which is tested by hand and against a slow model. |
 | A mean or a sorting goes in the class whose limits hold it, at every boundary. | The classes' names and colors, and that the key agrees with the symbols. |
 | The table has one row for each grab and each station, with the right names and status, and no position if it's unplaced. A grab's row has its verdict, or the reason that it's unplaced. A station's row says `complete` if, and only if, it is. | Every other cell, including `short by N`, and writing the rows as CSV. |
@@ -124,7 +125,9 @@ These are also only tested:
 - That a plan leaves no trace unless it's given, and that filling doesn't change the table or the map of
   a log with no missing reading.
 - The note about 100 m, and the dashes.
-- That the map is saved whole, and never over an input.
+- That every off-target grab shows on the map or is counted under its title. The count is compared with
+  what's painted over each triangle in the SVG.
+- That the map is saved whole, and never over an input, and that an option can't be given twice.
 - All that's said above of overlaps and names, on generated surveys that are read back from the SVG. A
   name's width is an estimate, since the viewer chooses the font.
 

@@ -355,6 +355,10 @@ fn describe(station: Station, statistics: grain.Statistics?) -> Text {
   if statistics?.is_extrapolated == true { words.add("; {grain.extrapolated_note}") }
   if station.site?.is_scattered == true { words.add("; {survey.scattered_note}") }
   if station.standing is some(standing) { words.add("; {standing.text()}") }
+  if station.off_target > 0 {
+    words.add("; {station.off_target.with_noun("grab")} landed off target")
+  }
+
   words
 }
 

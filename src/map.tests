@@ -980,7 +980,7 @@ test "pointing at a symbol shows its verdict" {
   titles = Chart.read(draw_planned().page).marks
     .filter(mark => mark.tag == "g" and mark.title.contains(":"))
   expect titles.map(group => group.title) == [
-    "bay: mud, very poorly sorted; {assumed}; short by 1",
+    "bay: mud, very poorly sorted; {assumed}; short by 1; 1 grab landed off target",
     "reef: fine sand, moderately sorted; complete",
     "shelf: fine sand, moderately sorted; unplanned",
     "sound: no grab was placed; short by 1",
@@ -1074,7 +1074,7 @@ test "an off-target grab is a triangle, as the key says" {
   ) == "grab that landed off target, and counts for nothing"
 }
 
-test "a wild fix leaves no trace on the chart, and a line under the title counts it" {
+test "a wild fix leaves no mark on the chart, but its symbol and the heading count it" {
   (releases, plan_rows) = ("A1,A,0,56,-5,9,b\n", "A,56,-5,20,1")
   (wild, summary, words) = each(
     ("A2,A,0,0,0,9,b", "2 of 2 grabs placed. Positions", "1 off-target grab is"),
@@ -1082,7 +1082,9 @@ test "a wild fix leaves no trace on the chart, and a line under the title counts
   )
 
   page = draw(releases + wild, plan_rows: plan_rows).page
-  expect Chart.read(page) == Chart.read(draw(releases, plan_rows: plan_rows).page)
+  on_pointing = "short by 1; {wild.lines().size.with_noun("grab")} landed off target"
+  tame = draw(releases, plan_rows: plan_rows).page.replace("short by 1", on_pointing)
+  expect Chart.read(page) == Chart.read(tame)
   expect heading(page)[1].starts_with(summary)
   expect heading(page)[2]
     == "0 of 1 planned station complete. {words} over 1,000 m away, and not drawn."

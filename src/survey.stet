@@ -102,9 +102,10 @@ pub const scattered_note = "a grab landed over 100 m away"
 
 pub data Station {
   name: Text,
-  released: Int,  // How many grabs were released here.
-  placed: Int,    // How many of them were placed, on target or not.
-  combined: Int,  // How many of them count and held sediment, and so make up the sample.
+  released: Int,    // How many grabs were released here.
+  placed: Int,      // How many of them were placed, on target or not.
+  off_target: Int,  // How many of them landed off target.
+  combined: Int,    // How many of them count and held sediment, and so make up the sample.
   sample: Sample,
   site: Site?,          // This is none if no grab counts.
   is_bare: Bool,        // Every grab, whether or not it counts, was sieved and came up empty.
@@ -165,6 +166,7 @@ pub spec fn Station.adds_up(self, replicates: [Grab]) -> Bool {
 // Whether the station counts these replicates rightly, and has a position just if one counts.
 pub spec fn Station.counts(self, replicates: [Grab]) -> Bool {
   @released == replicates.size
+    and @off_target == replicates.count(grab => grab.check?.verdict == :off_target)
     and @combined == replicates.count(grab => grab.added_total() > 0)
     and (@site is not none) == any grab in replicates { grab.is_counted() }
 }
@@ -343,6 +345,7 @@ fn combine_replicates(name: Str, replicates: [Grab], plan: Plan?) -> Station {
     name,
     released: replicates.size,
     placed: replicates.count(grab => grab.placement is :placed(_)),
+    off_target: replicates.count(grab => grab.is_off_target()),
     combined: samples.size,
     sample: sieve.combine(samples) catch sieve.TooHeavy(_) { fail StationTooHeavy { name } },
     // A grab that came up empty mustn't pull the station away from where its sediment was found.
