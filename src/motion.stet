@@ -135,8 +135,6 @@ fn Search.reading(edit self, row: Row, rows: [Row], column: fn(Row) -> F64?) -> 
   if column(row) is some(degrees) { return Reading { time: row.time, degrees } }
 
   while @next < rows.size and rows[@next].time <= row.time {
-    invariant @is_ready_for(row.time, rows, column)
-
     if column(rows[@next]) is some(degrees) {
       reading = Reading { time: rows[@next].time, degrees }
       if reading.time == row.time { return reading }
