@@ -47,7 +47,7 @@
   be in any case, and one that's read may not be repeated. The names of grabs, stations and booms must
   match exactly.
 - A row of empty cells is passed over, even above the header. Any other must be as wide as the header.
-- A ditto mark that no later quote closes is refused as `a quote isn't closed`, at its own line.
+- A ditto mark that's the last quote in its file is refused as `a quote isn't closed`, at its own line.
 - Heading is from -180 to 360, pitch within 90 and roll within 180 degrees. A leg is at most 1,000 m
   along each axis, a depth from 0 to 12,000 m, and a sieve's opening from 0.001 µm to 10 m.
 - A stack has at most 63 sieves. A weight has at most six decimals, and a class holds at most a billion

@@ -120,7 +120,8 @@ about what's worked out. That the table prints those numbers, and that the map d
 | Every placed grab is picked for drawing, unless it's off target and over 1,000 m from its target. No other grab is. | The drawing. Tests read each dot, antenna, target and station's true position back off the graticule, to half a pixel. |
 
 These are also only tested:
-- Reading the files and options, the checks of their units and for ditto marks, the messages and the exit codes.
+- Reading the files and options, the checks of their units and for ditto marks, the messages and the
+  exit codes.
 - That each step is handed the results of the last, and the same plan.
 - That a plan leaves no trace unless it's given, and that filling doesn't change the table or the map of
   a log with no missing reading.

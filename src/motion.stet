@@ -114,7 +114,7 @@ spec fn is_last(reading: Reading?, rows: [Row], column: fn(Row) -> F64?) -> Bool
 }
 
 // How far one column has been searched, and the last reading that was passed. It only moves
-// forward, so filling takes no longer however many rows have the same time.
+// forward, so no row is searched again, however many have the same time.
 data Search { next: Int = 0, earlier: Reading? = none }
 
 // Whether all the readings that it has passed are from before `time`, and it has the last of them.

@@ -104,11 +104,11 @@ test "whatever the remarks, each row is read as it was typed, or the first ditto
     return
   }
 
-  // A mark that no later quote closes is refused for that.
-  is_closed = remarks[first + 1..].any(remark => remark is :ditto | :after_comma | :two_lines)
+  // A mark that's the file's last quote is refused as one that isn't closed.
+  is_last = not remarks[first + 1..].any(remark => remark.text.has('"'))
   _ = read_all(file) catch e {
     expect e.line == typed[first].0
-    expect e.message.contains(if is_closed { "looks like a ditto mark" } else { "isn't closed" })
+    expect e.message.contains(if is_last { "isn't closed" } else { "looks like a ditto mark" })
     return
   }
 
@@ -125,6 +125,13 @@ test "a ditto mark is refused at its row's first line, whatever else is wrong wi
 
   expect read_all(text) fails Mistake {
     line,
+    message: "a quoted cell runs over several lines, and its opening quote looks like a ditto mark",
+  }
+}
+
+test "a ditto mark that only doubled quotes follow is still called one" {
+  expect read_all("a,c,b\n1,\",2\n3,\"\",4") fails Mistake {
+    line: 2,
     message: "a quoted cell runs over several lines, and its opening quote looks like a ditto mark",
   }
 }
