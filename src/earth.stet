@@ -5,8 +5,11 @@ import vectors { Vec3, vec3 }
 const equator_radius = 6_378_137.0
 const eccentricity_squared = 0.006_694_379_990_14
 
-pub type Latitude = F64 where -90.0 <= it <= 90.0
-pub type Longitude = F64 where -180.0 <= it <= 180.0
+pub const max_latitude = 90.0
+pub const max_longitude = 180.0
+
+pub type Latitude = F64 where -max_latitude <= it <= max_latitude
+pub type Longitude = F64 where -max_longitude <= it <= max_longitude
 
 // In degrees, positive to the north and the east.
 pub data Position { latitude: Latitude, longitude: Longitude }

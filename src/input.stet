@@ -1,8 +1,8 @@
 // The formats of the files that the analyst supplies.
 import ./boom { Arm }
-import ./earth { Position }
+import ./earth { Position, max_latitude, max_longitude }
 import ./grain
-import ./motion
+import ./motion { max_heading, max_pitch, max_roll, min_heading }
 import ./plan { Plan, Target }
 import ./release { Release }
 import ./sheet { Sheet }
@@ -11,18 +11,15 @@ import ./sieve { Sample }
 // No ship is this long, so a longer leg was given in the wrong unit.
 const max_leg_meters = 1000.0
 
-// No sea is this deep, so a greater depth is a sounder's code for no reading.
-const max_depth_meters = 12_000.0
-
 pub fn read_motion(text: Str) -> motion.Log {
   var rows = Sheet.new(text, ["time", "heading", "pitch", "roll"])
   var logged = List<motion.Row>()
   while rows.next() {
     logged.push(motion.Row {
       time: rows.moment("time"),
-      heading: rows.reading("heading", -180.0, 360.0),
-      pitch: rows.reading("pitch", -90.0, 90.0),
-      roll: rows.reading("roll", -180.0, 180.0),
+      heading: rows.optional_number("heading", min_heading, max_heading, :blank_or_nan),
+      pitch: rows.optional_number("pitch", -max_pitch, max_pitch, :blank_or_nan),
+      roll: rows.optional_number("roll", -max_roll, max_roll, :blank_or_nan),
     })
   }
 
@@ -77,14 +74,14 @@ pub fn read_releases(text: Str, arms: Map<Text, Arm>) -> Map<Text, Release> {
 }
 
 fn read_fix(row: Sheet) -> Position? {
-  latitude = row.number_or_blank("latitude", -90.0, 90.0)
-  longitude = row.number_or_blank("longitude", -180.0, 180.0)
+  latitude = row.optional_number("latitude", -max_latitude, max_latitude, :blank)
+  longitude = row.optional_number("longitude", -max_longitude, max_longitude, :blank)
   Position { latitude: try latitude, longitude: try longitude }
 }
 
-// Returns none for a blank, or for a sounder's code that's within the range.
+// Returns none for a blank, or for a number within the range that isn't a Depth.
 fn read_depth(row: Sheet) -> release.Depth? {
-  release.Depth.of(try row.number_or_blank("depth_m", 0.0, max_depth_meters))
+  release.Depth.of(try row.optional_number("depth_m", 0.0, release.max_depth, :blank))
 }
 
 pub fn read_plan(text: Str) -> Plan {
@@ -96,12 +93,12 @@ pub fn read_plan(text: Str) -> Plan {
 
     targets[station] = Target {
       position: Position {
-        latitude: rows.number("latitude", -90.0, 90.0),
-        longitude: rows.number("longitude", -180.0, 180.0),
+        latitude: rows.number("latitude", -max_latitude, max_latitude),
+        longitude: rows.number("longitude", -max_longitude, max_longitude),
       },
       tolerance: rows.number("tolerance_m", 0.0, plan.max_tolerance),
       replicates: parse_replicates(rows.cell("replicates"))
-        else fail rows.unexpected("replicates", "a whole number from 1 to 1000"),
+        else fail rows.unexpected("replicates", "a whole number from 1 to {plan.max_replicates}"),
     }
   }
 

@@ -1,13 +1,19 @@
 // The motion log, the filling of its missing readings, and the choice of a record for each release.
 
-// Degrees clockwise from true north. Logs count from -180 to 180, or from 0 to 360.
-pub type Heading = F64 where -180.0 <= it <= 360.0
+// Logs count headings from -180 to 180, or from 0 to 360.
+pub const min_heading = -180.0
+pub const max_heading = 360.0
+pub const max_pitch = 90.0
+pub const max_roll = 180.0
+
+// Degrees clockwise from true north.
+pub type Heading = F64 where min_heading <= it <= max_heading
 
 // Degrees, positive with the bow up.
-pub type Pitch = F64 where -90.0 <= it <= 90.0
+pub type Pitch = F64 where -max_pitch <= it <= max_pitch
 
 // Degrees, positive with the starboard side down.
-pub type Roll = F64 where -180.0 <= it <= 180.0
+pub type Roll = F64 where -max_roll <= it <= max_roll
 
 pub data Attitude { heading: Heading, pitch: Pitch, roll: Roll }
 

@@ -2,10 +2,11 @@
 import ./earth { Position }
 
 pub const max_tolerance = 1000.0
+pub const max_replicates = 1000
 
 // In meters.
 pub type Tolerance = F64 where 0.0 <= it <= max_tolerance
-pub type Replicates = Int where 1 <= it <= 1000
+pub type Replicates = Int where 1 <= it <= max_replicates
 
 pub data Target { position: Position, tolerance: Tolerance, replicates: Replicates }
 

@@ -3,8 +3,11 @@ import ./boom
 import ./earth { Position }
 import ./motion
 
-// Meters of water. A sounder writes 0 or 9999 when it has no reading, so neither is a depth.
-pub type Depth = F64 where it != 0.0 and it != 9999.0
+// No sea is deeper than this, so a greater depth is a mistake that stops the run.
+pub const max_depth = 12_000.0
+
+// Meters of water. A sounder writes 0 or 9999 when it has no reading, so those are read as a blank.
+pub type Depth = F64 where 0.0 < it <= max_depth and it != 9999.0
 
 pub data Release { station: Text, time: Moment, antenna: Position?, depth: Depth?, arm: boom.Arm }
 

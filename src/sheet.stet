@@ -87,14 +87,15 @@ fn Sheet.parse_number(self, cell: Str, column: Str, low: F64, high: F64) -> F64 
   fail @unexpected(column, "a number from {low} to {high}")
 }
 
-pub fn Sheet.number_or_blank(self, column: Str, low: F64, high: F64) -> F64? {
-  if @cell(column).is_empty() { none } else { @number(column, low, high) }
-}
+// How a column may say that it has no number.
+pub type Missing = blank | blank_or_nan
 
-// A sensor's number, or none if it's blank or NaN.
-pub fn Sheet.reading(self, column: Str, low: F64, high: F64) -> F64? {
+pub fn Sheet.optional_number(self, column: Str, low: F64, high: F64, missing: Missing) -> F64? {
   cell = @cell(column)
-  if cell.is_empty() or cell.equals_no_case_ascii("nan") { return none }
+  if cell.is_empty() or (missing is :blank_or_nan and cell.equals_no_case_ascii("nan")) {
+    return none
+  }
+
   @parse_number(cell, column, low, high)
 }
 
