@@ -3,7 +3,7 @@ import vectors { Vec3 }
 import extra/space { Bounds }
 import extra/space/shapes
 import ./earth { Position }
-import ./plan { Plan }
+import ./plan { Target }
 
 // `order` is the target's place in the plan.
 data Entry { order: Int, point: Vec3<F64>, tolerance: F64 }
@@ -90,8 +90,8 @@ fn Cluster.search(self, landing: Vec3<F64>, edit best: Rank) {
 
 pub type Finder { names: List<Text>, all: Cluster? }
 
-pub fn Finder.new(planned: Plan) -> Finder {
-  targets = planned.targets.values()
+pub fn Finder.new(by_station: Map<Text, Target>) -> Finder {
+  targets = by_station.values()
   entries = List.filled_by(targets.size, order => Entry {
     order,
     point: targets[order].position.in_space(),
@@ -99,7 +99,7 @@ pub fn Finder.new(planned: Plan) -> Finder {
   })
 
   Finder {
-    names: planned.targets.keys(),
+    names: by_station.keys(),
     all: if entries.is_empty() { none } else { Cluster.of(entries) },
   }
 }

@@ -1,10 +1,9 @@
 import random
-import ./plan { Target }
 
 // Measures to every target, in the plan's order.
-fn slow_station_for(planned: Plan, landing: Position) -> Text? {
+fn slow_station_for(targets: Map<Text, Target>, landing: Position) -> Text? {
   var nearest: Text? = none, least = F64.infinity()
-  for name, target in planned.targets {
+  for name, target in targets {
     meters = landing.meters_to(target.position).round_to(2)
     if meters <= target.tolerance and meters < least {
       nearest = name
@@ -41,10 +40,9 @@ test "it names the same station as measuring to every target does" (
     targets["S{at}"] = Target { position, tolerance: spacing.meters * F64(steps), replicates: 1 }
   }
 
-  planned = Plan { targets }
-  finder = Finder.new(planned)
+  finder = Finder.new(targets)
   for landing in spots[..20] {
-    expect finder.station_for(landing) == slow_station_for(planned, landing)
+    expect finder.station_for(landing) == slow_station_for(targets, landing)
   }
 }
 
@@ -57,5 +55,5 @@ test "a tie to two decimals goes to the earlier, though the later is a little ne
     targets["S{at}"] = Target { position, tolerance: 10.0, replicates: 1 }
   }
 
-  expect Finder.new(Plan { targets }).station_for(landing) == "S0"
+  expect Finder.new(targets).station_for(landing) == "S0"
 }

@@ -102,7 +102,7 @@ pub fn read_plan(text: Str) -> Plan {
     }
   }
 
-  Plan { targets }
+  Plan.new(targets)
 }
 
 fn parse_replicates(cell: Str) -> plan.Replicates? { plan.Replicates.of(try cell.to_int()) }

@@ -1,5 +1,6 @@
 // The survey plan: where each station was meant to be sampled, and how many times.
 import ./earth { Position }
+import ./finder { Finder }
 
 pub const max_tolerance = 1000.0
 pub const max_replicates = 1000
@@ -10,8 +11,15 @@ pub type Replicates = Int where 1 <= it <= max_replicates
 
 pub data Target { position: Position, tolerance: Tolerance, replicates: Replicates }
 
-// The targets by station, in the file's order.
-pub data Plan { targets: Map<Text, Target> }
+pub type Plan {
+  pub readonly targets: Map<Text, Target>,  // By station, in the file's order.
+  finder: Finder,
+}
+
+pub fn Plan.new(take targets: Map<Text, Target>) -> Plan {
+  finder = Finder.new(targets)
+  Plan { targets, finder }
+}
 
 // Distances are rounded before they're compared, so that a verdict agrees with the number beside
 // it.
@@ -30,8 +38,8 @@ pub table Verdict | text: Str {
 // What the plan makes of a grab that was placed.
 pub data Check {
   verdict: Verdict,
-  from_target: F64?,            // This is none if the plan lacks its station.
-  on_target_for: Text? = none,  // If it isn't on target, another station for which it would be.
+  from_target: F64?,     // This is none if the plan lacks its station.
+  on_target_for: Text?,  // If it isn't on target, another station for which it would be.
 }
 
 // Whether the check is right for a grab of this station that landed there.
@@ -48,11 +56,17 @@ pub spec fn Check.is_right(self, plan: Plan, station: Str, landing: Position) ->
 pub fn Plan.check(self, station: Str, landing: Position) -> Check {
   claim result.is_right(self, station, landing)
 
-  target = @targets.get(station) else return Check { verdict: :unplanned, from_target: none }
+  target = @targets.get(station) else return Check {
+    verdict: :unplanned,
+    from_target: none,
+    on_target_for: @finder.station_for(landing),
+  }
+
   meters = target.meters_from(landing)
-  Check {
-    verdict: if meters <= target.tolerance { :on_target } else { :off_target },
-    from_target: meters,
+  if meters <= target.tolerance {
+    Check { verdict: :on_target, from_target: meters, on_target_for: none }
+  } else {
+    Check { verdict: :off_target, from_target: meters, on_target_for: @finder.station_for(landing) }
   }
 }
 

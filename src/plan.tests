@@ -3,7 +3,7 @@ fn at(latitude: earth.Latitude, longitude: earth.Longitude) -> Position {
 }
 
 fn plan_with(position: Position, tolerance: Tolerance) -> Plan {
-  Plan { targets: Map.of_pairs([("A", Target { position, tolerance, replicates: 1 })]) }
+  Plan.new(Map.of_pairs([("A", Target { position, tolerance, replicates: 1 })]))
 }
 
 test "the verdict goes by the distance as it's printed" {
@@ -31,5 +31,13 @@ test "any distance is within a tolerance that's written as it's printed" (centim
 
 test "a station's name has to match the plan's exactly" {
   check = plan_with(at(0.0, 0.0), 9.0).check("a", at(1.0, 0.0))
-  expect check == Check { verdict: :unplanned, from_target: none }
+  expect check == Check { verdict: :unplanned, from_target: none, on_target_for: none }
+}
+
+test "a check names another station only if the grab isn't on its own target" {
+  near = Target { position: at(0.0, 0.0), tolerance: 9.0, replicates: 1 }
+  far = Target { ..near, position: at(1.0, 0.0) }
+  plan = Plan.new(Map.of_pairs([("A", near), ("B", near), ("C", far)]))
+  expect plan.check(each("A", "B"), near.position).on_target_for is none
+  expect plan.check(each("C", "unplanned"), near.position).on_target_for == "A"
 }

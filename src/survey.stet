@@ -1,6 +1,5 @@
 // Joins each grab's release to its sample, and combines the replicates at each station.
 import ./earth { Position }
-import ./finder { Finder }
 import ./motion
 import ./plan { Check, Plan, Standing, Target }
 import ./release { Landing, Placement, Release }
@@ -60,7 +59,6 @@ pub fn place_grabs(
   // With a plan, each placed grab is judged by its own landing and its own station's target.
   claim every _, grab in result { grab.is_checked_by(plan) }
 
-  finder = plan.map(planned => Finder.new(planned))
   var grabs = Map<Text, Grab>()
   for name, release in releases {
     // The prover can find this by itself, but only by a long search.
@@ -72,9 +70,7 @@ pub fn place_grabs(
 
     placement = release.place(log, max_gap)
     check = if plan is some(planned) and placement is :placed(landing) {
-      var found = planned.check(release.station, landing.position)
-      if found.verdict != :on_target { found.on_target_for = finder?.station_for(landing.position) }
-      found
+      planned.check(release.station, landing.position)
     } else {
       none
     }
