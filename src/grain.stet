@@ -21,6 +21,9 @@ pub fn Stack.new(coarsest_first: [Opening]) -> Stack {
   Stack { edges }
 }
 
+// The samples by grab, and the stack that they were all sieved through.
+pub data Sieving { stack: Stack, samples: Map<Text, Sample> }
+
 fn phi(micrometers: F64) -> F64 { (1000.0 / micrometers).log2() }
 
 // Both measures are rounded to the three places that are printed, so that a class always agrees

@@ -1,7 +1,7 @@
 // The formats of the files that the analyst supplies.
 import ./boom { Arm }
 import ./earth { Position, max_latitude, max_longitude }
-import ./grain
+import ./grain { Sieving }
 import ./motion { max_heading, max_pitch, max_roll, min_heading }
 import ./plan { Plan, Target }
 import ./release { Release }
@@ -106,8 +106,6 @@ pub fn read_plan(text: Str) -> Plan {
 }
 
 fn parse_replicates(cell: Str) -> plan.Replicates? { plan.Replicates.of(try cell.to_int()) }
-
-pub data Sieving { stack: grain.Stack, samples: Map<Text, Sample> }
 
 data SieveColumn { heading: Text, opening: grain.Opening }
 

@@ -6,7 +6,7 @@ import ./input
 import ./map
 import ./report
 import ./sheet
-import ./survey
+import ./survey { Survey }
 
 type Gap = Duration where it >= 0s, "can't be negative"
 
@@ -62,19 +62,17 @@ fn run(options: Options) {
   plan = if options.plan is some(file) { load(file, text => input.read_plan(text)) } else { none }
   log = load(options.motion, text => input.read_motion(text))
 
-  grabs = survey.place_grabs(releases, sieving.samples, log, options.max_gap, plan)
-  stations = survey.stations(grabs, plan) catch e {
+  survey = Survey.new(releases, sieving, log, options.max_gap, plan) catch e {
     message = "station {e.name} has over a billion grams in one size class"
     fail Failure { exit_code: bad_data, message }
   }
 
-  has_plan = plan is not none
-  svg = map.render(grabs, stations, sieving.stack, has_plan)
+  svg = map.render(survey)
   io.save_or_print(options.map.path(), add => add(svg)) catch e {
     fail Failure { exit_code: cannot_write, message: "the map wasn't saved: {e}" }
   }
 
-  rows = report.render(grabs, stations, sieving.stack, has_plan)
+  rows = report.render(survey)
   io.with_stdout(add => add(rows)) catch e {
     fail Failure { exit_code: cannot_write, message: "the table is incomplete: {e}" }
   }
@@ -83,12 +81,10 @@ fn run(options: Options) {
     io.print_error("grabmap: {log.incomplete_rows.with_noun("motion row")} had missing readings")
   }
 
-  placed = grabs.count((_, grab) => grab.placement is :placed(_))
-  io.print_error(
-    "grabmap: placed {placed.with_commas()} of {grabs.size.with_noun("grab", "grabs")}"
-  )
+  placed = survey.count_placed().with_commas()
+  io.print_error("grabmap: placed {placed} of {survey.grabs.size.with_noun("grab", "grabs")}")
 
-  if has_plan { io.print_error("grabmap: {survey.progress(stations)}") }
+  if survey.has_plan { io.print_error("grabmap: {survey.progress()}") }
 }
 
 fn main() -> u8 {

@@ -8,7 +8,7 @@ import ./frame { Frame, Point }
 import ./grain { SizeClass, SortingClass }
 import ./layout { Pin }
 import ./release { Landing }
-import ./survey { Grab, Station }
+import ./survey { Grab, Station, Survey }
 
 // From dark red through sand to blue.
 table size_color(class: SizeClass) -> Literal {
@@ -42,18 +42,13 @@ const blank: Literal = "#ffffff"
 // This many landing dots cover at most about half of a full-sized symbol's disc.
 const most_dots = 12
 
-pub fn render(
-  grabs: Map<Text, Grab>,
-  stations: [Station],
-  stack: grain.Stack,
-  has_plan: Bool = false,
-) -> Text {
-  drawn = grabs_to_draw(grabs)
-  Picture { chart, overlapping, hidden } = draw_survey(drawn, stations, stack)
+pub fn render(survey: Survey) -> Text {
+  drawn = grabs_to_draw(survey.grabs)
+  Picture { chart, overlapping, hidden } = draw_survey(drawn, survey.stations, survey.stack)
   overlaps = if overlapping == 0 { "" } else { " {overlapping.with_commas()} symbols overlap." }
 
-  placed = grabs.count((_, grab) => grab.placement is :placed(_))
-  unplaced = grabs.size - placed
+  placed = survey.count_placed()
+  unplaced = survey.grabs.size - placed
   left_off = if unplaced == 0 {
     ""
   } else {
@@ -61,9 +56,9 @@ pub fn render(
   }
 
   // A plan needs a second line under the title, and more of the key below the chart.
-  (height, title_y, summary_y) = if has_plan { (800, 28, 48) } else { (740, 38, 60) }
-  about_plan: Html = if has_plan {
-    "{draw_plan_summary(stations, placed - drawn.size, hidden)}{draw_plan_key()}"
+  (height, title_y, summary_y) = if survey.has_plan { (800, 28, 48) } else { (740, 38, 60) }
+  about_plan: Html = if survey.has_plan {
+    "{draw_plan_summary(survey, placed - drawn.size, hidden)}{draw_plan_key()}"
   } else {
     ""
   }
@@ -73,7 +68,7 @@ pub fn render(
     <title>Mean grain size and sorting</title>
     <rect width="1140" height="{height}" fill="{blank}"/>
     <text x="90" y="{title_y}" font-size="21" font-weight="bold">Mean grain size and sorting</text>
-    <text x="90" y="{summary_y}" font-size="13">{placed.with_commas()} of {grabs.size.with_noun("grab", "grabs")} placed.{left_off}{overlaps} Positions on WGS 84; statistics after Folk and Ward.</text>
+    <text x="90" y="{summary_y}" font-size="13">{placed.with_commas()} of {survey.grabs.size.with_noun("grab", "grabs")} placed.{left_off}{overlaps} Positions on WGS 84; statistics after Folk and Ward.</text>
     <g transform="translate(90 76)">
     <rect width="{pixels(frame.width)}" height="{pixels(frame.height)}" fill="#f1f6f9" stroke="{ink}"/>
     {chart}
@@ -88,11 +83,11 @@ pub fn render(
   svg.xml()
 }
 
-fn draw_plan_summary(stations: [Station], too_far: Int, hidden: Int) -> Html {
+fn draw_plan_summary(survey: Survey, too_far: Int, hidden: Int) -> Html {
   not_drawn = if too_far == 0 {
     ""
   } else {
-    " {too_far.with_noun("off-target grab is", "off-target grabs are")} over 1,000 m away, and not drawn."
+    " {too_far.with_noun("off-target grab is", "off-target grabs are")} over {max_miss_meters.with_commas()} m away, and not drawn."
   }
 
   not_seen = if hidden == 0 {
@@ -103,15 +98,18 @@ fn draw_plan_summary(stations: [Station], too_far: Int, hidden: Int) -> Html {
 
   """
 
-    <text x="90" y="66" font-size="13">{survey.progress(stations)}.{not_drawn}{not_seen}</text>
+    <text x="90" y="66" font-size="13">{survey.progress()}.{not_drawn}{not_seen}</text>
     """
 }
 
 data Placed { name: Text, landing: Landing, is_off_target: Bool }
 
-// A wild fix, such as 0,0, would shrink the survey to a blot.
+// A grab that missed its target by more than this isn't drawn, since a wild fix such as 0,0 would
+// shrink the survey to a blot.
+const max_miss_meters = 1000
+
 fn is_too_far(grab: Grab) -> Bool {
-  grab.is_off_target() and grab.check?.from_target is some(meters) and meters > 1000.0
+  grab.is_off_target() and grab.check?.from_target is some(meters) and meters > F64(max_miss_meters)
 }
 
 // The rule is written out again for the claims, so that a slip in the code can't go unnoticed.

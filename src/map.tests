@@ -81,7 +81,7 @@ fn Element.is_dashed(self) -> Bool { @get("stroke-dasharray") != "" }
 // The dashes, or the mark of a short station.
 fn Element.is_rim(self) -> Bool { @tag == "circle" and @get("fill") == "none" }
 
-data Drawn { grabs: Map<Text, Grab>, stations: List<Station>, page: Text }
+data Drawn { survey: Survey, page: Text }
 
 // The boom reaches out 15 m. At each of the seconds 0 to 3, the ship has turned 100 degrees more.
 fn draw(release_rows: Str, sieves: Str = "grab,63,pan", plan_rows: Str? = none) -> Drawn {
@@ -95,16 +95,9 @@ fn draw(release_rows: Str, sieves: Str = "grab,63,pan", plan_rows: Str? = none) 
     none
   }
 
-  grabs = survey.place_grabs(
-    input.read_releases("{header}\n{release_rows}", arms),
-    sieving.samples,
-    input.read_motion(log),
-    500ms,
-    plan,
-  )
-
-  stations = survey.stations(grabs, plan)
-  Drawn { grabs, stations, page: render(grabs, stations, sieving.stack, plan is not none) }
+  releases = input.read_releases("{header}\n{release_rows}", arms)
+  survey = Survey.new(releases, sieving, input.read_motion(log), 500ms, plan)
+  Drawn { survey, page: render(survey) }
 }
 
 fn expect_grabs_in_place(drawn: Drawn) {
@@ -114,7 +107,7 @@ fn expect_grabs_in_place(drawn: Drawn) {
   lines = chart.marks.filter(mark => mark.tag == "line" and mark.get("stroke") == "#8c9ba5")
 
   var seen = 0
-  for name, grab in drawn.grabs {
+  for name, grab in drawn.survey.grabs {
     :placed(landing) = grab.placement else continue
     if grab.check?.from_target is some(meters) and meters > 1000.0 { continue }
 
@@ -132,7 +125,7 @@ fn expect_grabs_in_place(drawn: Drawn) {
 
 fn expect_stations_in_place(drawn: Drawn) {
   chart = Chart.read(drawn.page)
-  for station in drawn.stations {
+  for station in drawn.survey.stations {
     circles = symbols(drawn.page).filter(circle => circle.title.starts_with("{station.name}:"))
     labels = chart.marks.filter(mark => mark.tag == "text" and mark.text == station.name)
     site = station.site else {
@@ -375,9 +368,9 @@ test "a symbol has dashes around it, and its notes, just where the table has the
   }
 
   drawn = draw(releases, sieves)
-  rows = report.render(drawn.grabs, drawn.stations, input.read_sieves(sieves).stack)
+  rows = report.render(drawn.survey)
   marks = Chart.read(drawn.page).marks
-  for station in drawn.stations {
+  for station in drawn.survey.stations {
     row = rows.lines().first_where(line => line.starts_with("station,,{station.name},"))
       else panic("every station has a row")
     circles =
@@ -520,9 +513,9 @@ table Spread | pixels: F64 {
 data Patch { x: u8, y: u8, spread: Spread }
 
 // A reference station in a corner, and the others dealt out among the patches.
-data Survey { first: Patch, others: List<Patch>, seed: u8 }
+data Scatter { first: Patch, others: List<Patch>, seed: u8 }
 
-fn Survey.draw(self, count: Int, prefix: Str = "S", has_plan: Bool = false) -> Drawn {
+fn Scatter.draw(self, count: Int, prefix: Str = "S", has_plan: Bool = false) -> Drawn {
   patches = @others.first_items(3) + [@first]
   var rng = random.new(@seed)
   var plots: List<Plot> = [Plot { name: "REF", x: 648.0, y: 508.0 }]
@@ -547,16 +540,16 @@ fn Seen.overlaps_any(self, all: [Seen], gap: F64) -> Bool {
 }
 
 test "above 300, no label stands for an overlapped symbol, and the heading counts those" (
-  survey: Survey,
+  scatter: Scatter,
 ) {
   set_time_limit(120s)
-  drawn = survey.draw(301)
+  drawn = scatter.draw(301)
   chart = Chart.read(drawn.page)
   seen = chart.stations()
   overlapped = seen.filter(station => station.overlaps_any(seen, -1e-6))
   expect overlapped.all(station => station.label is none)
   expect drawn.page.contains("placed. {overlapped.size} symbols overlap. ")
-  for at, station in drawn.stations {
+  for at, station in drawn.survey.stations {
     expect station.site is some(site) and chart.shows(site.position, seen[at].center)
   }
 }
@@ -569,9 +562,8 @@ const example_sieves: Str = embed "../example/sieves.csv"
 fn draw_example(more_releases: Str) -> Drawn {
   sieving = input.read_sieves(example_sieves)
   releases = input.read_releases(example_releases + more_releases, input.read_arms(example_arms))
-  grabs = survey.place_grabs(releases, sieving.samples, input.read_motion(example_motion), 500ms)
-  stations = survey.stations(grabs)
-  Drawn { grabs, stations, page: render(grabs, stations, sieving.stack) }
+  survey = Survey.new(releases, sieving, input.read_motion(example_motion), 500ms, none)
+  Drawn { survey, page: render(survey) }
 }
 
 const reference_10_km_north = "R1,REF,2026-06-01T09:04:17.436Z,56.55,-5.478,30,crane"
@@ -585,7 +577,7 @@ const close_pair = """
 test "a distant reference station doesn't make the others hide each other" {
   drawn = if each(false, true) { draw_example(reference_10_km_north) } else { draw(close_pair) }
   seen = Chart.read(drawn.page).stations()
-  expect seen.size == drawn.stations.size
+  expect seen.size == drawn.survey.stations.size
   expect not seen.any(station => station.overlaps_any(seen, 0.0))
 }
 
@@ -593,7 +585,7 @@ test "the example's stations have room, and stay where they lie" {
   drawn = draw_example("")
   chart = Chart.read(drawn.page)
   for at, seen in chart.stations() {
-    expect drawn.stations[at].site is some(site) and chart.shows(site.position, seen.center)
+    expect drawn.survey.stations[at].site is some(site) and chart.shows(site.position, seen.center)
     expect seen.radius == 17.0 and seen.label is not none
     expect (seen.reach > seen.radius) == ["S01", "S05", "S12"].has(seen.name)
   }
@@ -614,14 +606,14 @@ fn expect_each_seen_and_found(drawn: Drawn) {
   chart = Chart.read(drawn.page)
   seen = chart.stations()
   sites = seen.map(station => chart.trace(station.center))
-  expect seen.size == drawn.stations.size and not drawn.page.contains("symbols overlap")
+  expect seen.size == drawn.survey.stations.size and not drawn.page.contains("symbols overlap")
   for at, station in seen {
     expect not station.overlaps_any(seen, 0.7)  // That's the width of two outlines.
     for side in [-station.reach, station.reach] {
       expect chart.encloses(Point { x: station.center.x + side, y: station.center.y + side })
     }
 
-    own = drawn.stations.first_where(other => other.name == station.name)
+    own = drawn.survey.stations.first_where(other => other.name == station.name)
       else panic("it's a station")
     expect (own.site?.position else own.target?.position) is some(position)
       and chart.shows(position, sites[at])
@@ -649,19 +641,19 @@ fn expect_each_seen_and_found(drawn: Drawn) {
 type UpTo40 = Int where 1 <= it <= 40
 
 test "each of up to 40 stations is seen and found, however they lie" (
-  survey: Survey,
+  scatter: Scatter,
   count: UpTo40,
 ) {
   set_time_limit(120s)
-  expect_each_seen_and_found(survey.draw(count))
+  expect_each_seen_and_found(scatter.draw(count))
 }
 
 test "each of up to 300 stations is seen and found, however they lie" (
-  survey: Survey,
+  scatter: Scatter,
   is_full: Bool,
 ) {
   set_time_limit(120s)
-  expect_each_seen_and_found(survey.draw(if is_full { 300 } else { 41 + Int(survey.seed) }))
+  expect_each_seen_and_found(scatter.draw(if is_full { 300 } else { 41 + Int(scatter.seed) }))
 }
 
 test "a moved symbol's line ends in a cross that's named, and the key explains it" {
@@ -751,12 +743,12 @@ fn expect_each_named(drawn: Drawn, naming: Naming) {
 }
 
 test "each of up to 40 stations is large, and named nearest its own symbol, however they lie" (
-  survey: Survey,
+  scatter: Scatter,
   count: UpTo40,
   naming: Naming,
 ) {
   set_time_limit(120s)
-  drawn = survey.draw(each(count, 40), naming.prefix)
+  drawn = scatter.draw(each(count, 40), naming.prefix)
   expect_each_named(drawn, naming)
   expect_each_seen_and_found(drawn)
 }
@@ -785,9 +777,12 @@ test "so is each station on a transect or a grid, however close its rows" (
   expect_each_seen_and_found(drawn)
 }
 
-test "above 40, any label that's shown is nearest its own symbol" (survey: Survey, naming: Naming) {
+test "above 40, any label that's shown is nearest its own symbol" (
+  scatter: Scatter,
+  naming: Naming,
+) {
   set_time_limit(120s)
-  seen = Chart.read(survey.draw(41 + 2 * Int(survey.seed), naming.prefix).page).stations()
+  seen = Chart.read(scatter.draw(41 + 2 * Int(scatter.seed), naming.prefix).page).stations()
   for station in seen {
     foot = station.label else continue
     middle = Point { x: foot.x, y: foot.y - 4.0 }
@@ -856,7 +851,7 @@ fn Chart.pixels_per_meter(self) -> F64 {
 fn expect_circles(drawn: Drawn) -> List<(Position, Element)> {
   chart = Chart.read(drawn.page)
   circles = chart.marks.filter(mark => mark.tag == "circle" and mark.is_target())
-  planned = drawn.stations.filter(station => station.target is not none)
+  planned = drawn.survey.stations.filter(station => station.target is not none)
   expect circles.map(circle => circle.title) == planned.map(station => "target for {station.name}")
 
   // All of them are beneath all the symbols.
@@ -989,31 +984,31 @@ test "pointing at a symbol shows its verdict" {
 }
 
 test "with a plan, each of up to 40 stations is large and named, sampled or not" (
-  survey: Survey,
+  scatter: Scatter,
   count: UpTo40,
   naming: Naming,
 ) {
   set_time_limit(120s)
-  drawn = survey.draw(count, naming.prefix, has_plan: true)
+  drawn = scatter.draw(count, naming.prefix, has_plan: true)
   expect_each_named(drawn, naming)
   expect_each_seen_and_found(drawn)
 }
 
 test "with a plan, each of up to 300 stations is seen and found, sampled or not" (
-  survey: Survey,
+  scatter: Scatter,
   is_full: Bool,
 ) {
   set_time_limit(120s)
   expect_each_seen_and_found(
-    survey.draw(if is_full { 300 } else { 41 + Int(survey.seed) }, has_plan: true)
+    scatter.draw(if is_full { 300 } else { 41 + Int(scatter.seed) }, has_plan: true)
   )
 }
 
 test "with a plan, above 300, the overlapped symbols of every kind are counted and have no label" (
-  survey: Survey,
+  scatter: Scatter,
 ) {
   set_time_limit(120s)
-  page = survey.draw(301, has_plan: true).page
+  page = scatter.draw(301, has_plan: true).page
   seen = Chart.read(page).stations()
   overlapped = seen.filter(station => station.overlaps_any(seen, -1e-6))
   expect seen.size == 301 and overlapped.all(station => station.label is none)
@@ -1023,11 +1018,11 @@ test "with a plan, above 300, the overlapped symbols of every kind are counted a
 fn Element.is_short_mark(self) -> Bool { @is_rim() and @get("stroke") == "#ff9500" }
 
 test "just the short stations are marked, outside their colors and beneath their dashes" (
-  survey: Survey,
+  scatter: Scatter,
   count: UpTo40,
 ) {
   set_time_limit(120s)
-  marks = Chart.read(survey.draw(count, has_plan: true).page).marks
+  marks = Chart.read(scatter.draw(count, has_plan: true).page).marks
   for group in marks.filter(mark => mark.tag == "g" and mark.title.contains(":")) {
     parts =
       marks.filter(mark => mark.title == group.title and mark.tag != "g" and mark.tag != "title")
@@ -1237,7 +1232,7 @@ fn expect_each_stray_seen_or_counted(drawn: Drawn) {
   chart = Chart.read(drawn.page)
   expect count_in_heading(drawn.page, "hidden under symbols") == chart.count_hidden()
   expect chart.marks.count(mark => mark.is_triangle()) + count_in_heading(drawn.page, "not drawn")
-    == drawn.grabs.count((_, grab) => grab.is_off_target())
+    == drawn.survey.grabs.count((_, grab) => grab.is_off_target())
 
   // No name, dot or line can hide a triangle uncounted, since none is painted after one.
   first = chart.marks.find_where(mark => mark.is_triangle()) else return

@@ -4,7 +4,7 @@ import ./earth { Position }
 import ./grain
 import ./release { Landing }
 import ./sieve { Sample }
-import ./survey { Grab, Station }
+import ./survey { Grab, Station, Survey }
 
 // Any cell that doesn't apply to a row is left blank.
 data Row {
@@ -34,19 +34,14 @@ Row is csv.Csv
 
 const plan_columns = ["from_target_m", "verdict"]
 
-pub fn render(
-  grabs: Map<Text, Grab>,
-  stations: [Station],
-  stack: grain.Stack,
-  has_plan: Bool = false,
-) -> Text {
-  columns = csv.column_names<Row>().filter(name => has_plan or not plan_columns.has(name))
+pub fn render(survey: Survey) -> Text {
+  columns = csv.column_names<Row>().filter(name => survey.has_plan or not plan_columns.has(name))
 
   // The names are the analyst's own, and have to stay exact to join with their other files.
   var writer = csv.Writer.for_programs(',', line_ending: :lf)
   writer.write_row(columns)
   writer.use_header(columns)
-  for row in rows(grabs, stations, stack) {
+  for row in rows(survey.grabs, survey.stations, survey.stack) {
     writer.write_record(row) catch _ { panic("every cell is text, and has a column") }
   }
 

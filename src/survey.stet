@@ -1,9 +1,39 @@
 // Joins each grab's release to its sample, and combines the replicates at each station.
 import ./earth { Position }
+import ./grain
 import ./motion
 import ./plan { Check, Plan, Standing, Target }
 import ./release { Landing, Placement, Release }
 import ./sieve { Sample }
+
+// All that the table and the map are made from.
+pub type Survey {
+  pub readonly grabs: Map<Text, Grab>,
+  pub readonly stations: List<Station>,
+  pub readonly stack: grain.Stack,
+  pub readonly has_plan: Bool,
+}
+
+pub fn Survey.new(
+  releases: Map<Text, Release>,
+  sieving: grain.Sieving,
+  log: motion.Log,
+  max_gap: Duration,
+  plan: Plan?,
+) -> Survey {
+  grabs = place_grabs(releases, sieving.samples, log, max_gap, plan)
+  found = stations(grabs, plan)
+  Survey { grabs, stations: found, stack: sieving.stack, has_plan: plan is not none }
+}
+
+pub fn Survey.count_placed(self) -> Int { @grabs.count((_, grab) => grab.placement is :placed(_)) }
+
+// Says how many of the planned stations are complete.
+pub fn Survey.progress(self) -> Text {
+  complete = @stations.count(station => station.standing is some(:complete))
+  planned = @stations.count(station => station.target is not none)
+  "{complete.with_commas()} of {planned.with_noun("planned station")} complete"
+}
 
 pub data Grab {
   station: Text?,  // This is none if it was only sieved.
@@ -25,12 +55,12 @@ pub spec fn Grab.is_checked_by(self, plan: Plan?) -> Bool {
 }
 
 // Returns the grabs by name: first those that were released, and then those that were only sieved.
-pub fn place_grabs(
+fn place_grabs(
   releases: Map<Text, Release>,
   samples: Map<Text, Sample>,
   log: motion.Log,
   max_gap: Duration,
-  plan: Plan? = none,
+  plan: Plan?,
 ) -> Map<Text, Grab> {
   claim every name: Text {
     result.has(name) == (releases.has(name) or samples.has(name))
@@ -115,13 +145,6 @@ pub fn Station.unplaced_note(self) -> Str {
   if @placed == 0 { "no grab was placed" } else { "no grab landed on target" }
 }
 
-// Says how many of the planned stations are complete.
-pub fn progress(stations: [Station]) -> Text {
-  complete = stations.count(station => station.standing is some(:complete))
-  planned = stations.count(station => station.target is not none)
-  "{complete.with_commas()} of {planned.with_noun("planned station")} complete"
-}
-
 pub data StationTooHeavy { name: Text }
 
 // Whether a grab counts toward its station.
@@ -197,7 +220,7 @@ pub spec fn is_too_heavy(replicates: [Grab]) -> Bool {
 }
 
 // Returns the stations in the order of their first grabs, and then the plan's others in its order.
-pub fn stations(grabs: Map<Text, Grab>, plan: Plan? = none) -> List<Station> {
+fn stations(grabs: Map<Text, Grab>, plan: Plan?) -> List<Station> {
   claim if succeeds {
     every station in result { station.adds_up(grabs_at(grabs.values(), station.name)) }
   }

@@ -1,12 +1,12 @@
 import ./input
 
 // The ship lies level with its boom tip under the antenna, and the log has one record, at 0 ms.
-fn grabs_of(release_rows: Str, sieve_rows: Str, plan: Plan? = none) -> Map<Text, Grab> {
+fn survey_of(release_rows: Str, sieve_rows: Str, plan: Plan? = none) -> Survey {
   arms = input.read_arms("boom,leg,forward_m,starboard_m,down_m\nb,all,0,0,5")
   header = "grab,station,time,latitude,longitude,depth_m,boom"
-  place_grabs(
+  Survey.new(
     input.read_releases("{header}\n{release_rows}", arms),
-    input.read_sieves("grab,63,pan\n{sieve_rows}").samples,
+    input.read_sieves("grab,63,pan\n{sieve_rows}"),
     input.read_motion("time,heading,pitch,roll\n0,0,0,0"),
     500ms,
     plan,
@@ -14,7 +14,7 @@ fn grabs_of(release_rows: Str, sieve_rows: Str, plan: Plan? = none) -> Map<Text,
 }
 
 test "a grab that's in only one of the files is kept" {
-  grabs = grabs_of("A1,A,0,0,0,9,b", "X,1,1")
+  grabs = survey_of("A1,A,0,0,0,9,b", "X,1,1").grabs
   expect grabs.keys() == ["A1", "X"]
   expect grabs.get("A1") is some(Grab { placement: :placed(_), sample: none, .. })
   expect grabs.get("X") is some(Grab { placement: :unplaced(:no_release), sample: some(_), .. })
@@ -22,7 +22,7 @@ test "a grab that's in only one of the files is kept" {
 
 test "a station is made of the replicates that were placed and held sediment" {
   releases = "A1,A,0,0,1,10,b\nlate,A,501,0,9,90,b\nempty,A,0,0,9,90,b\nA2,A,0,0,1.002,20,b"
-  [station] = stations(grabs_of(releases, "A1,1,2\nA2,10,20\nlate,500,500\nempty,0,0"))
+  [station] = survey_of(releases, "A1,1,2\nA2,10,20\nlate,500,500\nempty,0,0").stations
     else panic("there's one station")
   expect (station.released, station.combined) == (4, 2)
   expect station.sample == Sample.of([11_000_000, 22_000_000])
@@ -32,14 +32,14 @@ test "a station is made of the replicates that were placed and held sediment" {
 }
 
 test "a station has a site without sediment, but not without a placed grab" {
-  found = stations(grabs_of("A1,A,0,0,1,10,b\nB1,B,501,0,1,10,b", "B1,1,1"))
+  found = survey_of("A1,A,0,0,1,10,b\nB1,B,501,0,1,10,b", "B1,1,1").stations
   expect found.map(station => (station.site is not none, station.sample.total()))
     == [(true, 0), (false, 0)]
 }
 
 test "replicates too heavy to add exactly are refused" {
-  grabs = grabs_of("A1,A,0,0,0,9,b\nA2,A,0,0,0,9,b", "A1,1000000000,0\nA2,1,0")
-  expect stations(grabs) fails StationTooHeavy { name: "A" }
+  releases = "A1,A,0,0,0,9,b\nA2,A,0,0,0,9,b"
+  expect survey_of(releases, "A1,1000000000,0\nA2,1,0") fails StationTooHeavy { name: "A" }
 }
 
 data Drop { is_at_a: Bool, is_late: Bool, sand: u8, mud: u8 }
@@ -52,7 +52,7 @@ test "each station has just its own placed grabs' sediment" (drops: List<Drop>) 
     sieves = "{at},{drop.sand},{drop.mud}\n{sieves}"
   }
 
-  found = stations(grabs_of(releases, sieves))
+  found = survey_of(releases, sieves).stations
   expect found.sum(station => station.released) == drops.size
   for station in found {
     own = drops.filter(drop => drop.is_at_a == (station.name == "A") and not drop.is_late)
@@ -74,7 +74,7 @@ test "a station is scattered from 100 m on, in any direction and anywhere" (
     releases.add("{at},A,0,{fix.latitude},{fix.longitude},9,b\n")
   }
 
-  expect stations(grabs_of(releases, ""))[0].site?.is_scattered == is_scattered
+  expect survey_of(releases, "").stations[0].site?.is_scattered == is_scattered
 }
 
 type Place = bay | reef | shelf
@@ -100,7 +100,7 @@ test "a station lies at the mean of its grabs with sediment, or else of all that
     }
   }
 
-  found = stations(grabs_of(releases, sieves))
+  found = survey_of(releases, sieves).stations
   expect found.map(station => station.name) == names
   for station in found {
     placed = casts.filter(cast => "{cast.station}" == station.name and cast.is_placed())
@@ -136,7 +136,7 @@ fn Cast.is_off_target(self) -> Bool {
   }
 }
 
-fn grabs_from(casts: [Cast], plan: Plan?) -> Map<Text, Grab> {
+fn survey_from(casts: [Cast], plan: Plan?) -> Survey {
   var releases = "", sieves = ""
   for at, cast in casts {
     time = if cast.is_late { 501 } else { 500 }
@@ -148,17 +148,18 @@ fn grabs_from(casts: [Cast], plan: Plan?) -> Map<Text, Grab> {
     }
   }
 
-  grabs_of(releases, sieves, plan)
+  survey_of(releases, sieves, plan)
 }
 
 test "a station is just what it would be if its off-target grabs had never been released" (
   casts: List<Cast>,
 ) {
-  grabs = grabs_from(casts, plan_of(two_targets))
-  expect grabs.map((_, grab) => grab.is_off_target()) == casts.map(cast => cast.is_off_target())
+  survey = survey_from(casts, plan_of(two_targets))
+  expect survey.grabs.map((_, grab) => grab.is_off_target())
+    == casts.map(cast => cast.is_off_target())
 
-  without = stations(grabs_from(casts.filter(cast => not cast.is_off_target()), none))
-  for station in stations(grabs) {
+  without = survey_from(casts.filter(cast => not cast.is_off_target()), none).stations
+  for station in survey.stations {
     expect station.released == casts.count(cast => cast.station.name == station.name)
     if without.first_where(other => other.name == station.name) is some(other) {
       expect (station.combined, station.sample, station.site)
@@ -171,15 +172,14 @@ test "a station is just what it would be if its off-target grabs had never been 
 
 test "an off-target grab can't make its station too heavy" {
   releases = "A1,A,0,0,0,9,b\nA2,A,0,1,0,9,b"
-  grabs = grabs_of(releases, "A1,1000000000,0\nA2,1,0", plan_of("A,0,0,9,1"))
-  expect stations(grabs)[0].sample.total() == sieve.max_micrograms
+  survey = survey_of(releases, "A1,1000000000,0\nA2,1,0", plan_of("A,0,0,9,1"))
+  expect survey.stations[0].sample.total() == sieve.max_micrograms
 }
 
 test "each planned station is listed once, and is complete only with enough good grabs" (
   casts: List<Cast>,
 ) {
-  plan = plan_of(two_targets)
-  found = stations(grabs_from(casts, plan), plan)
+  found = survey_from(casts, plan_of(two_targets)).stations
 
   var names = List<Place>()
   for place in casts.map(cast => cast.station) + [Place.reef, Place.bay] {
