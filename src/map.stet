@@ -2,11 +2,11 @@
 import markup
 import math
 import ./cover
-import ./crowding
 import ./earth { Position }
 import ./frame { Frame, Point }
 import ./grain { SizeClass, SortingClass }
 import ./layout { Pin }
+import ./marks { blank, ink, pixels }
 import ./release { Landing }
 import ./survey { Grab, Station, Survey }
 
@@ -32,12 +32,7 @@ table sorting_color(class: SortingClass) -> Literal {
   :extremely_poorly => "#200a35"
 }
 
-const ink: Literal = "#22303a"
-const leader: Literal = "#e0201b"
-const target_green: Literal = "#1e8449"
 const short_orange: Literal = "#ff9500"
-const off_target_red: Literal = "#ff5a1f"
-const blank: Literal = "#ffffff"
 
 // This many landing dots cover at most about half of a full-sized symbol's disc.
 const most_dots = 12
@@ -147,11 +142,6 @@ fn grabs_to_draw(grabs: Map<Text, Grab>) -> List<Placed> {
   })
 }
 
-fn pixels(length: F64) -> Text { length.to_fixed(1) }
-
-// Rounds as `pixels` does, so that the overlaps that are counted are those on the page.
-fn as_printed(point: Point) -> Point { Point { x: point.x.round_to(1), y: point.y.round_to(1) } }
-
 // A planned station that has no position is shown at its target.
 fn symbol_position(station: Station) -> Position? {
   station.site?.position else station.target?.position
@@ -187,7 +177,7 @@ fn draw_survey(placed: [Placed], stations: [Station], stack: grain.Stack) -> Pic
   statistics = mapped.map(station => stack.statistics(station.sample))
   pins = List.filled_by(mapped.size, at => Pin {
     name: mapped[at].name,
-    site: as_printed(view.point(sites[at])),
+    site: marks.as_printed(view.point(sites[at])),
     has_rim: statistics[at]?.is_extrapolated == true or is_short(mapped[at]),
   })
 
@@ -212,27 +202,27 @@ fn draw_survey(placed: [Placed], stations: [Station], stack: grain.Stack) -> Pic
       })
     }
 
-    if spot.center != site { leaders.push(draw_leader(name, spot.center, site)) }
-    if spot.label is some(label) { labels.push(draw_label(name, label.center)) }
+    if spot.center != site { leaders.push(marks.draw_leader(name, spot.center, site)) }
+    if spot.label is some(label) { labels.push(marks.draw_label(name, label.center)) }
   }
 
   circles = stations.filter_map(station => {
     target = try station.target
-    draw_target(station.name, view.point(target.position), view.pixels(target.tolerance))
+    marks.draw_target(station.name, view.point(target.position), view.pixels(target.tolerance))
   })
 
   antennas = placed.map(grab => {
-    draw_antenna(view.point(grab.landing.antenna), view.point(grab.landing.position))
+    marks.draw_antenna(view.point(grab.landing.antenna), view.point(grab.landing.position))
   })
 
   var landings = List<Html>(), triangles = List<Html>(), strays = List<Point>()
   for at, grab in placed {
     if grab.is_off_target {
-      stray = as_printed(dots[at])
+      stray = marks.as_printed(dots[at])
       strays.push(stray)
-      triangles.push(draw_off_target(grab.name, stray))
+      triangles.push(marks.draw_off_target(grab.name, stray))
     } else {
-      landings.push(draw_landing(grab.name, dots[at]))
+      landings.push(marks.draw_landing(grab.name, dots[at]))
     }
   }
 
@@ -244,11 +234,11 @@ fn draw_survey(placed: [Placed], stations: [Station], stack: grain.Stack) -> Pic
 
   // Only symbols may go over the triangles, since only what they hide is counted.
   top: Html = if strays.is_empty() { "{over_dots}{names}" } else { "{names}{triangles}{over_dots}" }
-  marks = if is_full_size { leaders + under_dots + landings } else { landings + leaders }
+  lower = if is_full_size { leaders + under_dots + landings } else { landings + leaders }
   chart: Html = """
     {draw_graticule(view)}
     {circles}{antennas}
-    {marks}{top}
+    {lower}{top}
     {draw_scale(view.scale_bar())}
     """
 
@@ -266,30 +256,6 @@ fn dots_on(symbol: Point, placed: [Placed], dots: [Point]) -> Int {
   }
 
   count
-}
-
-// The line from a symbol that was moved aside to a cross at its station's true position.
-fn draw_leader(name: Str, symbol: Point, site: Point) -> Html {
-  (x, y, arm) = (pixels(site.x), pixels(site.y), layout.cross_reach)
-  """
-    <line x1="{pixels(symbol.x)}" y1="{pixels(symbol.y)}" x2="{x}" y2="{y}" stroke="{leader}" stroke-width="0.8"><title>{name} lies at this line's cross</title></line>
-    <path d="M{pixels(site.x - arm)} {y} H{pixels(site.x + arm)} M{x} {pixels(site.y - arm)} V{pixels(site.y + arm)}" stroke="{leader}" stroke-width="1.4"><title>{name} lies here</title></path>
-
-    """
-}
-
-fn draw_target(name: Str, at: Point, radius: F64) -> Html {
-  """
-    <g fill="none" stroke="{target_green}"><title>target for {name}</title><circle cx="{pixels(at.x)}" cy="{pixels(at.y)}" r="{pixels(radius)}"/><path d="M{pixels(at.x - 3.0)} {pixels(at.y - 3.0)} l6 6 m0 -6 l-6 6"/></g>
-
-    """
-}
-
-fn draw_label(name: Str, at: Point) -> Html {
-  """
-    <text x="{pixels(at.x)}" y="{pixels(at.y + crowding.baseline)}">{name}</text>
-
-    """
 }
 
 fn draw_graticule(view: Frame) -> Html {
@@ -397,30 +363,6 @@ fn draw_band(at: Point, radius: F64) -> Html {
     """
 }
 
-fn draw_antenna(antenna: Point, landing: Point) -> Html {
-  (x, y) = (pixels(antenna.x), pixels(antenna.y))
-  """
-    <line x1="{x}" y1="{y}" x2="{pixels(landing.x)}" y2="{pixels(landing.y)}" stroke="#8c9ba5"/>
-    <rect x="{pixels(antenna.x - 2.0)}" y="{pixels(antenna.y - 2.0)}" width="4" height="4" fill="{blank}" stroke="#5d6d78"/>
-
-    """
-}
-
-fn draw_landing(name: Str, at: Point) -> Html {
-  """
-    <circle cx="{pixels(at.x)}" cy="{pixels(at.y)}" r="2" stroke="{blank}" stroke-width="0.6"><title>{name}</title></circle>
-
-    """
-}
-
-fn draw_off_target(name: Str, at: Point) -> Html {
-  (left, right, base) = (pixels(at.x - 4.0), pixels(at.x + 4.0), pixels(at.y + 2.3))
-  """
-    <polygon points="{pixels(at.x)},{pixels(at.y - 4.6)} {right},{base} {left},{base}" fill="{off_target_red}" stroke="{ink}" stroke-width="0.6"><title>{name}</title></polygon>
-
-    """
-}
-
 fn draw_key() -> Html {
   var sizes = List<Html>(), sortings = List<Html>()
   for row, class in SizeClass.all {
@@ -445,9 +387,9 @@ fn draw_key() -> Html {
     {draw_key_row(0, blank, blank, "no sediment, or no usable sample", "")}
     {draw_symbol(Point { x: 13.0, y: 72.0 }, blank, blank, 10.0)}{draw_dashes(Point { x: 13.0, y: 72.0 }, 10.0)}
     <text x="36" y="69">statistics partly assumed:</text><text x="36" y="83" font-size="11">{grain.extrapolated_note}</text>
-    {draw_landing("a grab", Point { x: 13.0, y: 104.0 })}<text x="36" y="108">where a grab landed</text>
-    {draw_antenna(Point { x: 4.0, y: 128.0 }, Point { x: 26.0, y: 128.0 })}<text x="36" y="132">antenna at its release</text>
-    {draw_leader("a station", Point { x: 22.0, y: 156.0 }, Point { x: 2.0, y: 156.0 })}{draw_symbol(Point { x: 22.0, y: 156.0 }, blank, blank, 6.0)}
+    {marks.draw_landing("a grab", Point { x: 13.0, y: 104.0 })}<text x="36" y="108">where a grab landed</text>
+    {marks.draw_antenna(Point { x: 4.0, y: 128.0 }, Point { x: 26.0, y: 128.0 })}<text x="36" y="132">antenna at its release</text>
+    {marks.draw_leader("a station", Point { x: 22.0, y: 156.0 }, Point { x: 2.0, y: 156.0 })}{draw_symbol(Point { x: 22.0, y: 156.0 }, blank, blank, 6.0)}
     <text x="36" y="153">symbol moved aside, with a line</text><text x="36" y="167">to the station's true position</text>
     </g>
     """
@@ -457,7 +399,7 @@ fn draw_plan_key() -> Html {
   """
 
     <g transform="translate(90 740)">
-    {draw_target("a station", Point { x: 13.0, y: 20.0 }, 12.0)}
+    {marks.draw_target("a station", Point { x: 13.0, y: 20.0 }, 12.0)}
     <text x="36" y="17">planned target, with its</text><text x="36" y="31">tolerance circle to scale</text>
     </g>
     <g transform="translate(295 740)">
@@ -469,7 +411,7 @@ fn draw_plan_key() -> Html {
     <text x="36" y="17">orange rim: station is short</text><text x="36" y="31">of the grabs planned</text>
     </g>
     <g transform="translate(720 740)">
-    {draw_off_target("a grab", Point { x: 20.0, y: 20.0 })}
+    {marks.draw_off_target("a grab", Point { x: 20.0, y: 20.0 })}
     <text x="36" y="17">grab that landed off target,</text><text x="36" y="31">and counts for nothing</text>
     </g>
     """
