@@ -13,10 +13,12 @@ pub fn find_overlaps(circles: [Circle]) -> List<Bool> {
   span = (2.0 * farthest / side).ceil().to_int() else panic("a circle has a size")
 
   var cells = Map<(Int, Int), List<Circle>>()
-  for circle in circles { cells.get_or_insert(circle.cell(side), []).push(circle) }
+  for circle in circles {
+    cells.get_or_insert(circle.center.cell(side), []).push(circle)
+  }
 
   circles.map(circle => {
-    (column, row) = circle.cell(side)
+    (column, row) = circle.center.cell(side)
     if cells.get((column, row)) is some([_, _, ..]) { return true }
 
     for x in column - span..=column + span {
@@ -30,10 +32,6 @@ pub fn find_overlaps(circles: [Circle]) -> List<Bool> {
 
     false
   })
-}
-
-fn Circle.cell(self, side: F64) -> (Int, Int) {
-  ((@center.x / side).to_int_clamped(), (@center.y / side).to_int_clamped())
 }
 
 // Circles that just touch don't overlap, however their distance was rounded.

@@ -17,6 +17,11 @@ pub fn Point.distance_to(self, other: Point) -> F64 {
   ((other.x - @x).powi(2) + (other.y - @y).powi(2)).sqrt()
 }
 
+// The column and the row of the square that it's in, on a grid of squares with this side.
+pub fn Point.cell(self, side: F64) -> (Int, Int) {
+  ((@x / side).to_int_clamped(), (@y / side).to_int_clamped())
+}
+
 pub type Frame {
   latitude: F64,  // At the frame's middle.
   longitude: F64,

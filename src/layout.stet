@@ -1,13 +1,12 @@
 // Chooses the symbols' size, and where each symbol and label goes. All lengths are in pixels.
 import ./crowding { Area, Circle, Side, Space }
 import ./frame { Point }
+import ./symbol { Shape, widest_reach }
 
 pub const full_radius = 17.0
 const radii = [full_radius, 13.0, 10.0, 8.0, 6.0]
 
-// How far a symbol's rim reaches beyond its radius, and a cross from its middle. The rim is where
-// its dashes go, and its mark for being short.
-pub const rim_reach = 3.0
+// How far the cross at a station's true position reaches from its middle.
 pub const cross_reach = 4.0
 
 // Up to this many stations, no symbol overlaps another.
@@ -18,7 +17,7 @@ const most_named = 40
 const short_name_chars = 8
 
 // A station, at its true position.
-pub data Pin { name: Text, site: Point, has_rim: Bool }
+pub data Pin { name: Text, site: Point, shape: Shape }
 
 // Where a station's symbol and its label are drawn.
 pub data Spot { center: Point, label: Area? = none }
@@ -54,7 +53,7 @@ fn is_few(crowded: [Bool]) -> Bool { crowded.count(is_crowded => is_crowded) * 1
 fn find_overlaps(pins: [Pin], radius: F64) -> List<Bool> {
   crowding.find_overlaps(pins.map(pin => Circle {
     center: pin.site,
-    reach: if pin.has_rim { radius + rim_reach } else { radius },
+    reach: pin.shape.reach(radius),
   }))
 }
 
@@ -152,18 +151,18 @@ fn move_aside(pins: [Pin], kept: [Spot?], radius: F64, grid: Grid) -> Layout? {
 }
 
 fn Spot.is_on_chart(self, radius: F64) -> Bool {
-  Area.square(@center, radius + rim_reach).is_on_chart() and @label?.is_on_chart() != false
+  Area.square(@center, widest_reach(radius)).is_on_chart() and @label?.is_on_chart() != false
 }
 
 // Whether the spot leaves the cross at `site` in sight, with a bit of its line.
 fn Spot.shows(self, site: Point, radius: F64) -> Bool {
-  @center.distance_to(site) >= radius + rim_reach + cross_reach + 2.0
+  @center.distance_to(site) >= widest_reach(radius) + cross_reach + 2.0
     and not (@label is some(label) and label.distance_to(site) < cross_reach + 1.0)
 }
 
 // Whether two spots can both be used, with room for a line to be seen between their symbols.
 fn Spot.clears(self, other: Spot, radius: F64) -> Bool {
-  if @center.distance_to(other.center) < 2.0 * (radius + rim_reach) + 3.0 { return false }
+  if @center.distance_to(other.center) < 2.0 * widest_reach(radius) + 3.0 { return false }
   if @label is some(ours) and other.label is some(theirs) and not ours.is_apart(theirs, 4.0) {
     return false
   }

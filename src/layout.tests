@@ -7,7 +7,7 @@ fn grid(spacing: F64) -> List<Point> {
 }
 
 fn pins_at(sites: [Point]) -> List<Pin> {
-  sites.map(site => Pin { name: "A", site, has_rim: false })
+  sites.map(site => Pin { name: "A", site, shape: Shape {} })
 }
 
 fn symbol_radius(sites: [Point]) -> F64 { leave_in_place(pins_at(sites)).radius }
@@ -75,7 +75,7 @@ test "the last resort has room for 40 of the widest names at their worst" {
   pins = List.filled_by(40, at => Pin {
     name: "WWWWWWWW",
     site: Point { x: x + 108.0 * F64(at % 5), y: y + 50.0 * F64(at / 5) },
-    has_rim: true,
+    shape: Shape { has_rim: true },
   })
 
   spots = move_all(pins).spots
@@ -91,8 +91,11 @@ test "the last resort has room for 40 of the widest names at their worst" {
 test "a name too long to show moves nobody, and one that fits is shown beside a moved symbol" {
   names = ["A".repeat(200), "Station-01", "Station-02"]
   sites = [Point { x: 100.0, y: 100.0 }, Point { x: 300.0, y: 300.0 }, Point { x: 300.0, y: 300.0 }]
-  spots =
-    arrange(List.filled_by(3, at => Pin { name: names[at], site: sites[at], has_rim: false })).spots
+  spots = arrange(List.filled_by(3, at => Pin {
+    name: names[at],
+    site: sites[at],
+    shape: Shape {},
+  })).spots
 
   expect spots[0] == Spot { center: sites[0] }
   expect spots[1..].all(spot => spot.label is not none)

@@ -1,6 +1,5 @@
 // Draws the map. A station is a disc colored by its mean size, in a ring colored by its sorting.
 import markup
-import math
 import ./cover
 import ./earth { Position }
 import ./frame { Frame, Point }
@@ -9,30 +8,7 @@ import ./layout { Pin }
 import ./marks { blank, ink, pixels }
 import ./release { Landing }
 import ./survey { Grab, Station, Survey }
-
-// From dark red through sand to blue.
-table size_color(class: SizeClass) -> Literal {
-  :gravel           => "#8c2d1c"
-  :very_coarse_sand => "#d1602b"
-  :coarse_sand      => "#f2a13c"
-  :medium_sand      => "#fadd6e"
-  :fine_sand        => "#b5dba0"
-  :very_fine_sand   => "#55b0b0"
-  :mud              => "#2f6ca8"
-}
-
-// Purples, which no size has. They darken as the sorting gets poorer.
-table sorting_color(class: SortingClass) -> Literal {
-  :very_well        => "#fde9f1"
-  :well             => "#f7bfdc"
-  :moderately_well  => "#e88fc8"
-  :moderately       => "#c75cb5"
-  :poorly           => "#93329a"
-  :very_poorly      => "#591a72"
-  :extremely_poorly => "#200a35"
-}
-
-const short_orange: Literal = "#ff9500"
+import ./symbol { Colors, Shape, Symbol, size_color, sorting_color }
 
 // This many landing dots cover at most about half of a full-sized symbol's disc.
 const most_dots = 12
@@ -147,7 +123,13 @@ fn symbol_position(station: Station) -> Position? {
   station.site?.position else station.target?.position
 }
 
-fn is_short(station: Station) -> Bool { station.standing is some(:short(_)) }
+fn shape_of(station: Station, statistics: grain.Statistics?) -> Shape {
+  Shape {
+    is_diamond: station.site is none,
+    has_rim: station.standing is some(:short(_)),
+    has_dashes: statistics?.is_extrapolated == true,
+  }
+}
 
 data Picture {
   chart: Html,
@@ -178,7 +160,7 @@ fn draw_survey(placed: [Placed], stations: [Station], stack: grain.Stack) -> Pic
   pins = List.filled_by(mapped.size, at => Pin {
     name: mapped[at].name,
     site: marks.as_printed(view.point(sites[at])),
-    has_rim: statistics[at]?.is_extrapolated == true or is_short(mapped[at]),
+    shape: shape_of(mapped[at], statistics[at]),
   })
 
   arranged = layout.arrange(pins)
@@ -186,20 +168,17 @@ fn draw_survey(placed: [Placed], stations: [Station], stack: grain.Stack) -> Pic
   dots = placed.map(grab => view.point(grab.landing.position))
 
   // Landing dots go over the symbols, except where they would hide the colors.
-  var under_dots = List<Html>(), over_dots = List<Html>(), covers = List<cover.Symbol>()
+  var under_dots = List<Html>(), over_dots = List<Html>(), covers = List<Symbol>()
   var leaders = List<Html>(), labels = List<Html>()
   for at, spot in arranged.spots {
-    Pin { name, site, has_rim } = pins[at]
-    symbol = draw_station(mapped[at], statistics[at], spot.center, arranged.radius)
+    Pin { name, site, shape } = pins[at]
+    symbol = Symbol { center: spot.center, shape }
+    group = draw_station(mapped[at], statistics[at], symbol, arranged.radius)
     if is_full_size and dots_on(spot.center, placed, dots) <= most_dots {
-      under_dots.push(symbol)
+      under_dots.push(group)
     } else {
-      over_dots.push(symbol)
-      covers.push(cover.Symbol {
-        center: spot.center,
-        is_diamond: mapped[at].site is none,
-        has_rim,
-      })
+      over_dots.push(group)
+      covers.push(symbol)
     }
 
     if spot.center != site { leaders.push(marks.draw_leader(name, spot.center, site)) }
@@ -289,23 +268,22 @@ fn draw_scale(bar: frame.ScaleBar) -> Html {
     """
 }
 
-fn draw_station(station: Station, statistics: grain.Statistics?, at: Point, radius: F64) -> Html {
-  symbol = if station.site is none {
-    draw_diamond(at, radius)
-  } else if statistics is some(measured) {
-    draw_symbol(
-      at,
-      size_color(measured.size_class()),
-      sorting_color(measured.sorting_class()),
-      radius,
-    )
+fn draw_station(
+  station: Station,
+  statistics: grain.Statistics?,
+  symbol: Symbol,
+  radius: F64,
+) -> Html {
+  colors = if statistics is some(measured) {
+    Colors {
+      disc: size_color(measured.size_class()),
+      ring: sorting_color(measured.sorting_class()),
+    }
   } else {
-    draw_symbol(at, blank, blank, radius)
+    Colors {}
   }
 
-  band: Html = if is_short(station) { draw_band(at, radius) } else { "" }
-  dashes: Html = if statistics?.is_extrapolated == true { draw_dashes(at, radius) } else { "" }
-  "<g><title>{station.name}: {describe(station, statistics)}</title>{symbol}{band}{dashes}</g>\n"
+  "<g><title>{station.name}: {describe(station, statistics)}</title>{symbol.draw(radius, colors)}</g>\n"
 }
 
 // What pointing at a station's symbol shows after its name.
@@ -326,56 +304,21 @@ fn describe(station: Station, statistics: grain.Statistics?) -> Text {
   words
 }
 
-fn draw_symbol(at: Point, disc: Literal, ring: Literal, radius: F64) -> Html {
-  (x, y) = (pixels(at.x), pixels(at.y))
-
-  // The outlines would leave little of a small symbol's ring.
-  disc_share = if radius < 8.0 { 0.58 } else { 0.68 }
-  """
-    <circle cx="{x}" cy="{y}" r="{pixels(radius)}" fill="{ring}" stroke="{ink}" stroke-width="{cover.outline_width}"/>
-    <circle cx="{x}" cy="{y}" r="{pixels(radius * disc_share)}" fill="{disc}" stroke="{blank}"/>
-    """
-}
-
-// Stands for a planned station with no position. It takes no more room than any other symbol.
-fn draw_diamond(at: Point, radius: F64) -> Html {
-  (x, y) = (pixels(at.x), pixels(at.y))
-  (left, right) = (pixels(at.x - radius), pixels(at.x + radius))
-  (top, bottom) = (pixels(at.y - radius), pixels(at.y + radius))
-  """
-    <polygon points="{x},{top} {right},{y} {x},{bottom} {left},{y}" fill="#7d8a93" stroke="{ink}" stroke-width="{cover.outline_width}"/>
-    """
-}
-
-// Marks assumed statistics. The dashes go around the symbol, so that they hide neither color.
-fn draw_dashes(at: Point, radius: F64) -> Html {
-  middle = radius + layout.rim_reach - 1.0
-  """
-    <circle cx="{pixels(at.x)}" cy="{pixels(at.y)}" r="{pixels(middle)}" fill="none" stroke="{ink}" stroke-width="2" stroke-dasharray="{(math.tau * middle / 24.0).to_fixed(3)}"/>
-    """
-}
-
-// Marks a short station. It goes beneath any dashes and reaches no farther, so the layout's grids
-// have room for it too.
-fn draw_band(at: Point, radius: F64) -> Html {
-  """
-    <circle cx="{pixels(at.x)}" cy="{pixels(at.y)}" r="{pixels(radius + layout.rim_reach - cover.band_width / 2.0)}" fill="none" stroke="{short_orange}" stroke-width="{cover.band_width}"/>
-    """
-}
-
 fn draw_key() -> Html {
   var sizes = List<Html>(), sortings = List<Html>()
   for row, class in SizeClass.all {
     limits = range(class.from, SizeClass.all.get(row + 1)?.from)
-    sizes.push(draw_key_row(row, size_color(class), blank, class.title, limits))
+    sizes.push(draw_key_row(row, Colors { disc: size_color(class) }, class.title, limits))
   }
 
   for row, class in SortingClass.all {
     limits = range(class.from, SortingClass.all.get(row + 1)?.from)
     title = class.title.trim_suffix(" sorted")
-    sortings.push(draw_key_row(row, blank, sorting_color(class), title, limits))
+    sortings.push(draw_key_row(row, Colors { ring: sorting_color(class) }, title, limits))
   }
 
+  dashed = Symbol { center: Point { x: 13.0, y: 72.0 }, shape: Shape { has_dashes: true } }
+  moved = Symbol { center: Point { x: 22.0, y: 156.0 } }
   """
     <text y="12" font-size="14" font-weight="bold">Disc: mean size (φ)</text>
     {sizes}
@@ -384,30 +327,33 @@ fn draw_key() -> Html {
     {sortings}
     </g>
     <g transform="translate(0 462)">
-    {draw_key_row(0, blank, blank, "no sediment, or no usable sample", "")}
-    {draw_symbol(Point { x: 13.0, y: 72.0 }, blank, blank, 10.0)}{draw_dashes(Point { x: 13.0, y: 72.0 }, 10.0)}
+    {draw_key_row(0, Colors {}, "no sediment, or no usable sample", "")}
+    {dashed.draw(10.0)}
     <text x="36" y="69">statistics partly assumed:</text><text x="36" y="83" font-size="11">{grain.extrapolated_note}</text>
     {marks.draw_landing("a grab", Point { x: 13.0, y: 104.0 })}<text x="36" y="108">where a grab landed</text>
     {marks.draw_antenna(Point { x: 4.0, y: 128.0 }, Point { x: 26.0, y: 128.0 })}<text x="36" y="132">antenna at its release</text>
-    {marks.draw_leader("a station", Point { x: 22.0, y: 156.0 }, Point { x: 2.0, y: 156.0 })}{draw_symbol(Point { x: 22.0, y: 156.0 }, blank, blank, 6.0)}
+    {marks.draw_leader("a station", moved.center, Point { x: 2.0, y: 156.0 })}{moved.draw(6.0)}
     <text x="36" y="153">symbol moved aside, with a line</text><text x="36" y="167">to the station's true position</text>
     </g>
     """
 }
 
 fn draw_plan_key() -> Html {
+  center = Point { x: 13.0, y: 20.0 }
+  diamond = Symbol { center, shape: Shape { is_diamond: true } }
+  short = Symbol { center, shape: Shape { has_rim: true } }
   """
 
     <g transform="translate(90 740)">
-    {marks.draw_target("a station", Point { x: 13.0, y: 20.0 }, 12.0)}
+    {marks.draw_target("a station", center, 12.0)}
     <text x="36" y="17">planned target, with its</text><text x="36" y="31">tolerance circle to scale</text>
     </g>
     <g transform="translate(295 740)">
-    {draw_diamond(Point { x: 13.0, y: 20.0 }, 12.0)}
+    {diamond.draw(12.0)}
     <text x="36" y="17">planned station with no</text><text x="36" y="31">position, shown at its target</text>
     </g>
     <g transform="translate(510 740)">
-    {draw_symbol(Point { x: 13.0, y: 20.0 }, blank, blank, 10.0)}{draw_band(Point { x: 13.0, y: 20.0 }, 10.0)}
+    {short.draw(10.0)}
     <text x="36" y="17">orange rim: station is short</text><text x="36" y="31">of the grabs planned</text>
     </g>
     <g transform="translate(720 740)">
@@ -417,10 +363,11 @@ fn draw_plan_key() -> Html {
     """
 }
 
-fn draw_key_row(row: Int, disc: Literal, ring: Literal, title: Str, limits: Str) -> Html {
+fn draw_key_row(row: Int, colors: Colors, title: Str, limits: Str) -> Html {
   y = 38.0 + 29.0 * F64(row)
+  symbol = Symbol { center: Point { x: 13.0, y } }
   """
-    {draw_symbol(Point { x: 13.0, y }, disc, ring, 13.0)}
+    {symbol.draw(13.0, colors)}
     <text x="36" y="{pixels(y + 4.0)}">{title}</text>
     <text x="236" y="{pixels(y + 4.0)}" text-anchor="end" fill="#5d6d78">{limits}</text>
 

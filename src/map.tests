@@ -753,7 +753,7 @@ test "each of up to 40 stations is large, and named nearest its own symbol, howe
   expect_each_seen_and_found(drawn)
 }
 
-table Shape   | columns: Int {
+table Pattern | columns: Int {
   north_south | 1
   grid        | 6
   east_west   | 39
@@ -761,11 +761,11 @@ table Shape   | columns: Int {
 
 test "so is each station on a transect or a grid, however close its rows" (
   naming: Naming,
-  shape: Shape,
+  pattern: Pattern,
   spacing: u8,
 ) {
   set_time_limit(120s)
-  (columns, step) = (shape.columns, F64(spacing) / 4.0)
+  (columns, step) = (pattern.columns, F64(spacing) / 4.0)
   plots = List.filled_by(39, at => Plot {
     name: "{naming.prefix}{at}",
     x: step * F64(at % columns),
