@@ -1,4 +1,6 @@
 import random
+import ./earth { Position }
+import ./frame { Point }
 import ./input
 import ./report
 import ./svg { Element }
@@ -7,7 +9,7 @@ import ./svg { Element }
 data Tick { degrees: F64, at: F64 }
 
 // The map as it's read from the page alone, with no help from the Frame that it was drawn by.
-data Chart { border: Element, marks: List<Element>, meridians: List<Tick>, parallels: List<Tick> }
+data Page { border: Element, marks: List<Element>, meridians: List<Tick>, parallels: List<Tick> }
 
 fn degrees_in(label: Str) -> F64 {
   (digits, side) = label.cut_text("°")
@@ -15,7 +17,7 @@ fn degrees_in(label: Str) -> F64 {
   if side == "S" or side == "W" { -size } else { size }
 }
 
-fn Chart.read(page: Str) -> Chart {
+fn Page.read(page: Str) -> Page {
   all = svg.elements(page)
   border = all.first_where(element => element.tag == "rect" and element.get("stroke") != "")
     else panic("the map has a border")
@@ -36,7 +38,7 @@ fn Chart.read(page: Str) -> Chart {
     }
   }
 
-  Chart { border, marks, meridians, parallels }
+  Page { border, marks, meridians, parallels }
 }
 
 // The short way around, so that a survey may straddle the 180th meridian.
@@ -48,20 +50,20 @@ fn along(ticks: [Tick], degrees: F64) -> F64 {
 }
 
 // Whether the graticule puts `position` at `point`, to half a pixel, and that's inside the border.
-fn Chart.shows(self, position: Position, point: Point) -> Bool {
+fn Page.shows(self, position: Position, point: Point) -> Bool {
   point.x.is_near(along(@meridians, position.longitude), 0.5)
     and point.y.is_near(along(@parallels, position.latitude), 0.5)
     and @encloses(point)
 }
 
-fn Chart.encloses(self, point: Point) -> Bool {
+fn Page.encloses(self, point: Point) -> Bool {
   middle = @border.center()
   point.x.is_near(middle.x, @border.length("width") / 2.0)
     and point.y.is_near(middle.y, @border.length("height") / 2.0)
 }
 
 // An off-target grab's is a triangle.
-fn Chart.dots(self) -> List<Element> {
+fn Page.dots(self) -> List<Element> {
   @marks.filter(mark => {
     ["circle", "polygon"].has(mark.tag) and not mark.title.contains(":") and not mark.is_target()
   })
@@ -101,7 +103,7 @@ fn draw(release_rows: Str, sieves: Str = "grab,63,pan", plan_rows: Str? = none) 
 }
 
 fn expect_grabs_in_place(drawn: Drawn) {
-  chart = Chart.read(drawn.page)
+  chart = Page.read(drawn.page)
   dots = Map.of(chart.dots(), dot => (dot.title, dot))
   antennas = chart.marks.filter(mark => mark.tag == "rect" and mark.get("width") == "4")
   lines = chart.marks.filter(mark => mark.tag == "line" and mark.get("stroke") == "#8c9ba5")
@@ -124,7 +126,7 @@ fn expect_grabs_in_place(drawn: Drawn) {
 }
 
 fn expect_stations_in_place(drawn: Drawn) {
-  chart = Chart.read(drawn.page)
+  chart = Page.read(drawn.page)
   for station in drawn.survey.stations {
     circles = symbols(drawn.page).filter(circle => circle.title.starts_with("{station.name}:"))
     labels = chart.marks.filter(mark => mark.tag == "text" and mark.text == station.name)
@@ -158,7 +160,7 @@ test "the graticule finds each mark where the survey put it" {
   expect_grabs_in_place(drawn)
   expect_stations_in_place(drawn)
 
-  chart = Chart.read(drawn.page)
+  chart = Page.read(drawn.page)
   expect chart.dots().map(dot => dot.title) == ["A1", "A2", "B1", "C1"]
   expect ["bay", "reef", "shelf"].all(name => chart.marks.any(mark => mark.text == name))
 }
@@ -194,7 +196,7 @@ test "the graticule finds each mark of a generated survey" (ground: Ground, cast
 // B's replicates are within 100 m of the pole, and far apart in longitude.
 test "a station near the pole is inside the border" {
   page = draw("A1,A,0,89.99714,-165,9,b\nB1,B,0,89.99955,-45,9,b\nB2,B,0,89.99914,62,9,b").page
-  chart = Chart.read(page)
+  chart = Page.read(page)
   expect symbols(page).all(circle => chart.encloses(circle.center()))
 }
 
@@ -215,7 +217,7 @@ test "every mark is inside the border, wherever the grabs are" (region: Region, 
     releases.add("{at},{fix.station},0,{latitude},{360.0 * F64(fix.east) / 255.0 - 180.0},9,b\n")
   }
 
-  chart = Chart.read(draw(releases).page)
+  chart = Page.read(draw(releases).page)
   for mark in chart.marks.filter(mark => mark.tag == "circle" or mark.tag == "rect") {
     expect chart.encloses(mark.center())
   }
@@ -223,7 +225,7 @@ test "every mark is inside the border, wherever the grabs are" (region: Region, 
 
 // The ship heads north, so the grab is 12 m south of the antenna and 9 m east.
 test "north is up, and the scale bar measures the boom" {
-  chart = Chart.read(draw("A1,A,0,60,5,9,b").page)
+  chart = Page.read(draw("A1,A,0,60,5,9,b").page)
   at = chart.marks.find_where(mark => mark.text == "5 m") else panic("the scale bar is missing")
   meter = chart.marks[at - 1].length("width") / 5.0
   line = chart.marks.first_where(mark => mark.get("stroke") == "#8c9ba5")
@@ -233,7 +235,7 @@ test "north is up, and the scale bar measures the boom" {
 }
 
 test "the north arrow points up" {
-  arrow = Chart.read(draw(small_survey).page).marks.first_where(mark => mark.tag == "path")
+  arrow = Page.read(draw(small_survey).page).marks.first_where(mark => mark.tag == "path")
   expect arrow?.get("d") == "M18 10 l6 18 l-6 -4 l-6 4 z"  // From its tip, it widens down the page.
 }
 
@@ -249,7 +251,7 @@ test "the chart and the key are all on the page" {
 // The chart is about 4 pixels to a meter, so B is just where A's label would go.
 test "a label keeps off another station's symbol" {
   page = draw("A1,A,0,0.001,0,9,b\nB1,B,0,0.0009,0,9,b\nC1,C,0,0,0,9,b").page
-  label = Chart.read(page).marks.first_where(mark => mark.text == "A") else panic("A has no label")
+  label = Page.read(page).marks.first_where(mark => mark.text == "A") else panic("A has no label")
   expect label.center().y < symbols(page)[0].center().y
 }
 
@@ -273,7 +275,7 @@ data KeyRow { title: Text, limits: Text, ring: Text, disc: Text }
 // Returns the rows from top to bottom. Each is two circles, with two texts level with them.
 fn key_rows(page: Str) -> List<KeyRow> {
   all = svg.elements(page)
-  border = Chart.read(page).border
+  border = Page.read(page).border
   right = border.origin.x + border.length("width")
 
   var rows = List<KeyRow>(), previous_y = 0.0
@@ -369,7 +371,7 @@ test "a symbol has dashes around it, and its notes, just where the table has the
 
   drawn = draw(releases, sieves)
   rows = report.render(drawn.survey)
-  marks = Chart.read(drawn.page).marks
+  marks = Page.read(drawn.page).marks
   for station in drawn.survey.stations {
     row = rows.lines().first_where(line => line.starts_with("station,,{station.name},"))
       else panic("every station has a row")
@@ -430,8 +432,8 @@ test "the map calls the seabed bare only where every grab came up empty" (drops:
 test "a replicate that wasn't placed leaves no trace on the chart" {
   sieves = "grab,500,63,pan\nA1,9,1,0\nA2,0,0,900"
   release = each("4000,1,1,9", "0,,1,9", "0,1,1,")
-  alone = Chart.read(draw("A1,A,0,0,0,9,b", sieves).page)
-  expect Chart.read(draw("A1,A,0,0,0,9,b\nA2,A,{release},b", sieves).page) == alone
+  alone = Page.read(draw("A1,A,0,0,0,9,b", sieves).page)
+  expect Page.read(draw("A1,A,0,0,0,9,b\nA2,A,{release},b", sieves).page) == alone
 }
 
 // A station with one grab. `x` and `y` are about pixels, if the survey is 648 wide or 508 high.
@@ -460,7 +462,7 @@ fn draw_plots(plots: [Plot]) -> Drawn {
 // A station as it's seen on the page. `reach` takes in its rim, and `label` is on the baseline.
 data Seen { name: Text, center: Point, radius: F64, reach: F64, label: Point? }
 
-fn Chart.stations(self) -> List<Seen> {
+fn Page.stations(self) -> List<Seen> {
   labels = Map.of(@marks.filter(mark => mark.tag == "text"), mark => (mark.text, mark.center()))
   var seen = Map<Text, Seen>()
   for mark in @marks {
@@ -496,7 +498,7 @@ fn in_rows(count: Int) -> List<Plot> {
 
 test "above 300 stations, two that overlap get no label, and the heading counts them" {
   page = draw_plots(in_rows(300) + [Plot { name: "twin", x: 1.0, y: 0.0 }]).page
-  seen = Chart.read(page).stations()
+  seen = Page.read(page).stations()
   expect seen[0].label is none and seen[300].label is none and seen[1].label is not none
   expect page.contains(">301 of 301 grabs placed. 2 symbols overlap. Positions")
 }
@@ -544,7 +546,7 @@ test "above 300, no label stands for an overlapped symbol, and the heading count
 ) {
   set_time_limit(120s)
   drawn = scatter.draw(301)
-  chart = Chart.read(drawn.page)
+  chart = Page.read(drawn.page)
   seen = chart.stations()
   overlapped = seen.filter(station => station.overlaps_any(seen, -1e-6))
   expect overlapped.all(station => station.label is none)
@@ -576,14 +578,14 @@ const close_pair = """
 
 test "a distant reference station doesn't make the others hide each other" {
   drawn = if each(false, true) { draw_example(reference_10_km_north) } else { draw(close_pair) }
-  seen = Chart.read(drawn.page).stations()
+  seen = Page.read(drawn.page).stations()
   expect seen.size == drawn.survey.stations.size
   expect not seen.any(station => station.overlaps_any(seen, 0.0))
 }
 
 test "the example's stations have room, and stay where they lie" {
   drawn = draw_example("")
-  chart = Chart.read(drawn.page)
+  chart = Page.read(drawn.page)
   for at, seen in chart.stations() {
     expect drawn.survey.stations[at].site is some(site) and chart.shows(site.position, seen.center)
     expect seen.radius == 17.0 and seen.label is not none
@@ -594,7 +596,7 @@ test "the example's stations have room, and stay where they lie" {
 const leader_color = "#e0201b"
 
 // Where a reader finds that the station lies: at the end of its symbol's line, if it has one.
-fn Chart.trace(self, symbol: Point) -> Point {
+fn Page.trace(self, symbol: Point) -> Point {
   line = @marks.first_where(mark => {
     mark.tag == "line" and mark.get("stroke") == leader_color and mark.point("x1", "y1") == symbol
   })
@@ -603,7 +605,7 @@ fn Chart.trace(self, symbol: Point) -> Point {
 }
 
 fn expect_each_seen_and_found(drawn: Drawn) {
-  chart = Chart.read(drawn.page)
+  chart = Page.read(drawn.page)
   seen = chart.stations()
   sites = seen.map(station => chart.trace(station.center))
   expect seen.size == drawn.survey.stations.size and not drawn.page.contains("symbols overlap")
@@ -658,7 +660,7 @@ test "each of up to 300 stations is seen and found, however they lie" (
 
 test "a moved symbol's line ends in a cross that's named, and the key explains it" {
   page = draw(close_pair).page
-  chart = Chart.read(page)
+  chart = Page.read(page)
   end = chart.trace(chart.stations()[0].center)
   (x, y) = (end.x - chart.border.origin.x, end.y - chart.border.origin.y)
   cross = chart.marks.first_where(mark => mark.title == "A lies here") else panic("A has no cross")
@@ -678,7 +680,7 @@ test "a moved symbol's line ends in a cross that's named, and the key explains i
 
 test "a distant reference station costs the others neither their names nor their size" {
   drawn = if each(false, true) { draw_example(reference_10_km_north) } else { draw(close_pair) }
-  seen = Chart.read(drawn.page).stations()
+  seen = Page.read(drawn.page).stations()
   expect seen.all(station => station.label is not none and station.radius >= 10.0)
 }
 
@@ -701,7 +703,7 @@ fn Letters.gap_to(self, point: Point) -> F64 {
 }
 
 fn expect_each_named(drawn: Drawn, naming: Naming) {
-  chart = Chart.read(drawn.page)
+  chart = Page.read(drawn.page)
   seen = chart.stations()
   var earlier = List<Letters>()
   for station in seen {
@@ -782,7 +784,7 @@ test "above 40, any label that's shown is nearest its own symbol" (
   naming: Naming,
 ) {
   set_time_limit(120s)
-  seen = Chart.read(scatter.draw(41 + 2 * Int(scatter.seed), naming.prefix).page).stations()
+  seen = Page.read(scatter.draw(41 + 2 * Int(scatter.seed), naming.prefix).page).stations()
   for station in seen {
     foot = station.label else continue
     middle = Point { x: foot.x, y: foot.y - 4.0 }
@@ -791,18 +793,18 @@ test "above 40, any label that's shown is nearest its own symbol" (
 }
 
 // The grabs of station A land evenly over a circle. The chart is about 4.5 pixels to a meter.
-fn draw_replicates(count: Int, radius_meters: F64) -> Chart {
+fn draw_replicates(count: Int, radius_meters: F64) -> Page {
   var releases = "N1,N,0,0.0005,0,9,b\nS1,S,0,-0.0005,0,9,b\n"
   for at in 0..count {
     (out, angle) = (radius_meters / 111e3 * (F64(at) / F64(count)).sqrt(), 2.4 * F64(at))
     releases.add("{at},A,0,{out * angle.sin()},{out * angle.cos()},9,b\n")
   }
 
-  Chart.read(draw(releases).page)
+  Page.read(draw(releases).page)
 }
 
 // The share of the circle at this radius around station A that no later dot covers.
-fn Chart.share_in_sight(self, radius: F64) -> F64 {
+fn Page.share_in_sight(self, radius: F64) -> F64 {
   ring = @marks.find_where(mark => mark.tag == "circle" and mark.title.starts_with("A:"))
     else panic("A has no symbol")
   center = @marks[ring].center()
@@ -839,7 +841,7 @@ fn draw_planned() -> Drawn {
 }
 
 // By the scale bar.
-fn Chart.pixels_per_meter(self) -> F64 {
+fn Page.pixels_per_meter(self) -> F64 {
   at = @marks.find_last_where(mark => mark.text.ends_with(" m") or mark.text.ends_with(" km"))
     else panic("the scale bar is missing")
   (digits, unit) = @marks[at].text.cut(' ')
@@ -849,7 +851,7 @@ fn Chart.pixels_per_meter(self) -> F64 {
 
 // Returns each planned station's circle, once it's found to be to scale and inside the border.
 fn expect_circles(drawn: Drawn) -> List<(Position, Element)> {
-  chart = Chart.read(drawn.page)
+  chart = Page.read(drawn.page)
   circles = chart.marks.filter(mark => mark.tag == "circle" and mark.is_target())
   planned = drawn.survey.stations.filter(station => station.target is not none)
   expect circles.map(circle => circle.title) == planned.map(station => "target for {station.name}")
@@ -885,7 +887,7 @@ test "each target and its circle are in place, to scale and inside the border" (
   }
 
   drawn = draw("A1,bay,0,{ground.latitude},{ground.longitude},9,b", plan_rows: rows)
-  chart = Chart.read(drawn.page)
+  chart = Page.read(drawn.page)
   for (position, circle) in expect_circles(drawn) { expect chart.shows(position, circle.center()) }
   expect_grabs_in_place(drawn)
 }
@@ -904,7 +906,7 @@ test "every circle is inside the border, wherever the targets are" (
 }
 
 test "a target is marked at its circle's center" {
-  marks = Chart.read(draw_planned().page).marks.filter(mark => mark.title == "target for bay")
+  marks = Page.read(draw_planned().page).marks.filter(mark => mark.title == "target for bay")
   [_, _, circle, cross] = marks else panic("a target is a group, its title, a circle and a cross")
   (x, y) = (circle.length("cx") - 3.0, circle.length("cy") - 3.0)
   expect cross.get("d") == "M{pixels(x)} {pixels(y)} l6 6 m0 -6 l-6 6"
@@ -912,7 +914,7 @@ test "a target is marked at its circle's center" {
 
 // The texts above the chart, from the top down.
 fn heading(page: Str) -> List<Text> {
-  top = Chart.read(page).border.origin.y
+  top = Page.read(page).border.origin.y
   texts = svg.elements(page)
     .filter(text => text.tag == "text" and text.center().y < top)
     .sorted_by(text => text.center().y)
@@ -952,7 +954,7 @@ test "without a plan, the map has no trace of one" {
 
 test "a planned station with no position is a gray diamond at its target, as the key says" {
   drawn = draw_planned()
-  chart = Chart.read(drawn.page)
+  chart = Page.read(drawn.page)
   diamonds = chart.marks.filter(mark => mark.tag == "polygon" and mark.title.contains(":"))
   expect diamonds.map(diamond => diamond.title.cut(':').0) == ["sound", "cove"]
   expect chart.shows(Position { latitude: 56.0012, longitude: -4.9985 }, diamonds[0].center())
@@ -967,12 +969,12 @@ test "a planned station with no position is a gray diamond at its target, as the
 
 test "the planned stations are shown even if no grab was placed" {
   drawn = draw(each("", "A1,A,4000,0,0,9,b"), plan_rows: "A,56,-5,{each(0, 1000)},1\nB,56,-5,0,1")
-  expect Chart.read(drawn.page).stations().all(station => station.label is not none)
+  expect Page.read(drawn.page).stations().all(station => station.label is not none)
   expect_each_seen_and_found(drawn)
 }
 
 test "pointing at a symbol shows its verdict" {
-  titles = Chart.read(draw_planned().page).marks
+  titles = Page.read(draw_planned().page).marks
     .filter(mark => mark.tag == "g" and mark.title.contains(":"))
   expect titles.map(group => group.title) == [
     "bay: mud, very poorly sorted; {assumed}; short by 1; 1 grab landed off target",
@@ -1009,7 +1011,7 @@ test "with a plan, above 300, the overlapped symbols of every kind are counted a
 ) {
   set_time_limit(120s)
   page = scatter.draw(301, has_plan: true).page
-  seen = Chart.read(page).stations()
+  seen = Page.read(page).stations()
   overlapped = seen.filter(station => station.overlaps_any(seen, -1e-6))
   expect seen.size == 301 and overlapped.all(station => station.label is none)
   expect page.contains("placed. {overlapped.size} symbols overlap. ")
@@ -1022,7 +1024,7 @@ test "just the short stations are marked, outside their colors and beneath their
   count: UpTo40,
 ) {
   set_time_limit(120s)
-  marks = Chart.read(scatter.draw(count, has_plan: true).page).marks
+  marks = Page.read(scatter.draw(count, has_plan: true).page).marks
   for group in marks.filter(mark => mark.tag == "g" and mark.title.contains(":")) {
     parts =
       marks.filter(mark => mark.title == group.title and mark.tag != "g" and mark.tag != "title")
@@ -1051,7 +1053,7 @@ test "symbols that only their marks overlap are counted, and have no label" {
   for edit plot in plots[..2] { plot.outcome = outcome }
 
   page = draw_plots(plots).page
-  seen = Chart.read(page).stations()
+  seen = Page.read(page).stations()
   expect 0.0 < apart(seen[0].center, seen[1].center) - 2.0 * seen[0].radius < 6.0
   expect (seen[0].label is none) == (outcome == :short)
   expect page.contains("symbols overlap") == (outcome == :short)
@@ -1059,7 +1061,7 @@ test "symbols that only their marks overlap are counted, and have no label" {
 
 test "an off-target grab is a triangle, as the key says" {
   page = draw_planned().page
-  dots = Chart.read(page).dots()
+  dots = Page.read(page).dots()
   expect dots.map(dot => "{dot.title} {dot.tag}")
     == ["A1 circle", "B1 circle", "C1 circle", "A2 polygon"]
   expect dots[3].corners().size == 3
@@ -1079,7 +1081,7 @@ test "a wild fix leaves no mark on the chart, but its symbol and the heading cou
   page = draw(releases + wild, plan_rows: plan_rows).page
   on_pointing = "short by 1; {wild.lines().size.with_noun("grab")} landed off target"
   tame = draw(releases, plan_rows: plan_rows).page.replace("short by 1", on_pointing)
-  expect Chart.read(page) == Chart.read(tame)
+  expect Page.read(page) == Page.read(tame)
   expect heading(page)[1].starts_with(summary)
   expect heading(page)[2]
     == "0 of 1 planned station complete. {words} over 1,000 m away, and not drawn."
@@ -1091,7 +1093,7 @@ test "an off-target grab is drawn up to 1,000 m from its target, and an unplanne
     each(("A", 1000.004, true), ("A", 1000.006, false), ("X", 9000.0, true))
   target = Position { latitude: 0.0, longitude: 0.0 }.moved(meters - 12.0, 9.0)
   drawn = draw("G,{station},0,0,0,9,b", plan_rows: "A,{target.latitude},{target.longitude},5,1")
-  expect (Chart.read(drawn.page).dots().size == 1) == is_drawn
+  expect (Page.read(drawn.page).dots().size == 1) == is_drawn
   expect drawn.page.contains("not drawn") != is_drawn
   expect_grabs_in_place(drawn)
 }
@@ -1101,7 +1103,7 @@ test "off-target grabs go beneath a symbol if over six lie on it" {
   var releases = ""
   for at in 0..count { releases.add("stray{at},B,0,0.00001,0,9,b\n") }
 
-  marks = Chart.read(draw(releases, plan_rows: "A,-0.0001,0.00008,0,1\nB,0.001,0,0,1").page).marks
+  marks = Page.read(draw(releases, plan_rows: "A,-0.0001,0.00008,0,1\nB,0.001,0,0,1").page).marks
   expect marks.find_where(mark => mark.title == "stray0") is some(stray)
     and marks.find_where(mark => mark.title.starts_with("A:")) is some(symbol)
     and (stray < symbol) == (count == 7)
@@ -1136,7 +1138,7 @@ test "pointing at a symbol says how many of its own grabs landed off target" {
     """
 
   page = draw(releases, plan_rows: "A,0,0,20,1\nB,0.001,0,20,1\nC,0.002,0,20,1").page
-  groups = Chart.read(page).marks.filter(mark => mark.tag == "g" and mark.title.contains(":"))
+  groups = Page.read(page).marks.filter(mark => mark.tag == "g" and mark.title.contains(":"))
   expect groups.map(group => group.title) == [
     "A: no usable sample; short by 1; 2 grabs landed off target",
     "B: no usable sample; short by 1",
@@ -1159,7 +1161,7 @@ fn Element.hides(self, point: Point, is_diamond: Bool) -> Bool {
 fn Element.is_triangle(self) -> Bool { @tag == "polygon" and not @title.contains(":") }
 
 // Counts the triangles that have a symbol painted over their centers.
-fn Chart.count_hidden(self) -> Int {
+fn Page.count_hidden(self) -> Int {
   shapes = @marks.filter(mark => ["circle", "polygon"].has(mark.tag))
   diamonds = Set.of(shapes.filter(shape => shape.tag == "polygon").map(shape => shape.title))
   var hidden = 0
@@ -1229,7 +1231,7 @@ fn Crowd.draw(self, strays: [Stray]) -> Drawn {
 }
 
 fn expect_each_stray_seen_or_counted(drawn: Drawn) {
-  chart = Chart.read(drawn.page)
+  chart = Page.read(drawn.page)
   expect count_in_heading(drawn.page, "hidden under symbols") == chart.count_hidden()
   expect chart.marks.count(mark => mark.is_triangle()) + count_in_heading(drawn.page, "not drawn")
     == drawn.survey.grabs.count((_, grab) => grab.is_off_target())
