@@ -35,12 +35,19 @@ pub fn Shape.reach(self, radius: F64) -> F64 {
 // The symbols on a chart all have the same radius, so that's passed in.
 pub data Symbol { center: Point, shape: Shape = Shape {} }
 
+// Just what decides the part of the chart that a symbol covers.
+pub type Footprint { pub readonly center: Point, is_diamond: Bool, has_fringe: Bool }
+
+pub fn Symbol.footprint(self) -> Footprint {
+  Footprint { center: @center, is_diamond: @shape.is_diamond, has_fringe: @shape.has_fringe() }
+}
+
 // A disc covers all that's inside its fringe, but the chart shows between a diamond and its rim.
-pub fn Symbol.covers(self, point: Point, radius: F64) -> Bool {
+pub fn Footprint.covers(self, point: Point, radius: F64) -> Bool {
   outline = outline_width / 2.0
   beyond = @center.distance_to(point) - radius
-  if not is_under(beyond, if @shape.has_fringe() { fringe_width } else { outline }) { return false }
-  if not @shape.is_diamond or is_under(fringe_width - rim_width, beyond) { return true }
+  if not is_under(beyond, if @has_fringe { fringe_width } else { outline }) { return false }
+  if not @is_diamond or is_under(fringe_width - rim_width, beyond) { return true }
 
   along_axes = (point.x - @center.x).abs() + (point.y - @center.y).abs()
   is_under((along_axes - radius) / F64(2.0).sqrt(), outline)
