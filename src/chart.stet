@@ -117,12 +117,13 @@ fn would_dots_hide(center: Point, radius: F64, dots: [Dot]) -> Bool {
 
   var count = 0
   for dot in dots {
-    if dot.center.distance_to(center) < radius {
-      count += if dot.grab.is_off_target { 2 } else { 1 }
-    }
+    if dot.center.distance_to(center) >= layout.full_radius { continue }
+
+    count += if dot.grab.is_off_target { 2 } else { 1 }
+    if count > most_dots { return true }
   }
 
-  count > most_dots
+  false
 }
 
 // Counts the triangles that a symbol is painted over.
