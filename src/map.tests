@@ -1,9 +1,9 @@
 import random
 import ./earth { Position }
 import ./frame { Point }
-import ./input
+import ./helpers/surveys { Files, Haul, Place }
 import ./report
-import ./svg { Element }
+import ./helpers/svg { Element }
 
 // A line of the graticule: what its label says, and where it is on the page.
 data Tick { degrees: F64, at: F64 }
@@ -85,21 +85,15 @@ fn Element.is_rim(self) -> Bool { @tag == "circle" and @get("fill") == "none" }
 
 data Drawn { survey: Survey, page: Text }
 
+fn draw_files(files: Files) -> Drawn {
+  survey = files.survey()
+  Drawn { survey, page: render(survey) }
+}
+
 // The boom reaches out 15 m. At each of the seconds 0 to 3, the ship has turned 100 degrees more.
 fn draw(release_rows: Str, sieves: Str = "grab,63,pan", plan_rows: Str? = none) -> Drawn {
-  arms = input.read_arms("boom,leg,forward_m,starboard_m,down_m\nb,all,-12,9,5")
-  header = "grab,station,time,latitude,longitude,depth_m,boom"
-  log = "time,heading,pitch,roll\n0,0,0,0\n1000,100,2,9\n2000,200,-2,0\n3000,300,0,-9"
-  sieving = input.read_sieves(sieves)
-  plan = if plan_rows is some(rows) {
-    input.read_plan("station,latitude,longitude,tolerance_m,replicates\n{rows}")
-  } else {
-    none
-  }
-
-  releases = input.read_releases("{header}\n{release_rows}", arms)
-  survey = Survey.new(releases, sieving, input.read_motion(log), 500ms, plan)
-  Drawn { survey, page: render(survey) }
+  motion_rows = "0,0,0,0\n1000,100,2,9\n2000,200,-2,0\n3000,300,0,-9"
+  draw_files(Files.of(release_rows, motion_rows, "b,all,-12,9,5", sieves, plan_rows))
 }
 
 fn expect_grabs_in_place(drawn: Drawn) {
@@ -173,7 +167,6 @@ table Ground | latitude: F64 | longitude: F64 {
   svalbard   | 79.0          | 11.5
 }
 
-type Place = bay | reef | shelf
 type Second = Int where 0 <= it <= 4  // The log ends at 3.
 
 // `north` and `east` are in hundred-thousandths of a degree.
@@ -397,19 +390,13 @@ test "the key explains the dashes" {
     == ["statistics partly assumed:", assumed]
 }
 
-type Haul = sediment | empty | not_sieved
-
 data Drop { station: Place, is_late: Bool, haul: Haul }
 
 test "the map calls the seabed bare only where every grab came up empty" (drops: List<Drop>) {
   var releases = "first,first,0,0,0,9,b\n", sieves = "grab,63,pan\n"
   for at, drop in drops {
     releases.add("{at},{drop.station},{if drop.is_late { 4000 } else { 0 }},0,0,9,b\n")
-    match drop.haul {
-      :sediment => sieves.add("{at},0,0.000001\n")
-      :empty => sieves.add("{at},0,0\n")
-      :not_sieved => {}
-    }
+    sieves.add(drop.haul.sieve_line(at))
   }
 
   page = draw(releases, sieves).page
@@ -556,18 +543,6 @@ test "above 300, no label stands for an overlapped symbol, and the heading count
   }
 }
 
-const example_releases: Str = embed "../example/releases.csv"
-const example_motion: Str = embed "../example/motion.csv"
-const example_arms: Str = embed "../example/arms.csv"
-const example_sieves: Str = embed "../example/sieves.csv"
-
-fn draw_example(more_releases: Str) -> Drawn {
-  sieving = input.read_sieves(example_sieves)
-  releases = input.read_releases(example_releases + more_releases, input.read_arms(example_arms))
-  survey = Survey.new(releases, sieving, input.read_motion(example_motion), 500ms, none)
-  Drawn { survey, page: render(survey) }
-}
-
 const reference_10_km_north = "R1,REF,2026-06-01T09:04:17.436Z,56.55,-5.478,30,crane"
 
 const close_pair = """
@@ -577,14 +552,19 @@ const close_pair = """
   """
 
 test "a distant reference station doesn't make the others hide each other" {
-  drawn = if each(false, true) { draw_example(reference_10_km_north) } else { draw(close_pair) }
+  drawn = if each(false, true) {
+    draw_files(Files.example(reference_10_km_north))
+  } else {
+    draw(close_pair)
+  }
+
   seen = Page.read(drawn.page).stations()
   expect seen.size == drawn.survey.stations.size
   expect not seen.any(station => station.overlaps_any(seen, 0.0))
 }
 
 test "the example's stations have room, and stay where they lie" {
-  drawn = draw_example("")
+  drawn = draw_files(Files.example())
   chart = Page.read(drawn.page)
   for at, seen in chart.stations() {
     expect drawn.survey.stations[at].site is some(site) and chart.shows(site.position, seen.center)
@@ -679,7 +659,12 @@ test "a moved symbol's line ends in a cross that's named, and the key explains i
 }
 
 test "a distant reference station costs the others neither their names nor their size" {
-  drawn = if each(false, true) { draw_example(reference_10_km_north) } else { draw(close_pair) }
+  drawn = if each(false, true) {
+    draw_files(Files.example(reference_10_km_north))
+  } else {
+    draw(close_pair)
+  }
+
   seen = Page.read(drawn.page).stations()
   expect seen.all(station => station.label is not none and station.radius >= 10.0)
 }

@@ -1,16 +1,8 @@
-import ./input
+import ./helpers/surveys { Files, Haul, Place }
 
 // The ship lies level with its boom tip under the antenna, and the log has one record, at 0 ms.
-fn survey_of(release_rows: Str, sieve_rows: Str, plan: Plan? = none) -> Survey {
-  arms = input.read_arms("boom,leg,forward_m,starboard_m,down_m\nb,all,0,0,5")
-  header = "grab,station,time,latitude,longitude,depth_m,boom"
-  Survey.new(
-    input.read_releases("{header}\n{release_rows}", arms),
-    input.read_sieves("grab,63,pan\n{sieve_rows}"),
-    input.read_motion("time,heading,pitch,roll\n0,0,0,0"),
-    500ms,
-    plan,
-  )
+fn survey_of(release_rows: Str, sieve_rows: Str, plan_rows: Str? = none) -> Survey {
+  Files.of(release_rows, "0,0,0,0", "b,all,0,0,5", "grab,63,pan\n{sieve_rows}", plan_rows).survey()
 }
 
 test "a grab that's in only one of the files is kept" {
@@ -77,9 +69,6 @@ test "a station is scattered from 100 m on, in any direction and anywhere" (
   expect survey_of(releases, "").stations[0].site?.is_scattered == is_scattered
 }
 
-type Place = bay | reef | shelf
-type Haul = sediment | empty | not_sieved
-
 // `east` is in thousandths of a degree along the equator.
 data Cast { station: Place, is_late: Bool, haul: Haul, east: i8, depth: u8 }
 
@@ -93,11 +82,7 @@ test "a station lies at the mean of its grabs with sediment, or else of all that
     time = if cast.is_late { 501 } else { 500 }
     releases.add("{at},{cast.station},{time},0,{F64(cast.east) / 1000.0},{cast.depth},b\n")
     names.push_unique("{cast.station}")
-    match cast.haul {
-      :sediment => sieves.add("{at},0,0.000001\n")
-      :empty => sieves.add("{at},0,0\n")
-      :not_sieved => {}
-    }
+    sieves.add(cast.haul.sieve_line(at))
   }
 
   found = survey_of(releases, sieves).stations
@@ -120,10 +105,6 @@ test "a station lies at the mean of its grabs with sediment, or else of all that
   }
 }
 
-fn plan_of(rows: Str) -> Plan {
-  input.read_plan("station,latitude,longitude,tolerance_m,replicates\n{rows}")
-}
-
 // The plan lacks the shelf. Its tolerances are 64 ten-thousandths of a degree along the equator.
 const two_targets = "reef,0,0.001,712.45,3\nbay,0,0,712.45,2"
 
@@ -136,25 +117,21 @@ fn Cast.is_off_target(self) -> Bool {
   }
 }
 
-fn survey_from(casts: [Cast], plan: Plan?) -> Survey {
+fn survey_from(casts: [Cast], plan_rows: Str?) -> Survey {
   var releases = "", sieves = ""
   for at, cast in casts {
     time = if cast.is_late { 501 } else { 500 }
     releases.add("{at},{cast.station},{time},0,{F64(cast.east) / 1e4},{cast.depth},b\n")
-    match cast.haul {
-      :sediment => sieves.add("{at},{cast.depth},0.000001\n")
-      :empty => sieves.add("{at},0,0\n")
-      :not_sieved => {}
-    }
+    sieves.add(cast.haul.sieve_line(at, cast.depth))
   }
 
-  survey_of(releases, sieves, plan)
+  survey_of(releases, sieves, plan_rows)
 }
 
 test "a station is just what it would be if its off-target grabs had never been released" (
   casts: List<Cast>,
 ) {
-  survey = survey_from(casts, plan_of(two_targets))
+  survey = survey_from(casts, two_targets)
   expect survey.grabs.map((_, grab) => grab.is_off_target())
     == casts.map(cast => cast.is_off_target())
 
@@ -172,14 +149,14 @@ test "a station is just what it would be if its off-target grabs had never been 
 
 test "an off-target grab can't make its station too heavy" {
   releases = "A1,A,0,0,0,9,b\nA2,A,0,1,0,9,b"
-  survey = survey_of(releases, "A1,1000000000,0\nA2,1,0", plan_of("A,0,0,9,1"))
+  survey = survey_of(releases, "A1,1000000000,0\nA2,1,0", "A,0,0,9,1")
   expect survey.stations[0].sample.total() == sieve.max_micrograms
 }
 
 test "each planned station is listed once, and is complete only with enough good grabs" (
   casts: List<Cast>,
 ) {
-  found = survey_from(casts, plan_of(two_targets)).stations
+  found = survey_from(casts, two_targets).stations
 
   var names = List<Place>()
   for place in casts.map(cast => cast.station) + [Place.reef, Place.bay] {

@@ -1,5 +1,5 @@
 // Reads back the SVG that map.stet writes, so that tests can look at it as a person would.
-import ./frame { Point }
+import ../frame { Point }
 
 pub data Element {
   tag: Text,
