@@ -1,93 +1,16 @@
 import random
 import ./earth { Position }
 import ./frame { Point }
+import ./helpers/page { Page, apart, turn }
 import ./helpers/surveys { Files, Haul, Place }
-import ./report
 import ./helpers/svg { Element }
+import ./report
 
-// A line of the graticule: what its label says, and where it is on the page.
-data Tick { degrees: F64, at: F64 }
-
-// The map as it's read from the page alone, with no help from the Frame that it was drawn by.
-data Page { border: Element, marks: List<Element>, meridians: List<Tick>, parallels: List<Tick> }
-
-fn degrees_in(label: Str) -> F64 {
-  (digits, side) = label.cut_text("°")
-  size = digits.to_float() else panic("a label starts with a number")
-  if side == "S" or side == "W" { -size } else { size }
-}
-
-fn Page.read(page: Str) -> Page {
-  all = svg.elements(page)
-  border = all.first_where(element => element.tag == "rect" and element.get("stroke") != "")
-    else panic("the map has a border")
-  marks = all.filter(element => element.origin == border.origin)
-
-  var meridians = List<Tick>(), parallels = List<Tick>()
-  for at, label in marks {
-    if not label.text.contains("°") { continue }
-
-    degrees = degrees_in(label.text)
-    (from, to) = (marks[at - 1].point("x1", "y1"), marks[at - 1].point("x2", "y2"))
-    if from.x == to.x {
-      expect label.center().x == from.x
-      meridians.push(Tick { degrees, at: from.x })
-    } else {
-      expect label.center().y == from.y and to.y == from.y
-      parallels.push(Tick { degrees, at: from.y })
-    }
-  }
-
-  Page { border, marks, meridians, parallels }
-}
-
-// The short way around, so that a survey may straddle the 180th meridian.
-fn turn(from: F64, to: F64) -> F64 { to - from - 360.0 * ((to - from) / 360.0).round() }
-
-fn along(ticks: [Tick], degrees: F64) -> F64 {
-  (first, last) = (ticks[0], ticks[ticks.size - 1])
-  first.at + (last.at - first.at) * turn(first.degrees, degrees) / turn(first.degrees, last.degrees)
-}
-
-// Whether the graticule puts `position` at `point`, to half a pixel, and that's inside the border.
-fn Page.shows(self, position: Position, point: Point) -> Bool {
-  point.x.is_near(along(@meridians, position.longitude), 0.5)
-    and point.y.is_near(along(@parallels, position.latitude), 0.5)
-    and @encloses(point)
-}
-
-fn Page.encloses(self, point: Point) -> Bool {
-  middle = @border.center()
-  point.x.is_near(middle.x, @border.length("width") / 2.0)
-    and point.y.is_near(middle.y, @border.length("height") / 2.0)
-}
-
-// An off-target grab's is a triangle.
-fn Page.dots(self) -> List<Element> {
-  @marks.filter(mark => {
-    ["circle", "polygon"].has(mark.tag) and not mark.title.contains(":") and not mark.is_target()
-  })
-}
-
-fn Element.is_target(self) -> Bool { @title.starts_with("target for ") }
-
-// Returns the rings and discs of the stations, in that order for each.
-fn symbols(page: Str) -> List<Element> {
-  svg.elements(page).filter(element => {
-    element.tag == "circle" and element.title.contains(":") and not element.is_rim()
-  })
-}
-
-fn Element.is_dashed(self) -> Bool { @get("stroke-dasharray") != "" }
-
-// The dashes, or the mark of a short station.
-fn Element.is_rim(self) -> Bool { @tag == "circle" and @get("fill") == "none" }
-
-data Drawn { survey: Survey, page: Text }
+data Drawn { survey: Survey, page: Page }
 
 fn draw_files(files: Files) -> Drawn {
   survey = files.survey()
-  Drawn { survey, page: render(survey) }
+  Drawn { survey, page: Page.read(render(survey)) }
 }
 
 // The boom reaches out 15 m. At each of the seconds 0 to 3, the ship has turned 100 degrees more.
@@ -97,10 +20,10 @@ fn draw(release_rows: Str, sieves: Str = "grab,63,pan", plan_rows: Str? = none) 
 }
 
 fn expect_grabs_in_place(drawn: Drawn) {
-  chart = Page.read(drawn.page)
+  chart = drawn.page.chart
   dots = Map.of(chart.dots(), dot => (dot.title, dot))
   antennas = chart.marks.filter(mark => mark.tag == "rect" and mark.get("width") == "4")
-  lines = chart.marks.filter(mark => mark.tag == "line" and mark.get("stroke") == "#8c9ba5")
+  lines = chart.marks.filter(mark => mark.is_antenna_line())
 
   var seen = 0
   for name, grab in drawn.survey.grabs {
@@ -120,9 +43,10 @@ fn expect_grabs_in_place(drawn: Drawn) {
 }
 
 fn expect_stations_in_place(drawn: Drawn) {
-  chart = Page.read(drawn.page)
+  chart = drawn.page.chart
   for station in drawn.survey.stations {
-    circles = symbols(drawn.page).filter(circle => circle.title.starts_with("{station.name}:"))
+    circles =
+      drawn.page.chart.symbols().filter(circle => circle.title.starts_with("{station.name}:"))
     labels = chart.marks.filter(mark => mark.tag == "text" and mark.text == station.name)
     site = station.site else {
       expect circles.is_empty() and labels.is_empty()
@@ -154,7 +78,7 @@ test "the graticule finds each mark where the survey put it" {
   expect_grabs_in_place(drawn)
   expect_stations_in_place(drawn)
 
-  chart = Page.read(drawn.page)
+  chart = drawn.page.chart
   expect chart.dots().map(dot => dot.title) == ["A1", "A2", "B1", "C1"]
   expect ["bay", "reef", "shelf"].all(name => chart.marks.any(mark => mark.text == name))
 }
@@ -189,8 +113,8 @@ test "the graticule finds each mark of a generated survey" (ground: Ground, cast
 // B's replicates are within 100 m of the pole, and far apart in longitude.
 test "a station near the pole is inside the border" {
   page = draw("A1,A,0,89.99714,-165,9,b\nB1,B,0,89.99955,-45,9,b\nB2,B,0,89.99914,62,9,b").page
-  chart = Page.read(page)
-  expect symbols(page).all(circle => chart.encloses(circle.center()))
+  chart = page.chart
+  expect page.chart.symbols().all(circle => chart.encloses(circle.center()))
 }
 
 // Each region runs north from `south` for `span` degrees.
@@ -210,7 +134,7 @@ test "every mark is inside the border, wherever the grabs are" (region: Region, 
     releases.add("{at},{fix.station},0,{latitude},{360.0 * F64(fix.east) / 255.0 - 180.0},9,b\n")
   }
 
-  chart = Page.read(draw(releases).page)
+  chart = draw(releases).page.chart
   for mark in chart.marks.filter(mark => mark.tag == "circle" or mark.tag == "rect") {
     expect chart.encloses(mark.center())
   }
@@ -218,22 +142,23 @@ test "every mark is inside the border, wherever the grabs are" (region: Region, 
 
 // The ship heads north, so the grab is 12 m south of the antenna and 9 m east.
 test "north is up, and the scale bar measures the boom" {
-  chart = Page.read(draw("A1,A,0,60,5,9,b").page)
+  chart = draw("A1,A,0,60,5,9,b").page.chart
   at = chart.marks.find_where(mark => mark.text == "5 m") else panic("the scale bar is missing")
   meter = chart.marks[at - 1].length("width") / 5.0
-  line = chart.marks.first_where(mark => mark.get("stroke") == "#8c9ba5")
+  line = chart.marks.first_where(mark => mark.is_antenna_line())
     else panic("the line to the antenna is missing")
   expect (line.length("x2") - line.length("x1")).is_near(9.0 * meter, 0.3)
   expect (line.length("y2") - line.length("y1")).is_near(12.0 * meter, 0.3)
 }
 
 test "the north arrow points up" {
-  arrow = Page.read(draw(small_survey).page).marks.first_where(mark => mark.tag == "path")
+  arrow = draw(small_survey).page.chart.marks.first_where(mark => mark.tag == "path")
   expect arrow?.get("d") == "M18 10 l6 18 l-6 -4 l-6 4 z"  // From its tip, it widens down the page.
 }
 
 test "the chart and the key are all on the page" {
-  all = svg.elements(if each(false, true) { draw_planned().page } else { draw(small_survey).page })
+  drawn = if each(false, true) { draw_planned() } else { draw(small_survey) }
+  all = drawn.page.elements
   (width, height) = (all[0].length("width"), all[0].length("height"))
   expect all[0].get("viewBox") == "0 0 {width} {height}"
   for element in all.filter(element => ["circle", "rect", "text"].has(element.tag)) {
@@ -244,57 +169,28 @@ test "the chart and the key are all on the page" {
 // The chart is about 4 pixels to a meter, so B is just where A's label would go.
 test "a label keeps off another station's symbol" {
   page = draw("A1,A,0,0.001,0,9,b\nB1,B,0,0.0009,0,9,b\nC1,C,0,0,0,9,b").page
-  label = Page.read(page).marks.first_where(mark => mark.text == "A") else panic("A has no label")
-  expect label.center().y < symbols(page)[0].center().y
+  label = page.chart.marks.first_where(mark => mark.text == "A") else panic("A has no label")
+  expect label.center().y < page.chart.symbols()[0].center().y
 }
 
 test "landing dots go over the symbols, unless the map is crowded" {
   is_crowded = each(false, true)
   neighbor = if is_crowded { "\nE1,cove,2000,56.0009,-5.0005,9,b" } else { "" }
   page = draw(small_survey + neighbor).page
-  expect page.find_bytes("<title>A1<") is some(dot)
-    and page.find_bytes("<title>bay:") is some(symbol)
+  expect page.text.find_bytes("<title>A1<") is some(dot)
+    and page.text.find_bytes("<title>bay:") is some(symbol)
     and (dot < symbol) == is_crowded
-  expect (symbols(page)[0].length("r") < 17.0) == is_crowded
+  expect (page.chart.symbols()[0].length("r") < 17.0) == is_crowded
 }
 
 test "the heading counts the grabs, and speaks of those left off only if there are any" {
-  expect draw("A1,A,0,0,0,9,b").page.contains(">1 of 1 grab placed. Positions")
-  expect draw(small_survey).page.contains(">4 of 5 grabs placed. The table lists the 1 left off. ")
-}
-
-data KeyRow { title: Text, limits: Text, ring: Text, disc: Text }
-
-// Returns the rows from top to bottom. Each is two circles, with two texts level with them.
-fn key_rows(page: Str) -> List<KeyRow> {
-  all = svg.elements(page)
-  border = Page.read(page).border
-  right = border.origin.x + border.length("width")
-
-  var rows = List<KeyRow>(), previous_y = 0.0
-  for at in 0..all.size - 3 {
-    [ring, disc, title, limits] = all[at..at + 4] else panic("there are four")
-    if ring.tag != "circle" or disc.tag != "circle" or ring.origin.x < right { continue }
-    if ring.length("r") < 13.0 { continue }  // The dashes and the line have tests of their own.
-
-    y = ring.center().y
-    expect disc.center() == ring.center() and disc.length("r") < ring.length("r")
-    expect title.center().y.is_near(y, 5.0) and limits.center().y.is_near(y, 5.0)
-    expect y > previous_y + 2.0 * ring.length("r")
-    previous_y = y
-    rows.push(KeyRow {
-      title: title.text,
-      limits: limits.text,
-      ring: ring.get("fill"),
-      disc: disc.get("fill"),
-    })
-  }
-
-  rows
+  expect draw("A1,A,0,0,0,9,b").page.text.contains(">1 of 1 grab placed. Positions")
+  expect draw(small_survey).page.text
+    .contains(">4 of 5 grabs placed. The table lists the 1 left off. ")
 }
 
 test "the key gives each class its limits and a color of its own" {
-  rows = key_rows(draw(small_survey).page)
+  rows = draw(small_survey).page.key_rows()
   expect rows.map(row => "{row.title}: {row.limits}") == [
     "gravel: under -1",
     "very coarse sand: -1 to 0",
@@ -325,9 +221,9 @@ test "a station has the colors that the key gives for its size and its sorting" 
   header = "grab,{1000.0 / (mean - half_gap).exp2()},{1000.0 / (mean + half_gap).exp2()},pan"
   page = draw("A1,A,0,0,0,9,b", "{header}\nA1,0,1,0").page
 
-  rows = key_rows(page)
+  rows = page.key_rows()
   (size, sorting) = (rows[size_row], rows[7 + sorting_row])
-  [ring, disc] = symbols(page) else panic("there's one station")
+  [ring, disc] = page.chart.symbols() else panic("there's one station")
   expect (disc.get("fill"), ring.get("fill")) == (size.disc, sorting.ring)
   expect disc.title == "A: {size.title}, {sorting.title} sorted"
   expect disc.length("r") < ring.length("r")
@@ -335,20 +231,21 @@ test "a station has the colors that the key gives for its size and its sorting" 
 
 test "a station with no sediment is white, as the key says" {
   page = draw("A1,A,0,0,0,9,b", each("grab,63,pan", "grab,63,pan\nA1,0,0")).page
-  key = key_rows(page)[14]
-  expect symbols(page).map(circle => circle.get("fill")) == [key.ring, key.disc]
+  key = page.key_rows()[14]
+  expect page.chart.symbols().map(circle => circle.get("fill")) == [key.ring, key.disc]
   expect (key.ring, key.disc) == ("#ffffff", "#ffffff")
 }
 
 test "a station whose grab wasn't sieved isn't said to have no sediment" {
   page = draw("A1,A,0,0,0,9,b").page
-  expect symbols(page)[0].title == "A: no usable sample"
+  expect page.chart.symbols()[0].title == "A: no usable sample"
 }
 
 const assumed = "over 5% on the top sieve or in the pan"
 
 // The grams on the top sieve and in the pan, beside 19 between them. One gram is just 5%.
 data Tails { station: Place, top: Gram, pan: Gram, is_far: Bool }
+
 type Gram = Int where 0 <= it <= 2
 
 test "a symbol has dashes around it, and its notes, just where the table has them" (
@@ -364,7 +261,7 @@ test "a symbol has dashes around it, and its notes, just where the table has the
 
   drawn = draw(releases, sieves)
   rows = report.render(drawn.survey)
-  marks = Page.read(drawn.page).marks
+  marks = drawn.page.chart.marks
   for station in drawn.survey.stations {
     row = rows.lines().first_where(line => line.starts_with("station,,{station.name},"))
       else panic("every station has a row")
@@ -381,12 +278,7 @@ test "a symbol has dashes around it, and its notes, just where the table has the
 }
 
 test "the key explains the dashes" {
-  all = svg.elements(draw(small_survey).page)
-  dashes = all.first_where(element => element.is_dashed()) else panic("the key has no dashes")
-  expect all
-      .filter(text => text.tag == "text" and text.origin == dashes.origin)
-      .filter(text => text.center().y.is_near(dashes.center().y, 12.0))
-      .map(text => text.text)
+  expect draw(small_survey).page.key_words(mark => mark.is_dashed())
     == ["statistics partly assumed:", assumed]
 }
 
@@ -402,7 +294,7 @@ test "the map calls the seabed bare only where every grab came up empty" (drops:
   page = draw(releases, sieves).page
   for place in Place.all {
     own = drops.filter(drop => drop.station == place)
-    symbol = symbols(page).first_where(circle => circle.title.starts_with("{place}: "))
+    symbol = page.chart.symbols().first_where(circle => circle.title.starts_with("{place}: "))
     expect (symbol is none) == own.all(drop => drop.is_late)
 
     ring = symbol else continue
@@ -412,15 +304,15 @@ test "the map calls the seabed bare only where every grab came up empty" (drops:
     // On paper there's only the key, so it has to allow for whatever a white symbol may mean.
     is_white = ring.get("fill") == "#ffffff"
     expect is_white == not own.any(drop => drop.haul == :sediment and not drop.is_late)
-    if is_white { expect key_rows(page)[14].title.contains(verdict) }
+    if is_white { expect page.key_rows()[14].title.contains(verdict) }
   }
 }
 
 test "a replicate that wasn't placed leaves no trace on the chart" {
   sieves = "grab,500,63,pan\nA1,9,1,0\nA2,0,0,900"
   release = each("4000,1,1,9", "0,,1,9", "0,1,1,")
-  alone = Page.read(draw("A1,A,0,0,0,9,b", sieves).page)
-  expect Page.read(draw("A1,A,0,0,0,9,b\nA2,A,{release},b", sieves).page) == alone
+  alone = draw("A1,A,0,0,0,9,b", sieves).page.chart
+  expect draw("A1,A,0,0,0,9,b\nA2,A,{release},b", sieves).page.chart == alone
 }
 
 // A station with one grab. `x` and `y` are about pixels, if the survey is 648 wide or 508 high.
@@ -446,34 +338,6 @@ fn draw_plots(plots: [Plot]) -> Drawn {
   draw(releases, sieves, if plan_rows.is_empty() { none } else { plan_rows[..] })
 }
 
-// A station as it's seen on the page. `reach` takes in its rim, and `label` is on the baseline.
-data Seen { name: Text, center: Point, radius: F64, reach: F64, label: Point? }
-
-fn Page.stations(self) -> List<Seen> {
-  labels = Map.of(@marks.filter(mark => mark.tag == "text"), mark => (mark.text, mark.center()))
-  var seen = Map<Text, Seen>()
-  for mark in @marks {
-    if not ["circle", "polygon"].has(mark.tag) or not mark.title.contains(":") { continue }
-
-    (name, radius) = (mark.title.cut(':').0, mark.radius())
-    edit station = seen.get_or_insert(name, Seen {
-      name,
-      center: mark.center(),
-      radius,
-      reach: radius,
-      label: labels.get(name),
-    })
-
-    if mark.is_rim() {
-      station.reach = max(station.reach, radius + mark.length("stroke-width") / 2.0)
-    }
-  }
-
-  seen.values()
-}
-
-fn apart(a: Point, b: Point) -> F64 { (a.x - b.x).hypot(a.y - b.y) }
-
 // Twenty to a row.
 fn in_rows(count: Int) -> List<Plot> {
   List.filled_by(count, at => Plot {
@@ -485,9 +349,9 @@ fn in_rows(count: Int) -> List<Plot> {
 
 test "above 300 stations, two that overlap get no label, and the heading counts them" {
   page = draw_plots(in_rows(300) + [Plot { name: "twin", x: 1.0, y: 0.0 }]).page
-  seen = Page.read(page).stations()
+  seen = page.chart.stations()
   expect seen[0].label is none and seen[300].label is none and seen[1].label is not none
-  expect page.contains(">301 of 301 grabs placed. 2 symbols overlap. Positions")
+  expect page.text.contains(">301 of 301 grabs placed. 2 symbols overlap. Positions")
 }
 
 table Spread | pixels: F64 {
@@ -522,22 +386,16 @@ fn Scatter.draw(self, count: Int, prefix: Str = "S", has_plan: Bool = false) -> 
   draw_plots(plots)
 }
 
-fn Seen.overlaps_any(self, all: [Seen], gap: F64) -> Bool {
-  all.any(other => {
-    apart(@center, other.center) < @reach + other.reach + gap and other.name != @name
-  })
-}
-
 test "above 300, no label stands for an overlapped symbol, and the heading counts those" (
   scatter: Scatter,
 ) {
   set_time_limit(120s)
   drawn = scatter.draw(301)
-  chart = Page.read(drawn.page)
+  chart = drawn.page.chart
   seen = chart.stations()
   overlapped = seen.filter(station => station.overlaps_any(seen, -1e-6))
   expect overlapped.all(station => station.label is none)
-  expect drawn.page.contains("placed. {overlapped.size} symbols overlap. ")
+  expect drawn.page.text.contains("placed. {overlapped.size} symbols overlap. ")
   for at, station in drawn.survey.stations {
     expect station.site is some(site) and chart.shows(site.position, seen[at].center)
   }
@@ -558,14 +416,14 @@ test "a distant reference station doesn't make the others hide each other" {
     draw(close_pair)
   }
 
-  seen = Page.read(drawn.page).stations()
+  seen = drawn.page.chart.stations()
   expect seen.size == drawn.survey.stations.size
   expect not seen.any(station => station.overlaps_any(seen, 0.0))
 }
 
 test "the example's stations have room, and stay where they lie" {
   drawn = draw_files(Files.example())
-  chart = Page.read(drawn.page)
+  chart = drawn.page.chart
   for at, seen in chart.stations() {
     expect drawn.survey.stations[at].site is some(site) and chart.shows(site.position, seen.center)
     expect seen.radius == 17.0 and seen.label is not none
@@ -573,22 +431,11 @@ test "the example's stations have room, and stay where they lie" {
   }
 }
 
-const leader_color = "#e0201b"
-
-// Where a reader finds that the station lies: at the end of its symbol's line, if it has one.
-fn Page.trace(self, symbol: Point) -> Point {
-  line = @marks.first_where(mark => {
-    mark.tag == "line" and mark.get("stroke") == leader_color and mark.point("x1", "y1") == symbol
-  })
-
-  line?.point("x2", "y2") else symbol
-}
-
 fn expect_each_seen_and_found(drawn: Drawn) {
-  chart = Page.read(drawn.page)
+  chart = drawn.page.chart
   seen = chart.stations()
   sites = seen.map(station => chart.trace(station.center))
-  expect seen.size == drawn.survey.stations.size and not drawn.page.contains("symbols overlap")
+  expect seen.size == drawn.survey.stations.size and not drawn.page.text.contains("symbols overlap")
   for at, station in seen {
     expect not station.overlaps_any(seen, 0.7)  // That's the width of two outlines.
     for side in [-station.reach, station.reach] {
@@ -616,7 +463,7 @@ fn expect_each_seen_and_found(drawn: Drawn) {
 
   // No line is drawn over a symbol.
   expect chart.marks.find_last_where(mark => mark.tag == "line") is some(line)
-    and not chart.marks[..line].any(mark => mark.title.contains(":"))
+    and not chart.marks[..line].any(mark => mark.is_station())
   expect_grabs_in_place(drawn)
 }
 
@@ -640,22 +487,15 @@ test "each of up to 300 stations is seen and found, however they lie" (
 
 test "a moved symbol's line ends in a cross that's named, and the key explains it" {
   page = draw(close_pair).page
-  chart = Page.read(page)
+  chart = page.chart
   end = chart.trace(chart.stations()[0].center)
   (x, y) = (end.x - chart.border.origin.x, end.y - chart.border.origin.y)
   cross = chart.marks.first_where(mark => mark.title == "A lies here") else panic("A has no cross")
   expect cross.get("d")
     == "M{pixels(x - 4.0)} {pixels(y)} H{pixels(x + 4.0)} M{pixels(x)} {pixels(y - 4.0)} V{pixels(y + 4.0)}"
 
-  all = svg.elements(page)
-  line = all.last_where(mark => mark.tag == "line" and mark.get("stroke") == leader_color)
-    else panic("there's no line")
-  expect all
-      .filter(text => text.tag == "text" and text.origin == line.origin)
-      .filter(text => text.center().y.is_near(line.point("x1", "y1").y, 12.0))
-      .map(text => text.text)
-      .join(" ")
-    == "symbol moved aside, with a line to the station's true position"
+  expect page.key_words(mark => mark.is_leader())
+    == ["symbol moved aside, with a line", "to the station's true position"]
 }
 
 test "a distant reference station costs the others neither their names nor their size" {
@@ -665,7 +505,7 @@ test "a distant reference station costs the others neither their names nor their
     draw(close_pair)
   }
 
-  seen = Page.read(drawn.page).stations()
+  seen = drawn.page.chart.stations()
   expect seen.all(station => station.label is not none and station.radius >= 10.0)
 }
 
@@ -688,7 +528,7 @@ fn Letters.gap_to(self, point: Point) -> F64 {
 }
 
 fn expect_each_named(drawn: Drawn, naming: Naming) {
-  chart = Page.read(drawn.page)
+  chart = drawn.page.chart
   seen = chart.stations()
   var earlier = List<Letters>()
   for station in seen {
@@ -769,7 +609,7 @@ test "above 40, any label that's shown is nearest its own symbol" (
   naming: Naming,
 ) {
   set_time_limit(120s)
-  seen = Page.read(scatter.draw(41 + 2 * Int(scatter.seed), naming.prefix).page).stations()
+  seen = scatter.draw(41 + 2 * Int(scatter.seed), naming.prefix).page.chart.stations()
   for station in seen {
     foot = station.label else continue
     middle = Point { x: foot.x, y: foot.y - 4.0 }
@@ -785,29 +625,15 @@ fn draw_replicates(count: Int, radius_meters: F64) -> Page {
     releases.add("{at},A,0,{out * angle.sin()},{out * angle.cos()},9,b\n")
   }
 
-  Page.read(draw(releases).page)
-}
-
-// The share of the circle at this radius around station A that no later dot covers.
-fn Page.share_in_sight(self, radius: F64) -> F64 {
-  ring = @marks.find_where(mark => mark.tag == "circle" and mark.title.starts_with("A:"))
-    else panic("A has no symbol")
-  center = @marks[ring].center()
-  dots = @marks[ring..].filter(mark => mark.tag == "circle" and mark.get("r") == "2")
-  points = List.filled_by(60, at => Point {
-    x: center.x + radius * F64(at).cos(),
-    y: center.y + radius * F64(at).sin(),
-  })
-
-  F64(points.count(point => dots.all(dot => apart(dot.center(), point) > 2.3))) / 60.0
+  draw(releases).page
 }
 
 test "a station's many replicates don't cover its disc" {
-  expect draw_replicates(60, 2.5).share_in_sight(9.0) > 0.5
+  expect draw_replicates(60, 2.5).chart.share_in_sight(9.0) > 0.5
 }
 
 test "both colors can be seen, however many grabs land on a symbol" (count: u8, spread: u8) {
-  chart = draw_replicates(1 + Int(count), F64(spread) / 32.0)
+  chart = draw_replicates(1 + Int(count), F64(spread) / 32.0).chart
   expect [3.0, 6.0, 9.0].any(in_disc => chart.share_in_sight(in_disc) > 0.5)
   expect chart.share_in_sight(14.5) > 0.3
 }
@@ -825,24 +651,15 @@ fn draw_planned() -> Drawn {
   draw(small_survey, "grab,500,63,pan\nA1,0,1,1\nA2,1,0,0\nB1,0,1,0\nC1,0,1,0", plan_rows)
 }
 
-// By the scale bar.
-fn Page.pixels_per_meter(self) -> F64 {
-  at = @marks.find_last_where(mark => mark.text.ends_with(" m") or mark.text.ends_with(" km"))
-    else panic("the scale bar is missing")
-  (digits, unit) = @marks[at].text.cut(' ')
-  length = digits.to_float() else panic("the scale bar has a length")
-  @marks[at - 1].length("width") / length / if unit == "km" { 1000.0 } else { 1.0 }
-}
-
 // Returns each planned station's circle, once it's found to be to scale and inside the border.
 fn expect_circles(drawn: Drawn) -> List<(Position, Element)> {
-  chart = Page.read(drawn.page)
+  chart = drawn.page.chart
   circles = chart.marks.filter(mark => mark.tag == "circle" and mark.is_target())
   planned = drawn.survey.stations.filter(station => station.target is not none)
   expect circles.map(circle => circle.title) == planned.map(station => "target for {station.name}")
 
   // All of them are beneath all the symbols.
-  first_symbol = chart.marks.find_where(mark => mark.title.contains(":")) else chart.marks.size
+  first_symbol = chart.marks.find_where(mark => mark.is_station()) else chart.marks.size
   expect not chart.marks[first_symbol..].any(mark => mark.is_target())
 
   List.filled_by(planned.size, at => {
@@ -872,7 +689,7 @@ test "each target and its circle are in place, to scale and inside the border" (
   }
 
   drawn = draw("A1,bay,0,{ground.latitude},{ground.longitude},9,b", plan_rows: rows)
-  chart = Page.read(drawn.page)
+  chart = drawn.page.chart
   for (position, circle) in expect_circles(drawn) { expect chart.shows(position, circle.center()) }
   expect_grabs_in_place(drawn)
 }
@@ -891,76 +708,57 @@ test "every circle is inside the border, wherever the targets are" (
 }
 
 test "a target is marked at its circle's center" {
-  marks = Page.read(draw_planned().page).marks.filter(mark => mark.title == "target for bay")
+  marks = draw_planned().page.chart.marks.filter(mark => mark.title == "target for bay")
   [_, _, circle, cross] = marks else panic("a target is a group, its title, a circle and a cross")
   (x, y) = (circle.length("cx") - 3.0, circle.length("cy") - 3.0)
   expect cross.get("d") == "M{pixels(x)} {pixels(y)} l6 6 m0 -6 l-6 6"
 }
 
-// The texts above the chart, from the top down.
-fn heading(page: Str) -> List<Text> {
-  top = Page.read(page).border.origin.y
-  texts = svg.elements(page)
-    .filter(text => text.tag == "text" and text.center().y < top)
-    .sorted_by(text => text.center().y)
-  for at in 1..texts.size {
-    expect texts[at].center().y - texts[at - 1].center().y >= 16.0
-  }
-
-  texts.map(text => text.text)
-}
-
 test "a line under the title says how many planned stations are complete" {
-  expect heading(draw_planned().page)[2..] == ["1 of 4 planned stations complete."]
-  expect heading(draw(small_survey, plan_rows: "").page)[2..]
+  expect draw_planned().page.heading()[2..] == ["1 of 4 planned stations complete."]
+  expect draw(small_survey, plan_rows: "").page.heading()[2..]
     == ["0 of 0 planned stations complete."]
 }
 
-// The words just to the right of a mark in the key below the chart.
-fn plan_key_words(page: Str, is_mark: fn(Element) -> Bool) -> Text {
-  key = svg.elements(page).filter(element => element.origin.y > 700.0)
-  mark = key.first_where(is_mark) else panic("the key lacks that mark")
-  key
-    .filter(text => text.tag == "text" and text.origin == mark.origin)
-    .map(text => text.text)
-    .join(" ")
+test "the key explains the targets" {
+  expect draw_planned().page.key_words(mark => mark.tag == "circle" and mark.is_target())
+    == ["planned target, with its", "tolerance circle to scale"]
 }
 
-test "the key explains the targets" {
-  expect plan_key_words(draw_planned().page, mark => mark.is_target())
-    == "planned target, with its tolerance circle to scale"
+test "the plan's key is below the chart, with two lines for each of its four marks" {
+  below = draw_planned().page.elements.filter(element => element.origin.y > 700.0)
+  expect below.count(element => element.tag == "text") == 8
 }
 
 test "without a plan, the map has no trace of one" {
   page = draw(small_survey).page
-  expect not ["plan", "target", "short", "complete"].any(word => page.contains(word))
-  expect heading(page).size == 2
+  expect not ["plan", "target", "short", "complete"].any(word => page.text.contains(word))
+  expect page.heading().size == 2
 }
 
 test "a planned station with no position is a gray diamond at its target, as the key says" {
   drawn = draw_planned()
-  chart = Page.read(drawn.page)
-  diamonds = chart.marks.filter(mark => mark.tag == "polygon" and mark.title.contains(":"))
+  chart = drawn.page.chart
+  diamonds = chart.marks.filter(mark => mark.tag == "polygon" and mark.is_station())
   expect diamonds.map(diamond => diamond.title.cut(':').0) == ["sound", "cove"]
   expect chart.shows(Position { latitude: 56.0012, longitude: -4.9985 }, diamonds[0].center())
   expect chart.shows(Position { latitude: 55.9995, longitude: -4.9982 }, diamonds[1].center())
   expect_each_seen_and_found(drawn)
 
   gray = diamonds[0].get("fill")
-  expect not key_rows(drawn.page).any(row => row.ring == gray or row.disc == gray)
-  expect plan_key_words(drawn.page, mark => mark.tag == "polygon" and mark.get("fill") == gray)
-    == "planned station with no position, shown at its target"
+  expect not drawn.page.key_rows().any(row => row.ring == gray or row.disc == gray)
+  expect drawn.page.key_words(mark => mark.tag == "polygon" and mark.get("fill") == gray)
+    == ["planned station with no", "position, shown at its target"]
 }
 
 test "the planned stations are shown even if no grab was placed" {
   drawn = draw(each("", "A1,A,4000,0,0,9,b"), plan_rows: "A,56,-5,{each(0, 1000)},1\nB,56,-5,0,1")
-  expect Page.read(drawn.page).stations().all(station => station.label is not none)
+  expect drawn.page.chart.stations().all(station => station.label is not none)
   expect_each_seen_and_found(drawn)
 }
 
 test "pointing at a symbol shows its verdict" {
-  titles = Page.read(draw_planned().page).marks
-    .filter(mark => mark.tag == "g" and mark.title.contains(":"))
+  titles = draw_planned().page.chart.groups()
   expect titles.map(group => group.title) == [
     "bay: mud, very poorly sorted; {assumed}; short by 1; 1 grab landed off target",
     "reef: fine sand, moderately sorted; complete",
@@ -996,38 +794,37 @@ test "with a plan, above 300, the overlapped symbols of every kind are counted a
 ) {
   set_time_limit(120s)
   page = scatter.draw(301, has_plan: true).page
-  seen = Page.read(page).stations()
+  seen = page.chart.stations()
   overlapped = seen.filter(station => station.overlaps_any(seen, -1e-6))
   expect seen.size == 301 and overlapped.all(station => station.label is none)
-  expect page.contains("placed. {overlapped.size} symbols overlap. ")
+  expect page.text.contains("placed. {overlapped.size} symbols overlap. ")
 }
-
-fn Element.is_short_mark(self) -> Bool { @is_rim() and @get("stroke") == "#ff9500" }
 
 test "just the short stations are marked, outside their colors and beneath their dashes" (
   scatter: Scatter,
   count: UpTo40,
 ) {
   set_time_limit(120s)
-  marks = Page.read(scatter.draw(count, has_plan: true).page).marks
-  for group in marks.filter(mark => mark.tag == "g" and mark.title.contains(":")) {
-    parts =
-      marks.filter(mark => mark.title == group.title and mark.tag != "g" and mark.tag != "title")
-    expect parts.count(part => part.is_short_mark())
+  chart = scatter.draw(count, has_plan: true).page.chart
+  for group in chart.groups() {
+    parts = chart.marks.filter(
+      mark => mark.title == group.title and mark.tag != "g" and mark.tag != "title"
+    )
+    expect parts.count(part => part.is_rim())
       == if group.title.contains("; short by ") { 1 } else { 0 }
     expect parts.any(part => part.is_dashed()) == group.title.contains(assumed)
 
-    at = parts.find_where(part => part.is_short_mark()) else continue
-    band = parts[at]
-    expect band.center() == parts[0].center()
-    expect band.radius() - band.length("stroke-width") / 2.0 > parts[0].radius() + 0.5
+    at = parts.find_where(part => part.is_rim()) else continue
+    rim = parts[at]
+    expect rim.center() == parts[0].center()
+    expect rim.radius() - rim.length("stroke-width") / 2.0 > parts[0].radius() + 0.5
     expect not parts[..at].any(part => part.is_dashed())
   }
 }
 
 test "the key explains the mark of a short station" {
-  expect plan_key_words(draw_planned().page, mark => mark.is_short_mark())
-    == "orange rim: station is short of the grabs planned"
+  expect draw_planned().page.key_words(mark => mark.is_rim())
+    == ["orange rim: station is short", "of the grabs planned"]
 }
 
 // The rows leave a few pixels between symbols, which two marks take up.
@@ -1038,22 +835,20 @@ test "symbols that only their marks overlap are counted, and have no label" {
   for edit plot in plots[..2] { plot.outcome = outcome }
 
   page = draw_plots(plots).page
-  seen = Page.read(page).stations()
+  seen = page.chart.stations()
   expect 0.0 < apart(seen[0].center, seen[1].center) - 2.0 * seen[0].radius < 6.0
   expect (seen[0].label is none) == (outcome == :short)
-  expect page.contains("symbols overlap") == (outcome == :short)
+  expect page.text.contains("symbols overlap") == (outcome == :short)
 }
 
 test "an off-target grab is a triangle, as the key says" {
   page = draw_planned().page
-  dots = Page.read(page).dots()
+  dots = page.chart.dots()
   expect dots.map(dot => "{dot.title} {dot.tag}")
     == ["A1 circle", "B1 circle", "C1 circle", "A2 polygon"]
   expect dots[3].corners().size == 3
-  expect plan_key_words(
-    page,
-    mark => mark.tag == "polygon" and mark.get("fill") == dots[3].get("fill"),
-  ) == "grab that landed off target, and counts for nothing"
+  expect page.key_words(mark => mark.tag == "polygon" and mark.get("fill") == dots[3].get("fill"))
+    == ["grab that landed off target,", "and counts for nothing"]
 }
 
 test "a wild fix leaves no mark on the chart, but its symbol and the heading count it" {
@@ -1065,10 +860,11 @@ test "a wild fix leaves no mark on the chart, but its symbol and the heading cou
 
   page = draw(releases + wild, plan_rows: plan_rows).page
   on_pointing = "short by 1; {wild.lines().size.with_noun("grab")} landed off target"
-  tame = draw(releases, plan_rows: plan_rows).page.replace("short by 1", on_pointing)
-  expect Page.read(page) == Page.read(tame)
-  expect heading(page)[1].starts_with(summary)
-  expect heading(page)[2]
+  tame = draw(releases, plan_rows: plan_rows).page.text
+  counted = Page.read(tame.replace("short by 1", on_pointing))
+  expect page.chart == counted.chart
+  expect page.heading()[1].starts_with(summary)
+  expect page.heading()[2]
     == "0 of 1 planned station complete. {words} over 1,000 m away, and not drawn."
 }
 
@@ -1078,8 +874,8 @@ test "an off-target grab is drawn up to 1,000 m from its target, and an unplanne
     each(("A", 1000.004, true), ("A", 1000.006, false), ("X", 9000.0, true))
   target = Position { latitude: 0.0, longitude: 0.0 }.moved(meters - 12.0, 9.0)
   drawn = draw("G,{station},0,0,0,9,b", plan_rows: "A,{target.latitude},{target.longitude},5,1")
-  expect (Page.read(drawn.page).dots().size == 1) == is_drawn
-  expect drawn.page.contains("not drawn") != is_drawn
+  expect (drawn.page.chart.dots().size == 1) == is_drawn
+  expect drawn.page.text.contains("not drawn") != is_drawn
   expect_grabs_in_place(drawn)
 }
 
@@ -1088,7 +884,7 @@ test "off-target grabs go beneath a symbol if over six lie on it" {
   var releases = ""
   for at in 0..count { releases.add("stray{at},B,0,0.00001,0,9,b\n") }
 
-  marks = Page.read(draw(releases, plan_rows: "A,-0.0001,0.00008,0,1\nB,0.001,0,0,1").page).marks
+  marks = draw(releases, plan_rows: "A,-0.0001,0.00008,0,1\nB,0.001,0,0,1").page.chart.marks
   expect marks.find_where(mark => mark.title == "stray0") is some(stray)
     and marks.find_where(mark => mark.title.starts_with("A:")) is some(symbol)
     and (stray < symbol) == (count == 7)
@@ -1107,7 +903,7 @@ test "a line under the title counts the triangles that a large map's symbols hid
     }
   }
 
-  expect heading(draw(releases, plan_rows: plan_rows).page)[2]
+  expect draw(releases, plan_rows: plan_rows).page.heading()[2]
     == "0 of 225 planned stations complete. 23 off-target grabs hidden under symbols."
 }
 
@@ -1123,51 +919,12 @@ test "pointing at a symbol says how many of its own grabs landed off target" {
     """
 
   page = draw(releases, plan_rows: "A,0,0,20,1\nB,0.001,0,20,1\nC,0.002,0,20,1").page
-  groups = Page.read(page).marks.filter(mark => mark.tag == "g" and mark.title.contains(":"))
+  groups = page.chart.groups()
   expect groups.map(group => group.title) == [
     "A: no usable sample; short by 1; 2 grabs landed off target",
     "B: no usable sample; short by 1",
     "C: no grab landed on target; short by 1; 1 grab landed off target",
   ]
-}
-
-// Whether one shape of a symbol hides a point. A disc hides all that's inside its rim.
-fn Element.hides(self, point: Point, is_diamond: Bool) -> Bool {
-  (center, half_stroke) = (@center(), @length("stroke-width") / 2.0)
-  if @tag == "polygon" {
-    along_axes = (point.x - center.x).abs() + (point.y - center.y).abs()
-    return along_axes < @radius() + half_stroke * F64(2.0).sqrt()
-  }
-
-  beyond = apart(center, point) - @radius()
-  (if is_diamond { beyond.abs() } else { beyond }) < half_stroke - 1e-6
-}
-
-fn Element.is_triangle(self) -> Bool { @tag == "polygon" and not @title.contains(":") }
-
-// Counts the triangles that have a symbol painted over their centers.
-fn Page.count_hidden(self) -> Int {
-  shapes = @marks.filter(mark => ["circle", "polygon"].has(mark.tag))
-  diamonds = Set.of(shapes.filter(shape => shape.tag == "polygon").map(shape => shape.title))
-  var hidden = 0
-  for at, shape in shapes {
-    if not shape.is_triangle() { continue }
-
-    center = shape.center()
-    later_symbols = shapes[at..].filter(later => later.title.contains(":"))
-    if later_symbols.any(part => part.hides(center, diamonds.has(part.title))) { hidden += 1 }
-  }
-
-  hidden
-}
-
-// The number before these words in the lines under the title, which never say 0.
-fn count_in_heading(page: Str, words: Str) -> Int {
-  lines = heading(page).join(" ")
-  sentence = lines.split('.').first_where(each => each.contains(words)) else return 0
-  count = sentence.trim().cut(' ').0.to_int() else panic("the sentence starts with a number")
-  expect count > 0
-  count
 }
 
 // A grab that's logged under one station, and lands near that or the next. `north` and `east` are
@@ -1216,9 +973,9 @@ fn Crowd.draw(self, strays: [Stray]) -> Drawn {
 }
 
 fn expect_each_stray_seen_or_counted(drawn: Drawn) {
-  chart = Page.read(drawn.page)
-  expect count_in_heading(drawn.page, "hidden under symbols") == chart.count_hidden()
-  expect chart.marks.count(mark => mark.is_triangle()) + count_in_heading(drawn.page, "not drawn")
+  chart = drawn.page.chart
+  expect drawn.page.count_in_heading("hidden under symbols") == chart.count_hidden()
+  expect chart.marks.count(mark => mark.is_triangle()) + drawn.page.count_in_heading("not drawn")
     == drawn.survey.grabs.count((_, grab) => grab.is_off_target())
 
   // No name, dot or line can hide a triangle uncounted, since none is painted after one.
@@ -1227,7 +984,7 @@ fn expect_each_stray_seen_or_counted(drawn: Drawn) {
     is_scale_or_arrow = mark.title == "" and ["rect", "path"].has(mark.tag)
       or mark.text == "N"
       or mark.text.ends_with("m")
-    expect mark.is_triangle() or mark.title.contains(":") or is_scale_or_arrow
+    expect mark.is_triangle() or mark.is_station() or is_scale_or_arrow
   }
 }
 

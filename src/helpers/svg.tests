@@ -88,6 +88,11 @@ pub fn Element.radius(self) -> F64 {
 
 pub fn Element.center(self) -> Point {
   if @tag == "circle" { return @point("cx", "cy") }
+  if @tag == "line" {
+    (from, to) = (@point("x1", "y1"), @point("x2", "y2"))
+    return Point { x: (from.x + to.x) / 2.0, y: (from.y + to.y) / 2.0 }
+  }
+
   if @tag == "polygon" {
     corners = @corners()
     mean = Point {
@@ -101,3 +106,24 @@ pub fn Element.center(self) -> Point {
   corner = @point("x", "y")
   Point { x: corner.x + @length("width") / 2.0, y: corner.y + @length("height") / 2.0 }
 }
+
+const leader_color = "#e0201b"
+const antenna_color = "#8c9ba5"
+
+// Whether it's a station's symbol, or a part of one.
+pub fn Element.is_station(self) -> Bool { @title.contains(":") }
+
+pub fn Element.is_target(self) -> Bool { @title.starts_with("target for ") }
+
+// Whether it's a symbol's dashes or its rim.
+pub fn Element.is_fringe(self) -> Bool { @tag == "circle" and @get("fill") == "none" }
+
+pub fn Element.is_dashed(self) -> Bool { @get("stroke-dasharray") != "" }
+
+pub fn Element.is_rim(self) -> Bool { @is_fringe() and @get("stroke") == "#ff9500" }
+
+pub fn Element.is_triangle(self) -> Bool { @tag == "polygon" and not @is_station() }
+
+pub fn Element.is_leader(self) -> Bool { @tag == "line" and @get("stroke") == leader_color }
+
+pub fn Element.is_antenna_line(self) -> Bool { @tag == "line" and @get("stroke") == antenna_color }
