@@ -8,6 +8,12 @@ import ./report
 
 data Drawn { survey: Survey, page: Page }
 
+// Where the survey has a station, which is at its target if it has no position.
+fn Drawn.true_position(self, name: Str) -> Position {
+  station = @survey.stations.first_where(each => each.name == name) else panic("it's a station")
+  (station.site?.position else station.target?.position) else panic("it has no place on the map")
+}
+
 fn draw_files(files: Files) -> Drawn {
   survey = files.survey()
   Drawn { survey, page: Page.read(render(survey)) }
@@ -91,6 +97,11 @@ table Ground | latitude: F64 | longitude: F64 {
   svalbard   | 79.0          | 11.5
 }
 
+// The latitude and longitude cells for a place that's this many degrees away.
+fn Ground.fix(self, north: F64, east: F64) -> Text {
+  "{@latitude + north},{turn(0.0, @longitude + east)}"
+}
+
 type Second = Int where 0 <= it <= 4  // The log ends at 3.
 
 // `north` and `east` are in hundred-thousandths of a degree.
@@ -99,9 +110,8 @@ data Cast { station: Place, second: Second, north: i16, east: i16, is_sieved: Bo
 test "the graticule finds each mark of a generated survey" (ground: Ground, casts: List<Cast>) {
   var releases = "first,bay,0,{ground.latitude},{ground.longitude},9,b\n", sieves = "grab,63,pan\n"
   for at, cast in casts {
-    latitude = ground.latitude + F64(cast.north) / 1e5
-    longitude = turn(0.0, ground.longitude + F64(cast.east) / 1e5)
-    releases.add("{at},{cast.station},{cast.second * 1000},{latitude},{longitude},9,b\n")
+    fix = ground.fix(F64(cast.north) / 1e5, F64(cast.east) / 1e5)
+    releases.add("{at},{cast.station},{cast.second * 1000},{fix},9,b\n")
     if cast.is_sieved { sieves.add("{at},1,1\n") }
   }
 
@@ -127,11 +137,15 @@ table Region | south: F64 | span: F64 {
 // `north` and `east` are in 255ths of the region.
 data Fix { station: Place, north: u8, east: u8 }
 
+fn Fix.cells(self, region: Region) -> Text {
+  latitude = min(region.south + region.span * F64(@north) / 255.0, 90.0)
+  "{latitude},{360.0 * F64(@east) / 255.0 - 180.0}"
+}
+
 test "every mark is inside the border, wherever the grabs are" (region: Region, fixes: List<Fix>) {
   var releases = "first,bay,0,{region.south},0,9,b\n"
   for at, fix in fixes {
-    latitude = min(region.south + region.span * F64(fix.north) / 255.0, 90.0)
-    releases.add("{at},{fix.station},0,{latitude},{360.0 * F64(fix.east) / 255.0 - 180.0},9,b\n")
+    releases.add("{at},{fix.station},0,{fix.cells(region)},9,b\n")
   }
 
   chart = draw(releases).page.chart
@@ -386,18 +400,17 @@ fn Scatter.draw(self, count: Int, prefix: Str = "S", has_plan: Bool = false) -> 
   draw_plots(plots)
 }
 
-test "above 300, no label stands for an overlapped symbol, and the heading counts those" (
+test "above 300 stations, no overlapped symbol has a label, and the heading counts them" (
   scatter: Scatter,
 ) {
   set_time_limit(120s)
-  drawn = scatter.draw(301)
-  chart = drawn.page.chart
-  seen = chart.stations()
+  drawn = scatter.draw(301, has_plan: each(false, true))
+  seen = drawn.page.chart.stations()
   overlapped = seen.filter(station => station.overlaps_any(seen, -1e-6))
-  expect overlapped.all(station => station.label is none)
+  expect seen.size == 301 and overlapped.all(station => station.label is none)
   expect drawn.page.text.contains("placed. {overlapped.size} symbols overlap. ")
-  for at, station in drawn.survey.stations {
-    expect station.site is some(site) and chart.shows(site.position, seen[at].center)
+  for station in seen {
+    expect drawn.page.chart.shows(drawn.true_position(station.name), station.center)
   }
 }
 
@@ -409,7 +422,7 @@ const close_pair = """
   R1,REF,0,56.73,-5.48,20,b
   """
 
-test "a distant reference station doesn't make the others hide each other" {
+test "a distant reference station costs the others neither their room, names nor size" {
   drawn = if each(false, true) {
     draw_files(Files.example(reference_10_km_north))
   } else {
@@ -419,6 +432,7 @@ test "a distant reference station doesn't make the others hide each other" {
   seen = drawn.page.chart.stations()
   expect seen.size == drawn.survey.stations.size
   expect not seen.any(station => station.overlaps_any(seen, 0.0))
+  expect seen.all(station => station.label is not none and station.radius >= 10.0)
 }
 
 test "the example's stations have room, and stay where they lie" {
@@ -442,10 +456,7 @@ fn expect_each_seen_and_found(drawn: Drawn) {
       expect chart.encloses(Point { x: station.center.x + side, y: station.center.y + side })
     }
 
-    own = drawn.survey.stations.first_where(other => other.name == station.name)
-      else panic("it's a station")
-    expect (own.site?.position else own.target?.position) is some(position)
-      and chart.shows(position, sites[at])
+    expect chart.shows(drawn.true_position(station.name), sites[at])
     if sites[at] == station.center { continue }
 
     // It was moved, so a neighbor was in the way of its symbol, or of a name that has to be shown.
@@ -482,7 +493,8 @@ test "each of up to 300 stations is seen and found, however they lie" (
   is_full: Bool,
 ) {
   set_time_limit(120s)
-  expect_each_seen_and_found(scatter.draw(if is_full { 300 } else { 41 + Int(scatter.seed) }))
+  count = if is_full { 300 } else { 41 + Int(scatter.seed) }
+  expect_each_seen_and_found(scatter.draw(count, has_plan: each(false, true)))
 }
 
 test "a moved symbol's line ends in a cross that's named, and the key explains it" {
@@ -496,17 +508,6 @@ test "a moved symbol's line ends in a cross that's named, and the key explains i
 
   expect page.key_words(mark => mark.is_leader())
     == ["symbol moved aside, with a line", "to the station's true position"]
-}
-
-test "a distant reference station costs the others neither their names nor their size" {
-  drawn = if each(false, true) {
-    draw_files(Files.example(reference_10_km_north))
-  } else {
-    draw(close_pair)
-  }
-
-  seen = drawn.page.chart.stations()
-  expect seen.all(station => station.label is not none and station.radius >= 10.0)
 }
 
 // A name is a prefix and up to two digits. `letter` is how wide its letters are in bold Arial.
@@ -575,7 +576,7 @@ test "each of up to 40 stations is large, and named nearest its own symbol, howe
   naming: Naming,
 ) {
   set_time_limit(120s)
-  drawn = scatter.draw(each(count, 40), naming.prefix)
+  drawn = scatter.draw(each(count, 40), naming.prefix, has_plan: each(false, true))
   expect_each_named(drawn, naming)
   expect_each_seen_and_found(drawn)
 }
@@ -586,7 +587,7 @@ table Pattern | columns: Int {
   east_west   | 39
 }
 
-test "so is each station on a transect or a grid, however close its rows" (
+test "each station on a transect or a grid is large, named and found, however close its rows" (
   naming: Naming,
   pattern: Pattern,
   spacing: u8,
@@ -604,7 +605,7 @@ test "so is each station on a transect or a grid, however close its rows" (
   expect_each_seen_and_found(drawn)
 }
 
-test "above 40, any label that's shown is nearest its own symbol" (
+test "above 40 stations, any label that's shown is nearest its own symbol" (
   scatter: Scatter,
   naming: Naming,
 ) {
@@ -683,9 +684,8 @@ test "each target and its circle are in place, to scale and inside the border" (
 ) {
   var rows = "bay,{ground.latitude},{ground.longitude},20,1\n"
   for at, aim in aims {
-    latitude = ground.latitude + F64(aim.north) / 1e4
-    longitude = turn(0.0, ground.longitude + F64(aim.east) / 1e4)
-    rows.add("{at},{latitude},{longitude},{F64(aim.tolerance) * 1000.0 / 255.0},1\n")
+    fix = ground.fix(F64(aim.north) / 1e4, F64(aim.east) / 1e4)
+    rows.add("{at},{fix},{F64(aim.tolerance) * 1000.0 / 255.0},1\n")
   }
 
   drawn = draw("A1,bay,0,{ground.latitude},{ground.longitude},9,b", plan_rows: rows)
@@ -700,8 +700,7 @@ test "every circle is inside the border, wherever the targets are" (
 ) {
   var rows = "first,{region.south},0,1000,1\n"
   for at, fix in fixes {
-    latitude = min(region.south + region.span * F64(fix.north) / 255.0, 90.0)
-    rows.add("{at},{latitude},{360.0 * F64(fix.east) / 255.0 - 180.0},{Int(fix.station) * 500},1\n")
+    rows.add("{at},{fix.cells(region)},{Int(fix.station) * 500},1\n")
   }
 
   _ = expect_circles(draw("", plan_rows: rows))
@@ -768,39 +767,7 @@ test "pointing at a symbol shows its verdict" {
   ]
 }
 
-test "with a plan, each of up to 40 stations is large and named, sampled or not" (
-  scatter: Scatter,
-  count: UpTo40,
-  naming: Naming,
-) {
-  set_time_limit(120s)
-  drawn = scatter.draw(count, naming.prefix, has_plan: true)
-  expect_each_named(drawn, naming)
-  expect_each_seen_and_found(drawn)
-}
-
-test "with a plan, each of up to 300 stations is seen and found, sampled or not" (
-  scatter: Scatter,
-  is_full: Bool,
-) {
-  set_time_limit(120s)
-  expect_each_seen_and_found(
-    scatter.draw(if is_full { 300 } else { 41 + Int(scatter.seed) }, has_plan: true)
-  )
-}
-
-test "with a plan, above 300, the overlapped symbols of every kind are counted and have no label" (
-  scatter: Scatter,
-) {
-  set_time_limit(120s)
-  page = scatter.draw(301, has_plan: true).page
-  seen = page.chart.stations()
-  overlapped = seen.filter(station => station.overlaps_any(seen, -1e-6))
-  expect seen.size == 301 and overlapped.all(station => station.label is none)
-  expect page.text.contains("placed. {overlapped.size} symbols overlap. ")
-}
-
-test "just the short stations are marked, outside their colors and beneath their dashes" (
+test "just the short stations have a rim, outside their colors and beneath their dashes" (
   scatter: Scatter,
   count: UpTo40,
 ) {
@@ -822,13 +789,13 @@ test "just the short stations are marked, outside their colors and beneath their
   }
 }
 
-test "the key explains the mark of a short station" {
+test "the key explains the rim of a short station" {
   expect draw_planned().page.key_words(mark => mark.is_rim())
     == ["orange rim: station is short", "of the grabs planned"]
 }
 
-// The rows leave a few pixels between symbols, which two marks take up.
-test "symbols that only their marks overlap are counted, and have no label" {
+// The rows leave a few pixels between symbols, which two rims take up.
+test "symbols that only their rims overlap are counted, and have no label" {
   outcome = each(Outcome.complete, Outcome.short)
   var plots = in_rows(301)
   for edit plot in plots { plot.outcome = :complete }
@@ -996,7 +963,7 @@ test "every off-target grab shows on the map or is counted under its title" (
   expect_each_stray_seen_or_counted(crowd.draw(strays))
 }
 
-test "so is each of a heap that lands on and around one symbol, of any kind and size" {
+test "each off-target grab in a heap on and around one symbol shows or is counted" {
   set_time_limit(120s)
   (crowd, station, is_close) = (each(Crowd.all), each(0..4), each(false, true))
   strays = List.filled_by(100, at => Stray {
