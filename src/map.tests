@@ -1,52 +1,13 @@
-import random
 import ./earth { Position }
 import ./frame { Point }
+import ./helpers/maps {
+  Drawn, Outcome, Plot, Scatter, UpTo40, assumed, draw_files, draw_map, draw_planned, draw_plots,
+  expect_each_seen_and_found, expect_grabs_in_place, small_survey,
+}
 import ./helpers/page { Page, apart, turn }
 import ./helpers/surveys { Files, Haul, Place }
 import ./helpers/svg { Element }
 import ./report
-
-data Drawn { survey: Survey, page: Page }
-
-// Where the survey has a station, which is at its target if it has no position.
-fn Drawn.true_position(self, name: Str) -> Position {
-  station = @survey.stations.first_where(each => each.name == name) else panic("it's a station")
-  (station.site?.position else station.target?.position) else panic("it has no place on the map")
-}
-
-fn draw_files(files: Files) -> Drawn {
-  survey = files.survey()
-  Drawn { survey, page: Page.read(render(survey)) }
-}
-
-// The boom reaches out 15 m. At each of the seconds 0 to 3, the ship has turned 100 degrees more.
-fn draw(release_rows: Str, sieves: Str = "grab,63,pan", plan_rows: Str? = none) -> Drawn {
-  motion_rows = "0,0,0,0\n1000,100,2,9\n2000,200,-2,0\n3000,300,0,-9"
-  draw_files(Files.of(release_rows, motion_rows, "b,all,-12,9,5", sieves, plan_rows))
-}
-
-fn expect_grabs_in_place(drawn: Drawn) {
-  chart = drawn.page.chart
-  dots = Map.of(chart.dots(), dot => (dot.title, dot))
-  antennas = chart.marks.filter(mark => mark.tag == "rect" and mark.get("width") == "4")
-  lines = chart.marks.filter(mark => mark.is_antenna_line())
-
-  var seen = 0
-  for name, grab in drawn.survey.grabs {
-    :placed(landing) = grab.placement else continue
-    if grab.check?.from_target is some(meters) and meters > 1000.0 { continue }
-
-    dot = dots.get(name) else panic("a grab has no dot")
-    expect (dot.tag == "polygon") == (grab.check?.verdict == :off_target)
-    expect chart.shows(landing.position, dot.center())
-    expect chart.shows(landing.antenna, antennas[seen].center())
-    expect chart.shows(landing.antenna, lines[seen].point("x1", "y1"))
-    expect chart.shows(landing.position, lines[seen].point("x2", "y2"))
-    seen += 1
-  }
-
-  expect (chart.dots().size, antennas.size, lines.size) == (seen, seen, seen)
-}
 
 fn expect_stations_in_place(drawn: Drawn) {
   chart = drawn.page.chart
@@ -71,16 +32,8 @@ fn expect_stations_in_place(drawn: Drawn) {
   }
 }
 
-const small_survey = """
-  A1,bay,0,56.0000,-5.0000,9,b
-  A2,bay,1000,56.0001,-5.0001,9,b
-  B1,reef,2000,56.0009,-5.0004,9,b
-  C1,shelf,3000,56.0003,-4.9970,9,b
-  D1,sound,4000,56.0500,-5.0500,9,b
-  """
-
 test "the graticule finds each mark where the survey put it" {
-  drawn = draw(small_survey, "grab,63,pan\nA1,1,1\nA2,1,1\nB1,0,0\nD1,1,1\nX,1,1")
+  drawn = draw_map(small_survey, "grab,63,pan\nA1,1,1\nA2,1,1\nB1,0,0\nD1,1,1\nX,1,1")
   expect_grabs_in_place(drawn)
   expect_stations_in_place(drawn)
 
@@ -115,14 +68,14 @@ test "the graticule finds each mark of a generated survey" (ground: Ground, cast
     if cast.is_sieved { sieves.add("{at},1,1\n") }
   }
 
-  drawn = draw(releases, sieves)
+  drawn = draw_map(releases, sieves)
   expect_grabs_in_place(drawn)
   expect_stations_in_place(drawn)
 }
 
 // B's replicates are within 100 m of the pole, and far apart in longitude.
 test "a station near the pole is inside the border" {
-  page = draw("A1,A,0,89.99714,-165,9,b\nB1,B,0,89.99955,-45,9,b\nB2,B,0,89.99914,62,9,b").page
+  page = draw_map("A1,A,0,89.99714,-165,9,b\nB1,B,0,89.99955,-45,9,b\nB2,B,0,89.99914,62,9,b").page
   chart = page.chart
   expect page.chart.symbols().all(circle => chart.encloses(circle.center()))
 }
@@ -148,7 +101,7 @@ test "every mark is inside the border, wherever the grabs are" (region: Region, 
     releases.add("{at},{fix.station},0,{fix.cells(region)},9,b\n")
   }
 
-  chart = draw(releases).page.chart
+  chart = draw_map(releases).page.chart
   for mark in chart.marks.filter(mark => mark.tag == "circle" or mark.tag == "rect") {
     expect chart.encloses(mark.center())
   }
@@ -156,7 +109,7 @@ test "every mark is inside the border, wherever the grabs are" (region: Region, 
 
 // The ship heads north, so the grab is 12 m south of the antenna and 9 m east.
 test "north is up, and the scale bar measures the boom" {
-  chart = draw("A1,A,0,60,5,9,b").page.chart
+  chart = draw_map("A1,A,0,60,5,9,b").page.chart
   at = chart.marks.find_where(mark => mark.text == "5 m") else panic("the scale bar is missing")
   meter = chart.marks[at - 1].length("width") / 5.0
   line = chart.marks.first_where(mark => mark.is_antenna_line())
@@ -166,12 +119,12 @@ test "north is up, and the scale bar measures the boom" {
 }
 
 test "the north arrow points up" {
-  arrow = draw(small_survey).page.chart.marks.first_where(mark => mark.tag == "path")
+  arrow = draw_map(small_survey).page.chart.marks.first_where(mark => mark.tag == "path")
   expect arrow?.get("d") == "M18 10 l6 18 l-6 -4 l-6 4 z"  // From its tip, it widens down the page.
 }
 
 test "the chart and the key are all on the page" {
-  drawn = if each(false, true) { draw_planned() } else { draw(small_survey) }
+  drawn = if each(false, true) { draw_planned() } else { draw_map(small_survey) }
   all = drawn.page.elements
   (width, height) = (all[0].length("width"), all[0].length("height"))
   expect all[0].get("viewBox") == "0 0 {width} {height}"
@@ -182,7 +135,7 @@ test "the chart and the key are all on the page" {
 
 // The chart is about 4 pixels to a meter, so B is just where A's label would go.
 test "a label keeps off another station's symbol" {
-  page = draw("A1,A,0,0.001,0,9,b\nB1,B,0,0.0009,0,9,b\nC1,C,0,0,0,9,b").page
+  page = draw_map("A1,A,0,0.001,0,9,b\nB1,B,0,0.0009,0,9,b\nC1,C,0,0,0,9,b").page
   label = page.chart.marks.first_where(mark => mark.text == "A") else panic("A has no label")
   expect label.center().y < page.chart.symbols()[0].center().y
 }
@@ -190,7 +143,7 @@ test "a label keeps off another station's symbol" {
 test "landing dots go over the symbols, unless the map is crowded" {
   is_crowded = each(false, true)
   neighbor = if is_crowded { "\nE1,cove,2000,56.0009,-5.0005,9,b" } else { "" }
-  page = draw(small_survey + neighbor).page
+  page = draw_map(small_survey + neighbor).page
   expect page.text.find_bytes("<title>A1<") is some(dot)
     and page.text.find_bytes("<title>bay:") is some(symbol)
     and (dot < symbol) == is_crowded
@@ -198,13 +151,13 @@ test "landing dots go over the symbols, unless the map is crowded" {
 }
 
 test "the heading counts the grabs, and speaks of those left off only if there are any" {
-  expect draw("A1,A,0,0,0,9,b").page.text.contains(">1 of 1 grab placed. Positions")
-  expect draw(small_survey).page.text
+  expect draw_map("A1,A,0,0,0,9,b").page.text.contains(">1 of 1 grab placed. Positions")
+  expect draw_map(small_survey).page.text
     .contains(">4 of 5 grabs placed. The table lists the 1 left off. ")
 }
 
 test "the key gives each class its limits and a color of its own" {
-  rows = draw(small_survey).page.key_rows()
+  rows = draw_map(small_survey).page.key_rows()
   expect rows.map(row => "{row.title}: {row.limits}") == [
     "gravel: under -1",
     "very coarse sand: -1 to 0",
@@ -233,7 +186,7 @@ test "a station has the colors that the key gives for its size and its sorting" 
   mean = F64(size_row) - 1.5
   half_gap = [0.2, 0.4, 0.6, 0.8, 1.5, 3.0, 4.5][sorting_row] / 0.3064 / 2.0
   header = "grab,{1000.0 / (mean - half_gap).exp2()},{1000.0 / (mean + half_gap).exp2()},pan"
-  page = draw("A1,A,0,0,0,9,b", "{header}\nA1,0,1,0").page
+  page = draw_map("A1,A,0,0,0,9,b", "{header}\nA1,0,1,0").page
 
   rows = page.key_rows()
   (size, sorting) = (rows[size_row], rows[7 + sorting_row])
@@ -244,18 +197,16 @@ test "a station has the colors that the key gives for its size and its sorting" 
 }
 
 test "a station with no sediment is white, as the key says" {
-  page = draw("A1,A,0,0,0,9,b", each("grab,63,pan", "grab,63,pan\nA1,0,0")).page
+  page = draw_map("A1,A,0,0,0,9,b", each("grab,63,pan", "grab,63,pan\nA1,0,0")).page
   key = page.key_rows()[14]
   expect page.chart.symbols().map(circle => circle.get("fill")) == [key.ring, key.disc]
   expect (key.ring, key.disc) == ("#ffffff", "#ffffff")
 }
 
 test "a station whose grab wasn't sieved isn't said to have no sediment" {
-  page = draw("A1,A,0,0,0,9,b").page
+  page = draw_map("A1,A,0,0,0,9,b").page
   expect page.chart.symbols()[0].title == "A: no usable sample"
 }
-
-const assumed = "over 5% on the top sieve or in the pan"
 
 // The grams on the top sieve and in the pan, beside 19 between them. One gram is just 5%.
 data Tails { station: Place, top: Gram, pan: Gram, is_far: Bool }
@@ -273,7 +224,7 @@ test "a symbol has dashes around it, and its notes, just where the table has the
     sieves.add("{at},{grab.top},19,{grab.pan}\n")
   }
 
-  drawn = draw(releases, sieves)
+  drawn = draw_map(releases, sieves)
   rows = report.render(drawn.survey)
   marks = drawn.page.chart.marks
   for station in drawn.survey.stations {
@@ -292,7 +243,7 @@ test "a symbol has dashes around it, and its notes, just where the table has the
 }
 
 test "the key explains the dashes" {
-  expect draw(small_survey).page.key_words(mark => mark.is_dashed())
+  expect draw_map(small_survey).page.key_words(mark => mark.is_dashed())
     == ["statistics partly assumed:", assumed]
 }
 
@@ -305,7 +256,7 @@ test "the map calls the seabed bare only where every grab came up empty" (drops:
     sieves.add(drop.haul.sieve_line(at))
   }
 
-  page = draw(releases, sieves).page
+  page = draw_map(releases, sieves).page
   for place in Place.all {
     own = drops.filter(drop => drop.station == place)
     symbol = page.chart.symbols().first_where(circle => circle.title.starts_with("{place}: "))
@@ -325,31 +276,8 @@ test "the map calls the seabed bare only where every grab came up empty" (drops:
 test "a replicate that wasn't placed leaves no trace on the chart" {
   sieves = "grab,500,63,pan\nA1,9,1,0\nA2,0,0,900"
   release = each("4000,1,1,9", "0,,1,9", "0,1,1,")
-  alone = draw("A1,A,0,0,0,9,b", sieves).page.chart
-  expect draw("A1,A,0,0,0,9,b\nA2,A,{release},b", sieves).page.chart == alone
-}
-
-// A station with one grab. `x` and `y` are about pixels, if the survey is 648 wide or 508 high.
-data Plot { name: Text, x: F64, y: F64, has_dashes: Bool = false, outcome: Outcome = :unplanned }
-
-// A station that was missed has no grab. There's no plan if all the stations are unplanned.
-type Outcome = unplanned | complete | short | missed
-
-fn draw_plots(plots: [Plot]) -> Drawn {
-  var releases = "", sieves = "grab,500,63,pan\n", plan_rows = ""
-  for at, plot in plots {
-    fix = "{-plot.y / 1e4},{plot.x / 1e4}"
-    if plot.outcome != :unplanned {
-      plan_rows.add("{plot.name},{fix},20,{if plot.outcome == :complete { 1 } else { 2 }}\n")
-    }
-
-    if plot.outcome == :missed { continue }
-
-    releases.add("{at},{plot.name},0,{fix},9,b\n")
-    sieves.add("{at},0,1,{if plot.has_dashes { 1 } else { 0 }}\n")
-  }
-
-  draw(releases, sieves, if plan_rows.is_empty() { none } else { plan_rows[..] })
+  alone = draw_map("A1,A,0,0,0,9,b", sieves).page.chart
+  expect draw_map("A1,A,0,0,0,9,b\nA2,A,{release},b", sieves).page.chart == alone
 }
 
 // Twenty to a row.
@@ -366,38 +294,6 @@ test "above 300 stations, two that overlap get no label, and the heading counts 
   seen = page.chart.stations()
   expect seen[0].label is none and seen[300].label is none and seen[1].label is not none
   expect page.text.contains(">301 of 301 grabs placed. 2 symbols overlap. Positions")
-}
-
-table Spread | pixels: F64 {
-  one_spot   | 0.0
-  blot       | 12.0
-  patch      | 90.0
-  basin      | 250.0
-  everywhere | 500.0
-}
-
-// `x` and `y` are in 255ths of the room that its spread leaves.
-data Patch { x: u8, y: u8, spread: Spread }
-
-// A reference station in a corner, and the others dealt out among the patches.
-data Scatter { first: Patch, others: List<Patch>, seed: u8 }
-
-fn Scatter.draw(self, count: Int, prefix: Str = "S", has_plan: Bool = false) -> Drawn {
-  patches = @others.first_items(3) + [@first]
-  var rng = random.new(@seed)
-  var plots: List<Plot> = [Plot { name: "REF", x: 648.0, y: 508.0 }]
-  for at in 1..count {
-    Patch { x, y, spread } = patches[at % patches.size]
-    plots.push(Plot {
-      name: "{prefix}{at}",
-      x: F64(x) / 255.0 * (648.0 - spread.pixels) + rng.float() * spread.pixels,
-      y: F64(y) / 255.0 * (508.0 - spread.pixels) + rng.float() * spread.pixels,
-      has_dashes: rng.below(3) == 0,
-      outcome: if has_plan { Outcome.all[rng.below(4)] } else { :unplanned },
-    })
-  }
-
-  draw_plots(plots)
 }
 
 test "above 300 stations, no overlapped symbol has a label, and the heading counts them" (
@@ -426,7 +322,7 @@ test "a distant reference station costs the others neither their room, names nor
   drawn = if each(false, true) {
     draw_files(Files.example(reference_10_km_north))
   } else {
-    draw(close_pair)
+    draw_map(close_pair)
   }
 
   seen = drawn.page.chart.stations()
@@ -444,41 +340,6 @@ test "the example's stations have room, and stay where they lie" {
     expect (seen.reach > seen.radius) == ["S01", "S05", "S12"].has(seen.name)
   }
 }
-
-fn expect_each_seen_and_found(drawn: Drawn) {
-  chart = drawn.page.chart
-  seen = chart.stations()
-  sites = seen.map(station => chart.trace(station.center))
-  expect seen.size == drawn.survey.stations.size and not drawn.page.text.contains("symbols overlap")
-  for at, station in seen {
-    expect not station.overlaps_any(seen, 0.7)  // That's the width of two outlines.
-    for side in [-station.reach, station.reach] {
-      expect chart.encloses(Point { x: station.center.x + side, y: station.center.y + side })
-    }
-
-    expect chart.shows(drawn.true_position(station.name), sites[at])
-    if sites[at] == station.center { continue }
-
-    // It was moved, so a neighbor was in the way of its symbol, or of a name that has to be shown.
-    for_name = if seen.size <= 40 { 12.0 * F64(station.name.char_count()) } else { 0.0 }
-    expect sites.count(other => apart(other, sites[at]) < 2.0 * station.radius + 7.1 + for_name) > 1
-
-    // Nothing covers the end of its line.
-    expect seen.all(other => apart(other.center, sites[at]) > other.reach + 2.0)
-    expect not seen.any(other => {
-      other.label is some(label)
-        and label.x.is_near(sites[at].x, 4.0 * F64(other.name.char_count()) + 2.0)
-        and (label.y - 4.0).is_near(sites[at].y, 8.0)
-    })
-  }
-
-  // No line is drawn over a symbol.
-  expect chart.marks.find_last_where(mark => mark.tag == "line") is some(line)
-    and not chart.marks[..line].any(mark => mark.is_station())
-  expect_grabs_in_place(drawn)
-}
-
-type UpTo40 = Int where 1 <= it <= 40
 
 test "each of up to 40 stations is seen and found, however they lie" (
   scatter: Scatter,
@@ -498,7 +359,7 @@ test "each of up to 300 stations is seen and found, however they lie" (
 }
 
 test "a moved symbol's line ends in a cross that's named, and the key explains it" {
-  page = draw(close_pair).page
+  page = draw_map(close_pair).page
   chart = page.chart
   end = chart.trace(chart.stations()[0].center)
   (x, y) = (end.x - chart.border.origin.x, end.y - chart.border.origin.y)
@@ -626,7 +487,7 @@ fn draw_replicates(count: Int, radius_meters: F64) -> Page {
     releases.add("{at},A,0,{out * angle.sin()},{out * angle.cos()},9,b\n")
   }
 
-  draw(releases).page
+  draw_map(releases).page
 }
 
 test "a station's many replicates don't cover its disc" {
@@ -637,19 +498,6 @@ test "both colors can be seen, however many grabs land on a symbol" (count: u8, 
   chart = draw_replicates(1 + Int(count), F64(spread) / 32.0).chart
   expect [3.0, 6.0, 9.0].any(in_disc => chart.share_in_sight(in_disc) > 0.5)
   expect chart.share_in_sight(14.5) > 0.3
-}
-
-// A1 is on target and A2 isn't. The reef is complete, and the shelf is unplanned. No grab was
-// placed in the sound, and the cove was never visited.
-fn draw_planned() -> Drawn {
-  plan_rows = """
-    bay,55.9999,-4.9999,10,2
-    reef,56.0009,-5.0004,25,1
-    sound,56.0012,-4.9985,20,1
-    cove,55.9995,-4.9982,0,3
-    """
-
-  draw(small_survey, "grab,500,63,pan\nA1,0,1,1\nA2,1,0,0\nB1,0,1,0\nC1,0,1,0", plan_rows)
 }
 
 // Returns each planned station's circle, once it's found to be to scale and inside the border.
@@ -688,7 +536,7 @@ test "each target and its circle are in place, to scale and inside the border" (
     rows.add("{at},{fix},{F64(aim.tolerance) * 1000.0 / 255.0},1\n")
   }
 
-  drawn = draw("A1,bay,0,{ground.latitude},{ground.longitude},9,b", plan_rows: rows)
+  drawn = draw_map("A1,bay,0,{ground.latitude},{ground.longitude},9,b", plan_rows: rows)
   chart = drawn.page.chart
   for (position, circle) in expect_circles(drawn) { expect chart.shows(position, circle.center()) }
   expect_grabs_in_place(drawn)
@@ -703,7 +551,7 @@ test "every circle is inside the border, wherever the targets are" (
     rows.add("{at},{fix.cells(region)},{Int(fix.station) * 500},1\n")
   }
 
-  _ = expect_circles(draw("", plan_rows: rows))
+  _ = expect_circles(draw_map("", plan_rows: rows))
 }
 
 test "a target is marked at its circle's center" {
@@ -715,7 +563,7 @@ test "a target is marked at its circle's center" {
 
 test "a line under the title says how many planned stations are complete" {
   expect draw_planned().page.heading()[2..] == ["1 of 4 planned stations complete."]
-  expect draw(small_survey, plan_rows: "").page.heading()[2..]
+  expect draw_map(small_survey, plan_rows: "").page.heading()[2..]
     == ["0 of 0 planned stations complete."]
 }
 
@@ -730,7 +578,7 @@ test "the plan's key is below the chart, with two lines for each of its four mar
 }
 
 test "without a plan, the map has no trace of one" {
-  page = draw(small_survey).page
+  page = draw_map(small_survey).page
   expect not ["plan", "target", "short", "complete"].any(word => page.text.contains(word))
   expect page.heading().size == 2
 }
@@ -751,7 +599,8 @@ test "a planned station with no position is a gray diamond at its target, as the
 }
 
 test "the planned stations are shown even if no grab was placed" {
-  drawn = draw(each("", "A1,A,4000,0,0,9,b"), plan_rows: "A,56,-5,{each(0, 1000)},1\nB,56,-5,0,1")
+  drawn =
+    draw_map(each("", "A1,A,4000,0,0,9,b"), plan_rows: "A,56,-5,{each(0, 1000)},1\nB,56,-5,0,1")
   expect drawn.page.chart.stations().all(station => station.label is not none)
   expect_each_seen_and_found(drawn)
 }
@@ -825,9 +674,9 @@ test "a wild fix leaves no mark on the chart, but its symbol and the heading cou
     ("A2,A,0,0,0,9,b\nA3,A,0,56,5,9,b", "3 of 3 grabs placed. Positions", "2 off-target grabs are"),
   )
 
-  page = draw(releases + wild, plan_rows: plan_rows).page
+  page = draw_map(releases + wild, plan_rows: plan_rows).page
   on_pointing = "short by 1; {wild.lines().size.with_noun("grab")} landed off target"
-  tame = draw(releases, plan_rows: plan_rows).page.text
+  tame = draw_map(releases, plan_rows: plan_rows).page.text
   counted = Page.read(tame.replace("short by 1", on_pointing))
   expect page.chart == counted.chart
   expect page.heading()[1].starts_with(summary)
@@ -840,7 +689,7 @@ test "an off-target grab is drawn up to 1,000 m from its target, and an unplanne
   (station, meters, is_drawn) =
     each(("A", 1000.004, true), ("A", 1000.006, false), ("X", 9000.0, true))
   target = Position { latitude: 0.0, longitude: 0.0 }.moved(meters - 12.0, 9.0)
-  drawn = draw("G,{station},0,0,0,9,b", plan_rows: "A,{target.latitude},{target.longitude},5,1")
+  drawn = draw_map("G,{station},0,0,0,9,b", plan_rows: "A,{target.latitude},{target.longitude},5,1")
   expect (drawn.page.chart.dots().size == 1) == is_drawn
   expect drawn.page.text.contains("not drawn") != is_drawn
   expect_grabs_in_place(drawn)
@@ -851,7 +700,7 @@ test "off-target grabs go beneath a symbol if over six lie on it" {
   var releases = ""
   for at in 0..count { releases.add("stray{at},B,0,0.00001,0,9,b\n") }
 
-  marks = draw(releases, plan_rows: "A,-0.0001,0.00008,0,1\nB,0.001,0,0,1").page.chart.marks
+  marks = draw_map(releases, plan_rows: "A,-0.0001,0.00008,0,1\nB,0.001,0,0,1").page.chart.marks
   expect marks.find_where(mark => mark.title == "stray0") is some(stray)
     and marks.find_where(mark => mark.title.starts_with("A:")) is some(symbol)
     and (stray < symbol) == (count == 7)
@@ -870,7 +719,7 @@ test "a line under the title counts the triangles that a large map's symbols hid
     }
   }
 
-  expect draw(releases, plan_rows: plan_rows).page.heading()[2]
+  expect draw_map(releases, plan_rows: plan_rows).page.heading()[2]
     == "0 of 225 planned stations complete. 23 off-target grabs hidden under symbols."
 }
 
@@ -885,7 +734,7 @@ test "pointing at a symbol says how many of its own grabs landed off target" {
     C1,C,0,0.003,0,9,b
     """
 
-  page = draw(releases, plan_rows: "A,0,0,20,1\nB,0.001,0,20,1\nC,0.002,0,20,1").page
+  page = draw_map(releases, plan_rows: "A,0,0,20,1\nB,0.001,0,20,1\nC,0.002,0,20,1").page
   groups = page.chart.groups()
   expect groups.map(group => group.title) == [
     "A: no usable sample; short by 1; 2 grabs landed off target",
@@ -936,7 +785,7 @@ fn Crowd.draw(self, strays: [Stray]) -> Drawn {
     sieves.add("{at},0,1,{if station % 4 == 1 { 1 } else { 0 }}\n")
   }
 
-  draw(releases, sieves, plan_rows)
+  draw_map(releases, sieves, plan_rows)
 }
 
 fn expect_each_stray_seen_or_counted(drawn: Drawn) {
