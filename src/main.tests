@@ -1,37 +1,84 @@
 import server/scenarios { CommandResult, check_all_or_nothing, read_file, run_command, write_file }
+import ./helpers/surveys { Files, arms_header, motion_header, plan_header, releases_header }
 
-const releases = """
-  grab,station,time,latitude,longitude,depth_m,boom
-  A1,A,1500,0,0,30,crane
-  A2,A,2000,0,0,32,crane
-  B1,B,2501,0,1,40,crane
-  C1,C,1000,0,2,50,crane
-  """
-
-const sieves = """
-  grab,2000,1000,500,250,125,62.5,pan
-  A1,0,10,20,40,20,10,0
-  A2,0,0.1,0.2,0.4,0.2,0.1,0
-  B1,0,0,0,0,0,0,9
-  "X,1",0,0,0,0,0,0,0
-  """
+// It has a grab of each kind: placed, too late for the log, not sieved and only sieved.
+const mixed_survey = Files {
+  releases: """
+    {releases_header}
+    A1,A,1500,0,0,30,crane
+    A2,A,2000,0,0,32,crane
+    B1,B,2501,0,1,40,crane
+    C1,C,1000,0,2,50,crane
+    """,
+  motion: "{motion_header}\n1000,0,0,30\n2000,90,0,0\n",
+  arms: "{arms_header}\ncrane,base,0,2,9\ncrane,jib,0,8,-5\n",
+  sieves: """
+    grab,2000,1000,500,250,125,62.5,pan
+    A1,0,10,20,40,20,10,0
+    A2,0,0.1,0.2,0.4,0.2,0.1,0
+    B1,0,0,0,0,0,0,9
+    "X,1",0,0,0,0,0,0,0
+    """,
+}
 
 const command = "--releases r.csv --motion m.csv --arms a.csv --sieves s.csv --map map.svg"
 
-fn with_survey(scene: fn()) {
-  files: [(Str, [u8]); 4] = [
-    ("r.csv", releases),
-    ("m.csv", "time,heading,pitch,roll\n1000,0,0,30\n2000,90,0,0\n"),
-    ("a.csv", "boom,leg,forward_m,starboard_m,down_m\ncrane,base,0,2,9\ncrane,jib,0,8,-5\n"),
-    ("s.csv", sieves),
+// Runs `scene` on a machine whose disk has the survey. `command` names all of it but p.csv.
+fn with_survey(survey: Files, scene: fn()) {
+  var files: List<(Str, [u8])> = [
+    ("r.csv", survey.releases),
+    ("m.csv", survey.motion),
+    ("a.csv", survey.arms),
+    ("s.csv", survey.sieves),
   ]
 
+  if survey.plan is some(text) { files.push(("p.csv", text)) }
   scenarios.run(main, autostart: false, files: files, scene)
+}
+
+// All that came of running the command once. `map` is none if it wasn't saved.
+data Run { exit_code: Int = 0, stdout: Text = "", stderr: Text = "", map: Text? = none }
+
+// A mistake in the data gets one line, and nothing is printed or saved.
+fn Run.refused(message: Str) -> Run { Run { exit_code: 1, stderr: "grabmap: {message}\n" } }
+
+// Runs the command on the survey, with its plan if it has one.
+fn run_survey(survey: Files, options: Str = "") -> Run {
+  plan_option = if survey.plan is none { "" } else { "--plan p.csv" }
+  var outcome = Run {}
+  with_survey(survey, () => {
+    result = run_command("{command} {plan_option} {options}")
+    outcome = Run {
+      exit_code: result.exit_code,
+      stdout: result.stdout,
+      stderr: result.stderr,
+      map: read_file("map.svg"),
+    }
+  })
+
+  outcome
+}
+
+const table_header = "kind,grab,station,status,latitude,longitude,depth_m,tip_north_m,tip_east_m,tip_down_m,motion_offset_ms,total_g,mean_phi,mean_um,sorting_phi,size_class,sorting_class,notes"
+
+// Returns the table's rows, once the run is found to have succeeded and printed this header.
+fn Run.rows(self, header: Str = table_header) -> List<Text> {
+  expect @exit_code == 0 and @stdout.lines()[0] == header
+  @stdout.lines()[1..].map(row => Text(row))
+}
+
+fn Run.rows_with_plan(self) -> List<Text> {
+  @rows(table_header.replace("notes", "from_target_m,verdict,notes"))
+}
+
+fn Run.saved_map(self) -> Text {
+  expect @exit_code == 0
+  @map else panic("no map was saved")
 }
 
 // On the equator, 6.66 m east is 0.0000598 degrees, and 10 m south is 0.0000904.
 const expected_table = """
-  kind,grab,station,status,latitude,longitude,depth_m,tip_north_m,tip_east_m,tip_down_m,motion_offset_ms,total_g,mean_phi,mean_um,sorting_phi,size_class,sorting_class,notes
+  {table_header}
   grab,A1,A,placed,0.0000000,0.0000598,30.00,0.00,6.66,8.46,-500,100,1.500,353.6,1.206,medium sand,poorly sorted,
   grab,A2,A,placed,-0.0000904,0.0000000,32.00,-10.00,0.00,4.00,0,1,1.500,353.6,1.206,medium sand,poorly sorted,
   grab,B1,B,unplaced,,,,,,,,9,6.983,7.9,1.828,mud,poorly sorted,no motion record within the allowed gap; over 5% on the top sieve or in the pan
@@ -44,45 +91,32 @@ const expected_table = """
   """
 
 test "the table lists every grab and station" with scenarios {
-  with_survey(() => {
-    expect run_command(command)
-      == CommandResult { stdout: expected_table, stderr: "grabmap: placed 3 of 5 grabs\n" }
-  })
+  result = run_survey(mixed_survey)
+  expect result.exit_code == 0 and result.stdout == expected_table
+  expect result.stderr == "grabmap: placed 3 of 5 grabs\n"
 }
 
 // At 60 degrees, a degree is 111,412 m north and 55,800 m east. P1 is all coarse sand and P2, three
 // times as heavy, all fine sand, so P's percentiles are 0.2, 0.64, 2.333, 2.787 and 2.933.
 test "the table keeps signs and fractions, and a heavier replicate counts for more" with scenarios {
-  with_survey(() => {
-    write_file(
-      "a.csv",
-      "boom,leg,forward_m,starboard_m,down_m\naft,all,-11.14,0,0\nport,all,0,-5.58,-1.25",
-    )
-    write_file("m.csv", "time,heading,pitch,roll\n1970-01-01T00:00:01.000250Z,0,0,0")
-    write_file(
-      "s.csv",
-      "grab,1000,500,250,125,pan\nP1,0,0.25,0,0,0\nP2,0,0,0,0.75,0\nQ1,0,0,0.000001,0,0",
-    )
-    write_file(
-      "r.csv",
-      """
-        grab,station,time,latitude,longitude,depth_m,boom
-        P1,P,1000,-60,-45,10.25,aft
-        Q1,Q,1001,-60,-46,7.5,port
-        P2,P,1500,-60,-45,20.75,port
-        Q2,Q,1501,-60,-47,99,port
-        """,
-    )
+  release_rows = """
+    P1,P,1000,-60,-45,10.25,aft
+    Q1,Q,1001,-60,-46,7.5,port
+    P2,P,1500,-60,-45,20.75,port
+    Q2,Q,1501,-60,-47,99,port
+    """
 
-    expect run_command(command).stdout.lines()[1..] == [
-      "grab,P1,P,placed,-60.0001000,-45.0000000,10.25,-11.14,0.00,0.00,0.25,0.25,0.500,707.1,0.306,coarse sand,very well sorted,",
-      "grab,Q1,Q,placed,-60.0000000,-46.0001000,7.50,0.00,-5.58,-1.25,-0.75,0.000001,1.500,353.6,0.306,medium sand,very well sorted,",
-      "grab,P2,P,placed,-60.0000000,-45.0001000,20.75,0.00,-5.58,-1.25,-499.75,0.75,2.500,176.8,0.306,fine sand,very well sorted,",
-      "grab,Q2,Q,unplaced,,,,,,,,,,,,,,no motion record within the allowed gap; not sieved",
-      "station,,P,placed,-60.0000500,-45.0000500,15.50,,,,,1,1.920,264.3,0.951,medium sand,moderately sorted,2 of 2 grabs combined",
-      "station,,Q,placed,-60.0000000,-46.0001000,7.50,,,,,0.000001,1.500,353.6,0.306,medium sand,very well sorted,1 of 2 grabs combined",
-    ]
-  })
+  motion_rows = "1970-01-01T00:00:01.000250Z,0,0,0"
+  arm_rows = "aft,all,-11.14,0,0\nport,all,0,-5.58,-1.25"
+  sieve_file = "grab,1000,500,250,125,pan\nP1,0,0.25,0,0,0\nP2,0,0,0,0.75,0\nQ1,0,0,0.000001,0,0"
+  expect run_survey(Files.of(release_rows, motion_rows, arm_rows, sieve_file)).rows() == [
+    "grab,P1,P,placed,-60.0001000,-45.0000000,10.25,-11.14,0.00,0.00,0.25,0.25,0.500,707.1,0.306,coarse sand,very well sorted,",
+    "grab,Q1,Q,placed,-60.0000000,-46.0001000,7.50,0.00,-5.58,-1.25,-0.75,0.000001,1.500,353.6,0.306,medium sand,very well sorted,",
+    "grab,P2,P,placed,-60.0000000,-45.0001000,20.75,0.00,-5.58,-1.25,-499.75,0.75,2.500,176.8,0.306,fine sand,very well sorted,",
+    "grab,Q2,Q,unplaced,,,,,,,,,,,,,,no motion record within the allowed gap; not sieved",
+    "station,,P,placed,-60.0000500,-45.0000500,15.50,,,,,1,1.920,264.3,0.951,medium sand,moderately sorted,2 of 2 grabs combined",
+    "station,,Q,placed,-60.0000000,-46.0001000,7.50,,,,,0.000001,1.500,353.6,0.306,medium sand,very well sorted,1 of 2 grabs combined",
+  ]
 }
 
 test "an unplaced grab is listed with its own reason, and no position" with scenarios {
@@ -95,68 +129,47 @@ test "an unplaced grab is listed with its own reason, and no position" with scen
     ("2501,,,", "no motion record within the allowed gap"),
   )
 
-  with_survey(() => {
-    write_file("r.csv", "{releases}\nD1,D,{release},crane")
-    rows = run_command(command).stdout.lines().filter(row => row.contains(",D,"))
-    expect rows == [
-      "grab,D1,D,unplaced,,,,,,,,,,,,,,{reason}; not sieved",
-      "station,,D,unplaced,,,,,,,,,,,,,,no grab was placed",
-    ]
-  })
+  releases = "{mixed_survey.releases}\nD1,D,{release},crane"
+  result = run_survey(Files { ..mixed_survey, releases })
+  expect result.rows().filter(row => row.contains(",D,")) == [
+    "grab,D1,D,unplaced,,,,,,,,,,,,,,{reason}; not sieved",
+    "station,,D,unplaced,,,,,,,,,,,,,,no grab was placed",
+  ]
 }
 
 test "--max-gap sets the allowed gap" with scenarios {
-  with_survey(() => {
-    expect run_command("{command} --max-gap 501ms").stderr == "grabmap: placed 4 of 5 grabs\n"
-    expect run_command("{command} --max-gap 0s").stderr == "grabmap: placed 2 of 5 grabs\n"
-    expect run_command("{command} --max-gap=-1s").exit_code == 2
-  })
+  expect run_survey(mixed_survey, "--max-gap 501ms").stderr == "grabmap: placed 4 of 5 grabs\n"
+  expect run_survey(mixed_survey, "--max-gap 0s").stderr == "grabmap: placed 2 of 5 grabs\n"
+  expect run_survey(mixed_survey, "--max-gap=-1s").exit_code == 2
 }
 
 test "a mistake in a file is reported, and nothing is printed or saved" with scenarios {
-  with_survey(() => {
-    write_file("s.csv", "grab,63,pan\nA1,1,1\nA1,2,2\n")
-    expect run_command(command)
-      == CommandResult { exit_code: 1, stderr: "grabmap: s.csv: line 3: grab A1 is listed twice\n" }
+  expect run_survey(Files { ..mixed_survey, sieves: "grab,63,pan\nA1,1,1\nA1,2,2\n" })
+    == Run.refused("s.csv: line 3: grab A1 is listed twice")
 
-    write_file("s.csv", "grab,63,pan\nA1,1000000000,1\nA2,2,2\n")
-    expect run_command(command) == CommandResult {
-      exit_code: 1,
-      stderr: "grabmap: station A has over a billion grams in one size class\n",
-    }
-
-    expect read_file("map.svg") is none
-  })
-}
-
-// The ticket's surveys have one boom, whose tip is straight below the antenna.
-fn run_survey(release_rows: Str, motion_rows: Str, sieve_file: Str) -> CommandResult {
-  write_file("r.csv", "grab,station,time,latitude,longitude,depth_m,boom\n{release_rows}\n")
-  write_file("m.csv", "time,heading,pitch,roll\n{motion_rows}\n")
-  write_file("a.csv", "boom,leg,forward_m,starboard_m,down_m\ncrane,all,0,0,5\n")
-  write_file("s.csv", sieve_file)
-  run_command(command)
+  expect run_survey(Files { ..mixed_survey, sieves: "grab,63,pan\nA1,1000000000,1\nA2,2,2\n" })
+    == Run.refused("station A has over a billion grams in one size class")
 }
 
 const one_release = "A1,A,1780304657000,56.46,-5.48,20,crane"
+
 const level_ship = "1780304657000,0,0,0"
+
 const medium_sand = "grab,1000,500,250,125,pan\nA1,0,10,80,10,0\n"
 
+// Its tip is straight below the antenna.
+const plumb_boom = "crane,all,0,0,5"
+
+const full_stack = "grab,4000,2000,1000,500,250,125,63,32,pan"
+
 test "a time in seconds is refused, in either file" with scenarios {
-  with_survey(() => {
-    expect run_survey("A1,A,1780304657,56.46,-5.48,20,crane", "1780305057,0,0,0", medium_sand)
-      == CommandResult {
-        exit_code: 1,
-        stderr: "grabmap: r.csv: line 2: column time: 1780304657 looks like seconds, not milliseconds\n",
-      }
+  in_seconds = "A1,A,1780304657,56.46,-5.48,20,crane"
+  expect run_survey(Files.of(in_seconds, "1780305057,0,0,0", plumb_boom, medium_sand))
+    == Run.refused("r.csv: line 2: column time: 1780304657 looks like seconds, not milliseconds")
 
-    expect run_survey(one_release, "{level_ship}\n1000000000,0,0,0", medium_sand) == CommandResult {
-      exit_code: 1,
-      stderr: "grabmap: m.csv: line 3: column time: 1000000000 looks like seconds, not milliseconds\n",
-    }
-
-    expect read_file("map.svg") is none
-  })
+  motion_rows = "{level_ship}\n1000000000,0,0,0"
+  expect run_survey(Files.of(one_release, motion_rows, plumb_boom, medium_sand))
+    == Run.refused("m.csv: line 3: column time: 1000000000 looks like seconds, not milliseconds")
 }
 
 test "sieves in millimeters are refused, in any order" with scenarios {
@@ -165,14 +178,8 @@ test "sieves in millimeters are refused, in any order" with scenarios {
     "grab,0.5,63,16,2,pan\nA1,60,0,10,25,5\n",
   )
 
-  with_survey(() => {
-    expect run_survey(one_release, level_ship, sieve_file) == CommandResult {
-      exit_code: 1,
-      stderr: "grabmap: s.csv: line 1: the stack of sieves looks like millimeters, not micrometers\n",
-    }
-
-    expect read_file("map.svg") is none
-  })
+  expect run_survey(Files.of(one_release, level_ship, plumb_boom, sieve_file))
+    == Run.refused("s.csv: line 1: the stack of sieves looks like millimeters, not micrometers")
 }
 
 test "the table has close stations where they lie, though the map keeps them apart" with scenarios {
@@ -183,29 +190,26 @@ test "the table has close stations where they lie, though the map keeps them apa
     """
 
   sieve_file = """
-    grab,4000,2000,1000,500,250,125,63,32,pan
+    {full_stack}
     A1,0,90,10,0,0,0,0,0,0
     B1,0,0,0,0,0,0,10,90,0
     R1,0,0,0,10,80,10,0,0,0
     """
 
-  with_survey(() => {
-    result = run_survey(release_rows, level_ship, sieve_file)
-    expect result.exit_code == 0
-    expect result.stdout.lines()[1..] == [
-      "grab,A1,A,placed,56.4600000,-5.4800000,20.00,0.00,0.00,5.00,0,100,-1.444,2720.7,0.408,gravel,well sorted,",
-      "grab,B1,B,placed,56.4602700,-5.4800000,20.00,0.00,0.00,5.00,0,100,4.423,46.6,0.399,mud,well sorted,",
-      "grab,R1,REF,placed,56.7300000,-5.4800000,20.00,0.00,0.00,5.00,0,100,1.500,353.6,0.516,medium sand,moderately well sorted,",
-      "station,,A,placed,56.4600000,-5.4800000,20.00,,,,,100,-1.444,2720.7,0.408,gravel,well sorted,1 of 1 grab combined",
-      "station,,B,placed,56.4602700,-5.4800000,20.00,,,,,100,4.423,46.6,0.399,mud,well sorted,1 of 1 grab combined",
-      "station,,REF,placed,56.7300000,-5.4800000,20.00,,,,,100,1.500,353.6,0.516,medium sand,moderately well sorted,1 of 1 grab combined",
-    ]
+  result = run_survey(Files.of(release_rows, level_ship, plumb_boom, sieve_file))
+  expect result.rows() == [
+    "grab,A1,A,placed,56.4600000,-5.4800000,20.00,0.00,0.00,5.00,0,100,-1.444,2720.7,0.408,gravel,well sorted,",
+    "grab,B1,B,placed,56.4602700,-5.4800000,20.00,0.00,0.00,5.00,0,100,4.423,46.6,0.399,mud,well sorted,",
+    "grab,R1,REF,placed,56.7300000,-5.4800000,20.00,0.00,0.00,5.00,0,100,1.500,353.6,0.516,medium sand,moderately well sorted,",
+    "station,,A,placed,56.4600000,-5.4800000,20.00,,,,,100,-1.444,2720.7,0.408,gravel,well sorted,1 of 1 grab combined",
+    "station,,B,placed,56.4602700,-5.4800000,20.00,,,,,100,4.423,46.6,0.399,mud,well sorted,1 of 1 grab combined",
+    "station,,REF,placed,56.7300000,-5.4800000,20.00,,,,,100,1.500,353.6,0.516,medium sand,moderately well sorted,1 of 1 grab combined",
+  ]
 
-    expect not saved_map().contains("symbols overlap")
-  })
+  expect not result.saved_map().contains("symbols overlap")
 }
 
-test "times and sieves just outside those rules are read" with scenarios {
+test "times and sieves that just miss looking like the wrong unit are read" with scenarios {
   release_rows = """
     A1,A,999999999,56.46,-5.48,20,crane
     A2,A,10000000000,56.46,-5.48,20,crane
@@ -217,15 +221,13 @@ test "times and sieves just outside those rules are read" with scenarios {
     A2,0,100,0,0
     """
 
-  with_survey(() => {
-    result = run_survey(release_rows, "999999999,0,0,0\n10000000000,0,0,0", sieve_file)
-    expect result.exit_code == 0
-    expect result.stdout.lines()[1..] == [
-      "grab,A1,A,placed,56.4600000,-5.4800000,20.00,0.00,0.00,5.00,0,100,2.500,176.8,0.306,fine sand,very well sorted,",
-      "grab,A2,A,placed,56.4600000,-5.4800000,20.00,0.00,0.00,5.00,0,100,2.500,176.8,0.306,fine sand,very well sorted,",
-      "station,,A,placed,56.4600000,-5.4800000,20.00,,,,,200,2.500,176.8,0.306,fine sand,very well sorted,2 of 2 grabs combined",
-    ]
-  })
+  motion_rows = "999999999,0,0,0\n10000000000,0,0,0"
+  result = run_survey(Files.of(release_rows, motion_rows, plumb_boom, sieve_file))
+  expect result.rows() == [
+    "grab,A1,A,placed,56.4600000,-5.4800000,20.00,0.00,0.00,5.00,0,100,2.500,176.8,0.306,fine sand,very well sorted,",
+    "grab,A2,A,placed,56.4600000,-5.4800000,20.00,0.00,0.00,5.00,0,100,2.500,176.8,0.306,fine sand,very well sorted,",
+    "station,,A,placed,56.4600000,-5.4800000,20.00,,,,,200,2.500,176.8,0.306,fine sand,very well sorted,2 of 2 grabs combined",
+  ]
 }
 
 test "replicates that lie far apart are combined, and noted" with scenarios {
@@ -248,25 +250,22 @@ test "replicates that lie far apart are combined, and noted" with scenarios {
     C2,0,0,50,0,50
     """
 
-  with_survey(() => {
-    result = run_survey(release_rows, level_ship, sieve_file)
-    expect result.exit_code == 0
-    expect result.stdout.lines()[1..] == [
-      "grab,A1,A,placed,0.0000000,0.0000000,20.00,0.00,0.00,5.00,0,100,1.500,353.6,0.516,medium sand,moderately well sorted,",
-      "grab,A2,A,placed,0.0000000,0.0017000,20.00,0.00,0.00,5.00,0,100,1.500,353.6,0.516,medium sand,moderately well sorted,",
-      "grab,B1,B,placed,0.0000000,0.0100000,20.00,0.00,0.00,5.00,0,100,1.500,353.6,0.516,medium sand,moderately well sorted,",
-      "grab,B2,B,placed,0.0000000,0.0119000,20.00,0.00,0.00,5.00,0,100,1.500,353.6,0.516,medium sand,moderately well sorted,",
-      "grab,C1,C,placed,0.0000000,0.0200000,20.00,0.00,0.00,5.00,0,100,3.686,77.7,2.842,very fine sand,very poorly sorted,over 5% on the top sieve or in the pan",
-      "grab,C2,C,placed,0.0000000,0.1200000,20.00,0.00,0.00,5.00,0,100,3.686,77.7,2.842,very fine sand,very poorly sorted,over 5% on the top sieve or in the pan",
-      "station,,A,placed,0.0000000,0.0008500,20.00,,,,,200,1.500,353.6,0.516,medium sand,moderately well sorted,2 of 2 grabs combined",
-      "station,,B,placed,0.0000000,0.0109500,20.00,,,,,200,1.500,353.6,0.516,medium sand,moderately well sorted,2 of 2 grabs combined; a grab landed over 100 m away",
-      "station,,C,placed,0.0000000,0.0700000,20.00,,,,,200,3.686,77.7,2.842,very fine sand,very poorly sorted,2 of 2 grabs combined; over 5% on the top sieve or in the pan; a grab landed over 100 m away",
-    ]
+  result = run_survey(Files.of(release_rows, level_ship, plumb_boom, sieve_file))
+  expect result.rows() == [
+    "grab,A1,A,placed,0.0000000,0.0000000,20.00,0.00,0.00,5.00,0,100,1.500,353.6,0.516,medium sand,moderately well sorted,",
+    "grab,A2,A,placed,0.0000000,0.0017000,20.00,0.00,0.00,5.00,0,100,1.500,353.6,0.516,medium sand,moderately well sorted,",
+    "grab,B1,B,placed,0.0000000,0.0100000,20.00,0.00,0.00,5.00,0,100,1.500,353.6,0.516,medium sand,moderately well sorted,",
+    "grab,B2,B,placed,0.0000000,0.0119000,20.00,0.00,0.00,5.00,0,100,1.500,353.6,0.516,medium sand,moderately well sorted,",
+    "grab,C1,C,placed,0.0000000,0.0200000,20.00,0.00,0.00,5.00,0,100,3.686,77.7,2.842,very fine sand,very poorly sorted,over 5% on the top sieve or in the pan",
+    "grab,C2,C,placed,0.0000000,0.1200000,20.00,0.00,0.00,5.00,0,100,3.686,77.7,2.842,very fine sand,very poorly sorted,over 5% on the top sieve or in the pan",
+    "station,,A,placed,0.0000000,0.0008500,20.00,,,,,200,1.500,353.6,0.516,medium sand,moderately well sorted,2 of 2 grabs combined",
+    "station,,B,placed,0.0000000,0.0109500,20.00,,,,,200,1.500,353.6,0.516,medium sand,moderately well sorted,2 of 2 grabs combined; a grab landed over 100 m away",
+    "station,,C,placed,0.0000000,0.0700000,20.00,,,,,200,3.686,77.7,2.842,very fine sand,very poorly sorted,2 of 2 grabs combined; over 5% on the top sieve or in the pan; a grab landed over 100 m away",
+  ]
 
-    svg = saved_map()
-    expect svg.contains(">A: medium sand, moderately well sorted<")
-    expect svg.contains(">B: medium sand, moderately well sorted; a grab landed over 100 m away<")
-  })
+  svg = result.saved_map()
+  expect svg.contains(">A: medium sand, moderately well sorted<")
+  expect svg.contains(">B: medium sand, moderately well sorted; a grab landed over 100 m away<")
 }
 
 test "only a grab that counts toward a station's position can be too far from it" with scenarios {
@@ -283,73 +282,57 @@ test "only a grab that counts toward a station's position can be too far from it
     A2,0,0,0,0,0
     """
 
-  with_survey(() => {
-    result = run_survey(release_rows, level_ship, sieve_file)
-    expect result.exit_code == 0
-    expect result.stdout.lines()[1..] == [
-      "grab,A1,A,placed,0.0000000,0.0000000,20.00,0.00,0.00,5.00,0,100,1.500,353.6,0.516,medium sand,moderately well sorted,",
-      "grab,A2,A,placed,0.0000000,0.0100000,20.00,0.00,0.00,5.00,0,0,,,,,,no sediment",
-      "grab,B1,B,placed,0.0000000,0.0200000,20.00,0.00,0.00,5.00,0,,,,,,,not sieved",
-      "grab,B2,B,placed,0.0000000,0.0300000,20.00,0.00,0.00,5.00,0,,,,,,,not sieved",
-      "station,,A,placed,0.0000000,0.0000000,20.00,,,,,100,1.500,353.6,0.516,medium sand,moderately well sorted,1 of 2 grabs combined",
-      "station,,B,placed,0.0000000,0.0250000,20.00,,,,,,,,,,,0 of 2 grabs combined; a grab landed over 100 m away",
-    ]
+  result = run_survey(Files.of(release_rows, level_ship, plumb_boom, sieve_file))
+  expect result.rows() == [
+    "grab,A1,A,placed,0.0000000,0.0000000,20.00,0.00,0.00,5.00,0,100,1.500,353.6,0.516,medium sand,moderately well sorted,",
+    "grab,A2,A,placed,0.0000000,0.0100000,20.00,0.00,0.00,5.00,0,0,,,,,,no sediment",
+    "grab,B1,B,placed,0.0000000,0.0200000,20.00,0.00,0.00,5.00,0,,,,,,,not sieved",
+    "grab,B2,B,placed,0.0000000,0.0300000,20.00,0.00,0.00,5.00,0,,,,,,,not sieved",
+    "station,,A,placed,0.0000000,0.0000000,20.00,,,,,100,1.500,353.6,0.516,medium sand,moderately well sorted,1 of 2 grabs combined",
+    "station,,B,placed,0.0000000,0.0250000,20.00,,,,,,,,,,,0 of 2 grabs combined; a grab landed over 100 m away",
+  ]
 
-    expect saved_map().contains(">B: no usable sample; a grab landed over 100 m away<")
-  })
+  expect result.saved_map().contains(">B: no usable sample; a grab landed over 100 m away<")
 }
 
 test "a missing file is reported" with scenarios {
-  with_survey(() => {
+  with_survey(mixed_survey, () => {
     expect run_command(command.replace("m.csv", "x"))
       == CommandResult { exit_code: 2, stderr: "grabmap: \"x\": no such file or folder\n" }
   })
 }
 
-fn saved_map() -> Text { read_file("map.svg") else panic("no map was saved") }
-
 test "the map has just the grabs and stations that were placed" with scenarios {
-  with_survey(() => {
-    expect run_command(command).exit_code == 0
-    svg = saved_map()
-    expect svg.contains("3 of 5 grabs placed. The table lists the 2 left off.")
-    expect ["A1", "A2", "C1", "C: no usable sample"].all(
-      title => svg.contains("<title>{title}</title>")
-    )
-    expect not [">B1<", ">B<", ">B:", "X,1"].any(name => svg.contains(name))
-  })
+  svg = run_survey(mixed_survey).saved_map()
+  expect svg.contains("3 of 5 grabs placed. The table lists the 2 left off.")
+  expect ["A1", "A2", "C1", "C: no usable sample"].all(
+    title => svg.contains("<title>{title}</title>")
+  )
+  expect not [">B1<", ">B<", ">B:", "X,1"].any(name => svg.contains(name))
 }
 
 test "a station is colored by both its size and its sorting" with scenarios {
-  with_survey(() => {
-    expect run_command(command).exit_code == 0
-    svg = saved_map()
-    (_, some(rest)) = svg.cut_text("<title>A: medium sand, poorly sorted</title>")
-      else panic("station A is missing")
-    symbol = rest.cut_text("</g>").0
-    expect symbol.contains(`r="17.0" fill="#93329a"`) and symbol.contains(`r="11.6" fill="#fadd6e"`)
-  })
+  svg = run_survey(mixed_survey).saved_map()
+  (_, some(rest)) =
+    svg.cut_text("<title>A: medium sand, poorly sorted</title>") else panic("station A is missing")
+  symbol = rest.cut_text("</g>").0
+  expect symbol.contains(`r="17.0" fill="#93329a"`) and symbol.contains(`r="11.6" fill="#fadd6e"`)
 }
 
 test "a name can't add markup to the map" with scenarios {
-  with_survey(() => {
-    write_file("r.csv", releases.replace("A1,A,", "<b>&,<script>,"))
-    expect run_command(command).exit_code == 0
-    svg = saved_map()
-    expect svg.contains("&lt;b&gt;&amp;") and not svg.contains("<script")
-  })
+  releases = mixed_survey.releases.replace("A1,A,", "<b>&,<script>,")
+  svg = run_survey(Files { ..mixed_survey, releases }).saved_map()
+  expect svg.contains("&lt;b&gt;&amp;") and not svg.contains("<script")
 }
 
 test "with an empty motion log, every grab is listed and the map says so" with scenarios {
-  with_survey(() => {
-    write_file("m.csv", "time,heading,pitch,roll\n")
-    expect run_command(command).stdout.count("no motion record") == 4
-    expect saved_map().contains("No grab could be placed.")
-  })
+  result = run_survey(Files { ..mixed_survey, motion: "{motion_header}\n" })
+  expect result.stdout.count("no motion record") == 4
+  expect result.saved_map().contains("No grab could be placed.")
 }
 
 test "the map never replaces an input" with scenarios {
-  with_survey(() => {
+  with_survey(mixed_survey, () => {
     expect run_command(command.replace("map.svg", "./" + each("r", "m", "a", "s") + ".csv"))
       == CommandResult { exit_code: 2, stderr: "grabmap: --map is one of the inputs\n" }
   })
@@ -367,8 +350,7 @@ test "an option that's given twice is refused by name, and nothing is written" w
   )
 
   again = "{option}{each(" ", "=")}{each(value, other)}"
-  with_survey(() => {
-    write_file("p.csv", plan_header)
+  with_survey(mixed_survey.with_plan(""), () => {
     for name in ["r", "m", "a", "s", "p"] {
       write_file("copy-{name}.csv", read_file("{name}.csv") else panic("the survey has that file"))
     }
@@ -381,7 +363,7 @@ test "an option that's given twice is refused by name, and nothing is written" w
 }
 
 test "the map never replaces the first of two motion logs" with scenarios {
-  with_survey(() => {
+  with_survey(mixed_survey, () => {
     log = read_file("m.csv")
     write_file("m2.csv", "time,heading,pitch,roll\n1780391057000,180,0,0\n")
     result = run_command(command.replace("map.svg", "m.csv") + " --motion m2.csv")
@@ -391,28 +373,26 @@ test "the map never replaces the first of two motion logs" with scenarios {
 }
 
 test "a map that can't be saved is reported" with scenarios {
-  with_survey(() => {
+  with_survey(mixed_survey, () => {
     expect run_command(command.replace("map.svg", "no/map.svg")).exit_code == 3
   })
 }
 
 test "if the table's reader has gone, the map is saved and the run ends quietly" with scenarios {
-  with_survey(() => {
+  with_survey(mixed_survey, () => {
     process = scenarios.start_command(command, has_piped_output: true)
     process.close_output()
     expect process.wait_for_exit(10s) == 141
-    expect process.stderr() == "" and saved_map().ends_with("</svg>\n")
+    expect process.stderr() == "" and read_file("map.svg")?.ends_with("</svg>\n") == true
   })
 }
 
 test "whatever fails, the map is the old one or the new one" with scenarios {
-  with_survey(() => {
+  with_survey(mixed_survey, () => {
     write_file("map.svg", "old")
     check_all_or_nothing(command)
   })
 }
-
-const plan_header = "station,latitude,longitude,tolerance_m,replicates"
 
 test "a mistake in the plan is reported, and nothing is printed or saved" with scenarios {
   (rows, message) = each(
@@ -423,64 +403,35 @@ test "a mistake in the plan is reported, and nothing is printed or saved" with s
     ),
   )
 
-  with_survey(() => {
-    write_file("p.csv", "{plan_header}\n{rows}\n")
-    expect run_command("{command} --plan p.csv")
-      == CommandResult { exit_code: 1, stderr: "grabmap: p.csv: {message}\n" }
-    expect read_file("map.svg") is none
-  })
+  expect run_survey(mixed_survey.with_plan(rows)) == Run.refused("p.csv: {message}")
 }
 
 test "a missing plan is reported" with scenarios {
-  with_survey(() => {
+  with_survey(mixed_survey, () => {
     expect run_command("{command} --plan x")
       == CommandResult { exit_code: 2, stderr: "grabmap: \"x\": no such file or folder\n" }
   })
 }
 
 test "the map never replaces the plan" with scenarios {
-  with_survey(() => {
-    contents = "{plan_header}\nA,56.46,-5.48,10,1\n"
-    write_file("p.csv", contents)
+  survey = mixed_survey.with_plan("A,56.46,-5.48,10,1")
+  with_survey(survey, () => {
     expect run_command(command.replace("map.svg", each("p.csv", "./p.csv")) + " --plan p.csv")
       == CommandResult { exit_code: 2, stderr: "grabmap: --map is one of the inputs\n" }
-    expect read_file("p.csv") == contents
+    expect read_file("p.csv") == survey.plan
   })
 }
 
 test "a plan adds a distance and a verdict to each placed grab" with scenarios {
-  with_survey(() => {
-    write_file("p.csv", "{plan_header}\nA,0,0,7,1\nB,0,1,7,1\n")
-    rows = run_command("{command} --plan p.csv").stdout.lines()
-    expect rows[..6].map(row => row.split(',').list().last_items(3).join(",")) == [
-      "from_target_m,verdict,notes",
-      "6.66,on target,",
-      "10.00,off target,",
-      ",,no motion record within the allowed gap; over 5% on the top sieve or in the pan",
-      ",unplanned,not sieved",
-      ",,sieved but not among the releases; no sediment",
-    ]
-  })
-}
-
-// Runs a survey that has a plan, and checks the exit code and the table's header.
-fn run_planned(
-  release_rows: Str,
-  motion_rows: Str,
-  arm_rows: Str,
-  sieve_rows: Str,
-  plan_rows: Str,
-) -> CommandResult {
-  write_file("r.csv", "grab,station,time,latitude,longitude,depth_m,boom\n{release_rows}\n")
-  write_file("m.csv", "time,heading,pitch,roll\n{motion_rows}\n")
-  write_file("a.csv", "boom,leg,forward_m,starboard_m,down_m\n{arm_rows}\n")
-  write_file("s.csv", "grab,4000,2000,1000,500,250,125,63,32,pan\n{sieve_rows}\n")
-  write_file("p.csv", "{plan_header}\n{plan_rows}\n")
-  result = run_command("{command} --plan p.csv")
-  expect result.exit_code == 0
-  expect result.stdout.lines()[0]
-    == expected_table.lines()[0].replace("notes", "from_target_m,verdict,notes")
-  result
+  rows = run_survey(mixed_survey.with_plan("A,0,0,7,1\nB,0,1,7,1")).stdout.lines()
+  expect rows[..6].map(row => row.split(',').list().last_items(3).join(",")) == [
+    "from_target_m,verdict,notes",
+    "6.66,on target,",
+    "10.00,off target,",
+    ",,no motion record within the allowed gap; over 5% on the top sieve or in the pan",
+    ",unplanned,not sieved",
+    ",,sieved but not among the releases; no sediment",
+  ]
 }
 
 test "it's the landing that has to be on target, and not the antenna" with scenarios {
@@ -490,7 +441,8 @@ test "it's the landing that has to be on target, and not the antenna" with scena
     A3,A,1780304717000,56.46018,-5.48002,21,crane
     """
 
-  sieve_rows = """
+  sieve_file = """
+    {full_stack}
     A1,0,0,0,10,80,10,0,0,0
     A2,0,90,10,0,0,0,0,0,0
     A3,0,0,0,0,10.5,40,10,0,0
@@ -502,17 +454,14 @@ test "it's the landing that has to be on target, and not the antenna" with scena
 
   motion_rows = "1780304657000,0,0,0\n1780304717000,90,0,0"
   arm_rows = "crane,all,0,15,5"
-  with_survey(() => {
-    result = run_planned(release_rows, motion_rows, arm_rows, sieve_rows, plan_rows)
-    expect result.stderr
-      == "grabmap: placed 3 of 3 grabs\ngrabmap: 0 of 1 planned station complete\n"
-    expect result.stdout.lines()[1..] == [
-      "grab,A1,A,placed,56.4600000,-5.4799967,20.00,0.00,15.00,5.00,0,100,1.500,353.6,0.516,medium sand,moderately well sorted,0.20,on target,",
-      "grab,A2,A,placed,56.4600000,-5.4797567,30.00,0.00,15.00,5.00,0,100,-1.444,2720.7,0.408,gravel,well sorted,15.00,off target,",
-      "grab,A3,A,placed,56.4600453,-5.4800200,21.00,-15.00,0.00,5.00,0,60.5,2.482,179.0,0.641,fine sand,moderately well sorted,5.19,on target,",
-      "station,,A,placed,56.4600226,-5.4800083,20.50,,,,,160.5,1.879,271.9,0.741,medium sand,moderately sorted,2.57,short by 1,2 of 3 grabs combined",
-    ]
-  })
+  result = run_survey(Files.of(release_rows, motion_rows, arm_rows, sieve_file, plan_rows))
+  expect result.stderr == "grabmap: placed 3 of 3 grabs\ngrabmap: 0 of 1 planned station complete\n"
+  expect result.rows_with_plan() == [
+    "grab,A1,A,placed,56.4600000,-5.4799967,20.00,0.00,15.00,5.00,0,100,1.500,353.6,0.516,medium sand,moderately well sorted,0.20,on target,",
+    "grab,A2,A,placed,56.4600000,-5.4797567,30.00,0.00,15.00,5.00,0,100,-1.444,2720.7,0.408,gravel,well sorted,15.00,off target,",
+    "grab,A3,A,placed,56.4600453,-5.4800200,21.00,-15.00,0.00,5.00,0,60.5,2.482,179.0,0.641,fine sand,moderately well sorted,5.19,on target,",
+    "station,,A,placed,56.4600226,-5.4800083,20.50,,,,,160.5,1.879,271.9,0.741,medium sand,moderately sorted,2.57,short by 1,2 of 3 grabs combined",
+  ]
 }
 
 test "a grab is on target if its printed distance is at most the tolerance" with scenarios {
@@ -524,7 +473,8 @@ test "a grab is on target if its printed distance is at most the tolerance" with
     B2,B,1780304657000,0.001,0,20,plumb
     """
 
-  sieve_rows = """
+  sieve_file = """
+    {full_stack}
     A1,0,0,0,10,80,10,0,0,0
     A2,0,0,0,0,10.5,40,10,0,0
     A3,0,90,10,0,0,0,0,0,0
@@ -537,22 +487,19 @@ test "a grab is on target if its printed distance is at most the tolerance" with
     B,0.001,0,0,1
     """
 
-  motion_rows = "1780304657000,0,0,0"
   arm_rows = "exact,all,10,0,5\nunder,all,10.004,0,5\nover,all,10.007,0,5\nplumb,all,0,0,5"
-  with_survey(() => {
-    result = run_planned(release_rows, motion_rows, arm_rows, sieve_rows, plan_rows)
-    expect result.stderr
-      == "grabmap: placed 5 of 5 grabs\ngrabmap: 2 of 2 planned stations complete\n"
-    expect result.stdout.lines()[1..] == [
-      "grab,A1,A,placed,0.0000904,0.0000000,20.00,10.00,0.00,5.00,0,100,1.500,353.6,0.516,medium sand,moderately well sorted,10.00,on target,",
-      "grab,A2,A,placed,0.0000905,0.0000000,22.00,10.00,0.00,5.00,0,60.5,2.482,179.0,0.641,fine sand,moderately well sorted,10.00,on target,",
-      "grab,A3,A,placed,0.0000905,0.0000000,90.00,10.01,0.00,5.00,0,100,-1.444,2720.7,0.408,gravel,well sorted,10.01,off target,",
-      "grab,B1,B,placed,0.0010000,0.0000000,20.00,0.00,0.00,5.00,0,100,1.500,353.6,0.516,medium sand,moderately well sorted,0.00,on target,",
-      "grab,B2,B,placed,0.0010000,0.0000000,20.00,0.00,0.00,5.00,0,100,1.500,353.6,0.516,medium sand,moderately well sorted,0.00,on target,",
-      "station,,A,placed,0.0000905,0.0000000,21.00,,,,,160.5,1.879,271.9,0.741,medium sand,moderately sorted,10.00,complete,2 of 3 grabs combined",
-      "station,,B,placed,0.0010000,0.0000000,20.00,,,,,200,1.500,353.6,0.516,medium sand,moderately well sorted,0.00,complete,2 of 2 grabs combined",
-    ]
-  })
+  result = run_survey(Files.of(release_rows, level_ship, arm_rows, sieve_file, plan_rows))
+  expect result.stderr
+    == "grabmap: placed 5 of 5 grabs\ngrabmap: 2 of 2 planned stations complete\n"
+  expect result.rows_with_plan() == [
+    "grab,A1,A,placed,0.0000904,0.0000000,20.00,10.00,0.00,5.00,0,100,1.500,353.6,0.516,medium sand,moderately well sorted,10.00,on target,",
+    "grab,A2,A,placed,0.0000905,0.0000000,22.00,10.00,0.00,5.00,0,60.5,2.482,179.0,0.641,fine sand,moderately well sorted,10.00,on target,",
+    "grab,A3,A,placed,0.0000905,0.0000000,90.00,10.01,0.00,5.00,0,100,-1.444,2720.7,0.408,gravel,well sorted,10.01,off target,",
+    "grab,B1,B,placed,0.0010000,0.0000000,20.00,0.00,0.00,5.00,0,100,1.500,353.6,0.516,medium sand,moderately well sorted,0.00,on target,",
+    "grab,B2,B,placed,0.0010000,0.0000000,20.00,0.00,0.00,5.00,0,100,1.500,353.6,0.516,medium sand,moderately well sorted,0.00,on target,",
+    "station,,A,placed,0.0000905,0.0000000,21.00,,,,,160.5,1.879,271.9,0.741,medium sand,moderately sorted,10.00,complete,2 of 3 grabs combined",
+    "station,,B,placed,0.0010000,0.0000000,20.00,,,,,200,1.500,353.6,0.516,medium sand,moderately well sorted,0.00,complete,2 of 2 grabs combined",
+  ]
 }
 
 test "a station with no position says why, and those never visited come last" with scenarios {
@@ -564,7 +511,8 @@ test "a station with no position says why, and those never visited come last" wi
     Y1,Y,1780304657000,,,20,crane
     """
 
-  sieve_rows = """
+  sieve_file = """
+    {full_stack}
     D1,0,0,0,10,80,10,0,0,0
     D2,0,0,0,10,80,10,0,0,0
     C1,0,0,0,10,80,10,0,0,0
@@ -580,27 +528,23 @@ test "a station with no position says why, and those never visited come last" wi
     D,56.459,-5.48,20,2
     """
 
-  motion_rows = "1780304657000,0,0,0"
-  arm_rows = "crane,all,0,0,5"
-  with_survey(() => {
-    result = run_planned(release_rows, motion_rows, arm_rows, sieve_rows, plan_rows)
-    expect result.stderr
-      == "grabmap: placed 2 of 6 grabs\ngrabmap: 0 of 4 planned stations complete\n"
-    expect result.stdout.lines()[1..] == [
-      "grab,D1,D,placed,0.0000000,0.0000000,20.00,0.00,0.00,5.00,0,100,1.500,353.6,0.516,medium sand,moderately well sorted,6026497.63,off target,",
-      "grab,D2,D,unplaced,,,,,,,,100,1.500,353.6,0.516,medium sand,moderately well sorted,,,no motion record within the allowed gap",
-      "grab,C1,C,unplaced,,,,,,,,100,1.500,353.6,0.516,medium sand,moderately well sorted,,,no motion record within the allowed gap",
-      "grab,X1,X,placed,56.4700000,-5.4800000,20.00,0.00,0.00,5.00,0,100,1.500,353.6,0.516,medium sand,moderately well sorted,,unplanned,",
-      "grab,Y1,Y,unplaced,,,,,,,,100,1.500,353.6,0.516,medium sand,moderately well sorted,,,no antenna fix",
-      "grab,Z1,,unplaced,,,,,,,,100,1.500,353.6,0.516,medium sand,moderately well sorted,,,sieved but not among the releases",
-      "station,,D,unplaced,,,,,,,,,,,,,,,short by 2,no grab landed on target",
-      "station,,C,unplaced,,,,,,,,,,,,,,,short by 1,no grab was placed",
-      "station,,X,placed,56.4700000,-5.4800000,20.00,,,,,100,1.500,353.6,0.516,medium sand,moderately well sorted,,unplanned,1 of 1 grab combined",
-      "station,,Y,unplaced,,,,,,,,,,,,,,,unplanned,no grab was placed",
-      "station,,B,unplaced,,,,,,,,,,,,,,,short by 3,no grab was released",
-      "station,,A,unplaced,,,,,,,,,,,,,,,short by 1,no grab was released",
-    ]
-  })
+  result = run_survey(Files.of(release_rows, level_ship, plumb_boom, sieve_file, plan_rows))
+  expect result.stderr
+    == "grabmap: placed 2 of 6 grabs\ngrabmap: 0 of 4 planned stations complete\n"
+  expect result.rows_with_plan() == [
+    "grab,D1,D,placed,0.0000000,0.0000000,20.00,0.00,0.00,5.00,0,100,1.500,353.6,0.516,medium sand,moderately well sorted,6026497.63,off target,",
+    "grab,D2,D,unplaced,,,,,,,,100,1.500,353.6,0.516,medium sand,moderately well sorted,,,no motion record within the allowed gap",
+    "grab,C1,C,unplaced,,,,,,,,100,1.500,353.6,0.516,medium sand,moderately well sorted,,,no motion record within the allowed gap",
+    "grab,X1,X,placed,56.4700000,-5.4800000,20.00,0.00,0.00,5.00,0,100,1.500,353.6,0.516,medium sand,moderately well sorted,,unplanned,",
+    "grab,Y1,Y,unplaced,,,,,,,,100,1.500,353.6,0.516,medium sand,moderately well sorted,,,no antenna fix",
+    "grab,Z1,,unplaced,,,,,,,,100,1.500,353.6,0.516,medium sand,moderately well sorted,,,sieved but not among the releases",
+    "station,,D,unplaced,,,,,,,,,,,,,,,short by 2,no grab landed on target",
+    "station,,C,unplaced,,,,,,,,,,,,,,,short by 1,no grab was placed",
+    "station,,X,placed,56.4700000,-5.4800000,20.00,,,,,100,1.500,353.6,0.516,medium sand,moderately well sorted,,unplanned,1 of 1 grab combined",
+    "station,,Y,unplaced,,,,,,,,,,,,,,,unplanned,no grab was placed",
+    "station,,B,unplaced,,,,,,,,,,,,,,,short by 3,no grab was released",
+    "station,,A,unplaced,,,,,,,,,,,,,,,short by 1,no grab was released",
+  ]
 }
 
 test "empty and unsieved grabs leave a station short, even across the 180th meridian"
@@ -613,7 +557,8 @@ test "empty and unsieved grabs leave a station short, even across the 180th meri
     B2,B,1780304657000,-17.099,179.9,32,crane
     """
 
-  sieve_rows = """
+  sieve_file = """
+    {full_stack}
     A1,0,0,0,0,0,0,0,0,0
     A3,0,90,10,0,0,0,0,0,0
     B1,0,0,0,10,80,10,0,0,0
@@ -625,22 +570,18 @@ test "empty and unsieved grabs leave a station short, even across the 180th meri
     B,-17.1,179.9,1000,2
     """
 
-  motion_rows = "1780304657000,0,0,0"
-  arm_rows = "crane,all,0,0,5"
-  with_survey(() => {
-    result = run_planned(release_rows, motion_rows, arm_rows, sieve_rows, plan_rows)
-    expect result.stderr
-      == "grabmap: placed 5 of 5 grabs\ngrabmap: 1 of 2 planned stations complete\n"
-    expect result.stdout.lines()[1..] == [
-      "grab,A1,A,placed,-17.0000000,179.9999500,20.00,0.00,0.00,5.00,0,0,,,,,,4.26,on target,no sediment",
-      "grab,A2,A,placed,-17.0000000,-179.9999100,22.00,0.00,0.00,5.00,0,,,,,,,10.65,on target,not sieved",
-      "grab,A3,A,placed,-17.0100000,179.9999500,90.00,0.00,0.00,5.00,0,100,-1.444,2720.7,0.408,gravel,well sorted,1106.70,off target,",
-      "grab,B1,B,placed,-17.1010000,179.9000000,30.00,0.00,0.00,5.00,0,100,1.500,353.6,0.516,medium sand,moderately well sorted,110.67,on target,",
-      "grab,B2,B,placed,-17.0990000,179.9000000,32.00,0.00,0.00,5.00,0,100,1.500,353.6,0.516,medium sand,moderately well sorted,110.67,on target,",
-      "station,,A,placed,-17.0000000,-179.9999800,21.00,,,,,,,,,,,3.19,short by 2,0 of 3 grabs combined",
-      "station,,B,placed,-17.1000000,179.9000000,31.00,,,,,200,1.500,353.6,0.516,medium sand,moderately well sorted,0.00,complete,2 of 2 grabs combined; a grab landed over 100 m away",
-    ]
-  })
+  result = run_survey(Files.of(release_rows, level_ship, plumb_boom, sieve_file, plan_rows))
+  expect result.stderr
+    == "grabmap: placed 5 of 5 grabs\ngrabmap: 1 of 2 planned stations complete\n"
+  expect result.rows_with_plan() == [
+    "grab,A1,A,placed,-17.0000000,179.9999500,20.00,0.00,0.00,5.00,0,0,,,,,,4.26,on target,no sediment",
+    "grab,A2,A,placed,-17.0000000,-179.9999100,22.00,0.00,0.00,5.00,0,,,,,,,10.65,on target,not sieved",
+    "grab,A3,A,placed,-17.0100000,179.9999500,90.00,0.00,0.00,5.00,0,100,-1.444,2720.7,0.408,gravel,well sorted,1106.70,off target,",
+    "grab,B1,B,placed,-17.1010000,179.9000000,30.00,0.00,0.00,5.00,0,100,1.500,353.6,0.516,medium sand,moderately well sorted,110.67,on target,",
+    "grab,B2,B,placed,-17.0990000,179.9000000,32.00,0.00,0.00,5.00,0,100,1.500,353.6,0.516,medium sand,moderately well sorted,110.67,on target,",
+    "station,,A,placed,-17.0000000,-179.9999800,21.00,,,,,,,,,,,3.19,short by 2,0 of 3 grabs combined",
+    "station,,B,placed,-17.1000000,179.9000000,31.00,,,,,200,1.500,353.6,0.516,medium sand,moderately well sorted,0.00,complete,2 of 2 grabs combined; a grab landed over 100 m away",
+  ]
 }
 
 test "a stray grab's notes name the nearest station that it's on target for" with scenarios {
@@ -651,7 +592,8 @@ test "a stray grab's notes name the nearest station that it's on target for" wit
     G4,B,1780304657000,0.0011,0,20,crane
     """
 
-  sieve_rows = """
+  sieve_file = """
+    {full_stack}
     G1,0,0,0,0,0,0,10,70,20
     G3,0,0,0,10,80,10,0,0,0
     G4,0,0,0,10,80,10,0,0,0
@@ -666,85 +608,73 @@ test "a stray grab's notes name the nearest station that it's on target for" wit
     E,0.002,0.0001,20,1
     """
 
-  motion_rows = "1780304657000,0,0,0"
-  arm_rows = "crane,all,0,0,5"
-  with_survey(() => {
-    result = run_planned(release_rows, motion_rows, arm_rows, sieve_rows, plan_rows)
-    expect result.stderr
-      == "grabmap: placed 4 of 4 grabs\ngrabmap: 1 of 6 planned stations complete\n"
-    expect result.stdout.lines()[1..] == [
-      "grab,G1,A,placed,0.0011000,0.0000000,20.00,0.00,0.00,5.00,0,100,4.862,34.4,1.265,mud,poorly sorted,121.63,off target,over 5% on the top sieve or in the pan; on target for B",
-      "grab,G2,b,placed,0.0010000,0.0000000,20.00,0.00,0.00,5.00,0,,,,,,,,unplanned,not sieved; on target for B",
-      "grab,G3,A,placed,0.0020000,0.0000000,20.00,0.00,0.00,5.00,0,100,1.500,353.6,0.516,medium sand,moderately well sorted,221.15,off target,on target for W",
-      "grab,G4,B,placed,0.0011000,0.0000000,20.00,0.00,0.00,5.00,0,100,1.500,353.6,0.516,medium sand,moderately well sorted,11.06,on target,",
-      "station,,A,unplaced,,,,,,,,,,,,,,,short by 1,no grab landed on target",
-      "station,,b,placed,0.0010000,0.0000000,20.00,,,,,,,,,,,,unplanned,0 of 1 grab combined",
-      "station,,B,placed,0.0011000,0.0000000,20.00,,,,,100,1.500,353.6,0.516,medium sand,moderately well sorted,11.06,complete,1 of 1 grab combined",
-      "station,,WIDE,unplaced,,,,,,,,,,,,,,,short by 1,no grab was released",
-      "station,,TIGHT,unplaced,,,,,,,,,,,,,,,short by 1,no grab was released",
-      "station,,W,unplaced,,,,,,,,,,,,,,,short by 1,no grab was released",
-      "station,,E,unplaced,,,,,,,,,,,,,,,short by 1,no grab was released",
-    ]
-  })
+  result = run_survey(Files.of(release_rows, level_ship, plumb_boom, sieve_file, plan_rows))
+  expect result.stderr
+    == "grabmap: placed 4 of 4 grabs\ngrabmap: 1 of 6 planned stations complete\n"
+  expect result.rows_with_plan() == [
+    "grab,G1,A,placed,0.0011000,0.0000000,20.00,0.00,0.00,5.00,0,100,4.862,34.4,1.265,mud,poorly sorted,121.63,off target,over 5% on the top sieve or in the pan; on target for B",
+    "grab,G2,b,placed,0.0010000,0.0000000,20.00,0.00,0.00,5.00,0,,,,,,,,unplanned,not sieved; on target for B",
+    "grab,G3,A,placed,0.0020000,0.0000000,20.00,0.00,0.00,5.00,0,100,1.500,353.6,0.516,medium sand,moderately well sorted,221.15,off target,on target for W",
+    "grab,G4,B,placed,0.0011000,0.0000000,20.00,0.00,0.00,5.00,0,100,1.500,353.6,0.516,medium sand,moderately well sorted,11.06,on target,",
+    "station,,A,unplaced,,,,,,,,,,,,,,,short by 1,no grab landed on target",
+    "station,,b,placed,0.0010000,0.0000000,20.00,,,,,,,,,,,,unplanned,0 of 1 grab combined",
+    "station,,B,placed,0.0011000,0.0000000,20.00,,,,,100,1.500,353.6,0.516,medium sand,moderately well sorted,11.06,complete,1 of 1 grab combined",
+    "station,,WIDE,unplaced,,,,,,,,,,,,,,,short by 1,no grab was released",
+    "station,,TIGHT,unplaced,,,,,,,,,,,,,,,short by 1,no grab was released",
+    "station,,W,unplaced,,,,,,,,,,,,,,,short by 1,no grab was released",
+    "station,,E,unplaced,,,,,,,,,,,,,,,short by 1,no grab was released",
+  ]
 }
 
 test "a plan with no rows leaves every station unplanned" with scenarios {
-  with_survey(() => {
-    write_file("p.csv", plan_header)
-    result = run_command("{command} --plan p.csv")
-    expect result.stdout.count(",,unplanned,") == 6
-    expect result.stderr.ends_with("grabmap: 0 of 0 planned stations complete\n")
-  })
+  result = run_survey(Files { ..mixed_survey, plan: plan_header })
+  expect result.stdout.count(",,unplanned,") == 6
+  expect result.stderr.ends_with("grabmap: 0 of 0 planned stations complete\n")
 }
 
-table InputFile | path: Str {
-  release_log   | "r.csv"
-  motion_log    | "m.csv"
-  lever_arms    | "a.csv"
-  sieving       | "s.csv"
-  survey_plan   | "p.csv"
-}
+type InputFile = release_log | motion_log | lever_arms | sieving | survey_plan
 
 // Changes one byte of a file to another that CSV numbers use, or cuts the file off there.
+fn damage(text: Str, position: u16, choice: u8?) -> Text {
+  at = Int(position) % text.size
+  n = choice else return text[..at]
+  replacements = "09-.e,\" \n"
+  "{text[..at]}{Char(replacements[Int(n) % replacements.size])}{text[at + 1..]}"
+}
+
 test "a damaged file is mapped or refused, and never crashes" (
   file: InputFile,
   position: u16,
   choice: u8?,
   has_plan: Bool,
 ) with scenarios {
-  with_survey(() => {
-    write_file("p.csv", "{plan_header}\nA,0.0,0.0,7.5,2\nB,0,1,100,1\nD,0,2,20,3\n")
-    var bytes = (read_file("{file.path}") else panic("the survey has that file")).into_bytes()
-    at = Int(position) % bytes.size
-    replacements = "09-.e,\" \n"
-    if choice is some(n) {
-      bytes[at] = replacements[Int(n) % replacements.size]
-    } else {
-      bytes.truncate(at)
-    }
+  var survey = mixed_survey
+  var plan = "{plan_header}\nA,0.0,0.0,7.5,2\nB,0,1,100,1\nD,0,2,20,3\n"
+  match file {
+    :release_log => survey.releases = damage(survey.releases, position, choice)
+    :motion_log => survey.motion = damage(survey.motion, position, choice)
+    :lever_arms => survey.arms = damage(survey.arms, position, choice)
+    :sieving => survey.sieves = damage(survey.sieves, position, choice)
+    :survey_plan => plan = damage(plan, position, choice)
+  }
 
-    write_file("{file.path}", bytes)
+  if has_plan or file == :survey_plan { survey.plan = plan }
 
-    result =
-      run_command(if has_plan or file == :survey_plan { "{command} --plan p.csv" } else { command })
-    if result.exit_code == 0 {
-      expect not result.stdout.contains("NaN") and not saved_map().contains("NaN")
-    } else {
-      expect result.exit_code == 1 and result.stdout == "" and result.stderr.contains(".csv: line ")
-    }
-  })
+  result = run_survey(survey)
+  if result.exit_code == 0 {
+    expect not result.stdout.contains("NaN") and not result.saved_map().contains("NaN")
+  } else {
+    expect result.exit_code == 1 and result.stdout == "" and result.stderr.contains(".csv: line ")
+  }
 }
 
-// Sets up a survey with a swinging boom. Its grabs are sieved as two sands by turns.
-fn write_swinging_survey(release_rows: Str, motion_rows: Str) {
+// A survey whose boom reaches out over the side. Its grabs are sieved as two sands by turns.
+fn swinging_survey(release_rows: Str, motion_rows: Str) -> Files {
   sands = ["0,2,10,30,40,12,4,1,1", "0,0,3,12,36,34,10,4,1"]
-  var sieve_file = "grab,4000,2000,1000,500,250,125,63,32,pan\n"
-  for at, row in release_rows.lines() { sieve_file.add("{row.cut(',').0},{sands[at % 2]}\n") }
+  var sieves = "{full_stack}\n"
+  for at, row in release_rows.lines() { sieves.add("{row.cut(',').0},{sands[at % 2]}\n") }
 
-  write_file("r.csv", "grab,station,time,latitude,longitude,depth_m,boom\n{release_rows}\n")
-  write_file("m.csv", "time,heading,pitch,roll\n{motion_rows}\n")
-  write_file("a.csv", "boom,leg,forward_m,starboard_m,down_m\ncrane,all,-12,6,9.5\n")
-  write_file("s.csv", sieve_file)
+  Files.of(release_rows, motion_rows, "crane,all,-12,6,9.5", sieves)
 }
 
 test "rows between the gyro's reports take its last heading, and keep their own times"
@@ -765,20 +695,16 @@ test "rows between the gyro's reports take its last heading, and keep their own 
     1780304657250,,3.5,7
     """
 
-  with_survey(() => {
-    write_swinging_survey(release_rows, motion_rows)
-    result = run_command(command)
-    expect result.exit_code == 0
-    expect result.stderr
-      == "grabmap: 4 motion rows had missing readings\ngrabmap: placed 4 of 4 grabs\n"
-    expect result.stdout.lines()[1..] == [
-      "grab,A1,A,placed,56.4599507,-5.4801904,20.00,-5.49,-11.74,10.11,-10,100,1.167,445.3,1.106,medium sand,poorly sorted,",
-      "grab,A2,A,placed,56.4599538,-5.4801874,20.00,-5.15,-11.55,10.50,-10,100,1.990,251.7,1.065,medium sand,poorly sorted,",
-      "grab,A3,A,placed,56.4599538,-5.4801874,20.00,-5.15,-11.55,10.50,-25,100,1.167,445.3,1.106,medium sand,poorly sorted,",
-      "grab,A4,A,placed,56.4599641,-5.4801892,20.00,-3.99,-11.66,10.87,10,100,1.990,251.7,1.065,medium sand,poorly sorted,",
-      "station,,A,placed,56.4599556,-5.4801886,20.00,,,,,400,1.577,335.2,1.220,medium sand,poorly sorted,4 of 4 grabs combined",
-    ]
-  })
+  result = run_survey(swinging_survey(release_rows, motion_rows))
+  expect result.stderr
+    == "grabmap: 4 motion rows had missing readings\ngrabmap: placed 4 of 4 grabs\n"
+  expect result.rows() == [
+    "grab,A1,A,placed,56.4599507,-5.4801904,20.00,-5.49,-11.74,10.11,-10,100,1.167,445.3,1.106,medium sand,poorly sorted,",
+    "grab,A2,A,placed,56.4599538,-5.4801874,20.00,-5.15,-11.55,10.50,-10,100,1.990,251.7,1.065,medium sand,poorly sorted,",
+    "grab,A3,A,placed,56.4599538,-5.4801874,20.00,-5.15,-11.55,10.50,-25,100,1.167,445.3,1.106,medium sand,poorly sorted,",
+    "grab,A4,A,placed,56.4599641,-5.4801892,20.00,-3.99,-11.66,10.87,10,100,1.990,251.7,1.065,medium sand,poorly sorted,",
+    "station,,A,placed,56.4599556,-5.4801886,20.00,,,,,400,1.577,335.2,1.220,medium sand,poorly sorted,4 of 4 grabs combined",
+  ]
 }
 
 test "heading, pitch and roll are each filled on their own, whether blank or NaN" with scenarios {
@@ -796,19 +722,15 @@ test "heading, pitch and roll are each filled on their own, whether blank or NaN
     1780304657250,,NaN,6
     """
 
-  with_survey(() => {
-    write_swinging_survey(release_rows, motion_rows)
-    result = run_command(command)
-    expect result.exit_code == 0
-    expect result.stderr
-      == "grabmap: 4 motion rows had missing readings\ngrabmap: placed 2 of 2 grabs\n"
-    expect result.stdout.lines()[1..] == [
-      "grab,A1,A,placed,56.4598845,-5.4800176,20.00,-12.86,-1.08,10.18,0,100,1.167,445.3,1.106,medium sand,poorly sorted,",
-      "grab,B1,B,placed,56.4608922,-5.4799193,20.00,-12.00,4.97,10.08,-10,100,1.990,251.7,1.065,medium sand,poorly sorted,",
-      "station,,A,placed,56.4598845,-5.4800176,20.00,,,,,100,1.167,445.3,1.106,medium sand,poorly sorted,1 of 1 grab combined",
-      "station,,B,placed,56.4608922,-5.4799193,20.00,,,,,100,1.990,251.7,1.065,medium sand,poorly sorted,1 of 1 grab combined",
-    ]
-  })
+  result = run_survey(swinging_survey(release_rows, motion_rows))
+  expect result.stderr
+    == "grabmap: 4 motion rows had missing readings\ngrabmap: placed 2 of 2 grabs\n"
+  expect result.rows() == [
+    "grab,A1,A,placed,56.4598845,-5.4800176,20.00,-12.86,-1.08,10.18,0,100,1.167,445.3,1.106,medium sand,poorly sorted,",
+    "grab,B1,B,placed,56.4608922,-5.4799193,20.00,-12.00,4.97,10.08,-10,100,1.990,251.7,1.065,medium sand,poorly sorted,",
+    "station,,A,placed,56.4598845,-5.4800176,20.00,,,,,100,1.167,445.3,1.106,medium sand,poorly sorted,1 of 1 grab combined",
+    "station,,B,placed,56.4608922,-5.4799193,20.00,,,,,100,1.990,251.7,1.065,medium sand,poorly sorted,1 of 1 grab combined",
+  ]
 }
 
 test "a reading is filled from earlier in time, wherever that is in the file" with scenarios {
@@ -825,18 +747,14 @@ test "a reading is filled from earlier in time, wherever that is in the file" wi
     1780304657300,,,-5
     """
 
-  with_survey(() => {
-    write_swinging_survey(release_rows, motion_rows)
-    result = run_command(command)
-    expect result.exit_code == 0
-    expect result.stderr
-      == "grabmap: 2 motion rows had missing readings\ngrabmap: placed 2 of 2 grabs\n"
-    expect result.stdout.lines()[1..] == [
-      "grab,A1,A,placed,56.4601062,-5.4800946,20.00,11.83,-5.83,9.81,0,100,1.167,445.3,1.106,medium sand,poorly sorted,",
-      "grab,A2,A,placed,56.4601247,-5.4800355,20.00,13.89,-2.19,8.52,0,100,1.990,251.7,1.065,medium sand,poorly sorted,",
-      "station,,A,placed,56.4601155,-5.4800650,20.00,,,,,200,1.577,335.2,1.220,medium sand,poorly sorted,2 of 2 grabs combined",
-    ]
-  })
+  result = run_survey(swinging_survey(release_rows, motion_rows))
+  expect result.stderr
+    == "grabmap: 2 motion rows had missing readings\ngrabmap: placed 2 of 2 grabs\n"
+  expect result.rows() == [
+    "grab,A1,A,placed,56.4601062,-5.4800946,20.00,11.83,-5.83,9.81,0,100,1.167,445.3,1.106,medium sand,poorly sorted,",
+    "grab,A2,A,placed,56.4601247,-5.4800355,20.00,13.89,-2.19,8.52,0,100,1.990,251.7,1.065,medium sand,poorly sorted,",
+    "station,,A,placed,56.4601155,-5.4800650,20.00,,,,,200,1.577,335.2,1.220,medium sand,poorly sorted,2 of 2 grabs combined",
+  ]
 }
 
 test "of rows with the same time, the first fills that time and the last fills a later one"
@@ -854,28 +772,22 @@ test "of rows with the same time, the first fills that time and the last fills a
     1780304657150,,,-6
     """
 
-  with_survey(() => {
-    write_swinging_survey(release_rows, motion_rows)
-    result = run_command(command)
-    expect result.exit_code == 0
-    expect result.stderr
-      == "grabmap: 4 motion rows had missing readings\ngrabmap: placed 2 of 2 grabs\n"
-    expect result.stdout.lines()[1..] == [
-      "grab,A1,A,placed,56.4598848,-5.4799809,20.00,-12.83,1.18,10.21,0,100,1.167,445.3,1.106,medium sand,poorly sorted,",
-      "grab,A2,A,placed,56.4598812,-5.4799755,20.00,-13.23,1.51,9.64,0,100,1.990,251.7,1.065,medium sand,poorly sorted,",
-      "station,,A,placed,56.4598830,-5.4799782,20.00,,,,,200,1.577,335.2,1.220,medium sand,poorly sorted,2 of 2 grabs combined",
-    ]
-  })
+  result = run_survey(swinging_survey(release_rows, motion_rows))
+  expect result.stderr
+    == "grabmap: 4 motion rows had missing readings\ngrabmap: placed 2 of 2 grabs\n"
+  expect result.rows() == [
+    "grab,A1,A,placed,56.4598848,-5.4799809,20.00,-12.83,1.18,10.21,0,100,1.167,445.3,1.106,medium sand,poorly sorted,",
+    "grab,A2,A,placed,56.4598812,-5.4799755,20.00,-13.23,1.51,9.64,0,100,1.990,251.7,1.065,medium sand,poorly sorted,",
+    "station,,A,placed,56.4598830,-5.4799782,20.00,,,,,200,1.577,335.2,1.220,medium sand,poorly sorted,2 of 2 grabs combined",
+  ]
 }
 
 test "a roll that's logged at the release is used, whichever sensor's row is first" with scenarios {
   at_release =
     each("1780304657000,90,,\n1780304657000,,0,10", "1780304657000,,0,10\n1780304657000,90,,")
 
-  with_survey(() => {
-    write_swinging_survey(one_release, "1780304656600,90,0,0\n{at_release}")
-    expect run_command(command).stdout.contains(",20.00,-4.26,-12.00,10.40,0,")
-  })
+  survey = swinging_survey(one_release, "1780304656600,90,0,0\n{at_release}")
+  expect run_survey(survey).stdout.contains(",20.00,-4.26,-12.00,10.40,0,")
 }
 
 test "a log may have a row for each sensor, in any order and from its very start" with scenarios {
@@ -895,20 +807,16 @@ test "a log may have a row for each sensor, in any order and from its very start
     1780304657200,99,,
     """
 
-  with_survey(() => {
-    write_swinging_survey(release_rows, motion_rows)
-    result = run_command(command)
-    expect result.exit_code == 0
-    expect result.stderr
-      == "grabmap: 7 motion rows had missing readings\ngrabmap: placed 3 of 3 grabs\n"
-    expect result.stdout.lines()[1..] == [
-      "grab,A1,A,placed,56.1999617,-5.4801933,20.00,-4.26,-12.00,10.40,0,100,1.167,445.3,1.106,medium sand,poorly sorted,",
-      "grab,A2,A,placed,56.1999710,-5.4801926,20.00,-3.23,-11.96,10.81,0,100,1.990,251.7,1.065,medium sand,poorly sorted,",
-      "grab,B1,B,placed,56.2009461,-5.4801933,20.00,-6.00,-12.00,9.50,0,100,1.167,445.3,1.106,medium sand,poorly sorted,",
-      "station,,A,placed,56.1999664,-5.4801930,20.00,,,,,200,1.577,335.2,1.220,medium sand,poorly sorted,2 of 2 grabs combined",
-      "station,,B,placed,56.2009461,-5.4801933,20.00,,,,,100,1.167,445.3,1.106,medium sand,poorly sorted,1 of 1 grab combined",
-    ]
-  })
+  result = run_survey(swinging_survey(release_rows, motion_rows))
+  expect result.stderr
+    == "grabmap: 7 motion rows had missing readings\ngrabmap: placed 3 of 3 grabs\n"
+  expect result.rows() == [
+    "grab,A1,A,placed,56.1999617,-5.4801933,20.00,-4.26,-12.00,10.40,0,100,1.167,445.3,1.106,medium sand,poorly sorted,",
+    "grab,A2,A,placed,56.1999710,-5.4801926,20.00,-3.23,-11.96,10.81,0,100,1.990,251.7,1.065,medium sand,poorly sorted,",
+    "grab,B1,B,placed,56.2009461,-5.4801933,20.00,-6.00,-12.00,9.50,0,100,1.167,445.3,1.106,medium sand,poorly sorted,",
+    "station,,A,placed,56.1999664,-5.4801930,20.00,,,,,200,1.577,335.2,1.220,medium sand,poorly sorted,2 of 2 grabs combined",
+    "station,,B,placed,56.2009461,-5.4801933,20.00,,,,,100,1.167,445.3,1.106,medium sand,poorly sorted,1 of 1 grab combined",
+  ]
 }
 
 test "a row that can't be filled is passed over, but its readings fill later rows" with scenarios {
@@ -925,19 +833,15 @@ test "a row that can't be filled is passed over, but its readings fill later row
     1780304657150,,2,5
     """
 
-  with_survey(() => {
-    write_swinging_survey(release_rows, motion_rows)
-    result = run_command(command)
-    expect result.exit_code == 0
-    expect result.stderr
-      == "grabmap: 4 motion rows had missing readings\ngrabmap: placed 2 of 3 grabs\n"
-    expect result.stdout.lines()[1..] == [
-      "grab,A1,A,unplaced,,,,,,,,100,1.167,445.3,1.106,medium sand,poorly sorted,no motion record within the allowed gap",
-      "grab,A2,A,placed,56.4600597,-5.4798133,20.00,6.65,11.51,9.67,100,100,1.990,251.7,1.065,medium sand,poorly sorted,",
-      "grab,A3,A,placed,56.4600462,-5.4798111,20.00,5.15,11.64,10.40,-10,100,1.167,445.3,1.106,medium sand,poorly sorted,",
-      "station,,A,placed,56.4600530,-5.4798122,20.00,,,,,200,1.577,335.2,1.220,medium sand,poorly sorted,2 of 3 grabs combined",
-    ]
-  })
+  result = run_survey(swinging_survey(release_rows, motion_rows))
+  expect result.stderr
+    == "grabmap: 4 motion rows had missing readings\ngrabmap: placed 2 of 3 grabs\n"
+  expect result.rows() == [
+    "grab,A1,A,unplaced,,,,,,,,100,1.167,445.3,1.106,medium sand,poorly sorted,no motion record within the allowed gap",
+    "grab,A2,A,placed,56.4600597,-5.4798133,20.00,6.65,11.51,9.67,100,100,1.990,251.7,1.065,medium sand,poorly sorted,",
+    "grab,A3,A,placed,56.4600462,-5.4798111,20.00,5.15,11.64,10.40,-10,100,1.167,445.3,1.106,medium sand,poorly sorted,",
+    "station,,A,placed,56.4600530,-5.4798122,20.00,,,,,200,1.577,335.2,1.220,medium sand,poorly sorted,2 of 3 grabs combined",
+  ]
 }
 
 test "a NaN an hour from any release doesn't stop a survey that has a plan" with scenarios {
@@ -955,22 +859,18 @@ test "a NaN an hour from any release doesn't stop a survey that has a plan" with
     1780308257050,11,NaN,0
     """
 
-  with_survey(() => {
-    write_swinging_survey(release_rows, motion_rows)
-    write_file("p.csv", "{plan_header}\nA,56.460107,-5.480097,5,2\n")
-    result = run_command("{command} --plan p.csv")
-    expect result.exit_code == 0
-    expect result.stderr
-      == "grabmap: 3 motion rows had missing readings\ngrabmap: placed 2 of 2 grabs\ngrabmap: 1 of 1 planned station complete\n"
-    expect result.stdout.lines()[1..] == [
-      "grab,A1,A,placed,56.4601062,-5.4800919,20.00,11.83,-5.66,9.91,0,100,1.167,445.3,1.106,medium sand,poorly sorted,0.33,on target,",
-      "grab,A2,A,placed,56.4601111,-5.4800957,20.00,12.37,-5.90,9.07,0,100,1.990,251.7,1.065,medium sand,poorly sorted,0.47,on target,",
-      "station,,A,placed,56.4601087,-5.4800938,20.00,,,,,200,1.577,335.2,1.220,medium sand,poorly sorted,0.27,complete,2 of 2 grabs combined",
-    ]
-  })
+  survey = swinging_survey(release_rows, motion_rows)
+  result = run_survey(survey.with_plan("A,56.460107,-5.480097,5,2"))
+  expect result.stderr
+    == "grabmap: 3 motion rows had missing readings\ngrabmap: placed 2 of 2 grabs\ngrabmap: 1 of 1 planned station complete\n"
+  expect result.rows_with_plan() == [
+    "grab,A1,A,placed,56.4601062,-5.4800919,20.00,11.83,-5.66,9.91,0,100,1.167,445.3,1.106,medium sand,poorly sorted,0.33,on target,",
+    "grab,A2,A,placed,56.4601111,-5.4800957,20.00,12.37,-5.90,9.07,0,100,1.990,251.7,1.065,medium sand,poorly sorted,0.47,on target,",
+    "station,,A,placed,56.4601087,-5.4800938,20.00,,,,,200,1.577,335.2,1.220,medium sand,poorly sorted,0.27,complete,2 of 2 grabs combined",
+  ]
 }
 
-test "a blank time or a number out of range still stops the run" with scenarios {
+test "a blank time or a motion reading that's out of range stops the run" with scenarios {
   (row, message) = each(
     (
       ",91,3,4",
@@ -979,30 +879,24 @@ test "a blank time or a number out of range still stops the run" with scenarios 
     ("1780304657100,91,-999,4", `pitch: expected a number from -90 to 90, but found "-999"`),
   )
 
-  with_survey(() => {
-    write_swinging_survey(one_release, "1780304657000,90,1,2\n1780304657050,,1,2\n{row}")
-    expect run_command(command)
-      == CommandResult { exit_code: 1, stderr: "grabmap: m.csv: line 4: column {message}\n" }
-  })
+  survey = swinging_survey(one_release, "1780304657000,90,1,2\n1780304657050,,1,2\n{row}")
+  expect run_survey(survey) == Run.refused("m.csv: line 4: column {message}")
 }
 
 test "a grab isn't placed by a gyro that stopped a minute before, unless the gap allows it"
     with scenarios {
-  with_survey(() => {
-    write_swinging_survey(one_release, "1780304597000,90,1,2\n1780304657000,,0,0")
-    expect run_command(command).stdout.lines()[1]
-      == "grab,A1,A,unplaced,,,,,,,,100,1.167,445.3,1.106,medium sand,poorly sorted,no motion record within the allowed gap"
-    expect saved_map().contains("No grab could be placed.")
-    expect run_command("{command} --max-gap 1m").stdout.contains(",20.00,-6.00,-12.00,9.50,0,")
-  })
+  survey = swinging_survey(one_release, "1780304597000,90,1,2\n1780304657000,,0,0")
+  result = run_survey(survey)
+  expect result.rows()[0]
+    == "grab,A1,A,unplaced,,,,,,,,100,1.167,445.3,1.106,medium sand,poorly sorted,no motion record within the allowed gap"
+  expect result.saved_map().contains("No grab could be placed.")
+  expect run_survey(survey, "--max-gap 1m").stdout.contains(",20.00,-6.00,-12.00,9.50,0,")
 }
 
 test "a row counts once however much it lacks, and a row of empty cells doesn't" with scenarios {
-  with_survey(() => {
-    write_swinging_survey(one_release, "{level_ship}\n,,,\n1780304657050,,NaN,")
-    expect run_command(command).stderr
-      == "grabmap: 1 motion row had missing readings\ngrabmap: placed 1 of 1 grab\n"
-  })
+  survey = swinging_survey(one_release, "{level_ship}\n,,,\n1780304657050,,NaN,")
+  expect run_survey(survey).stderr
+    == "grabmap: 1 motion row had missing readings\ngrabmap: placed 1 of 1 grab\n"
 }
 
 const ditto_message =
@@ -1024,13 +918,8 @@ test "ditto marks among the releases stop the run, at the first of them" with sc
     A3,",A,1780304657000,56.4593,-5.48,22,crane
     """
 
-  with_survey(() => {
-    write_swinging_survey(three_releases, swinging_ship)
-    write_file("r.csv", release_file)
-    expect run_command(command)
-      == CommandResult { exit_code: 1, stderr: "grabmap: r.csv: line 3: {ditto_message}\n" }
-    expect read_file("map.svg") is none
-  })
+  survey = Files { ..swinging_survey(three_releases, swinging_ship), releases: release_file }
+  expect run_survey(survey) == Run.refused("r.csv: line 3: {ditto_message}")
 }
 
 test "ditto marks in the plan's last column stop the run" with scenarios {
@@ -1042,30 +931,23 @@ test "ditto marks in the plan's last column stop the run" with scenarios {
 
     """
 
-  with_survey(() => {
-    write_swinging_survey(one_release, swinging_ship)
-    write_file("p.csv", plan_file)
-    expect run_command("{command} --plan p.csv")
-      == CommandResult { exit_code: 1, stderr: "grabmap: p.csv: line 3: {ditto_message}\n" }
-    expect read_file("map.svg") is none
-  })
+  expect run_survey(Files { ..swinging_survey(one_release, swinging_ship), plan: plan_file })
+    == Run.refused("p.csv: line 3: {ditto_message}")
 }
 
-test "other quoted remarks are read, even over several lines or after a comma" with scenarios {
+test "quoted remarks that aren't ditto marks are read, even over several lines or after a comma"
+    with scenarios {
   remarks = ["\"shell,\nthen mud\"", `""""`, `", as above"`]
   var release_file = "grab,station,time,latitude,longitude,depth_m,boom,remarks\n"
   for at, row in three_releases.lines() { release_file.add("{row},{remarks[at]}\n") }
 
-  with_survey(() => {
-    write_swinging_survey(three_releases, swinging_ship)
-    write_file("r.csv", release_file)
-    expect run_command(command).stdout.lines()[1..] == [
-      "grab,A1,A,placed,56.4599461,-5.4801946,20.00,-6.00,-12.00,9.50,0,100,1.167,445.3,1.106,medium sand,poorly sorted,",
-      "grab,A2,A,placed,56.4594461,-5.4801946,21.00,-6.00,-12.00,9.50,0,100,1.990,251.7,1.065,medium sand,poorly sorted,",
-      "grab,A3,A,placed,56.4592461,-5.4801946,22.00,-6.00,-12.00,9.50,0,100,1.167,445.3,1.106,medium sand,poorly sorted,",
-      "station,,A,placed,56.4595461,-5.4801946,21.00,,,,,300,1.456,364.5,1.220,medium sand,poorly sorted,3 of 3 grabs combined",
-    ]
-  })
+  survey = Files { ..swinging_survey(three_releases, swinging_ship), releases: release_file }
+  expect run_survey(survey).rows() == [
+    "grab,A1,A,placed,56.4599461,-5.4801946,20.00,-6.00,-12.00,9.50,0,100,1.167,445.3,1.106,medium sand,poorly sorted,",
+    "grab,A2,A,placed,56.4594461,-5.4801946,21.00,-6.00,-12.00,9.50,0,100,1.990,251.7,1.065,medium sand,poorly sorted,",
+    "grab,A3,A,placed,56.4592461,-5.4801946,22.00,-6.00,-12.00,9.50,0,100,1.167,445.3,1.106,medium sand,poorly sorted,",
+    "station,,A,placed,56.4595461,-5.4801946,21.00,,,,,300,1.456,364.5,1.220,medium sand,poorly sorted,3 of 3 grabs combined",
+  ]
 }
 
 test "a sounder's 0 or 9999 is no depth, and isn't averaged into a station's" with scenarios {
@@ -1080,7 +962,7 @@ test "a sounder's 0 or 9999 is no depth, and isn't averaged into a station's" wi
     """
 
   sieve_file = """
-    grab,4000,2000,1000,500,250,125,63,32,pan
+    {full_stack}
     A1,0,2,10,30,40,12,4,1,1
     A2,0,0,3,12,36,34,10,4,1
     A3,0,0,3,12,36,34,10,4,1
@@ -1090,23 +972,18 @@ test "a sounder's 0 or 9999 is no depth, and isn't averaged into a station's" wi
     D1,0,2,10,30,40,12,4,1,1
     """
 
-  with_survey(() => {
-    write_swinging_survey(release_rows, swinging_ship)
-    write_file("s.csv", sieve_file)
-    result = run_command(command)
-    expect result.exit_code == 0
-    expect result.stdout.lines()[1..] == [
-      "grab,A1,A,placed,56.4599461,-5.4801946,40.00,-6.00,-12.00,9.50,0,100,1.167,445.3,1.106,medium sand,poorly sorted,",
-      "grab,A2,A,unplaced,,,,,,,,100,1.990,251.7,1.065,medium sand,poorly sorted,no depth",
-      "grab,A3,A,unplaced,,,,,,,,100,1.990,251.7,1.065,medium sand,poorly sorted,no depth",
-      "grab,B1,B,unplaced,,,,,,,,100,1.167,445.3,1.106,medium sand,poorly sorted,no depth",
-      "grab,B2,B,unplaced,,,,,,,,100,1.167,445.3,1.106,medium sand,poorly sorted,no depth",
-      "grab,C1,C,placed,56.4579461,-5.4801946,0.01,-6.00,-12.00,9.50,0,100,1.167,445.3,1.106,medium sand,poorly sorted,",
-      "grab,D1,D,placed,56.4569461,-5.4801946,9998.90,-6.00,-12.00,9.50,0,100,1.167,445.3,1.106,medium sand,poorly sorted,",
-      "station,,A,placed,56.4599461,-5.4801946,40.00,,,,,100,1.167,445.3,1.106,medium sand,poorly sorted,1 of 3 grabs combined",
-      "station,,B,unplaced,,,,,,,,,,,,,,no grab was placed",
-      "station,,C,placed,56.4579461,-5.4801946,0.01,,,,,100,1.167,445.3,1.106,medium sand,poorly sorted,1 of 1 grab combined",
-      "station,,D,placed,56.4569461,-5.4801946,9998.90,,,,,100,1.167,445.3,1.106,medium sand,poorly sorted,1 of 1 grab combined",
-    ]
-  })
+  result = run_survey(Files { ..swinging_survey(release_rows, swinging_ship), sieves: sieve_file })
+  expect result.rows() == [
+    "grab,A1,A,placed,56.4599461,-5.4801946,40.00,-6.00,-12.00,9.50,0,100,1.167,445.3,1.106,medium sand,poorly sorted,",
+    "grab,A2,A,unplaced,,,,,,,,100,1.990,251.7,1.065,medium sand,poorly sorted,no depth",
+    "grab,A3,A,unplaced,,,,,,,,100,1.990,251.7,1.065,medium sand,poorly sorted,no depth",
+    "grab,B1,B,unplaced,,,,,,,,100,1.167,445.3,1.106,medium sand,poorly sorted,no depth",
+    "grab,B2,B,unplaced,,,,,,,,100,1.167,445.3,1.106,medium sand,poorly sorted,no depth",
+    "grab,C1,C,placed,56.4579461,-5.4801946,0.01,-6.00,-12.00,9.50,0,100,1.167,445.3,1.106,medium sand,poorly sorted,",
+    "grab,D1,D,placed,56.4569461,-5.4801946,9998.90,-6.00,-12.00,9.50,0,100,1.167,445.3,1.106,medium sand,poorly sorted,",
+    "station,,A,placed,56.4599461,-5.4801946,40.00,,,,,100,1.167,445.3,1.106,medium sand,poorly sorted,1 of 3 grabs combined",
+    "station,,B,unplaced,,,,,,,,,,,,,,no grab was placed",
+    "station,,C,placed,56.4579461,-5.4801946,0.01,,,,,100,1.167,445.3,1.106,medium sand,poorly sorted,1 of 1 grab combined",
+    "station,,D,placed,56.4569461,-5.4801946,9998.90,,,,,100,1.167,445.3,1.106,medium sand,poorly sorted,1 of 1 grab combined",
+  ]
 }

@@ -12,13 +12,18 @@ pub data Files { releases: Text, motion: Text, arms: Text, sieves: Text, plan: T
 
 // Puts the usual header above each file's rows. The sieves bring their own, since stacks differ.
 pub fn Files.of(releases: Str, motion: Str, arms: Str, sieves: Str, plan: Str? = none) -> Files {
-  Files {
+  files = Files {
     releases: "{releases_header}\n{releases}\n",
     motion: "{motion_header}\n{motion}\n",
     arms: "{arms_header}\n{arms}\n",
     sieves,
-    plan: plan.map(rows => "{plan_header}\n{rows}\n"),
   }
+
+  if plan is some(rows) { files.with_plan(rows) } else { files }
+}
+
+pub fn Files.with_plan(self, rows: Str) -> Files {
+  Files { ..self, plan: "{plan_header}\n{rows}\n" }
 }
 
 // Works it out as the command does, with the default gap.
