@@ -125,7 +125,9 @@ test "the map never replaces the first of two motion logs" with scenarios {
 
 test "a map that can't be saved is reported" with scenarios {
   with_survey(mixed_survey, () => {
-    expect run_command(command.replace("map.svg", "no/map.svg")).exit_code == 3
+    result = run_command(command.replace("map.svg", "missing/map.svg"))
+    expect result.exit_code == 3 and result.stdout == ""
+    expect result.stderr.starts_with("grabmap: the map wasn't saved: ")
   })
 }
 

@@ -218,6 +218,25 @@ test "a grab isn't placed by a gyro that stopped a minute before, unless the gap
   expect run_survey(survey, "--max-gap 1m").stdout.contains(",20.00,-6.00,-12.00,9.50,0,")
 }
 
+test "a heading that's exactly the allowed gap old fills the row at the release" {
+  release = "A1,A,1780304657000,56.2,-5.48,20,crane"
+  survey = swinging_survey(release, "1780304655000,90,1,2\n1780304657000,,0,10")
+
+  by_default = run_survey(survey)
+  expect by_default.stderr.ends_with("grabmap: placed 0 of 1 grab\n")
+  expect by_default.rows() == [
+    "grab,A1,A,unplaced,,,,,,,,100,1.167,445.3,1.106,medium sand,poorly sorted,no motion record within the allowed gap",
+    "station,,A,unplaced,,,,,,,,,,,,,,no grab was placed",
+  ]
+
+  widened = run_survey(survey, "--max-gap 2s")
+  expect widened.stderr.ends_with("grabmap: placed 1 of 1 grab\n")
+  expect widened.rows() == [
+    "grab,A1,A,placed,56.1999617,-5.4801933,20.00,-4.26,-12.00,10.40,0,100,1.167,445.3,1.106,medium sand,poorly sorted,",
+    "station,,A,placed,56.1999617,-5.4801933,20.00,,,,,100,1.167,445.3,1.106,medium sand,poorly sorted,1 of 1 grab combined",
+  ]
+}
+
 test "a row counts once however much it lacks, and a row of empty cells doesn't" {
   survey = swinging_survey(one_release, "{level_ship}\n,,,\n1780304657050,,NaN,")
   expect run_survey(survey).stderr

@@ -1,6 +1,6 @@
 // What a plan adds to the table and the messages.
 import server/scenarios
-import ../helpers/samples { full_stack, level_ship, mixed_survey, plumb_boom }
+import ../helpers/samples { full_stack, level_ship, mixed_survey, plumb_boom, swinging_survey }
 import ../helpers/surveys { Files, plan_header }
 import ../main { run_survey }
 
@@ -22,6 +22,26 @@ test "a plan with no rows leaves every station unplanned" {
   result = run_survey(Files { ..mixed_survey, plan: plan_header })
   expect result.stdout.count(",,unplanned,") == 6
   expect result.stderr.ends_with("grabmap: 0 of 0 planned stations complete\n")
+}
+
+test "with an empty plan, an unplaced grab has no verdict, though its station does" {
+  release_rows = """
+    A1,A,1780304657000,56.09,-5.48,20,crane
+    A2,A,1780304657501,,,,crane
+    B1,B,1780304657000,56.09,,0,crane
+    """
+
+  sieves = "{full_stack}\nA1,0,2,10,30,40,12,4,1,1\nA2,0,0,3,12,36,34,10,4,1\n"
+  survey = Files { ..swinging_survey(release_rows, "1780304657000,90,0,10"), sieves }
+  result = run_survey(survey.with_plan(""))
+  expect result.stderr.ends_with("grabmap: 0 of 0 planned stations complete\n")
+  expect result.rows_with_plan() == [
+    "grab,A1,A,placed,56.0899617,-5.4801928,20.00,-4.26,-12.00,10.40,0,100,1.167,445.3,1.106,medium sand,poorly sorted,,unplanned,",
+    "grab,A2,A,unplaced,,,,,,,,100,1.990,251.7,1.065,medium sand,poorly sorted,,,no motion record within the allowed gap",
+    "grab,B1,B,unplaced,,,,,,,,,,,,,,,,no antenna fix; not sieved",
+    "station,,A,placed,56.0899617,-5.4801928,20.00,,,,,100,1.167,445.3,1.106,medium sand,poorly sorted,,unplanned,1 of 2 grabs combined",
+    "station,,B,unplaced,,,,,,,,,,,,,,,unplanned,no grab was placed",
+  ]
 }
 
 test "it's the landing that has to be on target, and not the antenna" {

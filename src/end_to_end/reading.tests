@@ -8,12 +8,61 @@ import ../main { Run, run_survey }
 
 with scenarios
 
+const three_releases = """
+  A1,A,1780304657000,56.46,-5.48,20,crane
+  A2,A,1780304657000,56.4595,-5.48,21,crane
+  A3,A,1780304657000,56.4593,-5.48,22,crane
+  """
+
+test "a spreadsheet's export is read, with its own order, case, spaces and empty rows" {
+  releases = """
+    \u{feff},,,,,,,
+    Boom, Depth_m ,Remarks,Longitude,Latitude,TIME,Station,Grab
+    crane,20,calm,-5.48,56.09,1780304657000,"Bay, north", G1{" "}
+    ,,,,,,,
+    crane,23,,-5.4801,56.09,1780304657000,"Bay, north",G2
+
+    """
+
+  sieves = """
+    Pan,32,63,125,250,500,1000,2000,4000,Grab
+    1,4,10,34,36,12,3,0,0,G2
+    1,1,4,12,40,30,10,2,0,G1
+
+    """
+
+  survey = Files {
+    ..swinging_survey("", "1780304657000,90,0,10"),
+    releases: releases.replace("\n", "\r\n"),
+    sieves: sieves.replace("\n", "\r\n"),
+  }
+
+  expect run_survey(survey).rows() == [
+    `grab,G1,"Bay, north",placed,56.0899617,-5.4801928,20.00,-4.26,-12.00,10.40,0,100,1.167,445.3,1.106,medium sand,poorly sorted,`,
+    `grab,G2,"Bay, north",placed,56.0899617,-5.4802928,23.00,-4.26,-12.00,10.40,0,100,1.990,251.7,1.065,medium sand,poorly sorted,`,
+    `station,,"Bay, north",placed,56.0899617,-5.4802428,21.50,,,,,200,1.577,335.2,1.220,medium sand,poorly sorted,2 of 2 grabs combined`,
+  ]
+}
+
 test "a mistake in a file is reported, and nothing is printed or saved" {
   expect run_survey(Files { ..mixed_survey, sieves: "grab,63,pan\nA1,1,1\nA1,2,2\n" })
     == Run.refused("s.csv: line 3: grab A1 is listed twice")
 
   expect run_survey(Files { ..mixed_survey, sieves: "grab,63,pan\nA1,1000000000,1\nA2,2,2\n" })
     == Run.refused("station A has over a billion grams in one size class")
+}
+
+test "replicates that are a microgram over the limit stop the run" {
+  sieves = "grab,500,250,pan\nA1,0,1000000000,0\nA2,0,0.000001,0\n"
+  expect run_survey(Files { ..swinging_survey(three_releases, swinging_ship), sieves })
+    == Run.refused("station A has over a billion grams in one size class")
+}
+
+test "a boom's name has to match in case too" {
+  release_rows = "{one_release}\nA2,A,1780304657000,56.2,-5.48,20,Crane"
+  expect run_survey(swinging_survey(release_rows, swinging_ship)) == Run.refused(
+    `r.csv: line 3: column boom: expected a boom in the lever arms, but found "Crane"`
+  )
 }
 
 test "a mistake in the plan is reported, and nothing is printed or saved" {
@@ -124,12 +173,6 @@ test "a sounder's 0 or 9999 is no depth, and isn't averaged into a station's" {
 
 const ditto_message =
   "a quoted cell runs over several lines, and its opening quote looks like a ditto mark"
-
-const three_releases = """
-  A1,A,1780304657000,56.46,-5.48,20,crane
-  A2,A,1780304657000,56.4595,-5.48,21,crane
-  A3,A,1780304657000,56.4593,-5.48,22,crane
-  """
 
 test "ditto marks among the releases stop the run, at the first of them" {
   release_file = """

@@ -49,6 +49,33 @@ test "the table keeps signs and fractions, and a heavier replicate counts for mo
   ]
 }
 
+test "each grab is carried by its own boom, however its time is written" {
+  release_rows = """
+    A1,A,2026-06-01T09:04:17.100Z,56.46,-5.48,20,crane
+    B1,B,2026-06-01T10:05:17.000+01:00,56.46,-5.47,31.5,aft
+    """
+
+  motion_rows = """
+    1780304657000,220,-1,-6
+    2026-06-01T09:04:17.200Z,222,2,5
+    1780304717250,15,3,2
+    """
+
+  arm_rows = """
+    crane,antenna to pedestal,-12.5,2.75,9.5
+    aft,all,-21,0,7
+    crane,pedestal to tip,-1.5,6.25,-4
+    """
+
+  sieve_file = "{full_stack}\nA1,0,2,10,30,40,12,4,1,1\nB1,0,0,3,12,36,34,10,4,1\n"
+  expect run_survey(Files.of(release_rows, motion_rows, arm_rows, sieve_file)).rows() == [
+    "grab,A1,A,placed,56.4601518,-5.4799716,20.00,16.91,1.75,4.28,-100,100,1.167,445.3,1.106,medium sand,poorly sorted,",
+    "grab,B1,B,placed,56.4598218,-5.4700903,31.50,-19.84,-5.57,8.09,250,100,1.990,251.7,1.065,medium sand,poorly sorted,",
+    "station,,A,placed,56.4601518,-5.4799716,20.00,,,,,100,1.167,445.3,1.106,medium sand,poorly sorted,1 of 1 grab combined",
+    "station,,B,placed,56.4598218,-5.4700903,31.50,,,,,100,1.990,251.7,1.065,medium sand,poorly sorted,1 of 1 grab combined",
+  ]
+}
+
 test "an unplaced grab is listed with its own reason, and no position" {
   (release, reason) = each(
     ("2501,0,0,30", "no motion record within the allowed gap"),
