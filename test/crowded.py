@@ -3,20 +3,13 @@
 
 It compares processor times, so that a slow or busy machine makes little difference.
 """
-import os
 import random
-import resource
-import subprocess
+
+from helpers import run, write
 
 GRABS = 40_000
 SIDE = 200
 random.seed(1)
-
-
-def write(name, header, rows):
-    with open(name, "w") as file:
-        file.write(header + "\n")
-        file.writelines(row + "\n" for row in rows)
 
 
 def seconds(station_of, fix_of):
@@ -24,13 +17,10 @@ def seconds(station_of, fix_of):
     write(
         "releases.csv",
         "grab,station,latitude,longitude,time,depth_m,boom",
-        ("{},{},{},{},0,9,crane".format(n, station_of(n), *fix_of(n)) for n in range(GRABS)),
+        ((n, station_of(n), *fix_of(n), 0, 9, "crane") for n in range(GRABS)),
     )
 
-    inputs = [f"--{name}={name}.csv" for name in ["releases", "motion", "arms", "sieves"]]
-    before = resource.getrusage(resource.RUSAGE_CHILDREN).ru_utime
-    subprocess.run([os.environ["PROGRAM"], *inputs, "--map=map.svg"], capture_output=True, check=True)
-    return resource.getrusage(resource.RUSAGE_CHILDREN).ru_utime - before
+    return run()[1]
 
 
 LAYOUTS = {
@@ -42,9 +32,9 @@ LAYOUTS = {
 }
 
 
-write("motion.csv", "time,heading,pitch,roll", ["0,0,0,0"])
-write("arms.csv", "boom,leg,forward_m,starboard_m,down_m", ["crane,all,0,9,5"])
-write("sieves.csv", "grab,63,pan", (f"{n},9,1" for n in range(GRABS)))
+write("motion.csv", "time,heading,pitch,roll", [(0, 0, 0, 0)])
+write("arms.csv", "boom,leg,forward_m,starboard_m,down_m", [("crane", "all", 0, 9, 5)])
+write("sieves.csv", "grab,63,pan", ((n, 9, 1) for n in range(GRABS)))
 
 baseline = seconds(lambda n: "A", LAYOUTS["grid"])
 ratios = {name: seconds(lambda n: f"S{n}", fix_of) / baseline for name, fix_of in LAYOUTS.items()}

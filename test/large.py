@@ -8,24 +8,18 @@ import bisect
 import csv
 import itertools
 import math
-import os
 import random
-import subprocess
 import sys
 import xml.etree.ElementTree as xml
 from decimal import Decimal
+
+from helpers import run, write
 
 RECORDS, STATIONS = map(int, sys.argv[1:] or [500_000, 1_000])
 START_MS, STEP_MS, GAP_MS = 1_780_300_000_000, 100, 500
 ARMS = {"crane": (-14.0, 9.0, 5.5), "davit": (6.0, -7.5, 8.0)}
 SIEVES = [4000, 2000, 1000, 500, 250, 125, 63]
 random.seed(1)
-
-
-def write(name, header, rows):
-    with open(name, "w") as file:
-        file.write(header + "\n")
-        file.writelines(",".join(map(str, row)) + "\n" for row in rows)
 
 
 def attitude(ms):
@@ -107,9 +101,8 @@ write("releases.csv", "grab,station,time,latitude,longitude,depth_m,boom", relea
 sieve_header = ",".join(map(str, ["grab", *SIEVES, "pan"]))
 write("sieves.csv", sieve_header, ((grab, *grams) for grab, grams in weights.items()))
 
-inputs = [f"--{name}={name}.csv" for name in ["releases", "motion", "arms", "sieves"]]
-table = subprocess.check_output([os.environ["PROGRAM"], *inputs, "--map=map.svg"], text=True)
-rows = list(csv.DictReader(table.splitlines()))
+result, _ = run()
+rows = list(csv.DictReader(result.stdout.splitlines()))
 assert len(rows) == len(releases) + STATIONS
 
 placed, replicates = {}, {}

@@ -6,19 +6,12 @@ run that has no plan, so that a slow or busy machine makes little difference.
 """
 import csv
 import math
-import os
 import random
-import resource
-import subprocess
+
+from helpers import run, write
 
 STATIONS, GRABS, SIDE = 40_000, 60_000, 200
 random.seed(1)
-
-
-def write(name, header, rows):
-    with open(name, "w") as file:
-        file.write(header + "\n")
-        file.writelines(",".join(map(str, row)) + "\n" for row in rows)
 
 
 def fix(north, east):
@@ -31,14 +24,6 @@ def in_space(latitude, longitude):
     radius = 6_378_137 / math.sqrt(1 - squared * math.sin(up) ** 2)
     out = radius * math.cos(up)
     return out * math.cos(around), out * math.sin(around), radius * (1 - squared) * math.sin(up)
-
-
-def run(*options):
-    inputs = [f"--{name}={name}.csv" for name in ["releases", "motion", "arms", "sieves"]]
-    before = resource.getrusage(resource.RUSAGE_CHILDREN).ru_utime
-    command = [os.environ["PROGRAM"], *inputs, "--map=map.svg", *options]
-    result = subprocess.run(command, capture_output=True, check=True, text=True)
-    return result, resource.getrusage(resource.RUSAGE_CHILDREN).ru_utime - before
 
 
 def scatter(meters):
