@@ -22,7 +22,6 @@
 ## Other rules
 
 ### Reading the files
-- Each release has one antenna fix. A continuous navigation log isn't read.
 - A release with a blank latitude, longitude or depth is listed as unplaced, and so is a grab that was
   sieved but never released. Apart from a missing motion reading, any other blank or bad cell, such as a
   time, a weight or a heading of `-NaN`, stops the run, and names its file and line.
@@ -34,11 +33,6 @@
 - A row of empty cells is passed over, even above the header. Any other must be as wide as the header.
 - A ditto mark that's the last quote in its file is refused as `a quote isn't closed`, at its own line.
 - A leap second is read as the second after it.
-- Heading is from -180 to 360, pitch within 90 and roll within 180 degrees. A leg is at most 1,000 m
-  along each axis, a depth from 0 to 12,000 m, and a sieve's opening from 0.001 µm to 10 m.
-- A stack has at most 63 sieves. A weight has at most six decimals, and a class holds at most a billion
-  grams, even with its replicates added.
-- A plan's tolerance is from 0 to 1,000 m. Its replicates are from 1 to 1,000, with no decimal point.
 
 ### Placing a grab
 - A record exactly the allowed gap away is used.
@@ -73,14 +67,10 @@
   ones the earliest in the plan. The grab is never reassigned.
 
 ### The map
-- `--map` replaces an existing file, all or nothing. If the table is redirected to that same file, the
-  map replaces it too.
-- The map's scale is true at its middle latitude, so a survey that spans many degrees or lies at a pole
-  looks stretched. The table isn't affected. A tolerance circle is drawn by the scale bar, so it stays
-  round.
+- `--map` replaces an existing file, all or nothing.
+- A tolerance circle is drawn by the scale bar, so it stays round where the map is stretched.
 - An off-target grab that's too far away to draw still counts as placed, and its antenna isn't drawn
-  either. An unplanned grab is always drawn, so a wrong fix there still widens the map, as does a wrong
-  target.
+  either. An unplanned grab is always drawn.
 - A white symbol says "no sediment" only if every grab at the station, even one that's unplaced or off
   target, was sieved and weighed nothing. Otherwise it says "no usable sample".
 - Symbols shrink until no more than a tenth are crowded, but up to 300 stations, never below 12 pixels

@@ -221,7 +221,7 @@ test "a bad sample is refused at its line" {
   expect read_sieves("grab,63,pan\nA1,1,1\n{row}\n") fails Mistake { line: 3, .. }
 }
 
-// The ranges that NOTES.md gives.
+// The ranges that README.md gives.
 table Cell  | low: F64 | high: F64 {
   heading   | -180.0   | 360.0
   pitch     | -90.0    | 90.0

@@ -18,6 +18,11 @@ grep -q '<title>S08: fine sand, very well sorted</title>' map.svg
 marked=$(sed -n 's/.*<title>\(S[0-9]*\): .*; over 5% on the top sieve or in the pan<.*/\1/p' map.svg)
 [ "$(echo $marked)" = 'S01 S05 S12' ]
 
+# Each line that README.md shows the program printing is one that it printed.
+sed -n -E 's/^    (grabmap: |kind,|grab,|station,)/\1/p' "$example/../README.md" > shown
+[ -s shown ]
+cat summary table.csv | grep -xFf shown | diff - shown
+
 # Without a plan, both are byte for byte what they were before there were plans.
 [ "$(cat table.csv map.svg | cksum)" = '797671305 26600' ]
 
