@@ -1,5 +1,10 @@
 # Notes
 
+## Open question
+Should names get more room? The layout allows 9 pixels for most capitals, but an O in bold Arial takes 9.3.
+So `OOOOOO1` and `OOOOOO2`, on stations about 62 pixels apart, run together by up to half a pixel. A wider
+estimate in `label_width` would part them, but would change some maps, so it has been left as it is.
+
 ## Rules that must always hold
 1. Each release uses the nearest motion record within the allowed gap, and a tie goes to the earlier one.
    A release with no such record is left off the map and listed, never guessed. A filled record is within

@@ -209,7 +209,8 @@ A number that's out of its range stops the run.
   title counts them.
 - Where a hundred or so red lines run together, it's easier to point at a symbol and look its name up in
   the table than to follow its line.
-- A name's width is an estimate, since the viewer chooses the font.
+- A name's width is an estimate, since the viewer chooses the font. Names of round capitals, such as O, are
+  a little wider than that, and two of them may run together.
 - One wild fix, such as 0,0, shrinks the rest of the survey to a blot, unless a plan shows that it's off
   target. So does a wrong target.
 - The scale is true at the middle latitude, so a survey that spans many degrees or lies at a pole looks
